@@ -1,0 +1,102 @@
+// One physical box: what it's recorded as holding, what it should weigh, and its history.
+import json { Json }
+import time { Date }
+import ./pieces { Count, Piece }
+import ./refusal { Refusal }
+import ./weights { Grams, Weight }
+
+// How many there are of each piece, by the piece's name.
+pub type Counts = Map<Text, Count>
+
+// `expected` is what the box should weigh from this count on.
+pub data HandCount { night: Date, counts: Counts, expected: Weight }
+
+pub type Event = counted(HandCount)
+
+pub type GameBox {
+  pub readonly name: Text,
+  pub readonly pieces: List<Piece>,
+  pub readonly contents: Counts,
+  pub readonly expected: Weight,
+  pub readonly history: List<Event>,
+}
+
+pub GameBox is Json
+
+// Makes a box from its first hand count. A piece that isn't in `exceptions` is all there.
+pub fn GameBox.new(
+  name: Str,
+  pieces: [Piece],
+  exceptions: Counts,
+  grams: Weight,
+  night: Date,
+) -> GameBox {
+  var box = GameBox { name, pieces, contents: Map(), expected: grams, history: [] }
+  counts = Map.of(pieces, piece => (piece.name, exceptions.get(piece.name) else piece.full))
+  box.count(counts, grams, night)
+  box
+}
+
+// A piece that has never been counted isn't recorded as being there.
+pub fn GameBox.recorded(self, piece: Piece) -> Count { @contents.get(piece.name) else 0 }
+
+pub fn GameBox.is_playable(self) -> Bool { @pieces.all(piece => @recorded(piece) >= piece.minimum) }
+
+spec fn exact_milligrams(pieces: [Piece], counts: Counts) -> Int {
+  pieces.sum(piece => piece.grams.units * (counts.get(piece.name) else 0))
+}
+
+fn milligrams(pieces: [Piece], counts: Counts) -> i128 {
+  claim result == exact_milligrams(pieces, counts)
+
+  pieces.sum(piece => i128(piece.grams.units) * (counts.get(piece.name) else 0))
+}
+
+// Records a hand count of some or all of the pieces. `grams` is a fresh weight to go by from now
+// on. It needs a count of every piece, or it would write off whatever else has gone missing.
+pub fn GameBox.count(edit self, counts: Counts, grams: Weight?, night: Date) {
+  claim if fails { identical(self, old self) }
+  claim @pieces == old @pieces
+  claim if succeeds {
+    every name: Text {
+      @contents.get(name) == (counts.get(name) else (old @contents).get(name))
+    }
+  }
+
+  // The weight to go by moves by just the pieces that the count found more or fewer of.
+  claim if succeeds and grams is none {
+    @expected.units - exact_milligrams(@pieces, @contents)
+      == (old @expected).units - exact_milligrams(@pieces, old @contents)
+  }
+
+  claim if succeeds and grams is not none {
+    every piece in @pieces { counts.has(piece.name) }
+  }
+
+  var contents = copy @contents
+  for name, count in counts { contents[name] = count }
+  pieces_weigh = milligrams(@pieces, contents)
+
+  expected = if grams is some(fresh) {
+    if @pieces.first_where(piece => not counts.has(piece.name)) is some(left_out) {
+      fail Refusal {
+        message: "a fresh weight needs a count of every piece, and {left_out.name} is left out",
+      }
+    }
+
+    if pieces_weigh > fresh.units {
+      fail Refusal { message: "those pieces would weigh more than the whole box" }
+    }
+
+    fresh
+  } else {
+    checked_weight(pieces_weigh - milligrams(@pieces, @contents) + @expected.units)
+      else fail Refusal { message: "no box could weigh what that count adds up to" }
+  }
+
+  @history.push(:counted(HandCount { night, counts, expected }))
+  @contents = contents
+  @expected = expected
+}
+
+fn checked_weight(milligrams: i128) -> Weight? { Weight.of(Grams.units(try Int.of(milligrams))) }

@@ -1,0 +1,85 @@
+// Everything that the program remembers, and each way to change it.
+import json { Json }
+import time { Date }
+import unicode
+import ./game_box { Counts, GameBox }
+import ./pieces { Count, Piece }
+import ./refusal { Refusal }
+import ./weights { Weight }
+
+// Boxes are stored by `unicode.name_key`, so that case doesn't matter when staff type a name.
+pub type Cafe { pub readonly boxes: Map<Text, GameBox> = Map() }
+
+pub Cafe is Json { is_saved = true }
+
+pub fn Cafe.new() -> Cafe { Cafe {} }
+
+// One piece's count, with the piece's name as it was typed.
+pub data Tally { piece: Text, count: Count }
+
+fn no_such_box(name: Str) -> Refusal { Refusal { message: "there's no box called {name}" } }
+
+pub fn Cafe.box(self, name: Str) -> read GameBox {
+  @boxes.get(unicode.name_key(name)) else fail no_such_box(name)
+}
+
+fn counts_of(tallies: [Tally], list: [Piece]) -> Counts {
+  var counts: Counts = Map()
+  for tally in tallies {
+    piece = pieces.find_named(list, tally.piece) else {
+      names = list.map(piece => piece.name).join(", ")
+      fail Refusal { message: "there's no piece called {tally.piece}. This game has: {names}" }
+    }
+
+    if counts.has(piece.name) { fail Refusal { message: "{piece.name} is counted twice" } }
+    counts[piece.name] = tally.count
+  }
+
+  counts
+}
+
+pub fn Cafe.add(
+  edit self,
+  typed_name: Str,
+  list: [Piece],
+  exceptions: [Tally],
+  grams: Weight,
+  night: Date,
+) {
+  // A new box never takes the place of another, whose losses would then be forgotten.
+  claim every key, box in old @boxes { @boxes.get(key) is some(kept) and identical(kept, box) }
+
+  name = pieces.checked_name(typed_name)
+  key = unicode.name_key(name)
+  if @boxes.has(key) {
+    fail Refusal { message: "there's already a box called {name}" }
+  }
+
+  @boxes[key] = GameBox.new(name, list, counts_of(exceptions, list), grams, night)
+}
+
+pub fn Cafe.count(edit self, name: Str, tallies: [Tally], grams: Weight?, night: Date) {
+  // A count of one box leaves the others alone.
+  claim every key, box in old @boxes {
+    key == unicode.name_key(name) or (@boxes.get(key) is some(kept) and identical(kept, box))
+  }
+
+  edit box = @boxes.get(unicode.name_key(name)) else fail no_such_box(name)
+  box.count(counts_of(tallies, box.pieces), grams, night)
+}
+
+// Returns the names of the games that may go out to a table, in alphabetical order.
+pub fn Cafe.shelf(self) -> List<Text> {
+  claim every name: Text {
+    result.has(name) == any box in @boxes.values() { box.name == name and has_enough(box) }
+  }
+
+  @boxes.values()
+    .filter(box => box.is_playable())
+    .map(box => box.name)
+    .sorted_by(name => unicode.name_key(name))
+}
+
+spec fn has_enough(box: GameBox) -> Bool {
+  not any piece in box.pieces { (box.contents.get(piece.name) else 0) < piece.minimum }
+}

@@ -17,6 +17,19 @@ pub fn Cafe.new() -> Cafe { Cafe {} }
 // One piece's count, with the piece's name as it was typed.
 pub data Tally { piece: Text, count: Count }
 
+pub Tally is Shown {
+  fn text(self) -> Text { "{@piece}={@count}" }
+}
+
+pub Tally is FromText {
+  misfit = "must be a piece and a count from 0 to 1,000,000, as in die=2"
+
+  fn read(text: Str) -> Tally? {
+    (piece, digits) = text.cut_last('=')
+    Tally { piece, count: try Count.of(try (try digits).parse_digits(10)) }
+  }
+}
+
 fn no_such_box(name: Str) -> Refusal { Refusal { message: "there's no box called {name}" } }
 
 pub fn Cafe.box(self, name: Str) -> read GameBox {

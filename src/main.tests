@@ -1,0 +1,108 @@
+// These tests run the real main on a simulated machine.
+import server/scenarios {
+  CommandResult, check_all_or_nothing, check_concurrent, read_file, run_command, write_file,
+}
+
+const catan_csv = "piece,grams,full,minimum\ndie,4,2,2\nroad,1.5,60,56\nrobber,9,1,0\n"
+const azul_csv = "piece,grams,full,minimum\ntile,3.2,100,98\nmarker,0.7,4,2\n"
+
+fn with_no_records(scene: fn()) {
+  files: [(Str, [u8])] = [("catan.csv", catan_csv), ("azul.csv", azul_csv)]
+  scenarios.run(main, autostart: false, files: files, scene)
+}
+
+fn with_cafe(scene: fn()) {
+  with_no_records(() => {
+    run_all(["add Catan catan.csv --grams 1200", "add Azul azul.csv --grams 900"])
+    scene()
+  })
+}
+
+// Runs a command that has to succeed.
+fn output_of(command: Str) -> Text {
+  result = run_command(command)
+  expect (result.exit_code, result.stderr) == (0, "")
+  result.stdout
+}
+
+fn run_all(commands: [Str]) {
+  for command in commands { _ = output_of(command) }
+}
+
+fn refused(message: Str) -> CommandResult {
+  CommandResult { exit_code: 1, stderr: "boxes: {message}\n" }
+}
+
+test "a short count takes a game off the shelf until it's restocked" with scenarios {
+  with_cafe(() => {
+    expect output_of("shelf") == "Azul\nCatan\n"
+    expect output_of("count catan die=1 road=55")
+      == "Catan should weigh 1188.5 g, and is off the shelf (1 × die, needs 2; 55 × road, needs 56).\n"
+    run_all(["count catan die=2"])
+    expect output_of("shelf") == "Azul\n"
+    expect output_of("count catan road=56") == "Catan should weigh 1194 g, and is on the shelf.\n"
+    expect output_of("shelf") == "Azul\nCatan\n"
+  })
+}
+
+test "a box can be short from the start" with scenarios {
+  with_no_records(() => {
+    expect output_of("add 'Old Catan' catan.csv die=0 --grams 1192")
+      == "Old Catan should weigh 1192 g, and is off the shelf (0 × die, needs 2).\n"
+    expect output_of("shelf") == ""
+  })
+}
+
+test "a mistake changes nothing" with scenarios {
+  with_cafe(() => {
+    before = read_file("boxes.json")
+    expect run_command("count Uno die=1") == refused("there's no box called Uno")
+    expect run_command("add Uno uno.csv --grams 5")
+      == refused("\"uno.csv\": no such file or folder")
+    for bad in ["", "die", "die=-1", "die=1000001", "die=1 --grams 0"] {
+      expect run_command("count Catan {bad}").exit_code == 2
+    }
+
+    expect read_file("boxes.json") == before
+  })
+}
+
+test "records that are missing or damaged are never replaced" with scenarios {
+  with_no_records(() => {
+    missing =
+      refused("there are no records in boxes.json. Add a box first, or name the file with --data")
+    expect run_command("shelf") == missing
+    expect run_command("count Catan die=1") == missing
+    write_file("boxes.json", `{"boxes":`)
+    result = run_command("add Catan catan.csv --grams 1200")
+    expect result.exit_code == 1
+    expect result.stderr.starts_with("boxes: the records in boxes.json can't be read: ")
+    expect read_file("boxes.json") == `{"boxes":`
+  })
+}
+
+test "the records can be kept elsewhere" with scenarios {
+  with_cafe(() => {
+    run_all(["BOXES_DATA=other.json add Spare catan.csv --grams 1200"])
+    expect output_of("--data other.json shelf") == "Spare\n"
+    expect output_of("BOXES_DATA=other.json --data boxes.json shelf") == "Azul\nCatan\n"
+  })
+}
+
+table Concurrent | arguments: Str {
+  add_box        | "add Spare catan.csv --grams 1200"
+  count_dice     | "count Catan die=1"
+  count_tiles    | "count Azul tile=90"
+  list_shelf     | "shelf"
+}
+
+test "two commands at once act as if one ran after the other" (
+  first: Concurrent,
+  second: Concurrent,
+) with scenarios {
+  with_cafe(() => check_concurrent(first.arguments, second.arguments))
+}
+
+test "whatever fails, a count is saved whole or not at all" with scenarios {
+  with_cafe(() => check_all_or_nothing("count Catan die=1", reads: ["shelf"]))
+}

@@ -2,13 +2,27 @@
 import json { Json }
 import time { Date }
 import unicode
-import ./game_box { Counts, GameBox }
+import ./game_box { Counts, GameBox, Weighing }
 import ./pieces { Count, Piece }
 import ./refusal { Refusal }
-import ./weights { Weight }
+import ./weights { Tolerance, Weight }
 
 // Boxes are stored by `unicode.name_key`, so that case doesn't matter when staff type a name.
-pub type Cafe { pub readonly boxes: Map<Text, GameBox> = Map() }
+pub type Cafe {
+  pub readonly tolerance: Tolerance = 1,
+  pub readonly boxes: Map<Text, GameBox> = Map(),
+}
+  // Short of a hand count, every box keeps its recorded contents and the weight that it should
+  // have, and a game that's too short to play stays that way.
+  claim every method except [count] {
+    every key, was in old @boxes { @boxes.get(key) is some(now) and keeps_record(was, now) }
+  }
+
+spec fn keeps_record(was: GameBox, now: GameBox) -> Bool {
+  identical(now.contents, was.contents)
+    and now.expected == was.expected
+    and (has_enough(was) or not has_enough(now))
+}
 
 pub Cafe is Json { is_saved = true }
 
@@ -80,6 +94,13 @@ pub fn Cafe.count(edit self, name: Str, tallies: [Tally], grams: Weight?, night:
   edit box = @boxes.get(unicode.name_key(name)) else fail no_such_box(name)
   box.count(counts_of(tallies, box.pieces), grams, night)
 }
+
+pub fn Cafe.weigh(edit self, name: Str, weighing: Weighing) {
+  edit box = @boxes.get(unicode.name_key(name)) else fail no_such_box(name)
+  box.weigh(weighing)
+}
+
+pub fn Cafe.set_tolerance(edit self, tolerance: Tolerance) { @tolerance = tolerance }
 
 // Returns the names of the games that may go out to a table, in alphabetical order.
 pub fn Cafe.shelf(self) -> List<Text> {

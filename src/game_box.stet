@@ -9,9 +9,14 @@ import ./weights { Grams, Weight }
 pub type Counts = Map<Text, Count>
 
 // `expected` is what the box should weigh from this count on.
-pub data HandCount { night: Date, counts: Counts, expected: Weight }
+pub data HandCount { night: Date, counts: Counts, expected: Weight, is_fresh_weight: Bool }
 
-pub type Event = counted(HandCount)
+pub type Table = Int where it >= 0
+
+// `table` is the one that the box has just come back from, if any.
+pub data Weighing { night: Date, table: Table?, grams: Weight }
+
+pub type Event = counted(HandCount) | weighed(Weighing)
 
 pub type GameBox {
   pub readonly name: Text,
@@ -20,6 +25,10 @@ pub type GameBox {
   pub readonly expected: Weight,
   pub readonly history: List<Event>,
 }
+  // Only a hand count changes what a box is recorded as holding, or what it should weigh.
+  claim every method except [count] {
+    identical(@contents, old @contents) and @expected == old @expected
+  }
 
 pub GameBox is Json
 
@@ -41,6 +50,8 @@ pub fn GameBox.new(
 pub fn GameBox.recorded(self, piece: Piece) -> Count { @contents.get(piece.name) else 0 }
 
 pub fn GameBox.is_playable(self) -> Bool { @pieces.all(piece => @recorded(piece) >= piece.minimum) }
+
+pub fn GameBox.weigh(edit self, weighing: Weighing) { @history.push(:weighed(weighing)) }
 
 spec fn exact_milligrams(pieces: [Piece], counts: Counts) -> Int {
   pieces.sum(piece => piece.grams.units * (counts.get(piece.name) else 0))
@@ -94,7 +105,7 @@ pub fn GameBox.count(edit self, counts: Counts, grams: Weight?, night: Date) {
       else fail Refusal { message: "no box could weigh what that count adds up to" }
   }
 
-  @history.push(:counted(HandCount { night, counts, expected }))
+  @history.push(:counted(HandCount { night, counts, expected, is_fresh_weight: grams is not none }))
   @contents = contents
   @expected = expected
 }

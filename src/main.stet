@@ -6,11 +6,12 @@ import system
 import time { Date }
 import zone
 import ./cafe { Tally }
+import ./game_box { Table, Weighing }
 import ./pieces
 import ./records
 import ./refusal { Refusal }
 import ./report
-import ./weights { Weight }
+import ./weights { Tolerance, Weight }
 
 // Notices missing pieces from the weights of returned board games. Weights are in grams.
 data Options {
@@ -19,15 +20,23 @@ data Options {
 }
 
 type Command =
-  | add(Add)      // add a box, with its first hand count
-  | count(Count)  // record a hand count of some or all of a box's pieces
-  | shelf         // list the games that are playable
+  | add(Add)                  // add a box, with its first hand count
+  | weigh(Weigh)              // record what a box weighs
+  | count(Count)              // record a hand count of some or all of a box's pieces
+  | shelf                     // list the games that are playable
+  | scale(grams: Tolerance?)  // show or set the scale's tolerance
 
 data Add {
   box: Text,
   list: cli.File,           // a CSV file with the columns piece, grams, full and minimum
   exceptions: List<Tally>,  // any piece that doesn't have its full count
   grams: Weight,            // what the box weighs now
+}
+
+data Weigh {
+  box: Text,
+  grams: Weight,
+  table: Table?,  // the table that it has just come back from
 }
 
 data Count {
@@ -43,6 +52,8 @@ Options is cli.Cli { command as "COMMAND" }
 Add is cli.Cli {
   box as "BOX", list as "PIECES.CSV", exceptions as "PIECE=COUNT", grams as "--grams GRAMS"
 }
+
+Weigh is cli.Cli { box as "BOX", grams as "GRAMS", table as "-t --table N" }
 
 Count is cli.Cli {
   box as "BOX", tallies as "PIECE=COUNT", grams as "--grams GRAMS"
@@ -64,14 +75,24 @@ fn run(options: Options) -> Text {
       list = pieces.parse_list(io.read_text(add.list.path()))
       records.change(path, :start, (edit cafe) => {
         cafe.add(add.box, list, add.exceptions, add.grams, night)
-        report.counted(cafe.box(add.box))
+        report.counted(cafe.box(add.box), cafe.tolerance)
       })
     }
+    :weigh(weigh) => records.change(path, :refuse, (edit cafe) => {
+      weighing = Weighing { night, table: weigh.table, grams: weigh.grams }
+      cafe.weigh(weigh.box, weighing)
+      report.weighed(cafe.box(weigh.box), weighing, cafe.tolerance)
+    })
     :count(count) => records.change(path, :refuse, (edit cafe) => {
       cafe.count(count.box, count.tallies, count.grams, night)
-      report.counted(cafe.box(count.box))
+      report.counted(cafe.box(count.box), cafe.tolerance)
     })
     :shelf => report.shelf(records.load(path))
+    :scale(none) => report.scale(records.load(path))
+    :scale(some(tolerance)) => records.change(path, :start, (edit cafe) => {
+      cafe.set_tolerance(tolerance)
+      report.scale(cafe)
+    })
   }
 }
 

@@ -53,6 +53,31 @@ test "a box can be short from the start" with scenarios {
   })
 }
 
+test "each weighing says how the box compares with its record" with scenarios {
+  with_cafe(() => {
+    expect output_of("weigh catan 1199 -t 3") == "Catan weighs right.\n"
+    expect output_of("weigh catan 1195.9 -t 3")
+      == "Catan is 4.1 g light. Weigh it again to be sure.\n"
+    expect output_of("weigh catan 1196") == "Catan is 4 g light. That's a lasting change.\n"
+    expect output_of("shelf") == "Azul\nCatan\n"
+
+    // The die turns up, but only a count can put the game back on the shelf.
+    run_all(["count catan die=1"])
+    expect output_of("weigh catan 1200")
+      == "Catan is 4 g heavy. Weigh it again to be sure. Keep it off the shelf (1 × die, needs 2).\n"
+    expect output_of("shelf") == "Azul\n"
+  })
+}
+
+test "the tolerance can be set" with scenarios {
+  with_cafe(() => {
+    expect output_of("scale") == "The scale's tolerance is 1 g.\n"
+    expect output_of("scale 0.2") == "The scale's tolerance is 0.2 g.\n"
+    expect output_of("weigh azul 899.3") == "Azul is 0.7 g light. Weigh it again to be sure.\n"
+    expect run_command("scale -1").exit_code == 2
+  })
+}
+
 test "a mistake changes nothing" with scenarios {
   with_cafe(() => {
     before = read_file("boxes.json")
@@ -93,6 +118,7 @@ table Concurrent | arguments: Str {
   add_box        | "add Spare catan.csv --grams 1200"
   count_dice     | "count Catan die=1"
   count_tiles    | "count Azul tile=90"
+  weigh_box      | "weigh Catan 1196 -t 3"
   list_shelf     | "shelf"
 }
 

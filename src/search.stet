@@ -1,0 +1,57 @@
+// Finds the small sets of pieces that add up to a change in weight.
+import ./parts { Part, fits }
+import ./weights { Grams, Tolerance }
+
+// A part that a set may use, up to `available` times.
+pub data Stock { part: Part, available: Int }
+
+pub data Goal { change: Grams, tolerance: Tolerance }
+
+pub type SetSize = Int where 2 <= it <= 3
+
+const max_sets = 3
+
+data Found { parts: List<Part>, error: Grams }
+
+// Returns the best few sets that meet the goal: those with the fewest pieces, and of those, the
+// ones that come closest.
+pub fn best_sets(stock: [Stock], goal: Goal, max_pieces: SetSize) -> List<List<Part>> {
+  claim every set in result { fits(set, goal.change, goal.tolerance) }
+
+  var best = List<Found>()
+  for i in 0..stock.size { consider(edit best, stock, [i], goal) }
+
+  if best.size < max_sets {
+    for i in 0..stock.size {
+      for j in i..stock.size { consider(edit best, stock, [i, j], goal) }
+    }
+  }
+
+  if best.size < max_sets and max_pieces == 3 {
+    for i in 0..stock.size {
+      for j in i..stock.size {
+        for k in j..stock.size { consider(edit best, stock, [i, j, k], goal) }
+      }
+    }
+  }
+
+  best.map(found => found.parts)
+}
+
+spec fn all_fit(best: [Found], goal: Goal) -> Bool {
+  every found in best { fits(found.parts, goal.change, goal.tolerance) }
+}
+
+// Puts the set of these positions in `stock` among the best, if it belongs there.
+fn consider(edit best: List<Found>, stock: [Stock], picks: [Int], goal: Goal) {
+  claim if all_fit(old best, goal) { all_fit(best, goal) }
+
+  error = (goal.change - picks.sum(at => stock[at].part.effect())).abs()
+  if error > goal.tolerance { return }
+  if picks.any(at => picks.count(other => other == at) > stock[at].available) { return }
+
+  place = best.count(found => (found.parts.size, found.error) <= (picks.size, error))
+  if place == max_sets { return }
+  best.insert(place, Found { parts: picks.map(at => stock[at].part), error })
+  best.truncate(max_sets)
+}

@@ -22,6 +22,7 @@ data Options {
 type Command =
   | add(Add)                  // add a box, with its first hand count
   | weigh(Weigh)              // record what a box weighs
+  | tonight(Tonight)          // list the boxes to open, and what to look for
   | count(Count)              // record a hand count of some or all of a box's pieces
   | shelf                     // list the games that are playable
   | scale(grams: Tolerance?)  // show or set the scale's tolerance
@@ -38,6 +39,12 @@ data Weigh {
   grams: Weight,
   table: Table?,  // the table that it has just come back from
 }
+
+data Tonight {
+  top: Top = 5,  // the most boxes to open
+}
+
+type Top = Size where it >= 1
 
 data Count {
   box: Text,
@@ -60,7 +67,7 @@ Count is cli.Cli {
 }
 
 // A café's evening runs past midnight, so a night lasts until 5 in the morning.
-fn tonight() -> Date {
+fn current_night() -> Date {
   local = zone.local(system.time_zone()).to_local(Clock.now())
   earlier = local.plus(-5h) else panic("the clock is past the year 0")
   earlier.date
@@ -69,7 +76,7 @@ fn tonight() -> Date {
 // Returns what to print.
 fn run(options: Options) -> Text {
   path: Path = options.data?.path() else settings.path("BOXES_DATA") else "boxes.json"
-  night = tonight()
+  night = current_night()
   match options.command {
     :add(add) => {
       list = pieces.parse_list(io.read_text(add.list.path()))
@@ -83,6 +90,7 @@ fn run(options: Options) -> Text {
       cafe.weigh(weigh.box, weighing)
       report.weighed(cafe.box(weigh.box), weighing, cafe.tolerance)
     })
+    :tonight(tonight) => report.tonight(records.load(path), tonight.top)
     :count(count) => records.change(path, :refuse, (edit cafe) => {
       cafe.count(count.box, count.tallies, count.grams, night)
       report.counted(cafe.box(count.box), cafe.tolerance)

@@ -78,6 +78,59 @@ test "the tolerance can be set" with scenarios {
   })
 }
 
+fn expect_tonight(expected: Str) { expect output_of("tonight") == "{expected}\n" }
+
+test "a box is opened only once its change lasts, and until it's counted" with scenarios {
+  with_cafe(() => {
+    expect_tonight("No boxes to open.")
+    run_all(["weigh Catan 1196 -t 3"])
+    expect_tonight("No boxes to open.\nWeigh again: Catan")
+    run_all(["weigh Catan 1196"])
+    expect_tonight("""
+      Open tonight:
+        Catan is 4 g light, and has been off since 2027-03-01. It may be unplayable.
+          - 1 × die missing
+          - 2 × road missing
+          - 3 × road missing
+      """)
+
+    run_all(["count Catan die=1"])
+    expect_tonight("""
+      No boxes to open.
+      Off the shelf until restocked:
+        Catan: 1 × die, needs 2
+      """)
+
+    run_all(["weigh Catan 1200", "weigh Catan 1200"])
+    expect output_of("tonight").contains("    - 1 × die back in the box\nOff the shelf")
+  })
+}
+
+test "pieces that were just counted are suggested last" with scenarios {
+  with_cafe(() => {
+    run_all(["weigh Catan 1196", "weigh Catan 1196", "count Catan die=2"])
+    expect_tonight("No boxes to open.\nWeigh again: Catan")
+    run_all(["weigh Catan 1196"])
+    expect output_of("tonight")
+      .ends_with("    - 2 × road missing\n    - 3 × road missing\n    - 1 × die missing\n")
+  })
+}
+
+test "a change that nothing fits is still reported, and the urgent box is first" with scenarios {
+  with_cafe(() => {
+    run_all(["weigh Catan 1300", "weigh Catan 1300", "weigh Azul 870", "weigh Azul 870"])
+    expect_tonight("""
+      Open tonight:
+        Azul is 30 g light, and has been off since 2027-03-01. It may be unplayable.
+          No small set of pieces fits. Count everything.
+        Catan is 100 g heavy, and has been off since 2027-03-01.
+          No small set of pieces fits. Look for what doesn't belong.
+      """)
+
+    expect output_of("tonight --top 1").ends_with("Count everything.\nFor another night: Catan\n")
+  })
+}
+
 test "a mistake changes nothing" with scenarios {
   with_cafe(() => {
     before = read_file("boxes.json")

@@ -1,6 +1,8 @@
 // The words that the program prints.
 import ./cafe { Cafe }
 import ./game_box { GameBox, Weighing }
+import ./parts { Part }
+import ./plan { Suspect, plan_for }
 import ./trend { trend_of }
 import ./weights { Grams, Tolerance, shown }
 
@@ -46,3 +48,51 @@ pub fn counted(box: GameBox, tolerance: Tolerance) -> Text {
 }
 
 pub fn shelf(cafe: Cafe) -> Text { lines(cafe.shelf()) }
+
+fn describe(part: Part, number: Int) -> Text {
+  what = "{number} × {part.piece}"
+  match part.fate {
+    :missing => "{what} missing"
+    :back => "{what} back in the box"
+  }
+}
+
+fn explanation(parts: [Part]) -> Text {
+  var phrases = List<Text>()
+  for part in parts {
+    phrases.push_unique(describe(part, parts.count(other => other == part)))
+  }
+
+  phrases.join(", and ")
+}
+
+fn suspect_lines(suspect: Suspect) -> List<Text> {
+  warning = if suspect.may_be_unplayable() { " It may be unplayable." } else { "" }
+  heading = "  {suspect.box.name} is {light_or_heavy(suspect.change)}, and has been off since {suspect.since}.{warning}"
+  hints = suspect.explanations.map(parts => "    - {explanation(parts)}")
+  if not hints.is_empty() { return [heading] + hints }
+
+  advice = if suspect.change < 0 { "Count everything" } else { "Look for what doesn't belong" }
+  [heading, "    No small set of pieces fits. {advice}."]
+}
+
+pub fn tonight(cafe: Cafe, max_boxes: Size) -> Text {
+  plan = plan_for(cafe)
+  to_open = plan.suspects.first_items(max_boxes)
+  can_wait = plan.suspects[to_open.size..].map(suspect => suspect.box.name)
+
+  var output: List<Text> = [if to_open.is_empty() { "No boxes to open." } else { "Open tonight:" }]
+  for suspect in to_open { output.append(suspect_lines(suspect)) }
+  if not can_wait.is_empty() { output.push("For another night: {can_wait.join(", ")}") }
+  if not plan.to_weigh_again.is_empty() {
+    output.push("Weigh again: {plan.to_weigh_again.join(", ")}")
+  }
+
+  var to_restock = List<Text>()
+  for _, box in cafe.boxes {
+    if not box.is_playable() { to_restock.push("  {box.name}: {shortage(box)}") }
+  }
+
+  if not to_restock.is_empty() { output += ["Off the shelf until restocked:"] + to_restock }
+  lines(output)
+}

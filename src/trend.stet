@@ -13,17 +13,20 @@ pub data Trend {
   status: Status,
   // The weighings since the box last weighed right, or since a count accounted for its weight.
   unsettled: List<Reading>,
+  // The pieces that have been counted since the first of those.
+  counted: Set<Text>,
 }
 
 pub fn trend_of(box: GameBox, tolerance: Tolerance) -> Trend {
   // A change is measured from the last hand count, and never from an earlier weighing.
   claim if result.status is :lasting(change) { is_latest_change(box, change) }
 
-  var unsettled = List<Reading>(), expected = box.expected
+  var unsettled = List<Reading>(), counted = Set<Text>(), expected = box.expected
   for event in box.history {
     match event {
       :counted(count) => {
         expected = count.expected
+        counted.extend(count.counts.keys())
         is_accounted_for =
           unsettled.last() is some(latest) and (latest.weighing.grams - expected).abs() <= tolerance
         if count.is_fresh_weight or is_accounted_for { unsettled.clear() }
@@ -33,9 +36,11 @@ pub fn trend_of(box: GameBox, tolerance: Tolerance) -> Trend {
         if reading.change.abs() <= tolerance { unsettled.clear() } else { unsettled.push(reading) }
       }
     }
+
+    if unsettled.is_empty() { counted.clear() }
   }
 
-  Trend { status: status_of(box, unsettled), unsettled }
+  Trend { status: status_of(box, unsettled), unsettled, counted }
 }
 
 pub spec fn is_latest_change(box: GameBox, change: Grams) -> Bool {

@@ -1,0 +1,56 @@
+// Chooses tonight's work.
+import time { Date }
+import unicode
+import ./cafe { Cafe }
+import ./explain
+import ./game_box { GameBox }
+import ./parts { Part, fits }
+import ./search { Goal }
+import ./trend { is_latest_change, trend_of }
+import ./weights { Grams }
+
+// A box whose weight has changed for good.
+pub data Suspect { box: read GameBox, change: Grams, since: Date, explanations: List<List<Part>> }
+
+pub data Plan {
+  suspects: List<Suspect>,  // the most urgent first
+  to_weigh_again: List<Text>,
+}
+
+pub fn plan_for(cafe: Cafe) -> Plan {
+  // Every explanation fits the gap between the box's latest weighing and its record.
+  claim every suspect in result.suspects {
+    is_latest_change(suspect.box, suspect.change)
+      and every parts in suspect.explanations { fits(parts, suspect.change, cafe.tolerance) }
+  }
+
+  var suspects = List<Suspect>(), to_weigh_again = List<Text>()
+  for _, box in cafe.boxes {
+    trend = trend_of(box, cafe.tolerance)
+    match trend.status {
+      :settled => {}
+      :weigh_again => to_weigh_again.push(box.name)
+      :lasting(change) => suspects.push(Suspect {
+        box,
+        change,
+        since: trend.unsettled[0].weighing.night,
+        explanations: explain.explanations(box, trend, Goal { change, tolerance: cafe.tolerance }),
+      })
+    }
+  }
+
+  suspects.sort_by(suspect => (not suspect.may_be_unplayable(), -suspect.change.abs()))
+  to_weigh_again.sort_by(name => unicode.name_key(name))
+  Plan { suspects, to_weigh_again }
+}
+
+// Says whether a game that's still on the shelf list might let its next table down.
+pub fn Suspect.may_be_unplayable(self) -> Bool {
+  if not @box.is_playable() { return false }
+  if @explanations.is_empty() { return @change < 0 }
+
+  @explanations.any(parts => @box.pieces.any(piece => {
+    gone = parts.count(part => part.has_left() and part.piece == piece.name)
+    @box.recorded(piece) - gone < piece.minimum
+  }))
+}

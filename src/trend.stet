@@ -1,10 +1,19 @@
 // Reads a box's history, to tell a lasting change from one odd weighing.
-import ./game_box { GameBox, Weighing }
+import time { Date }
+import ./game_box { GameBox, Table, Weighing }
 import ./weights { Grams, Tolerance }
 
 pub data Reading {
   weighing: Weighing,
   change: Grams,  // from what the box should have weighed then
+}
+
+// The weight that a box lost or gained on one trip to a table.
+pub data Shift {
+  night: Date,
+  table: Table?,
+  step: Grams,
+  is_unsettled: Bool = true,  // The box hasn't weighed right since.
 }
 
 pub type Status = settled | weigh_again | lasting(change: Grams)
@@ -15,32 +24,41 @@ pub data Trend {
   unsettled: List<Reading>,
   // The pieces that have been counted since the first of those.
   counted: Set<Text>,
+  // Every trip that left the box further from its record, oldest first.
+  shifts: List<Shift>,
 }
 
 pub fn trend_of(box: GameBox, tolerance: Tolerance) -> Trend {
   // A change is measured from the last hand count, and never from an earlier weighing.
   claim if result.status is :lasting(change) { is_latest_change(box, change) }
 
-  var unsettled = List<Reading>(), counted = Set<Text>(), expected = box.expected
+  var unsettled = List<Reading>(), counted = Set<Text>(), trips = Trips { tolerance }
+  var expected = box.expected
   for event in box.history {
     match event {
       :counted(count) => {
         expected = count.expected
         counted.extend(count.counts.keys())
+        trips.end_current()
         is_accounted_for =
           unsettled.last() is some(latest) and (latest.weighing.grams - expected).abs() <= tolerance
         if count.is_fresh_weight or is_accounted_for { unsettled.clear() }
       }
       :weighed(weighing) => {
         reading = Reading { weighing, change: weighing.grams - expected }
+        trips.add(reading)
         if reading.change.abs() <= tolerance { unsettled.clear() } else { unsettled.push(reading) }
       }
     }
 
-    if unsettled.is_empty() { counted.clear() }
+    if unsettled.is_empty() {
+      counted.clear()
+      trips.settle()
+    }
   }
 
-  Trend { status: status_of(box, unsettled), unsettled, counted }
+  trips.end_current()
+  Trend { status: status_of(box, unsettled), unsettled, counted, shifts: trips.shifts }
 }
 
 pub spec fn is_latest_change(box: GameBox, change: Grams) -> Bool {
@@ -56,4 +74,40 @@ fn status_of(box: GameBox, unsettled: [Reading]) -> Status {
   earlier = unsettled.get(unsettled.size - 2) else return :weigh_again
   change = latest.grams - box.expected
   if (change < 0) == (earlier.change < 0) { :lasting(change) } else { :weigh_again }
+}
+
+// How far a box was from its record before and after it went to a table.
+data Trip { night: Date, table: Table?, before: Grams, after: Grams }
+
+// Turns a box's readings into shifts.
+data Trips { tolerance: Tolerance, current: Trip? = none, shifts: List<Shift> = [] }
+
+fn Trips.add(edit self, reading: Reading) {
+  Weighing { night, table, .. } = reading.weighing
+
+  // Weighing a box again that night corrects the reading that it came back with.
+  if edit @current is some(trip) and table is none and night == trip.night {
+    trip.after = reading.change
+    return
+  }
+
+  before = @current?.after else 0
+  @end_current()
+  @current = Trip { night, table, before, after: reading.change }
+}
+
+fn Trips.end_current(edit self) {
+  trip = @current.take() else return
+  step = trip.after - trip.before
+  if max(step, trip.after) < -@tolerance or min(step, trip.after) > @tolerance {
+    @shifts.push(Shift { night: trip.night, table: trip.table, step })
+  }
+}
+
+fn Trips.settle(edit self) {
+  @end_current()
+  for edit shift in reverse @shifts {
+    if not shift.is_unsettled { break }
+    shift.is_unsettled = false
+  }
 }

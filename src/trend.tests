@@ -42,6 +42,30 @@ test "a full count with a fresh weight starts again" {
   expect status(box) == :settled
 }
 
+test "each trip's shift is measured from the trip before" {
+  var box = catan()
+  box.weigh(Weighing { night: night(2), table: 1, grams: 1191 })
+  box.weigh(Weighing { night: night(2), table: 2, grams: 1200 })
+  box.weigh(Weighing { night: night(3), table: 3, grams: 1198.5 })
+  box.weigh(Weighing { night: night(3), table: 4, grams: 1198 })
+  box.weigh(Weighing { night: night(4), table: 5, grams: 1194 })
+  expect trend_of(box, 1).shifts == [
+    Shift { night: night(2), table: 1, step: -9, is_unsettled: false },
+    Shift { night: night(3), table: 3, step: -1.5 },
+    Shift { night: night(4), table: 5, step: -4 },
+  ]
+}
+
+test "weighing again that night corrects a mistyped weight" {
+  var box = catan()
+  box.weigh(Weighing { night: night(2), table: 3, grams: 196 })
+  box.weigh(Weighing { night: night(2), table: none, grams: 1200 })
+  expect trend_of(box, 1).shifts.is_empty()
+  box.weigh(Weighing { night: night(2), table: 4, grams: 196 })
+  box.weigh(Weighing { night: night(2), table: none, grams: 1196 })
+  expect trend_of(box, 1).shifts == [Shift { night: night(2), table: 4, step: -4 }]
+}
+
 type Offset = Int where -3 <= it <= 3
 
 test "a change lasts if the two latest weighings are both light or both heavy" (

@@ -1,6 +1,7 @@
 // Works out what to look for in a box whose weight has changed.
 import ./game_box { GameBox }
 import ./parts { Part, fits, total_effect }
+import ./pieces { Piece }
 import ./search { Goal, Stock, best_sets }
 import ./trend { Trend }
 import ./weights { Grams }
@@ -8,28 +9,66 @@ import ./weights { Grams }
 const max_suggestions = 3
 
 // Returns the likeliest explanations, best first.
-pub fn explanations(box: GameBox, trend: Trend, goal: Goal) -> List<List<Part>> {
+pub fn explanations(
+  box: GameBox,
+  trend: Trend,
+  leads: [List<Part>],
+  goal: Goal,
+) -> List<List<Part>> {
   claim every parts in result { fits(parts, goal.change, goal.tolerance) }
 
   // Pieces that were counted lately are searched last, so that they can't crowd out the others.
-  stock = own_stock(box, goal.change)
+  stock = own_stock(box, goal.change, [])
   uncounted = stock.filter(item => not trend.counted.has(item.part.piece))
   var candidates = best_sets(uncounted, goal, 3)
   if uncounted.size < stock.size { candidates.append(best_sets(stock, goal, 3)) }
 
+  for at, lead in leads {
+    invariant every parts in candidates { fits(parts, goal.change, goal.tolerance) }
+
+    candidates.append(completions(box, lead, goal))
+    candidates.append(pairings(lead, leads[..at], goal))
+  }
+
+  candidates.retain(parts => is_possible(box, parts))
   candidates.sort_by(parts => rank(parts, trend, goal))
 
   var chosen = List<List<Part>>()
   for parts in candidates {
-    if chosen.size < max_suggestions and not chosen.has(parts) { chosen.push(parts) }
+    invariant every kept in chosen { fits(kept, goal.change, goal.tolerance) }
+
+    if chosen.size == max_suggestions { break }
+    if not chosen.any(better => makes_redundant(better, parts)) { chosen.push(parts) }
   }
 
   chosen
 }
 
+// Returns the lead by itself if it accounts for the whole change, or else with a piece or two more.
+fn completions(box: GameBox, lead: [Part], goal: Goal) -> List<List<Part>> {
+  claim every parts in result { fits(parts, goal.change, goal.tolerance) }
+
+  rest = Goal { ..goal, change: goal.change - total_effect(lead) }
+  if rest.change.abs() <= goal.tolerance { return [copy lead] }
+  best_sets(own_stock(box, rest.change, lead), rest, 2).map(others => lead + others)
+}
+
+// Returns the lead with each other one that, together with it, accounts for the whole change.
+fn pairings(lead: [Part], others: [List<Part>], goal: Goal) -> List<List<Part>> {
+  claim every parts in result { fits(parts, goal.change, goal.tolerance) }
+
+  rest = goal.change - total_effect(lead)
+  others
+    .filter(
+      other => (rest - total_effect(other)).abs() <= goal.tolerance
+        and other[0].fate != lead[0].fate
+    )
+    .map(other => other + lead)
+}
+
 // A light box can have lost what it's recorded as holding, and a heavy one can have regained what
 // it's recorded as lacking.
-fn own_stock(box: GameBox, change: Grams) -> List<Stock> {
+fn own_stock(box: GameBox, change: Grams, lead: [Part]) -> List<Stock> {
   box.pieces
     .map(piece => Stock {
       part: Part {
@@ -37,13 +76,33 @@ fn own_stock(box: GameBox, change: Grams) -> List<Stock> {
         grams: piece.grams,
         fate: if change < 0 { :missing } else { :back },
       },
-      available: if change < 0 { box.recorded(piece) } else { piece.full - box.recorded(piece) },
+      available: if change < 0 {
+        left_after(box, piece, lead)
+      } else {
+        piece.full - box.recorded(piece)
+      },
     })
     .filter(item => item.available > 0)
 }
 
+// Returns how many of a piece the box would hold if these parts had left it.
+pub fn left_after(box: GameBox, piece: Piece, parts: [Part]) -> Int {
+  box.recorded(piece) - parts.count(part => part.has_left() and part.piece == piece.name)
+}
+
+fn is_possible(box: GameBox, parts: [Part]) -> Bool {
+  box.pieces.all(piece => left_after(box, piece, parts) >= 0)
+}
+
 // Lower is likelier.
-fn rank(parts: [Part], trend: Trend, goal: Goal) -> (Bool, Int, Grams) {
-  was_counted = parts.any(part => trend.counted.has(part.piece))
-  (was_counted, parts.size, (goal.change - total_effect(parts)).abs())
+fn rank(parts: [Part], trend: Trend, goal: Goal) -> (Bool, Int, Int, Grams) {
+  was_counted = parts.any(part => not part.is_foreign() and trend.counted.has(part.piece))
+  guesses = parts.count(part => not part.has_evidence())
+  (was_counted, guesses, parts.size, (goal.change - total_effect(parts)).abs())
+}
+
+// "A die is missing" adds nothing to "a die may be in Azul".
+fn makes_redundant(better: [Part], parts: [Part]) -> Bool {
+  better.map(part => part.piece).sorted() == parts.map(part => part.piece).sorted()
+    and parts.all(part => not part.has_evidence() or better.has(part))
 }

@@ -1,6 +1,7 @@
 // These tests run the real main on a simulated machine.
 import server/scenarios {
-  CommandResult, check_all_or_nothing, check_concurrent, read_file, run_command, write_file,
+  CommandResult, check_all_or_nothing, check_concurrent, move_clock, read_file, run_command,
+  write_file,
 }
 
 const catan_csv = "piece,grams,full,minimum\ndie,4,2,2\nroad,1.5,60,56\nrobber,9,1,0\n"
@@ -130,6 +131,46 @@ test "a change that nothing fits is still reported, and the urgent box is first"
     expect output_of("tonight --top 1").ends_with("Count everything.\nFor another night: Catan\n")
   })
 }
+
+test "a piece that went home in the wrong box is traced from both ends" with scenarios {
+  with_cafe(() => {
+    run_all([
+      "weigh Catan 1196 -t 3",
+      "weigh Azul 904.2 -t 4",
+      "weigh Catan 1196",
+      "weigh Azul 904",
+    ])
+    expect_tonight("""
+      Open tonight:
+        Catan is 4 g light, and has been off since 2027-03-01. It may be unplayable.
+          - 1 × die in Azul (which gained 4 g at table 4 on 2027-03-01)
+          - 2 × road in Azul (which gained 4 g at table 4 on 2027-03-01)
+          - 3 × road in Azul (which gained 4 g at table 4 on 2027-03-01)
+        Azul is 4 g heavy, and has been off since 2027-03-01.
+          - 1 × die from Catan (which lost 4 g at table 3 on 2027-03-01)
+          - 2 × road from Catan (which lost 4 g at table 3 on 2027-03-01)
+          - 3 × road from Catan (which lost 4 g at table 3 on 2027-03-01)
+      """)
+
+    run_all(["count Catan die=1"])
+    expect output_of("tonight").contains("1 × die from Catan")
+    run_all(["count Catan die=2", "weigh Catan 1200", "weigh Azul 900"])
+    expect_tonight("No boxes to open.")
+  })
+}
+
+test "a night ends at 5 in the morning, local time" with scenarios {
+  (clock, is_same_night) = each((4h + 58m, true), (5h + 2m, false))
+  with_cafe(() => {
+    move_clock(24h - time_of_day())  // It's now midnight in UTC, and 22:00 at the café.
+    run_all(["TZ=CAF2 weigh Catan 1196 -t 3", "TZ=CAF2 weigh Catan 1196"])
+    move_clock(2h + clock)
+    run_all(["TZ=CAF2 weigh Azul 904 -t 3"])
+    expect output_of("tonight").contains("in Azul") == is_same_night
+  })
+}
+
+fn time_of_day() -> Duration { Clock.now() - time.date(Clock.now()).start_of_day() }
 
 test "a mistake changes nothing" with scenarios {
   with_cafe(() => {

@@ -1,13 +1,24 @@
 // An explanation of a change in weight is a list of parts, one for each piece that it involves.
+import time { Date }
+import ./game_box { Table }
 import ./weights { Grams, Tolerance, Weight }
+
+// Another box's trip to a table, and the weight that it gained or lost there.
+pub data Visit { box: Text, night: Date, table: Table, step: Grams }
 
 pub type Fate =
   | missing
   | back  // It's in the box again, after a count had found it gone.
+  | went_to(Visit)
+  | came_from(Visit)  // It's one of that box's pieces.
 
 pub data Part { piece: Text, grams: Weight, fate: Fate }
 
-pub fn Part.has_left(self) -> Bool { @fate is :missing }
+pub fn Part.has_left(self) -> Bool { @fate is :missing | :went_to(_) }
+
+pub fn Part.is_foreign(self) -> Bool { @fate is :came_from(_) }
+
+pub fn Part.has_evidence(self) -> Bool { @fate is :went_to(_) | :came_from(_) }
 
 // Returns what this part does to the box's weight.
 pub fn Part.effect(self) -> Grams {
@@ -22,8 +33,8 @@ pub fn total_effect(parts: [Part]) -> Grams {
 
 pub spec fn exact_effect(parts: [Part]) -> Int {
   parts.sum(part => match part.fate {
-    :missing => -part.grams.units
-    :back => part.grams.units
+    :missing | :went_to(_) => -part.grams.units
+    :back | :came_from(_) => part.grams.units
   })
 }
 

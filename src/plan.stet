@@ -4,6 +4,7 @@ import unicode
 import ./cafe { Cafe }
 import ./explain
 import ./game_box { GameBox }
+import ./leads { BoxShift, Shifts }
 import ./parts { Part, fits }
 import ./search { Goal }
 import ./trend { is_latest_change, trend_of }
@@ -24,18 +25,24 @@ pub fn plan_for(cafe: Cafe) -> Plan {
       and every parts in suspect.explanations { fits(parts, suspect.change, cafe.tolerance) }
   }
 
+  shifts = shifts_by_night(cafe)
   var suspects = List<Suspect>(), to_weigh_again = List<Text>()
   for _, box in cafe.boxes {
     trend = trend_of(box, cafe.tolerance)
     match trend.status {
       :settled => {}
       :weigh_again => to_weigh_again.push(box.name)
-      :lasting(change) => suspects.push(Suspect {
-        box,
-        change,
-        since: trend.unsettled[0].weighing.night,
-        explanations: explain.explanations(box, trend, Goal { change, tolerance: cafe.tolerance }),
-      })
+      :lasting(change) => {
+        strays = leads.strays(box, trend.shifts, shifts, cafe.tolerance)
+        goal = Goal { change, tolerance: cafe.tolerance }
+        explanations = explain.explanations(box, trend, strays, goal)
+        suspects.push(Suspect {
+          box,
+          change,
+          since: trend.unsettled[0].weighing.night,
+          explanations,
+        })
+      }
     }
   }
 
@@ -44,13 +51,23 @@ pub fn plan_for(cafe: Cafe) -> Plan {
   Plan { suspects, to_weigh_again }
 }
 
+fn shifts_by_night(cafe: Cafe) -> Shifts {
+  var shifts: Shifts = Map()
+  for _, box in cafe.boxes {
+    for shift in trend_of(box, cafe.tolerance).shifts {
+      shifts.get_or_insert(shift.night, []).push(BoxShift { box, shift })
+    }
+  }
+
+  shifts
+}
+
 // Says whether a game that's still on the shelf list might let its next table down.
 pub fn Suspect.may_be_unplayable(self) -> Bool {
   if not @box.is_playable() { return false }
   if @explanations.is_empty() { return @change < 0 }
 
-  @explanations.any(parts => @box.pieces.any(piece => {
-    gone = parts.count(part => part.has_left() and part.piece == piece.name)
-    @box.recorded(piece) - gone < piece.minimum
-  }))
+  @explanations.any(
+    parts => @box.pieces.any(piece => explain.left_after(@box, piece, parts) < piece.minimum)
+  )
 }

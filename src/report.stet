@@ -1,7 +1,7 @@
 // The words that the program prints.
 import ./cafe { Cafe }
 import ./game_box { GameBox, Weighing }
-import ./parts { Part }
+import ./parts { Part, Visit }
 import ./plan { Suspect, plan_for }
 import ./trend { trend_of }
 import ./weights { Grams, Tolerance, shown }
@@ -49,11 +49,18 @@ pub fn counted(box: GameBox, tolerance: Tolerance) -> Text {
 
 pub fn shelf(cafe: Cafe) -> Text { lines(cafe.shelf()) }
 
+fn evidence(visit: Visit) -> Text {
+  verb = if visit.step < 0 { "lost" } else { "gained" }
+  "which {verb} {shown(visit.step.abs())} at table {visit.table} on {visit.night}"
+}
+
 fn describe(part: Part, number: Int) -> Text {
   what = "{number} × {part.piece}"
   match part.fate {
     :missing => "{what} missing"
     :back => "{what} back in the box"
+    :went_to(visit) => "{what} in {visit.box} ({evidence(visit)})"
+    :came_from(visit) => "{what} from {visit.box} ({evidence(visit)})"
   }
 }
 

@@ -1,0 +1,95 @@
+import ./cafe { Tally }
+import ./fixtures { catan, night }
+import ./game_box { Table, Weighing }
+import ./pieces { Piece }
+import ./weights { Weight }
+
+// Catan weighs 1200 g, and the others 900 g.
+fn new_cafe() -> Cafe {
+  var cafe = Cafe.new()
+  cafe.set_tolerance(0.2)
+  cafe.add("Catan", catan().pieces, [], 1200, night(1))
+  for name in ["Azul", "Sagrada"] {
+    cafe.add(name, [Piece { name: "tile", grams: 3.3, full: 100, minimum: 90 }], [], 900, night(1))
+  }
+
+  cafe
+}
+
+// Weighs a box twice, so that any change is a lasting one.
+fn Cafe.returned(edit self, name: Str, day: Int, table: Table?, grams: Weight) {
+  @weigh(name, Weighing { night: night(day), table, grams })
+  @weigh(name, Weighing { night: night(day), table: none, grams })
+}
+
+fn brief(part: Part) -> Text {
+  match part.fate {
+    :missing => "-{part.piece}"
+    :back => "+{part.piece}"
+    :went_to(visit) => "{part.piece}>{visit.box}"
+    :came_from(visit) => "{part.piece}<{visit.box}"
+  }
+}
+
+fn hints(cafe: Cafe, name: Str) -> List<Text> {
+  plan = plan_for(cafe)
+  suspect = plan.suspects.first_where(each => each.box.name == name) else panic("it's a suspect")
+  suspect.explanations.map(parts => parts.map(brief).join(" "))
+}
+
+test "a gain only matches on the same night, at the same table or the next" {
+  table: Table? = each(none, 1, 2, 3, 4, 5)
+  day = each(1, 2, 3)
+  var cafe = new_cafe()
+  cafe.returned("Catan", 2, 3, 1196)
+  cafe.returned("Azul", day, table, 904)
+  if day == 2 and table is some(2..=4) {
+    expect hints(cafe, "Catan") == ["die>Azul"] and hints(cafe, "Azul") == ["die<Catan"]
+  } else {
+    expect hints(cafe, "Catan") == ["-die"] and hints(cafe, "Azul").is_empty()
+  }
+}
+
+test "a stray has to fit both boxes' changes" {
+  (grams, hint) =
+    each((Weight(904.2), "die>Azul"), (Weight(904.202), "-die"), (Weight(896), "-die"))
+  var cafe = new_cafe()
+  cafe.returned("Catan", 2, 3, 1196.2)
+  cafe.returned("Azul", 2, 3, grams)
+  expect hints(cafe, "Catan") == [hint]
+}
+
+test "nobody is sent to a box that has weighed right since" {
+  var cafe = new_cafe()
+  cafe.returned("Catan", 2, 3, 1196)
+  cafe.returned("Azul", 2, 3, 904)
+  cafe.returned("Azul", 3, 7, 900)
+  expect hints(cafe, "Catan") == ["-die"]
+}
+
+test "a stray is found on top of earlier losses in both boxes" {
+  var cafe = new_cafe()
+  cafe.returned("Catan", 2, 1, 1198.5)
+  cafe.returned("Azul", 2, 8, 896.7)
+  cafe.returned("Catan", 3, 3, 1189.5)
+  cafe.returned("Azul", 3, 4, 905.7)
+  expect hints(cafe, "Catan") == ["robber>Azul -road"]
+  expect hints(cafe, "Azul") == ["robber<Catan -tile"]
+}
+
+test "a box can hold strays from two games" {
+  var cafe = new_cafe()
+  cafe.returned("Catan", 2, 3, 1196)
+  cafe.returned("Azul", 2, 3, 904)
+  cafe.returned("Sagrada", 3, 5, 896.7)
+  cafe.returned("Azul", 3, 6, 907.3)
+  expect hints(cafe, "Azul") == ["die<Catan tile<Sagrada"]
+}
+
+test "a piece that's recorded as gone can't go missing again" {
+  var cafe = new_cafe()
+  cafe.count("Catan", [Tally { piece: "robber", count: 0 }], none, night(1))
+  cafe.returned("Catan", 2, 3, 1182)
+  cafe.returned("Azul", 2, 3, 909)
+  expect hints(cafe, "Catan").is_empty()
+}

@@ -2,7 +2,8 @@
 import json { Json }
 import time { Date }
 import unicode
-import ./game_box { Counts, GameBox, Weighing }
+import ./finds { Find }
+import ./game_box { Counts, GameBox, Table, Weighing }
 import ./pieces { Count, Piece }
 import ./refusal { Refusal }
 import ./weights { Tolerance, Weight }
@@ -11,6 +12,8 @@ import ./weights { Tolerance, Weight }
 pub type Cafe {
   pub readonly tolerance: Tolerance = 1,
   pub readonly boxes: Map<Text, GameBox> = Map(),
+  pub readonly finds: List<Find> = [],  // those that are still waiting for a home
+  finds_ever: Size = 0,
 }
   // Short of a hand count, every box keeps its recorded contents and the weight that it should
   // have, and a game that's too short to play stays that way.
@@ -101,6 +104,20 @@ pub fn Cafe.weigh(edit self, name: Str, weighing: Weighing) {
 }
 
 pub fn Cafe.set_tolerance(edit self, tolerance: Tolerance) { @tolerance = tolerance }
+
+// A find's number is never used again, since it may be written on a bag.
+pub fn Cafe.add_find(edit self, what: Str, grams: Weight, table: Table?, night: Date) -> Find {
+  find = Find { number: @finds_ever + 1, what: pieces.checked_name(what), grams, table, night }
+  @finds_ever += 1
+  @finds.push(find)
+  find
+}
+
+pub fn Cafe.clear_find(edit self, number: Int) -> Find {
+  at = @finds.find_where(find => find.number == number)
+    else fail Refusal { message: "there's no find {number} on the list" }
+  @finds.remove(at)
+}
 
 // Returns the names of the games that may go out to a table, in alphabetical order.
 pub fn Cafe.shelf(self) -> List<Text> {

@@ -49,7 +49,11 @@ pub fn GameBox.new(
 // A piece that has never been counted isn't recorded as being there.
 pub fn GameBox.recorded(self, piece: Piece) -> Count { @contents.get(piece.name) else 0 }
 
-pub fn GameBox.is_playable(self) -> Bool { @pieces.all(piece => @recorded(piece) >= piece.minimum) }
+fn GameBox.is_short_of(self, piece: Piece) -> Bool { @recorded(piece) < piece.minimum }
+
+pub fn GameBox.short_pieces(self) -> List<Piece> { @pieces.filter(piece => @is_short_of(piece)) }
+
+pub fn GameBox.is_playable(self) -> Bool { not @pieces.any(piece => @is_short_of(piece)) }
 
 pub fn GameBox.weigh(edit self, weighing: Weighing) { @history.push(:weighed(weighing)) }
 

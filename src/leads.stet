@@ -1,5 +1,6 @@
 // A lead is a set of parts with evidence of where they are.
 import time { Date }
+import ./finds { Find }
 import ./game_box { GameBox, Table }
 import ./parts { Fate, Part, Visit, fits }
 import ./search { Goal, Stock, best_sets }
@@ -12,6 +13,35 @@ pub data BoxShift { box: read GameBox, shift: Shift }
 pub type Shifts = Map<Date, List<BoxShift>>
 
 fn are_neighbors(a: Table, b: Table) -> Bool { (a - b).abs() <= 1 }
+
+// Returns the box's pieces that may be among the finds.
+pub fn dropped(
+  box: GameBox,
+  shifts: [Shift],
+  finds: [Find],
+  tolerance: Tolerance,
+) -> List<List<Part>> {
+  held = box.pieces.filter(piece => box.recorded(piece) > 0)
+  var leads = List<List<Part>>()
+  for find in finds {
+    if not shifts.any(shift => could_have_dropped(shift, find)) { continue }
+    for piece in find.matches(held, tolerance) {
+      leads.push([Part { piece: piece.name, grams: piece.grams, fate: :on_floor(find) }])
+    }
+  }
+
+  leads
+}
+
+// A piece can lie under a table for days. A table that wasn't noted could be any.
+fn could_have_dropped(shift: Shift, find: Find) -> Bool {
+  is_near = match (shift.table, find.table) {
+    (some(played), some(found)) => are_neighbors(played, found)
+    else => true
+  }
+
+  shift.is_unsettled and shift.step < 0 and shift.night <= find.night and is_near
+}
 
 // Returns the pieces that may have gone home in the wrong box, whether that's this one or another.
 pub fn strays(

@@ -24,6 +24,9 @@ type Command =
   | weigh(Weigh)              // record what a box weighs
   | tonight(Tonight)          // list the boxes to open, and what to look for
   | count(Count)              // record a hand count of some or all of a box's pieces
+  | found(Found)              // record something that was found on the floor
+  | finds                     // list the finds that are waiting for a home
+  | clear(find: Int)          // take a find off that list
   | shelf                     // list the games that are playable
   | scale(grams: Tolerance?)  // show or set the scale's tolerance
 
@@ -52,6 +55,12 @@ data Count {
   grams: Weight?,    // a fresh weight to go by, if you counted every piece
 }
 
+data Found {
+  what: Text,
+  grams: Weight,
+  table: Table?,  // the nearest table
+}
+
 type Tallies = List<Tally> where it.size > 0
 
 Options is cli.Cli { command as "COMMAND" }
@@ -61,6 +70,8 @@ Add is cli.Cli {
 }
 
 Weigh is cli.Cli { box as "BOX", grams as "GRAMS", table as "-t --table N" }
+
+Found is cli.Cli { what as "WHAT", grams as "GRAMS", table as "-t --table N" }
 
 Count is cli.Cli {
   box as "BOX", tallies as "PIECE=COUNT", grams as "--grams GRAMS"
@@ -94,6 +105,13 @@ fn run(options: Options) -> Text {
     :count(count) => records.change(path, :refuse, (edit cafe) => {
       cafe.count(count.box, count.tallies, count.grams, night)
       report.counted(cafe.box(count.box), cafe.tolerance)
+    })
+    :found(found) => records.change(path, :refuse, (edit cafe) => {
+      "{report.find_line(cafe.add_find(found.what, found.grams, found.table, night))}.\n"
+    })
+    :finds => report.finds(records.load(path))
+    :clear(number) => records.change(path, :refuse, (edit cafe) => {
+      "Find {number} ({cafe.clear_find(number).what}) is off the list.\n"
     })
     :shelf => report.shelf(records.load(path))
     :scale(none) => report.scale(records.load(path))

@@ -172,6 +172,25 @@ test "a night ends at 5 in the morning, local time" with scenarios {
 
 fn time_of_day() -> Duration { Clock.now() - time.date(Clock.now()).start_of_day() }
 
+test "a find is suggested until it's cleared, and restocks nothing by itself" with scenarios {
+  with_cafe(() => {
+    run_all(["weigh Catan 1196 -t 3", "weigh Catan 1196"])
+    expect output_of("found 'red die' 4.1 -t 2")
+      == "Find 1: red die, 4.1 g, found by table 2 on 2027-03-01.\n"
+    expect output_of("tonight")
+      .contains("unplayable.\n    - 1 × die dropped on the floor (find 1, red die)\n    - 2 × road")
+    run_all(["count Catan die=1"])
+    expect output_of("tonight")
+      .ends_with("needs 2\n    - find 1 (red die) weighs the same as its die\n")
+    expect output_of("clear 1") == "Find 1 (red die) is off the list.\n"
+    expect output_of("tonight").ends_with("needs 2\n")
+    expect output_of("shelf") == "Azul\n"
+    expect run_command("clear 1") == refused("there's no find 1 on the list")
+    run_all(["found card 2"])
+    expect output_of("finds") == "Find 2: card, 2 g, found on 2027-03-01\n"
+  })
+}
+
 test "a mistake changes nothing" with scenarios {
   with_cafe(() => {
     before = read_file("boxes.json")
@@ -213,6 +232,7 @@ table Concurrent | arguments: Str {
   count_dice     | "count Catan die=1"
   count_tiles    | "count Azul tile=90"
   weigh_box      | "weigh Catan 1196 -t 3"
+  add_find       | "found die 4"
   list_shelf     | "shelf"
 }
 

@@ -1,5 +1,6 @@
 // An explanation of a change in weight is a list of parts, one for each piece that it involves.
 import time { Date }
+import ./finds { Find }
 import ./game_box { Table }
 import ./weights { Grams, Tolerance, Weight }
 
@@ -9,16 +10,17 @@ pub data Visit { box: Text, night: Date, table: Table, step: Grams }
 pub type Fate =
   | missing
   | back  // It's in the box again, after a count had found it gone.
+  | on_floor(Find)
   | went_to(Visit)
   | came_from(Visit)  // It's one of that box's pieces.
 
 pub data Part { piece: Text, grams: Weight, fate: Fate }
 
-pub fn Part.has_left(self) -> Bool { @fate is :missing | :went_to(_) }
+pub fn Part.has_left(self) -> Bool { @fate is :missing | :on_floor(_) | :went_to(_) }
 
 pub fn Part.is_foreign(self) -> Bool { @fate is :came_from(_) }
 
-pub fn Part.has_evidence(self) -> Bool { @fate is :went_to(_) | :came_from(_) }
+pub fn Part.has_evidence(self) -> Bool { @fate is :on_floor(_) | :went_to(_) | :came_from(_) }
 
 // Returns what this part does to the box's weight.
 pub fn Part.effect(self) -> Grams {
@@ -33,7 +35,7 @@ pub fn total_effect(parts: [Part]) -> Grams {
 
 pub spec fn exact_effect(parts: [Part]) -> Int {
   parts.sum(part => match part.fate {
-    :missing | :went_to(_) => -part.grams.units
+    :missing | :on_floor(_) | :went_to(_) => -part.grams.units
     :back | :came_from(_) => part.grams.units
   })
 }

@@ -34,8 +34,9 @@ pub fn plan_for(cafe: Cafe) -> Plan {
       :weigh_again => to_weigh_again.push(box.name)
       :lasting(change) => {
         strays = leads.strays(box, trend.shifts, shifts, cafe.tolerance)
+        dropped = leads.dropped(box, trend.shifts, cafe.finds, cafe.tolerance)
         goal = Goal { change, tolerance: cafe.tolerance }
-        explanations = explain.explanations(box, trend, strays, goal)
+        explanations = explain.explanations(box, trend, strays + dropped, goal)
         suspects.push(Suspect {
           box,
           change,

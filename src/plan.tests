@@ -26,6 +26,7 @@ fn brief(part: Part) -> Text {
   match part.fate {
     :missing => "-{part.piece}"
     :back => "+{part.piece}"
+    :on_floor(find) => "{part.piece}#{find.number}"
     :went_to(visit) => "{part.piece}>{visit.box}"
     :came_from(visit) => "{part.piece}<{visit.box}"
   }
@@ -92,4 +93,23 @@ test "a piece that's recorded as gone can't go missing again" {
   cafe.returned("Catan", 2, 3, 1182)
   cafe.returned("Azul", 2, 3, 909)
   expect hints(cafe, "Catan").is_empty()
+}
+
+test "a find only counts if it was near the table, and turned up after the loss" {
+  table: Table? = each(none, 1, 2, 3, 4, 5)
+  day = each(1, 2, 20)
+  var cafe = new_cafe()
+  cafe.returned("Catan", 2, 3, 1196)
+  _ = cafe.add_find("cube", 4.1, table, night(day))
+  is_lead = day >= 2 and table is none | some(2..=4)
+  expect hints(cafe, "Catan") == [if is_lead { "die#1" } else { "-die" }]
+}
+
+test "a find is one piece, and may be just part of the loss" {
+  var cafe = new_cafe()
+  cafe.returned("Catan", 2, 3, 1192)
+  _ = cafe.add_find("die", 4, 3, night(2))
+  expect hints(cafe, "Catan") == ["die#1 -die"]
+  _ = cafe.add_find("die", 4, 3, night(2))
+  expect hints(cafe, "Catan")[0] == "die#1 die#2"
 }

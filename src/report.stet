@@ -1,5 +1,6 @@
 // The words that the program prints.
 import ./cafe { Cafe }
+import ./finds { Find }
 import ./game_box { GameBox, Weighing }
 import ./parts { Part, Visit }
 import ./plan { Suspect, plan_for }
@@ -10,8 +11,7 @@ fn lines(items: [Text]) -> Text { items.map(item => "{item}\n").join("") }
 
 // Says what an unplayable box is short of.
 fn shortage(box: GameBox) -> Text {
-  box.pieces
-    .filter(piece => box.recorded(piece) < piece.minimum)
+  box.short_pieces()
     .map(piece => "{box.recorded(piece)} × {piece.name}, needs {piece.minimum}")
     .join("; ")
 }
@@ -49,6 +49,24 @@ pub fn counted(box: GameBox, tolerance: Tolerance) -> Text {
 
 pub fn shelf(cafe: Cafe) -> Text { lines(cafe.shelf()) }
 
+pub fn find_line(find: Find) -> Text {
+  place: Text = if find.table is some(table) { " by table {table}" } else { "" }
+  "Find {find.number}: {find.what}, {shown(find.grams)}, found{place} on {find.night}"
+}
+
+pub fn finds(cafe: Cafe) -> Text { lines(cafe.finds.map(find => find_line(find))) }
+
+fn restock_lines(box: GameBox, cafe: Cafe) -> List<Text> {
+  short = box.short_pieces()
+  var output: List<Text> = ["  {box.name}: {shortage(box)}"]
+  for find in cafe.finds {
+    piece = find.matches(short, cafe.tolerance).first() else continue
+    output.push("    - find {find.number} ({find.what}) weighs the same as its {piece.name}")
+  }
+
+  output
+}
+
 fn evidence(visit: Visit) -> Text {
   verb = if visit.step < 0 { "lost" } else { "gained" }
   "which {verb} {shown(visit.step.abs())} at table {visit.table} on {visit.night}"
@@ -59,6 +77,7 @@ fn describe(part: Part, number: Int) -> Text {
   match part.fate {
     :missing => "{what} missing"
     :back => "{what} back in the box"
+    :on_floor(find) => "{what} dropped on the floor (find {find.number}, {find.what})"
     :went_to(visit) => "{what} in {visit.box} ({evidence(visit)})"
     :came_from(visit) => "{what} from {visit.box} ({evidence(visit)})"
   }
@@ -97,7 +116,7 @@ pub fn tonight(cafe: Cafe, max_boxes: Size) -> Text {
 
   var to_restock = List<Text>()
   for _, box in cafe.boxes {
-    if not box.is_playable() { to_restock.push("  {box.name}: {shortage(box)}") }
+    if not box.is_playable() { to_restock.append(restock_lines(box, cafe)) }
   }
 
   if not to_restock.is_empty() { output += ["Off the shelf until restocked:"] + to_restock }

@@ -28,6 +28,7 @@ type Command =
   | finds                     // list the finds that are waiting for a home
   | clear(find: Int)          // take a find off that list
   | shelf                     // list the games that are playable
+  | show(box: Text)           // print a box's contents and history
   | scale(grams: Tolerance?)  // show or set the scale's tolerance
 
 data Add {
@@ -114,6 +115,10 @@ fn run(options: Options) -> Text {
       "Find {number} ({cafe.clear_find(number).what}) is off the list.\n"
     })
     :shelf => report.shelf(records.load(path))
+    :show(box) => {
+      cafe = records.load(path)
+      report.history(cafe.box(box), cafe.tolerance)
+    }
     :scale(none) => report.scale(records.load(path))
     :scale(some(tolerance)) => records.change(path, :start, (edit cafe) => {
       cafe.set_tolerance(tolerance)

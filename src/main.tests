@@ -191,6 +191,29 @@ test "a find is suggested until it's cleared, and restocks nothing by itself" wi
   })
 }
 
+test "a box's history is remembered" with scenarios {
+  with_cafe(() => {
+    run_all(["weigh Catan 1199.5 -t 2"])
+    move_clock(24h)
+    run_all(["weigh Catan 1197 -t 3", "count Catan road=58", "weigh Catan 1197"])
+    expect output_of("show catan") == """
+      Catan should weigh 1197 g, and is on the shelf.
+
+      piece    each  recorded  full  minimum
+      die       4 g         2     2        2
+      road    1.5 g        58    60       56
+      robber    9 g         1     1        0
+
+      2027-03-01  counted die=2, road=60, robber=1; weighed 1200 g
+      2027-03-01  weighed 1199.5 g after table 2
+      2027-03-02  weighed 1197 g after table 3 (3 g light)
+      2027-03-02  counted road=58; should weigh 1197 g
+      2027-03-02  weighed 1197 g
+
+      """
+  })
+}
+
 test "a mistake changes nothing" with scenarios {
   with_cafe(() => {
     before = read_file("boxes.json")
@@ -244,5 +267,5 @@ test "two commands at once act as if one ran after the other" (
 }
 
 test "whatever fails, a count is saved whole or not at all" with scenarios {
-  with_cafe(() => check_all_or_nothing("count Catan die=1", reads: ["shelf"]))
+  with_cafe(() => check_all_or_nothing("count Catan die=1", reads: ["show Catan"]))
 }

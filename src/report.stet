@@ -1,7 +1,8 @@
 // The words that the program prints.
+import unicode
 import ./cafe { Cafe }
 import ./finds { Find }
-import ./game_box { GameBox, Weighing }
+import ./game_box { GameBox, HandCount, Weighing }
 import ./parts { Part, Visit }
 import ./plan { Suspect, plan_for }
 import ./trend { trend_of }
@@ -38,6 +39,49 @@ pub fn weighed(box: GameBox, weighing: Weighing, tolerance: Tolerance) -> Text {
 
   warning: Text = if box.is_playable() { "" } else { " Keep it off the shelf ({shortage(box)})." }
   "{box.name} {verdict}.{next_step(box, tolerance)}{warning}\n"
+}
+
+fn piece_table(box: GameBox) -> Text {
+  var rows: List<List<Text>> = [["piece", "each", "recorded", "full", "minimum"]]
+  for piece in box.pieces {
+    rows.push([
+      piece.name,
+      shown(piece.grams),
+      "{box.recorded(piece)}",
+      "{piece.full}",
+      "{piece.minimum}",
+    ])
+  }
+
+  unicode.format_table(rows, [:left, :right, :right, :right, :right])
+}
+
+fn count_line(count: HandCount) -> Text {
+  tallies = count.counts.map((piece, number) => "{piece}={number}").join(", ")
+  verb = if count.is_fresh_weight { "weighed" } else { "should weigh" }
+  "{count.night}  counted {tallies}; {verb} {shown(count.expected)}"
+}
+
+fn weighing_line(weighing: Weighing, expected: Grams, tolerance: Tolerance) -> Text {
+  place: Text = if weighing.table is some(table) { " after table {table}" } else { "" }
+  change = weighing.grams - expected
+  verdict: Text = if change.abs() <= tolerance { "" } else { " ({light_or_heavy(change)})" }
+  "{weighing.night}  weighed {shown(weighing.grams)}{place}{verdict}"
+}
+
+pub fn history(box: GameBox, tolerance: Tolerance) -> Text {
+  var events = List<Text>(), expected = box.expected
+  for event in box.history {
+    match event {
+      :counted(count) => {
+        expected = count.expected
+        events.push(count_line(count))
+      }
+      :weighed(weighing) => events.push(weighing_line(weighing, expected, tolerance))
+    }
+  }
+
+  "{counted(box, tolerance)}\n{piece_table(box)}\n{lines(events)}"
 }
 
 pub fn scale(cafe: Cafe) -> Text { "The scale's tolerance is {shown(cafe.tolerance)}.\n" }

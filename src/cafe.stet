@@ -15,9 +15,9 @@ pub type Cafe {
   pub readonly finds: List<Find> = [],  // those that are still waiting for a home
   finds_ever: Size = 0,
 }
-  // Short of a hand count, every box keeps its recorded contents and the weight that it should
-  // have, and a game that's too short to play stays that way.
-  claim every method except [count] {
+  // Until it's counted or removed, every box keeps its recorded contents and the weight that it
+  // should have, and a game that's too short to play stays that way.
+  claim every method except [count, remove] {
     every key, was in old @boxes { @boxes.get(key) is some(now) and keeps_record(was, now) }
   }
 
@@ -101,6 +101,21 @@ pub fn Cafe.count(edit self, name: Str, tallies: [Tally], grams: Weight?, night:
 pub fn Cafe.weigh(edit self, name: Str, weighing: Weighing) {
   edit box = @boxes.get(unicode.name_key(name)) else fail no_such_box(name)
   box.weigh(weighing)
+}
+
+pub fn Cafe.revise(edit self, name: Str, list: [Piece]) {
+  edit box = @boxes.get(unicode.name_key(name)) else fail no_such_box(name)
+  box.revise(list)
+}
+
+pub fn Cafe.remove(edit self, name: Str) {
+  claim every key, box in old @boxes {
+    key == unicode.name_key(name) or (@boxes.get(key) is some(kept) and identical(kept, box))
+  }
+
+  removed = unicode.name_key(name)
+  if not @boxes.has(removed) { fail no_such_box(name) }
+  @boxes.retain((key, _) => key != removed)
 }
 
 pub fn Cafe.set_tolerance(edit self, tolerance: Tolerance) { @tolerance = tolerance }

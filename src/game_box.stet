@@ -57,6 +57,23 @@ pub fn GameBox.is_playable(self) -> Bool { not @pieces.any(piece => @is_short_of
 
 pub fn GameBox.weigh(edit self, weighing: Weighing) { @history.push(:weighed(weighing)) }
 
+// Replaces the piece list, to correct a weight or a minimum or to add an expansion's pieces.
+pub fn GameBox.revise(edit self, list: [Piece]) {
+  claim if not (old self).is_playable() { not @is_playable() }
+
+  for piece in @pieces {
+    if @recorded(piece) > 0 and not list.any(kept => kept.name == piece.name) {
+      fail Refusal { message: "the list leaves out {piece.name}, which is recorded as in the box" }
+    }
+  }
+
+  if not @is_playable() and not list.any(piece => @is_short_of(piece)) {
+    fail Refusal { message: "that would put {@name} back on the shelf without restocking it" }
+  }
+
+  @pieces = list
+}
+
 spec fn exact_milligrams(pieces: [Piece], counts: Counts) -> Int {
   pieces.sum(piece => piece.grams.units * (counts.get(piece.name) else 0))
 }

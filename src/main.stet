@@ -20,16 +20,18 @@ data Options {
 }
 
 type Command =
-  | add(Add)                  // add a box, with its first hand count
-  | weigh(Weigh)              // record what a box weighs
-  | tonight(Tonight)          // list the boxes to open, and what to look for
-  | count(Count)              // record a hand count of some or all of a box's pieces
-  | found(Found)              // record something that was found on the floor
-  | finds                     // list the finds that are waiting for a home
-  | clear(find: Int)          // take a find off that list
-  | shelf                     // list the games that are playable
-  | show(box: Text)           // print a box's contents and history
-  | scale(grams: Tolerance?)  // show or set the scale's tolerance
+  | add(Add)                           // add a box, with its first hand count
+  | weigh(Weigh)                       // record what a box weighs
+  | tonight(Tonight)                   // list the boxes to open, and what to look for
+  | count(Count)                       // record a hand count of some or all of a box's pieces
+  | found(Found)                       // record something that was found on the floor
+  | finds                              // list the finds that are waiting for a home
+  | clear(find: Int)                   // take a find off that list
+  | shelf                              // list the games that are playable
+  | show(box: Text)                    // print a box's contents and history
+  | revise(box: Text, list: cli.File)  // replace a box's piece list
+  | remove(box: Text)                  // forget a box and its history
+  | scale(grams: Tolerance?)           // show or set the scale's tolerance
 
 data Add {
   box: Text,
@@ -119,6 +121,18 @@ fn run(options: Options) -> Text {
       cafe = records.load(path)
       report.history(cafe.box(box), cafe.tolerance)
     }
+    :revise(box, file) => {
+      list = pieces.parse_list(io.read_text(file.path()))
+      records.change(path, :refuse, (edit cafe) => {
+        cafe.revise(box, list)
+        report.counted(cafe.box(box), cafe.tolerance)
+      })
+    }
+    :remove(box) => records.change(path, :refuse, (edit cafe) => {
+      message = "{cafe.box(box).name} is removed.\n"
+      cafe.remove(box)
+      message
+    })
     :scale(none) => report.scale(records.load(path))
     :scale(some(tolerance)) => records.change(path, :start, (edit cafe) => {
       cafe.set_tolerance(tolerance)

@@ -214,6 +214,36 @@ test "a box's history is remembered" with scenarios {
   })
 }
 
+test "a revised piece list doesn't change the record" with scenarios {
+  with_cafe(() => {
+    write_file("new.csv", catan_csv.replace("die,4,", "die,6,") + "ship,2,15,10\n")
+    expect output_of("revise Catan new.csv")
+      == "Catan should weigh 1200 g, and is off the shelf (0 × ship, needs 10).\n"
+    expect output_of("count Catan ship=15 die=3")
+      == "Catan should weigh 1236 g, and is on the shelf.\n"
+    expect run_command("revise Catan catan.csv")
+      == refused("the list leaves out ship, which is recorded as in the box")
+  })
+}
+
+test "lowering a minimum is no way back onto the shelf" with scenarios {
+  with_cafe(() => {
+    run_all(["count Catan die=1"])
+    write_file("new.csv", catan_csv.replace("die,4,2,2", "die,4,2,1"))
+    expect run_command("revise Catan new.csv")
+      == refused("that would put Catan back on the shelf without restocking it")
+    expect output_of("shelf") == "Azul\n"
+  })
+}
+
+test "a box can be removed" with scenarios {
+  with_cafe(() => {
+    expect output_of("remove catan") == "Catan is removed.\n"
+    expect output_of("shelf") == "Azul\n"
+    expect run_command("remove catan") == refused("there's no box called catan")
+  })
+}
+
 test "a mistake changes nothing" with scenarios {
   with_cafe(() => {
     before = read_file("boxes.json")

@@ -1,0 +1,54 @@
+#!/usr/bin/env python3
+# Runs the built program on a very large café: 1,000 boxes of 60 kinds of piece, with 200 weighings
+# a night for three years, 200 finds, and a quarter of the boxes left losing or gaining weight.
+import datetime, json, os, random, subprocess, time
+
+random.seed(1)
+start = datetime.date(2024, 1, 1)
+nights = [str(start + datetime.timedelta(days)) for days in range(1095)]
+boxes, grams = {}, {}
+for number in range(1000):
+    name = f"game {number}"
+    pieces = [
+        {"name": f"piece {kind}", "grams": random.randint(5, 150) / 10, "full": 4, "minimum": 2}
+        for kind in range(60)
+    ]
+    counts = {piece["name"]: 4 for piece in pieces}
+    first = {"night": nights[0], "counts": counts, "expected": 5000, "is_fresh_weight": True}
+    boxes[name] = {
+        "name": name, "pieces": pieces, "contents": counts, "expected": 5000,
+        "history": [{"counted": first}],
+    }
+    grams[name] = 5000
+
+names = list(boxes)
+drifting = set(names[:250])
+for night in nights:
+    for name in random.sample(names, 200):
+        if name in drifting and random.random() < 0.1:
+            grams[name] += random.randint(-12, 8)
+        weighing = {"night": night, "table": random.randint(1, 30), "grams": grams[name]}
+        boxes[name]["history"].append({"weighed": weighing})
+
+finds = [
+    {"number": number, "what": "cube", "grams": random.randint(5, 150) / 10, "night": nights[-1]}
+    for number in range(1, 201)
+]
+with open("boxes.json", "w") as file:
+    json.dump({"tolerance": 1, "boxes": boxes, "finds": finds, "finds_ever": 200}, file)
+
+
+def run(*arguments):
+    began = time.monotonic()
+    output = subprocess.check_output([os.environ["PROGRAM"], *arguments], text=True, timeout=50)
+    print(f"{arguments[0]}: {time.monotonic() - began:.2f} s")
+    return output
+
+
+assert run("weigh", "game 999", "5000") == "game 999 weighs right.\n"
+assert "off the shelf" in run("count", "game 999", "piece 0=1")
+assert len(run("shelf").splitlines()) == 999
+assert "piece 0=1" in run("show", "game 999")
+assert run("found", "cube", "2").startswith("Find 201")
+tonight = run("tonight")
+assert tonight.count("has been off since") == 5 and "For another night" in tonight, tonight

@@ -180,8 +180,7 @@ test "a find is suggested until it's cleared, and restocks nothing by itself" wi
     expect output_of("tonight")
       .contains("unplayable.\n    - 1 × die dropped on the floor (find 1, red die)\n    - 2 × road")
     run_all(["count Catan die=1"])
-    expect output_of("tonight")
-      .ends_with("needs 2\n    - find 1 (red die) weighs the same as its die\n")
+    expect output_of("tonight").ends_with("needs 2\n    - for its die, try find 1 (red die)\n")
     expect output_of("clear 1") == "Find 1 (red die) is off the list.\n"
     expect output_of("tonight").ends_with("needs 2\n")
     expect output_of("shelf") == "Azul\n"

@@ -103,9 +103,13 @@ pub fn finds(cafe: Cafe) -> Text { lines(cafe.finds.map(find => find_line(find))
 fn restock_lines(box: GameBox, cafe: Cafe) -> List<Text> {
   short = box.short_pieces()
   var output: List<Text> = ["  {box.name}: {shortage(box)}"]
-  for find in cafe.finds {
-    piece = find.matches(short, cafe.tolerance).first() else continue
-    output.push("    - find {find.number} ({find.what}) weighs the same as its {piece.name}")
+  for piece in short {
+    alike = cafe.finds
+      .filter(find => find.matches(short, cafe.tolerance).has(piece))
+      .map(find => "{find.number} ({find.what})")
+    if not alike.is_empty() {
+      output.push("    - for its {piece.name}, try find {alike.join(", ")}")
+    }
   }
 
   output

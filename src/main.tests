@@ -159,6 +159,16 @@ test "a piece that went home in the wrong box is traced from both ends" with sce
   })
 }
 
+test "pieces that went the same way are listed together" with scenarios {
+  with_cafe(() => {
+    run_all(["scale 0.1", "weigh Catan 1194.5 -t 3", "weigh Azul 905.5 -t 3"])
+    run_all(["weigh Catan 1185.5 -t 9"])
+    expect output_of("tonight").contains(
+      "- 1 × die + 1 × road in Azul (which gained 5.5 g at table 3 on 2027-03-01), and 1 × robber missing\n"
+    )
+  })
+}
+
 test "a night ends at 5 in the morning, local time" with scenarios {
   (clock, is_same_night) = each((4h + 58m, true), (5h + 2m, false))
   with_cafe(() => {

@@ -3,7 +3,7 @@ import unicode
 import ./cafe { Cafe }
 import ./finds { Find }
 import ./game_box { GameBox, HandCount, Weighing }
-import ./parts { Part, Visit }
+import ./parts { Fate, Part, Visit }
 import ./plan { Suspect, plan_for }
 import ./trend { trend_of }
 import ./weights { Grams, Tolerance, shown }
@@ -120,24 +120,28 @@ fn evidence(visit: Visit) -> Text {
   "which {verb} {shown(visit.step.abs())} at table {visit.table} on {visit.night}"
 }
 
-fn describe(part: Part, number: Int) -> Text {
-  what = "{number} × {part.piece}"
-  match part.fate {
-    :missing => "{what} missing"
-    :back => "{what} back in the box"
-    :on_floor(find) => "{what} dropped on the floor (find {find.number}, {find.what})"
-    :went_to(visit) => "{what} in {visit.box} ({evidence(visit)})"
-    :came_from(visit) => "{what} from {visit.box} ({evidence(visit)})"
+fn describe(fate: Fate) -> Text {
+  match fate {
+    :missing => "missing"
+    :back => "back in the box"
+    :on_floor(find) => "dropped on the floor (find {find.number}, {find.what})"
+    :went_to(visit) => "in {visit.box} ({evidence(visit)})"
+    :came_from(visit) => "from {visit.box} ({evidence(visit)})"
   }
 }
 
-fn explanation(parts: [Part]) -> Text {
-  var phrases = List<Text>()
-  for part in parts {
-    phrases.push_unique(describe(part, parts.count(other => other == part)))
-  }
+fn piece_counts(parts: [Part]) -> Text {
+  var counts = Map<Text, Int>()
+  for part in parts { counts.increment(part.piece) }
+  counts.map((piece, number) => "{number} × {piece}").join(" + ")
+}
 
-  phrases.join(", and ")
+fn explanation(parts: [Part]) -> Text {
+  var fates = List<Fate>()
+  for part in parts { fates.push_unique(part.fate) }
+  fates
+    .map(fate => "{piece_counts(parts.filter(part => part.fate == fate))} {describe(fate)}")
+    .join(", and ")
 }
 
 fn suspect_lines(suspect: Suspect) -> List<Text> {

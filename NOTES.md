@@ -23,3 +23,31 @@ SPEC.md is silent on these. Each says what the program does until the owner deci
    same table or the next.
 6. Nothing that I was told is recorded gets lost, even if the power fails or a colleague is
    recording something at the same moment.
+
+## Other rules
+- A night runs until 5 in the morning, local time. Everything is dated when it's entered.
+- Each copy of a game is a box with its own name. Case doesn't matter in a name that's typed.
+- Weights have up to three decimal places. Weights and counts go up to 1,000,000.
+- A box that's off stays under "Weigh again" until its change lasts or it weighs right.
+- A count that accounts for the latest weighing settles the box. After any other partial count, a
+  box that was off needs one more weighing, and is opened again if that's off the same way.
+- A count may be above a full game's, as when two copies have been mixed.
+- A weighing with no table, later the same night, corrects the one that an off box came back with.
+- A box gets up to three explanations. Those with pieces that were counted since it went off come
+  last. Otherwise the order is fewest pieces with no evidence, fewest pieces, and closest weight.
+- An explanation with evidence has one stray set or find and up to two other pieces, or two stray
+  sets or finds. So it can have more than three pieces.
+- A stray is only traced if both weighings gave a table, and the whole of one trip's loss matches
+  the other's gain. Pieces of equal weight that were swapped can't be noticed.
+- A box that has weighed right since its gain is no longer searched for the stray.
+- A find is evidence if it weighs the same as a piece, within the tolerance, and turned up on or
+  after the night of the loss, at that table or the next. A table that wasn't given could be any.
+  If its description names some of the pieces that weigh the same, only those are suggested.
+- A cleared find is forgotten, but its number isn't used again.
+- Boxes that may have become unplayable are opened first, and then those with the largest change.
+  The rest are named "For another night". `tonight --top N` changes how many are opened.
+- A game that only weighs light stays on the shelf list until it's counted.
+- `revise` keeps a box's record, so a new kind of piece is recorded as 0 until it's counted. It
+  refuses a list that leaves out a recorded piece, or that would make a short game playable.
+- A new tolerance applies to past weighings too.
+- Only `add`, and `scale` with a number, create the records file.

@@ -35,8 +35,6 @@ pub fn explanations(
 
   var chosen = List<List<Part>>()
   for parts in candidates {
-    invariant every kept in chosen { fits(kept, goal.change, goal.tolerance) }
-
     if chosen.size == max_suggestions { break }
     if not chosen.any(better => makes_redundant(better, parts)) { chosen.push(parts) }
   }

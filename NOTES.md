@@ -48,6 +48,7 @@ SPEC.md is silent on these. Each says what the program does until the owner deci
   The rest are named "For another night". `tonight --top N` changes how many are opened.
 - A game that only weighs light stays on the shelf list until it's counted.
 - `revise` keeps a box's record, so a new kind of piece is recorded as 0 until it's counted. It
-  refuses a list that leaves out a recorded piece, or that would make a short game playable.
+  refuses a list that leaves out a recorded piece, or that would make a short game playable. A
+  piece that was counted short has to stay on the list, with a minimum above its count.
 - A new tolerance applies to past weighings too.
 - Only `add`, and `scale` with a number, create the records file.

@@ -3,7 +3,7 @@ import json { Json }
 import time { Date }
 import unicode
 import ./finds { Find }
-import ./game_box { Counts, GameBox, Table, Weighing }
+import ./game_box { Counts, GameBox, Table, Weighing, keeps_shortages }
 import ./pieces { Count, Piece }
 import ./refusal { Refusal }
 import ./weights { Tolerance, Weight }
@@ -19,6 +19,10 @@ pub type Cafe {
   // should have, and a game that's too short to play stays that way.
   claim every method except [count, remove] {
     every key, was in old @boxes { @boxes.get(key) is some(now) and keeps_record(was, now) }
+  }
+  // Each shortage lasts until that piece is restocked, whatever else is counted or revised.
+  claim every method except [remove] {
+    every key, was in old @boxes { @boxes.get(key) is some(now) and keeps_shortages(was, now) }
   }
 
 spec fn keeps_record(was: GameBox, now: GameBox) -> Bool {

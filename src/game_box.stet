@@ -29,6 +29,7 @@ pub type GameBox {
   claim every method except [count] {
     identical(@contents, old @contents) and @expected == old @expected
   }
+  claim every method { keeps_shortages(old self, self) }
 
 pub GameBox is Json
 
@@ -71,7 +72,32 @@ pub fn GameBox.revise(edit self, list: [Piece]) {
     fail Refusal { message: "that would put {@name} back on the shelf without restocking it" }
   }
 
+  // Each shortage has to stand by itself, since the others can be restocked later.
+  for piece in @pieces {
+    was_counted_short = @contents.has(piece.name) and @is_short_of(piece)
+    if was_counted_short and not list.any(kept => kept.name == piece.name and @is_short_of(kept)) {
+      fail Refusal {
+        message: "that would let {@name} back on the shelf without restocking its {piece.name}",
+      }
+    }
+  }
+
   @pieces = list
+}
+
+// The piece's latest count was below its minimum.
+pub spec fn is_counted_short(box: GameBox, name: Str) -> Bool {
+  box.contents.get(name) is some(count)
+    and any piece in box.pieces { piece.name == name and count < piece.minimum }
+}
+
+// A piece that was counted short is still short, unless it has been counted up to its minimum.
+pub spec fn keeps_shortages(was: GameBox, now: GameBox) -> Bool {
+  every piece in was.pieces {
+    if was.contents.get(piece.name) is some(count) and count < piece.minimum {
+      is_counted_short(now, piece.name) or (now.contents.get(piece.name) else 0) >= piece.minimum
+    }
+  }
 }
 
 spec fn exact_milligrams(pieces: [Piece], counts: Counts) -> Int {

@@ -245,6 +245,28 @@ test "lowering a minimum is no way back onto the shelf" with scenarios {
   })
 }
 
+test "another shortage is no cover for lowering a minimum or dropping a piece" with scenarios {
+  (dice, die_row) = each((1, "die,4,2,1\n"), (0, "die,4,2,0\n"), (0, ""), (0, "Die,4,2,2\n"))
+  with_cafe(() => {
+    run_all(["count Catan die={dice} road=50"])
+    write_file("new.csv", catan_csv.replace("die,4,2,2\n", die_row))
+    expect run_command("revise Catan new.csv")
+      == refused("that would let Catan back on the shelf without restocking its die")
+    run_all(["count Catan road=60"])
+    expect output_of("shelf") == "Azul\n"
+  })
+}
+
+test "a short game's list can still be corrected" with scenarios {
+  with_cafe(() => {
+    write_file("typo.csv", catan_csv.replace("60,56", "60,52") + "shp,2,15,10\n")
+    write_file("new.csv", catan_csv.replace("60,56", "60,52") + "ship,2,15,10\n")
+    run_all(["count Catan road=50", "revise Catan typo.csv", "revise Catan new.csv"])
+    run_all(["count Catan road=52 ship=15"])
+    expect output_of("shelf") == "Azul\nCatan\n"
+  })
+}
+
 test "a box can be removed" with scenarios {
   with_cafe(() => {
     expect output_of("remove catan") == "Catan is removed.\n"

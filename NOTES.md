@@ -39,6 +39,9 @@ SPEC.md is silent on these. Each says what the program does until the owner deci
   sets or finds. So it can have more than three pieces.
 - A stray is only traced if both weighings gave a table, and the whole of one trip's loss matches
   the other's gain. Pieces of equal weight that were swapped can't be noticed.
+- A trip's gain or loss is measured from the box's previous weighing, or from what it should weigh
+  if it has been restocked since. After a count that leaves a box off, or that finds it short of
+  its last weighing, no stray is traced to or from it until it has been weighed once more.
 - A box that has weighed right since its gain is no longer searched for the stray.
 - A find is evidence if it weighs the same as a piece, within the tolerance, and turned up on or
   after the night of the loss, at that table or the next. A table that wasn't given could be any.

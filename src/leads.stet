@@ -64,8 +64,10 @@ pub fn strays(
 fn strays_between(own: BoxShift, other: BoxShift, tolerance: Tolerance) -> List<List<Part>> {
   // What one box lost, the other gained, on the same night and at the same table or the next.
   claim every lead in result {
-    fits(lead, own.shift.step, tolerance)
-      and fits(lead, -other.shift.step, tolerance)
+    own.shift.measured is some(own_step)
+      and other.shift.measured is some(other_step)
+      and fits(lead, own_step, tolerance)
+      and fits(lead, -other_step, tolerance)
       and own.box.name != other.box.name
       and own.shift.night == other.shift.night
       and own.shift.table is some(here)
@@ -76,19 +78,15 @@ fn strays_between(own: BoxShift, other: BoxShift, tolerance: Tolerance) -> List<
   if own.box.name == other.box.name or own.shift.night != other.shift.night { return [] }
   (some(here), some(there)) = (own.shift.table, other.shift.table) else return []
   if not are_neighbors(here, there) { return [] }
-  goal = goal_for_both(own.shift.step, -other.shift.step, tolerance) else return []
+  (some(own_step), some(other_step)) = (own.shift.measured, other.shift.measured) else return []
+  goal = goal_for_both(own_step, -other_step, tolerance) else return []
 
   // A box that has weighed right since no longer holds the stray. But the box that lost it may
   // have been counted or restocked while the stray is still in the wrong box.
-  is_loser = own.shift.step < 0
+  is_loser = own_step < 0
   if is_loser and not other.shift.is_unsettled { return [] }
 
-  visit = Visit {
-    box: other.box.name,
-    night: other.shift.night,
-    table: there,
-    step: other.shift.step,
-  }
+  visit = Visit { box: other.box.name, night: other.shift.night, table: there, step: other_step }
 
   stock = if is_loser {
     stock_of(own.box, :went_to(visit))

@@ -1,7 +1,7 @@
 import ./cafe { Tally }
 import ./fixtures { catan, night }
 import ./game_box { Table, Weighing }
-import ./pieces { Piece }
+import ./pieces { Count, Piece }
 import ./weights { Weight }
 
 // Catan weighs 1200 g, and the others 900 g.
@@ -112,4 +112,71 @@ test "a find is one piece, and may be just part of the loss" {
   expect hints(cafe, "Catan") == ["die#1 -die"]
   _ = cafe.add_find("die", 4, 3, night(2))
   expect hints(cafe, "Catan")[0] == "die#1 die#2"
+}
+
+fn Cafe.count_one(edit self, name: Str, piece: Str, count: Count) {
+  @count(name, [Tally { piece, count }], none, night(2))
+}
+
+test "a gain from before a count isn't blamed on the next trip" {
+  var cafe = new_cafe()
+  cafe.returned("Azul", 2, 9, 904)
+  cafe.count_one("Azul", "tile", 100)
+  cafe.returned("Azul", 3, 4, 904)
+  cafe.returned("Catan", 3, 3, 1196)
+  expect hints(cafe, "Catan") == ["-die"] and hints(cafe, "Azul").is_empty()
+}
+
+test "a loss from before a count isn't blamed on the next trip" {
+  var cafe = new_cafe()
+  cafe.returned("Catan", 2, 9, 1196)
+  cafe.count_one("Catan", "robber", 1)
+  cafe.returned("Catan", 3, 3, 1196)
+  cafe.returned("Azul", 3, 4, 904)
+  expect hints(cafe, "Catan") == ["-die"] and hints(cafe, "Azul").is_empty()
+
+  // It's still light, so a find still counts.
+  _ = cafe.add_find("cube", 4, 3, night(3))
+  expect hints(cafe, "Catan") == ["die#1"]
+}
+
+test "a count that lowers a box's record isn't a gain" {
+  var cafe = new_cafe()
+  cafe.count_one("Catan", "die", 1)
+  cafe.count_one("Catan", "road", 58)
+  cafe.count_one("Catan", "die", 2)
+  cafe.returned("Catan", 3, 3, 1200.1)
+  cafe.returned("Azul", 3, 4, 896.8)
+  expect hints(cafe, "Azul") == ["-tile"]
+}
+
+test "a gain that was already there, within the tolerance, isn't part of a stray" {
+  var cafe = new_cafe()
+  cafe.set_tolerance(1)
+  cafe.returned("Azul", 2, 9, 901)
+  cafe.returned("Azul", 3, 4, 901.1)
+  cafe.returned("Catan", 3, 3, 1198.5)
+  expect hints(cafe, "Catan") == ["-road"]
+}
+
+test "strays are traced again once a counted box has been weighed" {
+  var cafe = new_cafe()
+  cafe.returned("Azul", 2, 9, 909)
+  cafe.count_one("Azul", "tile", 100)
+  cafe.returned("Azul", 2, none, 909)
+  cafe.returned("Azul", 3, 4, 913)
+  cafe.returned("Catan", 3, 3, 1196)
+  expect hints(cafe, "Catan") == ["die>Azul"]
+}
+
+test "strays are traced straight after a count that settles a box, or a restock" {
+  var cafe = new_cafe()
+  cafe.returned("Azul", 2, 9, 896.7)
+  cafe.count_one("Azul", "tile", 99)
+  if each(false, true) { cafe.returned("Catan", 2, 1, 1196) }
+  cafe.count_one("Catan", "die", 1)
+  cafe.count_one("Catan", "die", 2)
+  cafe.returned("Azul", 3, 4, 900.7)
+  cafe.returned("Catan", 3, 3, 1196)
+  expect hints(cafe, "Catan") == ["die>Azul"]
 }

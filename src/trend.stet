@@ -1,7 +1,7 @@
 // Reads a box's history, to tell a lasting change from one odd weighing.
 import time { Date }
 import ./game_box { GameBox, Table, Weighing }
-import ./weights { Grams, Tolerance }
+import ./weights { Grams, Tolerance, Weight }
 
 pub data Reading {
   weighing: Weighing,
@@ -12,7 +12,8 @@ pub data Reading {
 pub data Shift {
   night: Date,
   table: Table?,
-  step: Grams,
+  step: Grams,  // how much further it is from its record
+  measured: Grams?,  // from what it weighed going out, if that's known and the scale has moved
   is_unsettled: Bool = true,  // The box hasn't weighed right since.
 }
 
@@ -33,7 +34,7 @@ pub fn trend_of(box: GameBox, tolerance: Tolerance) -> Trend {
   claim if result.status is :lasting(change) { is_latest_change(box, change) }
 
   var unsettled = List<Reading>(), counted = Set<Text>(), trips = Trips { tolerance }
-  var expected = box.expected
+  var expected = box.expected, last_weight: Weight? = none
   for event in box.history {
     match event {
       :counted(count) => {
@@ -43,10 +44,17 @@ pub fn trend_of(box: GameBox, tolerance: Tolerance) -> Trend {
         is_accounted_for =
           unsettled.last() is some(latest) and (latest.weighing.grams - expected).abs() <= tolerance
         if count.is_fresh_weight or is_accounted_for { unsettled.clear() }
+        if count.is_fresh_weight { last_weight = expected }
+        trips.going_out = if unsettled.is_empty() {
+          weight_after_count(last_weight, expected, tolerance)
+        } else {
+          none
+        }
       }
       :weighed(weighing) => {
         reading = Reading { weighing, change: weighing.grams - expected }
         trips.add(reading)
+        last_weight = weighing.grams
         if reading.change.abs() <= tolerance { unsettled.clear() } else { unsettled.push(reading) }
       }
     }
@@ -76,32 +84,58 @@ fn status_of(box: GameBox, unsettled: [Reading]) -> Status {
   if (change < 0) == (earlier.change < 0) { :lasting(change) } else { :weigh_again }
 }
 
-// How far a box was from its record before and after it went to a table.
-data Trip { night: Date, table: Table?, before: Grams, after: Grams }
+// Returns what a settled box weighs once it has been counted. Extra pieces were put in by hand. But
+// if the count finds fewer than the scale has shown, something else may be making up their weight.
+fn weight_after_count(last_weight: Weight?, expected: Weight, tolerance: Tolerance) -> Weight? {
+  weighed = try last_weight
+  if weighed - expected > tolerance { return none }
+  if expected - weighed > tolerance { expected } else { weighed }
+}
+
+data Trip {
+  night: Date,
+  table: Table?,
+  before: Grams,  // how far the box was from its record
+  went_out: Weight?,
+  came_back: Reading,
+}
 
 // Turns a box's readings into shifts.
-data Trips { tolerance: Tolerance, current: Trip? = none, shifts: List<Shift> = [] }
+data Trips {
+  tolerance: Tolerance,
+  going_out: Weight? = none,  // what the box weighs before its next trip, if that's known
+  current: Trip? = none,
+  shifts: List<Shift> = [],
+}
 
 fn Trips.add(edit self, reading: Reading) {
-  Weighing { night, table, .. } = reading.weighing
+  Weighing { night, table, grams } = reading.weighing
+  went_out = replace(edit @going_out, grams)
 
   // Weighing a box again that night corrects the reading that it came back with.
   if edit @current is some(trip) and table is none and night == trip.night {
-    trip.after = reading.change
+    trip.came_back = reading
     return
   }
 
-  before = @current?.after else 0
+  before = @current?.came_back.change else 0
   @end_current()
-  @current = Trip { night, table, before, after: reading.change }
+  @current = Trip { night, table, before, went_out, came_back: reading }
 }
 
 fn Trips.end_current(edit self) {
   trip = @current.take() else return
-  step = trip.after - trip.before
-  if max(step, trip.after) < -@tolerance or min(step, trip.after) > @tolerance {
-    @shifts.push(Shift { night: trip.night, table: trip.table, step })
+  after = trip.came_back.change
+  step = after - trip.before
+  if max(step, after) < -@tolerance or min(step, after) > @tolerance {
+    measured = trip.measured(@tolerance)
+    @shifts.push(Shift { night: trip.night, table: trip.table, step, measured })
   }
+}
+
+fn Trip.measured(self, tolerance: Tolerance) -> Grams? {
+  step = @came_back.weighing.grams - try @went_out
+  if step.abs() > tolerance { step } else { none }
 }
 
 fn Trips.settle(edit self) {

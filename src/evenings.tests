@@ -2,6 +2,7 @@
 import ./cafe { Cafe, Tally }
 import ./fixtures { night }
 import ./game_box { Weighing }
+import ./parts { Part, Visit }
 import ./pieces { Piece }
 import ./plan { plan_for }
 import ./weights { Grams, Weight }
@@ -24,10 +25,15 @@ type Step =
   | lose(Game, Kind)
   | drop(Game, Kind, Seat)
   | misplace(Game, Kind, Seat, into: Game)
+  | gain(Game, Kind, Seat)  // a piece from a game that isn't weighed
+  | tidy(Game)              // Its strays are taken out.
   | restock(Game, Kind)
   | weigh(Game, Seat?)
   | count(Game, Kind)
   | next_night
+
+// What a box really weighed, each time that it was on the scale.
+data Sighting { day: Int, table: Seat?, grams: Int, follows_count: Bool = false }
 
 // What's really in a box, and what its staff know. Each starts with three of each kind.
 data Pile {
@@ -35,6 +41,7 @@ data Pile {
   strays: Int = 0,  // in grams
   counted: [Int; 3] = [3, 3, 3],
   changes: List<Int> = [],  // the weighings since its last count, less what that count implies
+  sightings: List<Sighting> = [Sighting { day: 1, table: none, grams: 536 }],
 }
 
 fn grams_of(counts: [Int; 3]) -> Int { 500 + Kind.all.sum(kind => kind.grams * counts[Int(kind)]) }
@@ -64,6 +71,7 @@ fn World.take_out(edit self, game: Game, kind: Kind) -> Bool {
 fn World.weigh(edit self, game: Game, table: Seat?) {
   edit pile = @piles[Int(game)]
   grams = grams_of(pile.held) + pile.strays
+  pile.sightings.push(Sighting { day: @day, table, grams, follows_count: pile.changes.is_empty() })
   pile.changes.push(grams - grams_of(pile.counted))
   @cafe.weigh(game.title, Weighing { night: night(@day), table, grams: Weight(grams) })
 }
@@ -80,6 +88,11 @@ fn World.play(edit self, step: Step) {
       @weigh(game, table)
       @weigh(into, table)
     }
+    :gain(game, kind, table) => {
+      @piles[Int(game)].strays += kind.grams
+      @weigh(game, table)
+    }
+    :tidy(game) => @piles[Int(game)].strays = 0
     :restock(game, kind) => @piles[Int(game)].held[Int(kind)] = 3
     :weigh(game, table) => @weigh(game, table)
     :count(game, kind) => {
@@ -90,6 +103,57 @@ fn World.play(edit self, step: Step) {
       @cafe.count(game.title, [Tally { piece: kind.name, count }], none, night(@day))
     }
     :next_night => @day = min(@day + 1, 31)
+  }
+}
+
+// Says whether the box came back from that table on that night, by that much lighter or heavier.
+fn Pile.made(self, visit: Visit) -> Bool {
+  for first in 1..@sightings.size {
+    back = @sightings[first]
+    if night(back.day) != visit.night or back.table != visit.table { continue }
+    for at, again in @sightings[first..] {
+      if at > 0 and (again.day != back.day or again.table is not none) { break }
+      moved = Grams(again.grams - @sightings[first - 1].grams)
+
+      // Pieces that were put in at a count add to what the scale shows.
+      if moved == visit.step or (back.follows_count and moved > visit.step) { return true }
+    }
+  }
+
+  false
+}
+
+fn World.check_visit(self, game: Game, visit: Visit, effect: Int) {
+  other = Game.all.first_where(each => each.title == visit.box) else panic("it's one of the three")
+  expect other != game and @piles[Int(other)].made(visit)
+  expect visit.step.abs() > 1 and (visit.step + Grams(effect)).abs() <= 1
+  expect @piles[Int(game)].sightings.any(
+    seen => night(seen.day) == visit.night
+      and seen.table is some(table)
+      and (table - visit.table).abs() <= 1
+  )
+}
+
+fn effect_of(parts: [Part]) -> Int {
+  parts.sum(part => {
+    kind = Kind.from_name(part.piece) else panic("it's one of the three")
+    if part.fate is :back | :came_from(_) { kind.grams } else { -kind.grams }
+  })
+}
+
+fn World.check_explanation(self, game: Game, parts: [Part], change: Int) {
+  expect (effect_of(parts) - change).abs() <= 1
+  for kind in Kind.all {
+    counted = @piles[Int(game)].counted[Int(kind)]
+    alike = parts.filter(part => part.piece == kind.name)
+    expect alike.count(part => part.fate is :missing | :on_floor(_) | :went_to(_)) <= counted
+    expect alike.count(part => part.fate is :back) <= 3 - counted
+  }
+
+  for part in parts {
+    if part.fate is :went_to(visit) | :came_from(visit) {
+      @check_visit(game, visit, effect_of(parts.filter(each => each.fate == part.fate)))
+    }
   }
 }
 
@@ -112,22 +176,40 @@ fn World.check(self) {
       expect (suspect is not none) == (max(earlier, latest) < -1 or min(earlier, latest) > 1)
     }
 
-    for parts in (suspect else continue).explanations {
-      var explained = 0
-      for part in parts {
-        kind = Kind.from_name(part.piece) else panic("it's one of the three")
-        explained += if part.fate is :back | :came_from(_) { kind.grams } else { -kind.grams }
-      }
-
-      expect (explained - latest).abs() <= 1
-    }
+    for parts in (suspect else continue).explanations { @check_explanation(game, parts, latest) }
   }
 }
 
-test "the advice agrees with what happened to the pieces" (steps: List<Step>) {
+fn play_all(steps: [Step]) {
   var world = World.new()
   for step in steps {
     world.play(step)
     world.check()
+  }
+}
+
+test "the advice agrees with what happened to the pieces" (steps: List<Step>) { play_all(steps) }
+
+// Random steps seldom line up a count with a matching loss, so this tries every short history.
+test "whatever a box has been through, it's only named for a gain on that trip" {
+  choices: List<Step> = [
+    :gain(:second, :die, 1),
+    :gain(:second, :cube, 1),
+    :lose(:second, :die),
+    :tidy(:second),
+    :restock(:second, :die),
+    :weigh(:second, none),
+    :count(:second, :die),
+    :count(:second, :pawn),
+  ]
+
+  endings: List<Step> = [:weigh(:second, 4), :gain(:second, :die, 4)]
+  for code in 0..choices.size.pow(4) {
+    past = [0, 1, 2, 3].map(place => choices[code / choices.size.pow(place) % choices.size])
+    for ending in endings {
+      play_all(
+        past + [:next_night, ending, :lose(:first, :die), :weigh(:first, 3), :weigh(:first, none)]
+      )
+    }
   }
 }

@@ -3,7 +3,7 @@ import json { Json }
 import time { Date }
 import unicode
 import ./finds { Find }
-import ./game_box { Counts, GameBox, Table, Weighing, keeps_shortages }
+import ./game_box { Counts, GameBox, Table, Weighing, exact_milligrams, keeps_shortages }
 import ./pieces { Count, Piece }
 import ./refusal { Refusal }
 import ./weights { Tolerance, Weight }
@@ -57,9 +57,33 @@ pub fn Cafe.box(self, name: Str) -> read GameBox {
   @boxes.get(unicode.name_key(name)) else fail no_such_box(name)
 }
 
+spec fn names(tally: Tally, piece: Str) -> Bool {
+  unicode.name_key(tally.piece) == unicode.name_key(piece)
+}
+
+// Each tally's piece has the count that was typed.
+spec fn has_tallies(counts: Counts, list: [Piece], tallies: [Tally]) -> Bool {
+  every tally in tallies {
+    any piece in list {
+      names(tally, piece.name) and counts.get(piece.name) == tally.count
+    }
+  }
+}
+
+spec fn is_tallied(piece: Str, tallies: [Tally]) -> Bool {
+  any tally in tallies { names(tally, piece) }
+}
+
 fn counts_of(tallies: [Tally], list: [Piece]) -> Counts {
+  claim if succeeds {
+    has_tallies(result, list, tallies) and every piece, _ in result { is_tallied(piece, tallies) }
+  }
+
   var counts: Counts = Map()
-  for tally in tallies {
+  for at, tally in tallies {
+    invariant has_tallies(counts, list, tallies[..at])
+    invariant every piece, _ in counts { is_tallied(piece, tallies) }
+
     piece = pieces.find_named(list, tally.piece) else {
       names = list.map(piece => piece.name).join(", ")
       fail Refusal { message: "there's no piece called {tally.piece}. This game has: {names}" }
@@ -83,6 +107,19 @@ pub fn Cafe.add(
   // A new box never takes the place of another, whose losses would then be forgotten.
   claim every key, box in old @boxes { @boxes.get(key) is some(kept) and identical(kept, box) }
 
+  // It starts with the weight and the counts that were typed, and a full count of everything else.
+  claim if succeeds {
+    any _, box in @boxes {
+      box.name == unicode.trim(typed_name)
+        and box.pieces == list
+        and box.expected == grams
+        and has_tallies(box.contents, list, exceptions)
+        and every piece in list {
+          is_tallied(piece.name, exceptions) or is_full(box, piece.name)
+        }
+    }
+  }
+
   name = pieces.checked_name(typed_name)
   key = unicode.name_key(name)
   if @boxes.has(key) {
@@ -92,7 +129,33 @@ pub fn Cafe.add(
   @boxes[key] = GameBox.new(name, list, counts_of(exceptions, list), grams, night)
 }
 
+spec fn is_full(box: GameBox, name: Str) -> Bool {
+  any piece in box.pieces { piece.name == name and box.contents.get(name) == piece.full }
+}
+
+// The box has the counts that were typed, and its other pieces are as they were. Unless every piece
+// was counted, what it should weigh moves by just the difference, so no other loss is written off.
+spec fn records_count(was: GameBox, now: GameBox, tallies: [Tally], grams: Weight?) -> Bool {
+  now.pieces == was.pieces
+    and has_tallies(now.contents, was.pieces, tallies)
+    and every piece: Text {
+      is_tallied(piece, tallies) or now.contents.get(piece) == was.contents.get(piece)
+    }
+    and if grams is some(fresh) {
+      now.expected == fresh and every piece in was.pieces { is_tallied(piece.name, tallies) }
+    } else {
+      now.expected.units - exact_milligrams(was.pieces, now.contents)
+        == was.expected.units - exact_milligrams(was.pieces, was.contents)
+    }
+}
+
 pub fn Cafe.count(edit self, name: Str, tallies: [Tally], grams: Weight?, night: Date) {
+  claim if succeeds {
+    (old @boxes).get(unicode.name_key(name)) is some(was)
+      and @boxes.get(unicode.name_key(name)) is some(now)
+      and records_count(was, now, tallies, grams)
+  }
+
   // A count of one box leaves the others alone.
   claim every key, box in old @boxes {
     key == unicode.name_key(name) or (@boxes.get(key) is some(kept) and identical(kept, box))

@@ -100,7 +100,7 @@ pub spec fn keeps_shortages(was: GameBox, now: GameBox) -> Bool {
   }
 }
 
-spec fn exact_milligrams(pieces: [Piece], counts: Counts) -> Int {
+pub spec fn exact_milligrams(pieces: [Piece], counts: Counts) -> Int {
   pieces.sum(piece => piece.grams.units * (counts.get(piece.name) else 0))
 }
 
@@ -127,8 +127,8 @@ pub fn GameBox.count(edit self, counts: Counts, grams: Weight?, night: Date) {
       == (old @expected).units - exact_milligrams(@pieces, old @contents)
   }
 
-  claim if succeeds and grams is not none {
-    every piece in @pieces { counts.has(piece.name) }
+  claim if succeeds and grams is some(fresh) {
+    @expected == fresh and every piece in @pieces { counts.has(piece.name) }
   }
 
   var contents = copy @contents

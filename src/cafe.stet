@@ -17,13 +17,21 @@ pub type Cafe {
 }
   // Until it's counted or removed, every box keeps its recorded contents and the weight that it
   // should have, and a game that's too short to play stays that way.
-  claim every method except [count, remove] {
-    every key, was in old @boxes { @boxes.get(key) is some(now) and keeps_record(was, now) }
-  }
+  claim every method except [count, remove] { keeps_records(old self, self) }
   // Each shortage lasts until that piece is restocked, whatever else is counted or revised.
   claim every method except [remove] {
     every key, was in old @boxes { @boxes.get(key) is some(now) and keeps_shortages(was, now) }
   }
+
+pub spec fn keeps_records(before: Cafe, after: Cafe) -> Bool {
+  every key, was in before.boxes { after.boxes.get(key) is some(now) and keeps_record(was, now) }
+}
+
+pub spec fn keeps_other_boxes(before: Cafe, after: Cafe, name: Str) -> Bool {
+  every key, box in before.boxes {
+    key == unicode.name_key(name) or (after.boxes.get(key) is some(kept) and identical(kept, box))
+  }
+}
 
 spec fn keeps_record(was: GameBox, now: GameBox) -> Bool {
   identical(now.contents, was.contents)
@@ -149,17 +157,24 @@ spec fn records_count(was: GameBox, now: GameBox, tallies: [Tally], grams: Weigh
     }
 }
 
+pub spec fn is_count(
+  before: Cafe,
+  after: Cafe,
+  name: Str,
+  tallies: [Tally],
+  grams: Weight?,
+) -> Bool {
+  before.boxes.get(unicode.name_key(name)) is some(was)
+    and after.boxes.get(unicode.name_key(name)) is some(now)
+    and records_count(was, now, tallies, grams)
+    and keeps_other_boxes(before, after, name)
+}
+
 pub fn Cafe.count(edit self, name: Str, tallies: [Tally], grams: Weight?, night: Date) {
-  claim if succeeds {
-    (old @boxes).get(unicode.name_key(name)) is some(was)
-      and @boxes.get(unicode.name_key(name)) is some(now)
-      and records_count(was, now, tallies, grams)
-  }
+  claim if succeeds { is_count(old self, self, name, tallies, grams) }
 
   // A count of one box leaves the others alone.
-  claim every key, box in old @boxes {
-    key == unicode.name_key(name) or (@boxes.get(key) is some(kept) and identical(kept, box))
-  }
+  claim keeps_other_boxes(old self, self, name)
 
   edit box = @boxes.get(unicode.name_key(name)) else fail no_such_box(name)
   box.count(counts_of(tallies, box.pieces), grams, night)
@@ -176,9 +191,7 @@ pub fn Cafe.revise(edit self, name: Str, list: [Piece]) {
 }
 
 pub fn Cafe.remove(edit self, name: Str) {
-  claim every key, box in old @boxes {
-    key == unicode.name_key(name) or (@boxes.get(key) is some(kept) and identical(kept, box))
-  }
+  claim keeps_other_boxes(old self, self, name)
 
   removed = unicode.name_key(name)
   if not @boxes.has(removed) { fail no_such_box(name) }

@@ -5,13 +5,16 @@ import settings
 import system
 import time { Date }
 import zone
-import ./cafe { Tally }
+import ./cafe { Cafe, Tally, is_count, keeps_other_boxes, keeps_records }
 import ./game_box { Table, Weighing }
 import ./pieces
 import ./records
 import ./refusal { Refusal }
 import ./report
 import ./weights { Tolerance, Weight }
+
+// The records are only written by `records.change`, which takes turns and saves all or nothing.
+claim never uses files except [files.read, records.change]
 
 // Notices missing pieces from the weights of returned board games. Weights are in grams.
 data Options {
@@ -87,8 +90,30 @@ fn current_night() -> Date {
   earlier.date
 }
 
+spec fn is_change(command: Command) -> Bool {
+  command is not :tonight(_) | :finds | :shelf | :show(_) | :scale(none)
+}
+
+spec fn allows(command: Command, was: Cafe, now: Cafe) -> Bool {
+  match command {
+    :count(count) => is_count(was, now, count.box, count.tallies, count.grams)
+    :remove(box) => keeps_other_boxes(was, now, box)
+    else => keeps_records(was, now)
+  }
+}
+
 // Returns what to print.
 fn run(options: Options) -> Text {
+  // Whatever is saved differs from what was read only as the command allows.
+  claim before records.encode(now) {
+    last records.open returned was and allows(options.command, was, now)
+  }
+
+  // A command that reports a change has saved it.
+  claim if succeeds and is_change(options.command) {
+    records.encode returned _ and io.update returned _
+  }
+
   path: Path = options.data?.path() else settings.path("BOXES_DATA") else "boxes.json"
   night = current_night()
   match options.command {

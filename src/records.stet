@@ -19,6 +19,14 @@ fn decode(path: Path, saved: [u8]) -> Cafe {
   }
 }
 
+fn open(path: Path, contents: [u8]?, if_missing: IfMissing) -> Cafe {
+  if contents is some(saved) { return decode(path, saved) }
+  if if_missing is :refuse { fail no_records(path) }
+  Cafe.new()
+}
+
+fn encode(cafe: Cafe) -> List<u8> { json.encode(cafe).into_bytes() }
+
 pub fn load(path: Path) -> Cafe {
   saved = io.read(path) catch io.Error { reason: :missing, .. } { fail no_records(path) }
   decode(path, saved)
@@ -31,12 +39,14 @@ pub fn change(
   if_missing: IfMissing,
   apply: readonly fn(edit Cafe) -> Text fails Refusal,
 ) -> Text {
+  claim never uses files except [io.update]
+  claim if succeeds { io.update returned _ }
+
   var message = ""
   io.update(path, contents => {
-    if contents is none and if_missing is :refuse { fail no_records(path) }
-    var changed = if contents is some(saved) { decode(path, saved) } else { Cafe.new() }
+    var changed = open(path, contents, if_missing)
     message = apply(edit changed)
-    json.encode(changed).into_bytes()
+    encode(changed)
   })
 
   message

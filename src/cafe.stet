@@ -3,7 +3,7 @@ import json { Json }
 import time { Date }
 import unicode
 import ./finds { Find }
-import ./game_box { Counts, GameBox, Table, Weighing, exact_milligrams, keeps_shortages }
+import ./game_box { Counts, Event, GameBox, Table, Weighing, exact_milligrams, keeps_shortages }
 import ./pieces { Count, Piece }
 import ./refusal { Refusal }
 import ./weights { Tolerance, Weight }
@@ -19,12 +19,21 @@ pub type Cafe {
   // should have, and a game that's too short to play stays that way.
   claim every method except [count, remove] { keeps_records(old self, self) }
   // Each shortage lasts until that piece is restocked, whatever else is counted or revised.
-  claim every method except [remove] {
-    every key, was in old @boxes { @boxes.get(key) is some(now) and keeps_shortages(was, now) }
-  }
+  // And a box's history only grows.
+  claim every method except [remove] { keeps_the_past(old self, self) }
+  claim every method except [clear_find] { (old @finds).is_prefix_of(@finds) }
 
 pub spec fn keeps_records(before: Cafe, after: Cafe) -> Bool {
   every key, was in before.boxes { after.boxes.get(key) is some(now) and keeps_record(was, now) }
+}
+
+pub spec fn keeps_the_past(before: Cafe, after: Cafe) -> Bool {
+  every key, was in before.boxes {
+    after.boxes.get(key) is some(now)
+      and keeps_shortages(was, now)
+      and was.history.size <= now.history.size
+      and identical(now.history[..was.history.size], was.history)
+  }
 }
 
 pub spec fn keeps_other_boxes(before: Cafe, after: Cafe, name: Str) -> Bool {
@@ -180,7 +189,16 @@ pub fn Cafe.count(edit self, name: Str, tallies: [Tally], grams: Weight?, night:
   box.count(counts_of(tallies, box.pieces), grams, night)
 }
 
+pub spec fn latest_event(cafe: Cafe, name: Str) -> Event? {
+  cafe.boxes.get(unicode.name_key(name))?.history.last()
+}
+
 pub fn Cafe.weigh(edit self, name: Str, weighing: Weighing) {
+  claim succeeds == (old @boxes).has(unicode.name_key(name))
+  claim if succeeds {
+    latest_event(self, name) is some(:weighed(latest)) and latest == weighing
+  }
+
   edit box = @boxes.get(unicode.name_key(name)) else fail no_such_box(name)
   box.weigh(weighing)
 }

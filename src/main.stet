@@ -5,7 +5,9 @@ import settings
 import system
 import time { Date }
 import zone
-import ./cafe { Cafe, Tally, is_count, keeps_other_boxes, keeps_records }
+import ./cafe {
+  Cafe, Tally, is_count, keeps_other_boxes, keeps_records, keeps_the_past, latest_event,
+}
 import ./game_box { Table, Weighing }
 import ./pieces
 import ./records
@@ -102,11 +104,31 @@ spec fn allows(command: Command, was: Cafe, now: Cafe) -> Bool {
   }
 }
 
+// Only `remove` and `clear` forget anything, and then just the box or the find that they name.
+spec fn loses_nothing(command: Command, was: Cafe, now: Cafe) -> Bool {
+  (command is :remove(_) or keeps_the_past(was, now)) and every find in was.finds {
+    now.finds.has(find) or (command is :clear(number) and number == find.number)
+  }
+}
+
+spec fn is_entered(command: Command, now: Cafe) -> Bool {
+  match command {
+    :weigh(weigh) => latest_event(now, weigh.box) is some(:weighed(latest))
+      and (latest.grams, latest.table) == (weigh.grams, weigh.table)
+    :found(found) =>
+      now.finds.last() is some(find) and (find.grams, find.table) == (found.grams, found.table)
+    else => true
+  }
+}
+
 // Returns what to print.
 fn run(options: Options) -> Text {
   // Whatever is saved differs from what was read only as the command allows.
   claim before records.encode(now) {
-    last records.open returned was and allows(options.command, was, now)
+    last records.open returned was
+      and allows(options.command, was, now)
+      and loses_nothing(options.command, was, now)
+      and is_entered(options.command, now)
   }
 
   // A command that reports a change has saved it.

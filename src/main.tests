@@ -278,7 +278,10 @@ test "a box can be removed" with scenarios {
 test "a mistake changes nothing" with scenarios {
   with_cafe(() => {
     before = read_file("boxes.json")
-    expect run_command("count Uno die=1") == refused("there's no box called Uno")
+    for command in ["count Uno die=1", "weigh Uno 900", "revise Uno azul.csv", "show Uno"] {
+      expect run_command(command) == refused("there's no box called Uno")
+    }
+
     expect run_command("add Uno uno.csv --grams 5")
       == refused("\"uno.csv\": no such file or folder")
     for bad in ["", "die", "die=-1", "die=1000001", "die=1 --grams 0"] {
@@ -317,16 +320,46 @@ table Concurrent | arguments: Str {
   count_tiles    | "count Azul tile=90"
   weigh_box      | "weigh Catan 1196 -t 3"
   add_find       | "found die 4"
+  clear_find     | "clear 1"
+  revise_list    | "revise Catan easy.csv"
+  remove_box     | "remove Catan"
+  set_scale      | "scale 0.2"
   list_shelf     | "shelf"
+}
+
+// Sets up a café in which each of those commands has something to do.
+fn with_busy_cafe(scene: fn()) {
+  with_cafe(() => {
+    write_file("easy.csv", catan_csv.replace("die,4,2,2", "die,4,2,1"))
+    run_all(["found card 2"])
+    scene()
+  })
 }
 
 test "two commands at once act as if one ran after the other" (
   first: Concurrent,
   second: Concurrent,
 ) with scenarios {
-  with_cafe(() => check_concurrent(first.arguments, second.arguments))
+  set_time_limit(120s)
+  with_busy_cafe(() => check_concurrent(first.arguments, second.arguments))
 }
 
 test "whatever fails, a count is saved whole or not at all" with scenarios {
   with_cafe(() => check_all_or_nothing("count Catan die=1", reads: ["show Catan"]))
+}
+
+test "whatever fails, any other change is saved whole or not at all" with scenarios {
+  command =
+    each(Concurrent.all.filter(each => each is not :count_dice | :count_tiles | :list_shelf))
+  with_busy_cafe(() => check_all_or_nothing(command.arguments))
+}
+
+test "whatever fails, the first box is saved whole or not at all" with scenarios {
+  with_no_records(() => check_all_or_nothing("add Catan catan.csv --grams 1200", reads: ["shelf"]))
+}
+
+test "two people can each add the first box at once" with scenarios {
+  with_no_records(
+    () => check_concurrent("add Catan catan.csv --grams 1200", "add Azul azul.csv --grams 900")
+  )
 }

@@ -27,6 +27,9 @@ fn open(path: Path, contents: [u8]?, if_missing: IfMissing) -> Cafe {
 
 fn encode(cafe: Cafe) -> List<u8> { json.encode(cafe).into_bytes() }
 
+// What's saved reads back the same.
+pub proof fn reads_back(path: Path, cafe: Cafe) { claim decode(path, encode(cafe)) == cafe }
+
 pub fn load(path: Path) -> Cafe {
   saved = io.read(path) catch io.Error { reason: :missing, .. } { fail no_records(path) }
   decode(path, saved)

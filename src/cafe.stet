@@ -68,6 +68,10 @@ pub Tally is FromText {
   }
 }
 
+pub spec fn is_in(cafe: Cafe, box: GameBox) -> Bool {
+  any _, each in cafe.boxes { identical(each, box) }
+}
+
 fn no_such_box(name: Str) -> Refusal { Refusal { message: "there's no box called {name}" } }
 
 pub fn Cafe.box(self, name: Str) -> read GameBox {

@@ -30,6 +30,15 @@ pub type GameBox {
     identical(@contents, old @contents) and @expected == old @expected
   }
   claim every method { keeps_shortages(old self, self) }
+  claim every method {
+    if follows_last_count(old self) { follows_last_count(self) }
+  }
+
+// This isn't tested as the records are read, so that a file that was edited by hand still opens.
+pub spec fn follows_last_count(box: GameBox) -> Bool {
+  box.history.last_where(event => event is :counted(_)) is some(:counted(count))
+    and count.expected == box.expected
+}
 
 pub GameBox is Json
 
@@ -41,6 +50,8 @@ pub fn GameBox.new(
   grams: Weight,
   night: Date,
 ) -> GameBox {
+  claim if succeeds { follows_last_count(result) }
+
   var box = GameBox { name, pieces, contents: Map(), expected: grams, history: [] }
   counts = Map.of(pieces, piece => (piece.name, exceptions.get(piece.name) else piece.full))
   box.count(counts, grams, night)

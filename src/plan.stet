@@ -1,9 +1,10 @@
 // Chooses tonight's work.
 import time { Date }
 import unicode
-import ./cafe { Cafe }
+import ./cafe { Cafe, is_in }
 import ./explain
 import ./game_box { GameBox }
+import ./history { has_lasting_change, is_off }
 import ./leads { BoxShift, Shifts }
 import ./parts { Part, fits }
 import ./search { Goal }
@@ -23,6 +24,19 @@ pub fn plan_for(cafe: Cafe) -> Plan {
   claim every suspect in result.suspects {
     is_latest_change(suspect.box, suspect.change)
       and every parts in suspect.explanations { fits(parts, suspect.change, cafe.tolerance) }
+  }
+
+  // The boxes to open are exactly those with a lasting change, and no box that's off is left out.
+  claim every suspect in result.suspects {
+    is_in(cafe, suspect.box) and has_lasting_change(suspect.box, cafe.tolerance)
+  }
+
+  claim every _, box in cafe.boxes {
+    if has_lasting_change(box, cafe.tolerance) {
+      any suspect in result.suspects { identical(suspect.box, box) }
+    } else if is_off(box, cafe.tolerance) {
+      result.to_weigh_again.has(box.name)
+    }
   }
 
   shifts = shifts_by_night(cafe)

@@ -1,6 +1,7 @@
 // Reads a box's history, to tell a lasting change from one odd weighing.
 import time { Date }
 import ./game_box { GameBox, Table, Weighing }
+import ./history { Balance, balance_at, expected_at, has_lasting_change, is_off, last_weight_at }
 import ./weights { Grams, Tolerance, Weight }
 
 pub data Reading {
@@ -32,10 +33,19 @@ pub data Trend {
 pub fn trend_of(box: GameBox, tolerance: Tolerance) -> Trend {
   // A change is measured from the last hand count, and never from an earlier weighing.
   claim if result.status is :lasting(change) { is_latest_change(box, change) }
+  claim (result.status is :lasting(_)) == has_lasting_change(box, tolerance)
+  claim (result.status is :settled) == not is_off(box, tolerance)
 
   var unsettled = List<Reading>(), counted = Set<Text>(), trips = Trips { tolerance }
   var expected = box.expected, last_weight: Weight? = none
-  for event in box.history {
+  for at, event in box.history {
+    invariant expected == expected_at(box, at) and last_weight == last_weight_at(box, at)
+    invariant if unsettled.last() is some(latest) { last_weight == latest.weighing.grams }
+    invariant balance_after(unsettled, unsettled.size) == balance_at(box, at, tolerance)
+    invariant if at > 0 and box.history[at - 1] is :weighed(_) and not unsettled.is_empty() {
+      balance_after(unsettled, unsettled.size - 1) == balance_at(box, at - 1, tolerance)
+    }
+
     match event {
       :counted(count) => {
         expected = count.expected
@@ -69,6 +79,11 @@ pub fn trend_of(box: GameBox, tolerance: Tolerance) -> Trend {
   Trend { status: status_of(box, unsettled), unsettled, counted, shifts: trips.shifts }
 }
 
+spec fn balance_after(unsettled: [Reading], end: Int) -> Balance {
+  latest = unsettled.get(end - 1) else return :right
+  if latest.change < 0 { :light } else { :heavy }
+}
+
 pub spec fn is_latest_change(box: GameBox, change: Grams) -> Bool {
   box.history.last() is some(:weighed(latest))
     and change.units == latest.grams.units - box.expected.units
@@ -80,8 +95,8 @@ fn status_of(box: GameBox, unsettled: [Reading]) -> Status {
   // A box that has been opened since its last weighing may have been put right.
   some(:weighed(latest)) = box.history.last() else return :weigh_again
   earlier = unsettled.get(unsettled.size - 2) else return :weigh_again
-  change = latest.grams - box.expected
-  if (change < 0) == (earlier.change < 0) { :lasting(change) } else { :weigh_again }
+  is_same_way = (unsettled[unsettled.size - 1].change < 0) == (earlier.change < 0)
+  if is_same_way { :lasting(latest.grams - box.expected) } else { :weigh_again }
 }
 
 // Returns what a settled box weighs once it has been counted. Extra pieces were put in by hand. But

@@ -1,5 +1,6 @@
 // What a box's history means, for claims. Each function is about its first `end` events.
-import ./game_box { GameBox, follows_last_count }
+import time { Date }
+import ./game_box { GameBox, Table, follows_last_count }
 import ./weights { Grams, Tolerance, Weight }
 
 // What the box should weigh, by the latest count.
@@ -53,6 +54,50 @@ pub spec fn has_lasting_change(box: GameBox, tolerance: Tolerance) -> Bool {
     and is_off(box, tolerance)
     and balance_at(box, box.history.size, tolerance)
       == balance_at(box, box.history.size - 1, tolerance)
+}
+
+// What the box weighed as it went out: what the scale last showed, or what it should weigh if it
+// has been restocked since. Any other count that disagrees with the scale leaves that unknown.
+pub spec fn weight_out_at(box: GameBox, end: Int, tolerance: Tolerance) -> Weight? {
+  grams = try last_weight_at(box, end)
+  if box.history.get(end - 1) is some(:weighed(_)) { return grams }
+  if balance_at(box, end, tolerance) is not :right { return none }
+  match balance_of(grams, expected_at(box, end), tolerance) {
+    :right => grams
+    :light => expected_at(box, end)
+    :heavy => none
+  }
+}
+
+pub spec fn is_correction(box: GameBox, at: Int, night: Date) -> Bool {
+  box.history.get(at) is some(:weighed(again)) and again.night == night and again.table is none
+}
+
+// The events in `start..end` are a return from that table on that night, and corrections of it.
+pub spec fn is_return(box: GameBox, start: Int, end: Int, night: Date, table: Table?) -> Bool {
+  0 <= start < end <= box.history.size
+    and box.history[start] is :weighed(back)
+    and (back.night, back.table) == (night, table)
+    and every at in start + 1..end { is_correction(box, at, night) }
+}
+
+// The box came back from that table on that night, and its weight had really moved by `step`.
+pub spec fn made_trip(
+  box: GameBox,
+  night: Date,
+  table: Table?,
+  step: Grams,
+  tolerance: Tolerance,
+) -> Bool {
+  step.units.abs() > tolerance.units and any start in 0..box.history.size {
+    any end in start + 1..=box.history.size {
+      is_return(box, start, end, night, table)
+        and not is_correction(box, end, night)
+        and weight_out_at(box, start, tolerance) is some(went_out)
+        and last_weight_at(box, end) is some(came_back)
+        and step.units == came_back.units - went_out.units
+    }
+  }
 }
 
 // Two weighings in a row that are both light or both heavy are always a lasting change.

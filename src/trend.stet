@@ -1,7 +1,10 @@
 // Reads a box's history, to tell a lasting change from one odd weighing.
 import time { Date }
 import ./game_box { GameBox, Table, Weighing }
-import ./history { Balance, balance_at, expected_at, has_lasting_change, is_off, last_weight_at }
+import ./history {
+  Balance, balance_at, expected_at, has_lasting_change, is_correction, is_off, is_return,
+  last_weight_at, made_trip, weight_out_at,
+}
 import ./weights { Grams, Tolerance, Weight }
 
 pub data Reading {
@@ -35,15 +38,31 @@ pub fn trend_of(box: GameBox, tolerance: Tolerance) -> Trend {
   claim if result.status is :lasting(change) { is_latest_change(box, change) }
   claim (result.status is :lasting(_)) == has_lasting_change(box, tolerance)
   claim (result.status is :settled) == not is_off(box, tolerance)
+  claim are_real(result.shifts, box, tolerance)
 
   var unsettled = List<Reading>(), counted = Set<Text>(), trips = Trips { tolerance }
   var expected = box.expected, last_weight: Weight? = none
+  spec var start = 0  // where the current trip is in the history
   for at, event in box.history {
     invariant expected == expected_at(box, at) and last_weight == last_weight_at(box, at)
     invariant if unsettled.last() is some(latest) { last_weight == latest.weighing.grams }
     invariant balance_after(unsettled, unsettled.size) == balance_at(box, at, tolerance)
     invariant if at > 0 and box.history[at - 1] is :weighed(_) and not unsettled.is_empty() {
       balance_after(unsettled, unsettled.size - 1) == balance_at(box, at - 1, tolerance)
+    }
+
+    invariant trips.tolerance == tolerance and trips.going_out == weight_out_at(box, at, tolerance)
+    invariant are_real(trips.shifts, box, tolerance)
+    invariant if trips.current is some(trip) {
+      is_return(box, start, at, trip.night, trip.table)
+        and trip.went_out == weight_out_at(box, start, tolerance)
+        and last_weight == trip.came_back.weighing.grams
+    }
+
+    spec start = if trips.current is some(trip) and is_correction(box, at, trip.night) {
+      start
+    } else {
+      at
     }
 
     match event {
@@ -77,6 +96,14 @@ pub fn trend_of(box: GameBox, tolerance: Tolerance) -> Trend {
 
   trips.end_current()
   Trend { status: status_of(box, unsettled), unsettled, counted, shifts: trips.shifts }
+}
+
+pub spec fn is_real(shift: Shift, box: GameBox, tolerance: Tolerance) -> Bool {
+  if shift.measured is some(step) { made_trip(box, shift.night, shift.table, step, tolerance) }
+}
+
+pub spec fn are_real(shifts: [Shift], box: GameBox, tolerance: Tolerance) -> Bool {
+  every shift in shifts { is_real(shift, box, tolerance) }
 }
 
 spec fn balance_after(unsettled: [Reading], end: Int) -> Balance {

@@ -1,6 +1,7 @@
 // Works out what to look for in a box whose weight has changed.
 import ./game_box { GameBox }
-import ./parts { Part, fits, total_effect }
+import ./leads { is_lead }
+import ./parts { Part, fits, total_effect, with_fate }
 import ./pieces { Piece }
 import ./search { Goal, Stock, best_sets }
 import ./trend { Trend }
@@ -15,7 +16,9 @@ pub fn explanations(
   leads: [List<Part>],
   goal: Goal,
 ) -> List<List<Part>> {
+  proved require every lead in leads { is_lead(lead) }
   claim every parts in result { fits(parts, goal.change, goal.tolerance) }
+  claim every parts in result { is_made_of(leads, parts) }
 
   // Pieces that were counted lately are searched last, so that they can't crowd out the others.
   stock = own_stock(box, goal.change, [])
@@ -25,6 +28,7 @@ pub fn explanations(
 
   for at, lead in leads {
     invariant every parts in candidates { fits(parts, goal.change, goal.tolerance) }
+    invariant every parts in candidates { is_made_of(leads, parts) }
 
     candidates.append(completions(box, lead, goal))
     candidates.append(pairings(lead, leads[..at], goal))
@@ -42,18 +46,52 @@ pub fn explanations(
   chosen
 }
 
+// The parts that share a piece of evidence are one whole lead, and the rest are only guesses.
+pub spec fn is_made_of(leads: [List<Part>], parts: [Part]) -> Bool {
+  every part in parts {
+    not part.has_evidence() or any lead in leads { lead[..] == with_fate(parts, part.fate) }
+  }
+}
+
 // Returns the lead by itself if it accounts for the whole change, or else with a piece or two more.
 fn completions(box: GameBox, lead: [Part], goal: Goal) -> List<List<Part>> {
   claim every parts in result { fits(parts, goal.change, goal.tolerance) }
+  claim if is_lead(lead) {
+    every parts in result {
+      every part in parts {
+        not part.has_evidence() or lead == with_fate(parts, part.fate)
+      }
+    }
+  }
 
   rest = Goal { ..goal, change: goal.change - total_effect(lead) }
   if rest.change.abs() <= goal.tolerance { return [copy lead] }
-  best_sets(own_stock(box, rest.change, lead), rest, 2).map(others => lead + others)
+  guesses = best_sets(own_stock(box, rest.change, lead), rest, 2)
+  prove every others in guesses {
+    if is_lead(lead) { lead == with_fate(lead + others, lead[0].fate) }
+  } by {
+    lead_stays_whole(lead, others)
+  }
+
+  guesses.map(others => lead + others)
+}
+
+proof fn lead_stays_whole(lead: [Part], others: [Part]) {
+  require is_lead(lead), every part in others { not part.has_evidence() }
+  claim lead == with_fate(lead + others, lead[0].fate)
 }
 
 // Returns the lead with each other one that, together with it, accounts for the whole change.
 fn pairings(lead: [Part], others: [List<Part>], goal: Goal) -> List<List<Part>> {
   claim every parts in result { fits(parts, goal.change, goal.tolerance) }
+  claim if is_lead(lead) and every other in others { is_lead(other) } {
+    every parts in result {
+      every part in parts {
+        lead == with_fate(parts, part.fate)
+          or any other in others { other[..] == with_fate(parts, part.fate) }
+      }
+    }
+  }
 
   rest = goal.change - total_effect(lead)
   others

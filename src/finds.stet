@@ -13,6 +13,10 @@ const max_matches = 3
 // Returns the pieces that a find could be, closest in weight first. If its description names some
 // of those, the rest are left out.
 pub fn Find.matches(self, candidates: [Piece], tolerance: Tolerance) -> List<Piece> {
+  claim every piece in result {
+    candidates.has(piece) and (piece.grams.units - @grams.units).abs() <= tolerance.units
+  }
+
   var alike = candidates.filter(piece => (piece.grams - @grams).abs() <= tolerance)
   if alike.any(piece => @names(piece)) { alike.retain(piece => @names(piece)) }
   alike.sort_by(piece => (piece.grams - @grams).abs())

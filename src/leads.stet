@@ -1,10 +1,12 @@
 // A lead is a set of parts with evidence of where they are.
 import time { Date }
+import ./cafe { Cafe, is_in }
 import ./finds { Find }
 import ./game_box { GameBox, Table }
+import ./history { made_trip }
 import ./parts { Fate, Part, Visit, fits }
 import ./search { Goal, Stock, best_sets }
-import ./trend { Shift }
+import ./trend { Shift, are_real, is_real }
 import ./weights { Grams, Tolerance }
 
 pub data BoxShift { box: read GameBox, shift: Shift }
@@ -12,20 +14,67 @@ pub data BoxShift { box: read GameBox, shift: Shift }
 // Every box's shifts, by night.
 pub type Shifts = Map<Date, List<BoxShift>>
 
+pub spec fn are_from(cafe: Cafe, shifts: Shifts) -> Bool {
+  every _, that_night in shifts {
+    every each in that_night {
+      is_in(cafe, each.box) and is_real(each.shift, each.box, cafe.tolerance)
+    }
+  }
+}
+
+pub spec fn is_lead(parts: [Part]) -> Bool {
+  parts.size > 0 and every part in parts { part.has_evidence() and part.fate == parts[0].fate }
+}
+
+// The visit was a real trip by the other box, and this one was at the same table or the next on
+// that night. The parts weigh what the one lost there, and what the other gained.
+pub spec fn is_swap(
+  box: GameBox,
+  other: GameBox,
+  visit: Visit,
+  parts: [Part],
+  tolerance: Tolerance,
+) -> Bool {
+  other.name == visit.box
+    and other.name != box.name
+    and made_trip(other, visit.night, visit.table, visit.step, tolerance)
+    and fits(parts, -visit.step, tolerance)
+    and any table: Table {
+      visit.table - 1 <= table <= visit.table + 1 and any step: Grams {
+        made_trip(box, visit.night, table, step, tolerance) and fits(parts, step, tolerance)
+      }
+    }
+}
+
+// The café's records bear out what the parts' fate says.
+pub spec fn is_borne_out(cafe: Cafe, box: GameBox, fate: Fate, parts: [Part]) -> Bool {
+  match fate {
+    :missing | :back => true
+    :on_floor(find) => cafe.finds.has(find) and fits(parts, -find.grams, cafe.tolerance)
+    :went_to(visit) => visit.step > 0
+      and any _, other in cafe.boxes { is_swap(box, other, visit, parts, cafe.tolerance) }
+    :came_from(visit) => visit.step < 0
+      and any _, other in cafe.boxes { is_swap(box, other, visit, parts, cafe.tolerance) }
+  }
+}
+
+pub spec fn are_borne_out(cafe: Cafe, box: GameBox, leads: [List<Part>]) -> Bool {
+  every lead in leads {
+    is_lead(lead) and is_borne_out(cafe, box, lead[0].fate, lead)
+  }
+}
+
 fn are_neighbors(a: Table, b: Table) -> Bool { (a - b).abs() <= 1 }
 
 // Returns the box's pieces that may be among the finds.
-pub fn dropped(
-  box: GameBox,
-  shifts: [Shift],
-  finds: [Find],
-  tolerance: Tolerance,
-) -> List<List<Part>> {
+pub fn dropped(cafe: Cafe, box: GameBox, shifts: [Shift]) -> List<List<Part>> {
+  claim are_borne_out(cafe, box, result)
+
   held = box.pieces.filter(piece => box.recorded(piece) > 0)
   var leads = List<List<Part>>()
-  for find in finds {
+  for find in cafe.finds {
     if not shifts.any(shift => could_have_dropped(shift, find)) { continue }
-    for piece in find.matches(held, tolerance) {
+    for piece in find.matches(held, cafe.tolerance) {
       leads.push([Part { piece: piece.name, grams: piece.grams, fate: :on_floor(find) }])
     }
   }
@@ -44,17 +93,15 @@ fn could_have_dropped(shift: Shift, find: Find) -> Bool {
 }
 
 // Returns the pieces that may have gone home in the wrong box, whether that's this one or another.
-pub fn strays(
-  box: GameBox,
-  shifts: [Shift],
-  all: Shifts,
-  tolerance: Tolerance,
-) -> List<List<Part>> {
+pub fn strays(cafe: Cafe, box: GameBox, shifts: [Shift], all: Shifts) -> List<List<Part>> {
+  proved require are_real(shifts, box, cafe.tolerance), are_from(cafe, all)
+  claim are_borne_out(cafe, box, result)
+
   var leads = List<List<Part>>()
   for shift in shifts {
     if not shift.is_unsettled { continue }
     for other in all.get(shift.night) else continue {
-      leads.append(strays_between(BoxShift { box, shift }, other, tolerance))
+      leads.append(strays_between(BoxShift { box, shift }, other, cafe.tolerance))
     }
   }
 
@@ -73,6 +120,16 @@ fn strays_between(own: BoxShift, other: BoxShift, tolerance: Tolerance) -> List<
       and own.shift.table is some(here)
       and other.shift.table is some(there)
       and here - 1 <= there <= here + 1
+  }
+
+  claim if is_real(own.shift, own.box, tolerance) and is_real(other.shift, other.box, tolerance) {
+    every lead in result {
+      is_lead(lead) and match lead[0].fate {
+        :went_to(visit) => visit.step > 0 and is_swap(own.box, other.box, visit, lead, tolerance)
+        :came_from(visit) => visit.step < 0 and is_swap(own.box, other.box, visit, lead, tolerance)
+        else => false
+      }
+    }
   }
 
   if own.box.name == other.box.name or own.shift.night != other.shift.night { return [] }

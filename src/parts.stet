@@ -44,3 +44,7 @@ pub spec fn exact_effect(parts: [Part]) -> Int {
 pub spec fn fits(parts: [Part], change: Grams, tolerance: Tolerance) -> Bool {
   -tolerance.units <= change.units - exact_effect(parts) <= tolerance.units
 }
+
+pub spec fn with_fate(parts: [Part], fate: Fate) -> [Part] {
+  parts.filter(part => part.fate == fate)
+}

@@ -5,8 +5,8 @@ import ./cafe { Cafe, is_in }
 import ./explain
 import ./game_box { GameBox }
 import ./history { has_lasting_change, is_off }
-import ./leads { BoxShift, Shifts }
-import ./parts { Part, fits }
+import ./leads { BoxShift, Shifts, are_from, is_borne_out }
+import ./parts { Part, fits, with_fate }
 import ./search { Goal }
 import ./trend { is_latest_change, trend_of }
 import ./weights { Grams }
@@ -24,6 +24,15 @@ pub fn plan_for(cafe: Cafe) -> Plan {
   claim every suspect in result.suspects {
     is_latest_change(suspect.box, suspect.change)
       and every parts in suspect.explanations { fits(parts, suspect.change, cafe.tolerance) }
+  }
+
+  // Nobody is sent to another box or to a find unless the records bear it out.
+  claim every suspect in result.suspects {
+    every parts in suspect.explanations {
+      every part in parts {
+        is_borne_out(cafe, suspect.box, part.fate, with_fate(parts, part.fate))
+      }
+    }
   }
 
   // The boxes to open are exactly those with a lasting change, and no box that's off is left out.
@@ -47,8 +56,8 @@ pub fn plan_for(cafe: Cafe) -> Plan {
       :settled => {}
       :weigh_again => to_weigh_again.push(box.name)
       :lasting(change) => {
-        strays = leads.strays(box, trend.shifts, shifts, cafe.tolerance)
-        dropped = leads.dropped(box, trend.shifts, cafe.finds, cafe.tolerance)
+        strays = leads.strays(cafe, box, trend.shifts, shifts)
+        dropped = leads.dropped(cafe, box, trend.shifts)
         goal = Goal { change, tolerance: cafe.tolerance }
         explanations = explain.explanations(box, trend, strays + dropped, goal)
         suspects.push(Suspect {
@@ -67,6 +76,8 @@ pub fn plan_for(cafe: Cafe) -> Plan {
 }
 
 fn shifts_by_night(cafe: Cafe) -> Shifts {
+  claim are_from(cafe, result)
+
   var shifts: Shifts = Map()
   for _, box in cafe.boxes {
     for shift in trend_of(box, cafe.tolerance).shifts {

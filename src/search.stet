@@ -16,7 +16,9 @@ data Found { parts: List<Part>, error: Grams }
 // Returns the best few sets that meet the goal: those with the fewest pieces, and of those, the
 // ones that come closest.
 pub fn best_sets(stock: [Stock], goal: Goal, max_pieces: SetSize) -> List<List<Part>> {
-  claim every set in result { fits(set, goal.change, goal.tolerance) }
+  claim every set in result {
+    fits(set, goal.change, goal.tolerance) and is_from(stock, set)
+  }
 
   var best = List<Found>()
   for i in 0..stock.size { consider(edit best, stock, [i], goal) }
@@ -29,8 +31,16 @@ pub fn best_sets(stock: [Stock], goal: Goal, max_pieces: SetSize) -> List<List<P
 
   if best.size < max_sets and max_pieces == 3 {
     for i in 0..stock.size {
+      invariant all_fit(best, stock, goal)
+
       for j in i..stock.size {
-        for k in j..stock.size { consider(edit best, stock, [i, j, k], goal) }
+        invariant all_fit(best, stock, goal)
+
+        for k in j..stock.size {
+          invariant all_fit(best, stock, goal)
+
+          consider(edit best, stock, [i, j, k], goal)
+        }
       }
     }
   }
@@ -38,13 +48,21 @@ pub fn best_sets(stock: [Stock], goal: Goal, max_pieces: SetSize) -> List<List<P
   best.map(found => found.parts)
 }
 
-spec fn all_fit(best: [Found], goal: Goal) -> Bool {
-  every found in best { fits(found.parts, goal.change, goal.tolerance) }
+pub spec fn is_from(stock: [Stock], set: [Part]) -> Bool {
+  set.size > 0 and every part in set {
+    any item in stock { item.part == part }
+  }
+}
+
+spec fn all_fit(best: [Found], stock: [Stock], goal: Goal) -> Bool {
+  every found in best {
+    fits(found.parts, goal.change, goal.tolerance) and is_from(stock, found.parts)
+  }
 }
 
 // Puts the set of these positions in `stock` among the best, if it belongs there.
 fn consider(edit best: List<Found>, stock: [Stock], picks: [Int], goal: Goal) {
-  claim if all_fit(old best, goal) { all_fit(best, goal) }
+  claim if all_fit(old best, stock, goal) and picks.size > 0 { all_fit(best, stock, goal) }
 
   error = (goal.change - picks.sum(at => stock[at].part.effect())).abs()
   if error > goal.tolerance { return }

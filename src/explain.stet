@@ -1,9 +1,11 @@
 // Works out what to look for in a box whose weight has changed.
+part proofs/explain
+
 import ./game_box { GameBox }
 import ./leads { is_lead }
-import ./parts { Part, fits, total_effect, with_fate }
+import ./parts { Part, are_pieces_of, could_have_left, fits, total_effect, with_fate }
 import ./pieces { Piece }
-import ./search { Goal, Stock, best_sets }
+import ./search { Goal, Stock, best_sets, is_from }
 import ./trend { Trend }
 import ./weights { Grams }
 
@@ -18,17 +20,29 @@ pub fn explanations(
 ) -> List<List<Part>> {
   proved require every lead in leads { is_lead(lead) }
   claim every parts in result { fits(parts, goal.change, goal.tolerance) }
-  claim every parts in result { is_made_of(leads, parts) }
+  claim every parts in result {
+    is_made_of(box, leads, parts) and could_have_left(box, parts)
+  }
 
   // Pieces that were counted lately are searched last, so that they can't crowd out the others.
   stock = own_stock(box, goal.change, [])
   uncounted = stock.filter(item => not trend.counted.has(item.part.piece))
   var candidates = best_sets(uncounted, goal, 3)
   if uncounted.size < stock.size { candidates.append(best_sets(stock, goal, 3)) }
+  prove is_own(box, stock, goal.change) and is_own(box, uncounted, goal.change)
+  prove every parts in candidates { is_from(uncounted, parts) or is_from(stock, parts) }
+  prove every parts in candidates { is_guess(box, parts) } by {
+    own_set_is_guess(box, uncounted, goal.change, parts)
+    own_set_is_guess(box, stock, goal.change, parts)
+  }
+
+  prove every parts in candidates { is_made_of(box, leads, parts) } by {
+    guess_is_whole(box, leads, parts)
+  }
 
   for at, lead in leads {
     invariant every parts in candidates { fits(parts, goal.change, goal.tolerance) }
-    invariant every parts in candidates { is_made_of(leads, parts) }
+    invariant every parts in candidates { is_made_of(box, leads, parts) }
 
     candidates.append(completions(box, lead, goal))
     candidates.append(pairings(lead, leads[..at], goal))
@@ -46,10 +60,15 @@ pub fn explanations(
   chosen
 }
 
-// The parts that share a piece of evidence are one whole lead, and the rest are only guesses.
-pub spec fn is_made_of(leads: [List<Part>], parts: [Part]) -> Bool {
+// The parts that share a piece of evidence are one whole lead, and the rest are the box's own.
+pub spec fn is_made_of(box: GameBox, leads: [List<Part>], parts: [Part]) -> Bool {
   every part in parts {
-    not part.has_evidence() or any lead in leads { lead[..] == with_fate(parts, part.fate) }
+    alike = with_fate(parts, part.fate)
+    if part.has_evidence() {
+      any lead in leads { lead[..] == alike }
+    } else {
+      are_pieces_of(box, alike)
+    }
   }
 }
 
@@ -57,28 +76,20 @@ pub spec fn is_made_of(leads: [List<Part>], parts: [Part]) -> Bool {
 fn completions(box: GameBox, lead: [Part], goal: Goal) -> List<List<Part>> {
   claim every parts in result { fits(parts, goal.change, goal.tolerance) }
   claim if is_lead(lead) {
-    every parts in result {
-      every part in parts {
-        not part.has_evidence() or lead == with_fate(parts, part.fate)
-      }
-    }
+    every parts in result { is_completed(box, lead, parts) }
   }
 
   rest = Goal { ..goal, change: goal.change - total_effect(lead) }
   if rest.change.abs() <= goal.tolerance { return [copy lead] }
   guesses = best_sets(own_stock(box, rest.change, lead), rest, 2)
+  prove every others in guesses { is_guess(box, others) }
   prove every others in guesses {
-    if is_lead(lead) { lead == with_fate(lead + others, lead[0].fate) }
+    if is_lead(lead) { is_completed(box, lead, lead + others) }
   } by {
-    lead_stays_whole(lead, others)
+    both_stay_whole(box, lead, others)
   }
 
   guesses.map(others => lead + others)
-}
-
-proof fn lead_stays_whole(lead: [Part], others: [Part]) {
-  require is_lead(lead), every part in others { not part.has_evidence() }
-  claim lead == with_fate(lead + others, lead[0].fate)
 }
 
 // Returns the lead with each other one that, together with it, accounts for the whole change.
@@ -105,6 +116,8 @@ fn pairings(lead: [Part], others: [List<Part>], goal: Goal) -> List<List<Part>> 
 // A light box can have lost what it's recorded as holding, and a heavy one can have regained what
 // it's recorded as lacking.
 fn own_stock(box: GameBox, change: Grams, lead: [Part]) -> List<Stock> {
+  claim is_own(box, result, change)
+
   box.pieces
     .map(piece => Stock {
       part: Part {

@@ -4,7 +4,7 @@ import ./cafe { Cafe, is_in }
 import ./finds { Find }
 import ./game_box { GameBox, Table }
 import ./history { made_trip }
-import ./parts { Fate, Part, Visit, fits }
+import ./parts { Fate, Part, Visit, are_pieces_of, fits }
 import ./search { Goal, Stock, best_sets }
 import ./trend { Shift, are_real, is_real }
 import ./weights { Grams, Tolerance }
@@ -27,8 +27,8 @@ pub spec fn is_lead(parts: [Part]) -> Bool {
 }
 
 // The visit was a real trip by the other box, and this one was at the same table or the next on
-// that night. The parts weigh what the one lost there, and what the other gained.
-pub spec fn is_swap(
+// that night. The parts are the loser's, and weigh what it lost there and what the other gained.
+pub spec fn is_stray(
   box: GameBox,
   other: GameBox,
   visit: Visit,
@@ -38,6 +38,7 @@ pub spec fn is_swap(
   other.name == visit.box
     and other.name != box.name
     and made_trip(other, visit.night, visit.table, visit.step, tolerance)
+    and are_pieces_of(if visit.step > 0 { box } else { other }, parts)
     and fits(parts, -visit.step, tolerance)
     and any table: Table {
       visit.table - 1 <= table <= visit.table + 1 and any step: Grams {
@@ -46,15 +47,17 @@ pub spec fn is_swap(
     }
 }
 
-// The café's records bear out what the parts' fate says.
+// The café's records bear out these parts, which share a fate.
 pub spec fn is_borne_out(cafe: Cafe, box: GameBox, fate: Fate, parts: [Part]) -> Bool {
   match fate {
-    :missing | :back => true
-    :on_floor(find) => cafe.finds.has(find) and fits(parts, -find.grams, cafe.tolerance)
+    :missing | :back => are_pieces_of(box, parts)
+    :on_floor(find) => are_pieces_of(box, parts)
+      and cafe.finds.has(find)
+      and fits(parts, -find.grams, cafe.tolerance)
     :went_to(visit) => visit.step > 0
-      and any _, other in cafe.boxes { is_swap(box, other, visit, parts, cafe.tolerance) }
+      and any _, other in cafe.boxes { is_stray(box, other, visit, parts, cafe.tolerance) }
     :came_from(visit) => visit.step < 0
-      and any _, other in cafe.boxes { is_swap(box, other, visit, parts, cafe.tolerance) }
+      and any _, other in cafe.boxes { is_stray(box, other, visit, parts, cafe.tolerance) }
   }
 }
 
@@ -125,8 +128,8 @@ fn strays_between(own: BoxShift, other: BoxShift, tolerance: Tolerance) -> List<
   claim if is_real(own.shift, own.box, tolerance) and is_real(other.shift, other.box, tolerance) {
     every lead in result {
       is_lead(lead) and match lead[0].fate {
-        :went_to(visit) => visit.step > 0 and is_swap(own.box, other.box, visit, lead, tolerance)
-        :came_from(visit) => visit.step < 0 and is_swap(own.box, other.box, visit, lead, tolerance)
+        :went_to(visit) => visit.step > 0 and is_stray(own.box, other.box, visit, lead, tolerance)
+        :came_from(visit) => visit.step < 0 and is_stray(own.box, other.box, visit, lead, tolerance)
         else => false
       }
     }

@@ -1,7 +1,7 @@
 // An explanation of a change in weight is a list of parts, one for each piece that it involves.
 import time { Date }
 import ./finds { Find }
-import ./game_box { Table }
+import ./game_box { GameBox, Table }
 import ./weights { Grams, Tolerance, Weight }
 
 // Another box's trip to a table, and the weight that it gained or lost there.
@@ -47,4 +47,33 @@ pub spec fn fits(parts: [Part], change: Grams, tolerance: Tolerance) -> Bool {
 
 pub spec fn with_fate(parts: [Part], fate: Fate) -> [Part] {
   parts.filter(part => part.fate == fate)
+}
+
+pub spec fn how_many(parts: [Part], like: Part) -> Int {
+  parts.count(part => part.piece == like.piece)
+}
+
+// Each part is one of the owner's pieces, at its listed weight, and there can be that many of it.
+pub spec fn are_pieces_of(owner: GameBox, parts: [Part]) -> Bool {
+  every part in parts {
+    any piece in owner.pieces {
+      recorded = owner.contents.get(piece.name) else 0
+      piece.name == part.piece
+        and piece.grams == part.grams
+        and how_many(parts, part) <= match part.fate {
+          :missing | :on_floor(_) | :went_to(_) => recorded
+          :back => piece.full - recorded
+          :came_from(_) => max(piece.full, recorded)
+        }
+    }
+  }
+}
+
+// Wherever they're said to be, no more of a piece have left the box than it's recorded as holding.
+pub spec fn could_have_left(box: GameBox, parts: [Part]) -> Bool {
+  every piece in box.pieces {
+    parts.count(
+      part => part.fate is :missing | :on_floor(_) | :went_to(_) and part.piece == piece.name
+    ) <= (box.contents.get(piece.name) else 0)
+  }
 }

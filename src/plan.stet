@@ -6,7 +6,7 @@ import ./explain
 import ./game_box { GameBox }
 import ./history { has_lasting_change, is_off }
 import ./leads { BoxShift, Shifts, are_from, is_borne_out }
-import ./parts { Part, fits, with_fate }
+import ./parts { Part, could_have_left, fits, with_fate }
 import ./search { Goal }
 import ./trend { is_latest_change, trend_of }
 import ./weights { Grams }
@@ -26,10 +26,10 @@ pub fn plan_for(cafe: Cafe) -> Plan {
       and every parts in suspect.explanations { fits(parts, suspect.change, cafe.tolerance) }
   }
 
-  // Nobody is sent to another box or to a find unless the records bear it out.
+  // It names the right box's pieces, and nobody is sent to another box or a find without cause.
   claim every suspect in result.suspects {
     every parts in suspect.explanations {
-      every part in parts {
+      could_have_left(suspect.box, parts) and every part in parts {
         is_borne_out(cafe, suspect.box, part.fate, with_fate(parts, part.fate))
       }
     }

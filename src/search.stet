@@ -1,5 +1,5 @@
 // Finds the small sets of pieces that add up to a change in weight.
-import ./parts { Part, fits }
+import ./parts { Part, fits, how_many }
 import ./weights { Grams, Tolerance }
 
 // A part that a set may use, up to `available` times.
@@ -50,7 +50,7 @@ pub fn best_sets(stock: [Stock], goal: Goal, max_pieces: SetSize) -> List<List<P
 
 pub spec fn is_from(stock: [Stock], set: [Part]) -> Bool {
   set.size > 0 and every part in set {
-    any item in stock { item.part == part }
+    any item in stock { item.part == part and how_many(set, part) <= item.available }
   }
 }
 
@@ -66,10 +66,15 @@ fn consider(edit best: List<Found>, stock: [Stock], picks: [Int], goal: Goal) {
 
   error = (goal.change - picks.sum(at => stock[at].part.effect())).abs()
   if error > goal.tolerance { return }
-  if picks.any(at => picks.count(other => other == at) > stock[at].available) { return }
 
   place = best.count(found => (found.parts.size, found.error) <= (picks.size, error))
   if place == max_sets { return }
-  best.insert(place, Found { parts: picks.map(at => stock[at].part), error })
+
+  parts = picks.map(at => stock[at].part)
+  for at in picks {
+    if parts.count(part => part.piece == stock[at].part.piece) > stock[at].available { return }
+  }
+
+  best.insert(place, Found { parts, error })
   best.truncate(max_sets)
 }

@@ -41,7 +41,7 @@ test "the search finds the best of all the sets that fit" (
   ranks.sort()
   ranks.truncate(3)
 
-  stock = kinds.map(((grams, available)) => stock_of("piece", Weight(grams), available))
+  stock = List.filled_by(4, at => stock_of("piece {at}", Weight(kinds[at].0), kinds[at].1))
   sets = best_sets(stock, Goal { change: -Grams(loss), tolerance: Tolerance(slack) }, 3)
   expect sets.map(set => (set.size, (set.sum(part => part.grams) - Grams(loss)).abs())) == ranks
 }

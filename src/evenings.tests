@@ -5,12 +5,17 @@ import ./game_box { Weighing }
 import ./parts { Part, Visit }
 import ./pieces { Piece }
 import ./plan { plan_for }
+import ./report
 import ./weights { Grams, Weight }
 
 table Game | title: Str {
   first    | "A"
   second   | "B"
   third    | "C"
+}
+
+fn game_called(title: Str) -> Game {
+  Game.all.first_where(game => game.title == title) else panic("it's one of the three")
 }
 
 table Kind | grams: Int | minimum: Int {
@@ -124,7 +129,7 @@ fn Pile.made(self, visit: Visit) -> Bool {
 }
 
 fn World.check_visit(self, game: Game, visit: Visit, effect: Int) {
-  other = Game.all.first_where(each => each.title == visit.box) else panic("it's one of the three")
+  other = game_called(visit.box)
   expect other != game and @piles[Int(other)].made(visit)
   expect visit.step.abs() > 1 and (visit.step + Grams(effect)).abs() <= 1
   expect @piles[Int(game)].sightings.any(
@@ -180,6 +185,43 @@ fn World.check(self) {
   }
 }
 
+// Adds up a printed hint, such as "1 × die + 2 × cube from B (…), and 1 × pawn missing".
+fn effect_of_hint(hint: Str) -> Int {
+  var effect = 0
+  for clause in hint.split_text(", and ") {
+    sign = if clause.contains(" from ") or clause.ends_with(" back in the box") { 1 } else { -1 }
+    for term in clause.split_text(" + ") {
+      [digits, "×", name, ..] = term.words().list() else panic("it's a number of pieces")
+      kind = Kind.from_name(name) else panic("it's one of the three")
+      effect += sign * kind.grams * (digits.to_int() else panic("it's a number"))
+    }
+  }
+
+  effect
+}
+
+// The proofs stop at the plan, so this reads the words that the staff see.
+fn World.check_printed(self, top: Size) {
+  var opened = List<Text>(), waiting = List<Text>(), to_weigh = List<Text>(), change = 0
+  for line in report.tonight(@cafe, top).lines() {
+    if line.strip_prefix("For another night: ") is some(names) {
+      for name in names.split_text(", ") { waiting.push(name) }
+    } else if line.strip_prefix("Weigh again: ") is some(names) {
+      for name in names.split_text(", ") { to_weigh.push(name) }
+    } else if line.words().list() is [name, "is", grams, "g", way, ..] {
+      opened.push(name)
+      change = @piles[Int(game_called(name))].changes.last() else panic("it has been weighed")
+      expect grams.to_int() == change.abs() and way == if change < 0 { "light," } else { "heavy," }
+    } else if line.strip_prefix("    - ") is some(hint) and not hint.starts_with("for its ") {
+      expect (effect_of_hint(hint) - change).abs() <= 1
+    }
+  }
+
+  plan = plan_for(@cafe)
+  expect opened + waiting == plan.suspects.map(suspect => suspect.box.name)
+  expect opened.size == min(top, plan.suspects.size) and to_weigh == plan.to_weigh_again
+}
+
 fn play_all(steps: [Step]) {
   var world = World.new()
   for step in steps {
@@ -189,6 +231,14 @@ fn play_all(steps: [Step]) {
 }
 
 test "the advice agrees with what happened to the pieces" (steps: List<Step>) { play_all(steps) }
+
+test "what's printed names every box that's off, and its hints add up" (steps: List<Step>) {
+  var world = World.new()
+  for step in steps {
+    world.play(step)
+    for top in [1, 5] { world.check_printed(top) }
+  }
+}
 
 // Random steps seldom line up a count with a matching loss, so this tries every short history.
 test "whatever a box has been through, it's only named for a gain on that trip" {

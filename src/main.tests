@@ -132,6 +132,20 @@ test "a change that nothing fits is still reported, and the urgent box is first"
   })
 }
 
+test "five boxes are opened, and every other box that's off is named" with scenarios {
+  with_cafe(() => {
+    for number in 1..=6 {
+      weigh = "weigh {number} {910 - number}"
+      run_all(["add {number} azul.csv --grams 900", weigh, weigh])
+    }
+
+    run_all(["add Alhambra azul.csv --grams 900"])
+    run_all(["weigh Catan 1196", "weigh Azul 904", "weigh Alhambra 904"])
+    expect output_of("tonight")
+      .ends_with("For another night: 6\nWeigh again: Alhambra, Azul, Catan\n")
+  })
+}
+
 test "a piece that went home in the wrong box is traced from both ends" with scenarios {
   with_cafe(() => {
     run_all([

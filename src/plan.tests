@@ -180,3 +180,53 @@ test "strays are traced straight after a count that settles a box, or a restock"
   cafe.returned("Catan", 3, 3, 1196)
   expect hints(cafe, "Catan") == ["die>Azul"]
 }
+
+test "a loss that was put right is no evidence for a later one" {
+  var cafe = new_cafe()
+  cafe.returned("Catan", 2, 3, 1196)
+  cafe.returned("Azul", 2, 3, 904)
+  _ = cafe.add_find("cube", 4, 3, night(2))
+  cafe.returned("Catan", 3, 9, 1200)
+  cafe.returned("Catan", 4, 9, 1196)
+  expect hints(cafe, "Catan") == ["-die"]
+  expect plan_for(cafe).suspects[0].since == night(4)
+}
+
+test "nothing was dropped on a trip that made the box heavier" {
+  var cafe = new_cafe()
+  cafe.returned("Catan", 2, 3, 1209)
+  cafe.returned("Catan", 3, 9, 1196)
+  _ = cafe.add_find("cube", 4, 3, night(3))
+  expect hints(cafe, "Catan") == ["-die"]
+  expect plan_for(cafe).suspects[0].since == night(2)
+}
+
+test "a stray is still named once its own box has been counted without it" {
+  var cafe = new_cafe()
+  cafe.returned("Catan", 2, 3, 1191)
+  cafe.returned("Azul", 2, 3, 909)
+  cafe.count_one("Catan", "robber", 0)
+  expect hints(cafe, "Azul") == ["robber<Catan"]
+}
+
+test "pieces that were just counted don't crowd out the others" {
+  var cafe = new_cafe()
+  dice = ["a", "b", "c"].map(name => Piece { name, grams: 4, full: 1, minimum: 1 })
+  cafe.add("Dice", dice + [Piece { name: "chip", grams: 2, full: 9, minimum: 1 }], [], 90, night(1))
+  cafe.returned("Dice", 2, 3, 86)
+  for die in dice { cafe.count_one("Dice", die.name, 1) }
+  cafe.returned("Dice", 2, none, 86)
+  expect hints(cafe, "Dice") == ["-chip -chip", "-a", "-b"]
+}
+
+test "a game that may have just become unplayable is first, and then the largest change" {
+  // A road has gone. Catan needs 56, so with 55 it was already off the shelf.
+  (roads, is_first) = each((Count(57), false), (Count(56), true), (Count(55), false))
+  var cafe = new_cafe()
+  cafe.count_one("Catan", "road", roads)
+  cafe.returned("Catan", 2, 1, Weight(cafe.box("Catan").expected - 1.5))
+  cafe.returned("Azul", 2, 5, 896.7)
+  cafe.returned("Sagrada", 2, 9, 893.4)
+  order = plan_for(cafe).suspects.map(suspect => suspect.box.name).join(" ")
+  expect order == if is_first { "Catan Sagrada Azul" } else { "Sagrada Azul Catan" }
+}

@@ -18,8 +18,8 @@ pub type Cafe {
   // Until it's counted or removed, every box keeps its recorded contents and the weight that it
   // should have, and a game that's too short to play stays that way.
   claim every method except [count, remove] { keeps_records(old self, self) }
-  // Each shortage lasts until that piece is restocked, whatever else is counted or revised.
-  // And a box's history only grows.
+  // Each shortage lasts until that piece is restocked, whatever else is counted or revised, and a
+  // box's history only grows.
   claim every method except [remove] { keeps_the_past(old self, self) }
   claim every method except [clear_find] { (old @finds).is_prefix_of(@finds) }
 
@@ -128,16 +128,9 @@ pub fn Cafe.add(
   // A new box never takes the place of another, whose losses would then be forgotten.
   claim every key, box in old @boxes { @boxes.get(key) is some(kept) and identical(kept, box) }
 
-  // It starts with the weight and the counts that were typed, and a full count of everything else.
   claim if succeeds {
     any _, box in @boxes {
-      box.name == unicode.trim(typed_name)
-        and box.pieces == list
-        and box.expected == grams
-        and has_tallies(box.contents, list, exceptions)
-        and every piece in list {
-          is_tallied(piece.name, exceptions) or is_full(box, piece.name)
-        }
+      box.pieces == list and starts_as_typed(box, typed_name, exceptions, grams)
     }
   }
 
@@ -148,6 +141,16 @@ pub fn Cafe.add(
   }
 
   @boxes[key] = GameBox.new(name, list, counts_of(exceptions, list), grams, night)
+}
+
+// A new box has the weight and the counts that were typed, and a full count of everything else.
+pub spec fn starts_as_typed(box: GameBox, name: Str, exceptions: [Tally], grams: Weight) -> Bool {
+  box.name == unicode.trim(name)
+    and box.expected == grams
+    and has_tallies(box.contents, box.pieces, exceptions)
+    and every piece in box.pieces {
+      is_tallied(piece.name, exceptions) or is_full(box, piece.name)
+    }
 }
 
 spec fn is_full(box: GameBox, name: Str) -> Bool {

@@ -7,6 +7,7 @@ import time { Date }
 import zone
 import ./cafe {
   Cafe, Tally, is_count, keeps_other_boxes, keeps_records, keeps_the_past, latest_event,
+  starts_as_typed,
 }
 import ./game_box { Table, Weighing }
 import ./pieces
@@ -113,6 +114,10 @@ spec fn loses_nothing(command: Command, was: Cafe, now: Cafe) -> Bool {
 
 spec fn is_entered(command: Command, now: Cafe) -> Bool {
   match command {
+    :add(add) => any _, box in now.boxes {
+      starts_as_typed(box, add.box, add.exceptions, add.grams)
+    }
+    :scale(some(tolerance)) => now.tolerance == tolerance
     :weigh(weigh) => latest_event(now, weigh.box) is some(:weighed(latest))
       and (latest.grams, latest.table) == (weigh.grams, weigh.table)
     :found(found) =>

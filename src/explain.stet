@@ -82,7 +82,6 @@ fn completions(box: GameBox, lead: [Part], goal: Goal) -> List<List<Part>> {
   rest = Goal { ..goal, change: goal.change - total_effect(lead) }
   if rest.change.abs() <= goal.tolerance { return [copy lead] }
   guesses = best_sets(own_stock(box, rest.change, lead), rest, 2)
-  prove every others in guesses { is_guess(box, others) }
   prove every others in guesses {
     if is_lead(lead) { is_completed(box, lead, lead + others) }
   } by {

@@ -109,11 +109,6 @@ pub proof fn two_weighings_last(box: GameBox, tolerance: Tolerance) {
     has_lasting_change(box, tolerance)
       == (balance is not :right and balance == balance_of(earlier.grams, box.expected, tolerance))
   }
-
-  if box.history.last() is some(:weighed(_)) {
-    expected_is_latest(box, box.history.size)
-    expected_is_latest(box, box.history.size - 1)
-  }
 }
 
 // One odd weighing is never a lasting change.
@@ -142,21 +137,5 @@ proof fn off_by_weighing(box: GameBox, end: Int, tolerance: Tolerance) {
 
   decreases end
 
-  if end > 0 {
-    off_by_weighing(box, end - 1, tolerance)
-    prove if end <= box.history.size
-        and box.history[end - 1] is :weighed(_)
-        and balance_at(box, end, tolerance) is not :right {
-      was_last_weighed_off(box, end - 1, end, tolerance)
-    }
-  }
-}
-
-proof fn expected_is_latest(box: GameBox, end: Int) {
-  require follows_last_count(box), 0 <= end <= box.history.size
-  require every at in end..box.history.size { box.history[at] is :weighed(_) }
-  claim expected_at(box, end) == box.expected
-  decreases end
-
-  if end > 0 and box.history[end - 1] is :weighed(_) { expected_is_latest(box, end - 1) }
+  if end > 0 { off_by_weighing(box, end - 1, tolerance) }
 }

@@ -46,6 +46,5 @@ proof fn both_stay_whole(box: GameBox, lead: [Part], others: [Part]) {
   require is_lead(lead), is_guess(box, others)
   claim is_completed(box, lead, lead + others)
 
-  prove lead == with_fate(lead + others, lead[0].fate)
   prove if others.size > 0 { others == with_fate(lead + others, others[0].fate) }
 }

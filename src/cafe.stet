@@ -140,7 +140,14 @@ pub fn Cafe.add(
     fail Refusal { message: "there's already a box called {name}" }
   }
 
-  @boxes[key] = GameBox.new(name, list, counts_of(exceptions, list), grams, night)
+  counts = counts_of(exceptions, list)
+  box = GameBox.new(name, list, counts, grams, night)
+
+  // A piece that wasn't typed has no entry in `counts`, so it gets its full count.
+  prove every piece in list { counts.has(piece.name) or is_full(box, piece.name) }
+  prove has_tallies(box.contents, list, exceptions)
+  prove starts_as_typed(box, typed_name, exceptions, grams)
+  @boxes[key] = box
 }
 
 // A new box has the weight and the counts that were typed, and a full count of everything else.

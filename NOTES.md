@@ -10,6 +10,11 @@ SPEC.md is silent on these. Each says what the program does until the owner deci
 - **How small is a small set, and how few are a few boxes?** Up to three pieces, and five boxes.
 - **What is the scale's tolerance?** The most that two weighings of an unchanged box can differ by.
   It's 1 g until it's set.
+- **What does a box weigh after a count, if nobody weighs it?** If it weighed right and the count
+  adds pieces, it's taken to have been restocked, and to weigh what it should. If the count leaves
+  it off, or finds it short of its last weighing, its weight is unknown until it's weighed again.
+- **Is one weighing enough to name the box that holds a stray?** Yes, if it matches another box's
+  lasting loss. That box is named in the hint, but isn't itself listed to be opened (rule 4).
 
 ## Rules that must always hold
 1. Whatever I'm told to look for accounts for the box's change in weight, within the scale's
@@ -40,8 +45,8 @@ SPEC.md is silent on these. Each says what the program does until the owner deci
 - A stray is only traced if both weighings gave a table, and the whole of one trip's loss matches
   the other's gain. Pieces of equal weight that were swapped can't be noticed.
 - A trip's gain or loss is measured from the box's previous weighing, or from what it should weigh
-  if it has been restocked since. After a count that leaves a box off, or that finds it short of
-  its last weighing, no stray is traced to or from it until it has been weighed once more.
+  if it has been restocked since. If its weight was unknown after a count, no stray is traced to or
+  from it on that trip.
 - A box that has weighed right since its gain is no longer searched for the stray.
 - A find is evidence if it weighs the same as a piece, within the tolerance, and turned up on or
   after the night of the loss, at that table or the next. A table that wasn't given could be any.

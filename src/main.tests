@@ -249,6 +249,15 @@ test "a revised piece list doesn't change the record" with scenarios {
   })
 }
 
+test "a piece's weight can be corrected between two counts of it" with scenarios {
+  with_cafe(() => {
+    write_file("wrong.csv", catan_csv.replace("die,4,", "die,5.5,"))
+    run_all(["revise Catan wrong.csv", "count Catan die=1", "revise Catan catan.csv"])
+    expect output_of("count Catan die=2") == "Catan should weigh 1200 g, and is on the shelf.\n"
+    expect output_of("weigh Catan 1198.5") == "Catan is 1.5 g light. Weigh it again to be sure.\n"
+  })
+}
+
 test "lowering a minimum is no way back onto the shelf" with scenarios {
   with_cafe(() => {
     run_all(["count Catan die=1"])

@@ -46,3 +46,54 @@ test "impossible weights are refused" {
     message: "no box could weigh what that count adds up to",
   }
 }
+
+type Kind = Int where 0 <= it <= 2
+type Few = Int where 0 <= it <= 2
+type Listed = Int where 1 <= it <= 9
+
+type Chore =
+  | relist([Listed?; 3])  // each kind's weight, right or wrong, or none to leave it out
+  | recount(Kind, Few)
+  | count_and_weigh
+
+fn list_of(weights: [Listed?; 3]) -> List<Piece> {
+  [0, 1, 2].filter_map(kind => weights[kind].map(grams => Piece {
+    name: "{kind}",
+    grams: Weight(grams),
+    full: 2,
+    minimum: 0,
+  }))
+}
+
+fn true_weight(held: [Few; 3]) -> Weight { Weight(500 + held[0] + 4 * held[1] + 7 * held[2]) }
+
+test "whatever was listed before, counts from the true list give the true weight" (
+  chores: List<Chore>,
+) {
+  true_list = list_of([1, 4, 7])
+  var held: [Few; 3] = [2, 2, 2]
+  var box = GameBox.new("Box", true_list, Map(), true_weight(held), night(1))
+  for chore in chores {
+    listed = [0, 1, 2].filter(kind => box.pieces.any(piece => piece.name == "{kind}"))
+    match chore {
+      :relist(weights) => if [0, 1, 2].all(kind => weights[kind] is not none or held[kind] == 0) {
+        box.revise(list_of(weights))
+      }
+      :recount(kind, count) => if listed.has(kind) {
+        held[kind] = count
+        box.count(Map.of_pairs([("{kind}", Count(count))]), none, night(2))
+      }
+      :count_and_weigh => {
+        counts: Counts = Map.of(listed, kind => ("{kind}", Count(held[kind])))
+        box.count(counts, true_weight(held), night(2))
+      }
+    }
+  }
+
+  box.revise(true_list)
+  for kind in 0..3 {
+    box.count(Map.of_pairs([("{kind}", Count(held[kind]))]), none, night(3))
+  }
+
+  expect box.expected == true_weight(held)
+}

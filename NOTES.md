@@ -58,5 +58,7 @@ SPEC.md is silent on these. Each says what the program does until the owner deci
 - `revise` keeps a box's record, so a new kind of piece is recorded as 0 until it's counted. It
   refuses a list that leaves out a recorded piece, or that would make a short game playable. A
   piece that was counted short has to stay on the list, with a minimum above its count.
+- If `revise` corrects the weight of a piece that has been counted in or out, what the box should
+  weigh is put right at that piece's next count.
 - A new tolerance applies to past weighings too.
 - Only `add`, and `scale` with a number, create the records file.

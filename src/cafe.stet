@@ -3,7 +3,9 @@ import json { Json }
 import time { Date }
 import unicode
 import ./finds { Find }
-import ./game_box { Counts, Event, GameBox, Table, Weighing, exact_milligrams, keeps_shortages }
+import ./game_box {
+  Counts, Event, GameBox, Table, Weighing, counted_milligrams, keeps_listings, keeps_shortages,
+}
 import ./pieces { Count, Piece }
 import ./refusal { Refusal }
 import ./weights { Tolerance, Weight }
@@ -45,6 +47,7 @@ pub spec fn keeps_other_boxes(before: Cafe, after: Cafe, name: Str) -> Bool {
 spec fn keeps_record(was: GameBox, now: GameBox) -> Bool {
   identical(now.contents, was.contents)
     and now.expected == was.expected
+    and keeps_listings(was, now)
     and (has_enough(was) or not has_enough(now))
 }
 
@@ -169,15 +172,26 @@ spec fn is_full(box: GameBox, name: Str) -> Bool {
 spec fn records_count(was: GameBox, now: GameBox, tallies: [Tally], grams: Weight?) -> Bool {
   now.pieces == was.pieces
     and has_tallies(now.contents, was.pieces, tallies)
+    and goes_by_the_list(now, tallies)
     and every piece: Text {
-      is_tallied(piece, tallies) or now.contents.get(piece) == was.contents.get(piece)
+      is_tallied(piece, tallies)
+        or (now.contents.get(piece) == was.contents.get(piece)
+          and now.as_counted.get(piece) == was.as_counted.get(piece))
     }
     and if grams is some(fresh) {
       now.expected == fresh and every piece in was.pieces { is_tallied(piece.name, tallies) }
     } else {
-      now.expected.units - exact_milligrams(was.pieces, now.contents)
-        == was.expected.units - exact_milligrams(was.pieces, was.contents)
+      now.expected.units - counted_milligrams(now) == was.expected.units - counted_milligrams(was)
     }
+}
+
+// Each tally's piece was counted as it's now listed.
+spec fn goes_by_the_list(box: GameBox, tallies: [Tally]) -> Bool {
+  every tally in tallies {
+    any piece in box.pieces {
+      names(tally, piece.name) and not box.as_counted.has(piece.name)
+    }
+  }
 }
 
 pub spec fn is_count(

@@ -24,11 +24,14 @@ pub type GameBox {
   pub readonly contents: Counts,
   pub readonly expected: Weight,
   pub readonly history: List<Event>,
+  // How a piece was listed at its latest count, if the list has been revised since.
+  pub readonly as_counted: Map<Text, Piece> = Map(),
 }
   // Only a hand count changes what a box is recorded as holding, or what it should weigh.
   claim every method except [count] {
     identical(@contents, old @contents) and @expected == old @expected
   }
+  claim every method except [count] { keeps_listings(old self, self) }
   claim every method { keeps_shortages(old self, self) }
   claim every method {
     if follows_last_count(old self) { follows_last_count(self) }
@@ -38,6 +41,17 @@ pub type GameBox {
 pub spec fn follows_last_count(box: GameBox) -> Bool {
   box.history.last_where(event => event is :counted(_)) is some(:counted(count))
     and count.expected == box.expected
+}
+
+pub spec fn listing_at_count(box: GameBox, name: Str) -> Piece? {
+  box.as_counted.get(name) else box.pieces.first_where(piece => piece.name == name)
+}
+
+// A revision doesn't change what the earlier counts went by.
+pub spec fn keeps_listings(was: GameBox, now: GameBox) -> Bool {
+  every name: Text {
+    if listing_at_count(was, name) is some(piece) { listing_at_count(now, name) == piece }
+  }
 }
 
 pub GameBox is Json
@@ -93,6 +107,15 @@ pub fn GameBox.revise(edit self, list: [Piece]) {
     }
   }
 
+  for at, piece in @pieces {
+    invariant every name: Text {
+      @as_counted.get(name)
+        == ((old @as_counted).get(name) else @pieces[..at].first_where(each => each.name == name))
+    }
+
+    if not @as_counted.has(piece.name) { @as_counted[piece.name] = piece }
+  }
+
   @pieces = list
 }
 
@@ -111,14 +134,35 @@ pub spec fn keeps_shortages(was: GameBox, now: GameBox) -> Bool {
   }
 }
 
-pub spec fn exact_milligrams(pieces: [Piece], counts: Counts) -> Int {
-  pieces.sum(piece => piece.grams.units * (counts.get(piece.name) else 0))
+fn milligrams(pieces: [Piece], counts: Counts) -> i128 {
+  pieces.sum(piece => i128(piece.grams.units) * (counts.get(piece.name) else 0))
 }
 
-fn milligrams(pieces: [Piece], counts: Counts) -> i128 {
-  claim result == exact_milligrams(pieces, counts)
+// Returns what the box held when it was added, or last given a fresh weight.
+pub fn GameBox.weighed_with(self) -> Counts {
+  fresh = @history.last_where(event => event is :counted(count) and count.is_fresh_weight)
+  if fresh is some(:counted(count)) { count.counts } else { Map() }
+}
 
-  pieces.sum(piece => i128(piece.grams.units) * (counts.get(piece.name) else 0))
+// The weight of what's been counted in or out since then, as each piece was listed at its count.
+pub spec fn counted_milligrams(box: GameBox) -> Int {
+  box.pieces.sum(piece => {
+    more = (box.contents.get(piece.name) else 0) - (box.weighed_with().get(piece.name) else 0)
+    (box.as_counted.get(piece.name) else piece).grams.units * more
+  })
+}
+
+// Returns how far these counts move what the box should weigh. Each takes the place of the piece's
+// previous count, which may have gone by a weight that has been corrected since.
+fn GameBox.milligrams_moved(self, counts: Counts) -> i128 {
+  weighed_with = @weighed_with()
+  @pieces.sum(piece => {
+    count = counts.get(piece.name) else return 0
+    start = weighed_with.get(piece.name) else 0
+    earlier = @as_counted.get(piece.name) else piece
+    i128(piece.grams.units) * (count - start)
+      - i128(earlier.grams.units) * (@recorded(piece) - start)
+  })
 }
 
 // Records a hand count of some or all of the pieces. `grams` is a fresh weight to go by from now
@@ -129,22 +173,20 @@ pub fn GameBox.count(edit self, counts: Counts, grams: Weight?, night: Date) {
   claim if succeeds {
     every name: Text {
       @contents.get(name) == (counts.get(name) else (old @contents).get(name))
+        and @as_counted.get(name)
+          == if counts.has(name) { none } else { (old @as_counted).get(name) }
     }
   }
 
   // The weight to go by moves by just the pieces that the count found more or fewer of.
   claim if succeeds and grams is none {
-    @expected.units - exact_milligrams(@pieces, @contents)
-      == (old @expected).units - exact_milligrams(@pieces, old @contents)
+    @expected.units - counted_milligrams(self)
+      == (old @expected).units - counted_milligrams(old self)
   }
 
   claim if succeeds and grams is some(fresh) {
     @expected == fresh and every piece in @pieces { counts.has(piece.name) }
   }
-
-  var contents = copy @contents
-  for name, count in counts { contents[name] = count }
-  pieces_weigh = milligrams(@pieces, contents)
 
   expected = if grams is some(fresh) {
     if @pieces.first_where(piece => not counts.has(piece.name)) is some(left_out) {
@@ -153,18 +195,19 @@ pub fn GameBox.count(edit self, counts: Counts, grams: Weight?, night: Date) {
       }
     }
 
-    if pieces_weigh > fresh.units {
+    if milligrams(@pieces, counts) > fresh.units {
       fail Refusal { message: "those pieces would weigh more than the whole box" }
     }
 
     fresh
   } else {
-    checked_weight(pieces_weigh - milligrams(@pieces, @contents) + @expected.units)
+    checked_weight(@milligrams_moved(counts) + @expected.units)
       else fail Refusal { message: "no box could weigh what that count adds up to" }
   }
 
   @history.push(:counted(HandCount { night, counts, expected, is_fresh_weight: grams is not none }))
-  @contents = contents
+  for name, count in counts { @contents[name] = count }
+  @as_counted.retain((name, _) => not counts.has(name))
   @expected = expected
 }
 

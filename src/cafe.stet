@@ -44,6 +44,12 @@ pub spec fn keeps_other_boxes(before: Cafe, after: Cafe, name: Str) -> Bool {
   }
 }
 
+pub spec fn keeps_every_box(before: Cafe, after: Cafe) -> Bool {
+  every key, box in before.boxes { after.boxes.get(key) is some(kept) and identical(kept, box) }
+}
+
+pub spec fn has_box(cafe: Cafe, name: Str) -> Bool { cafe.boxes.has(unicode.name_key(name)) }
+
 spec fn keeps_record(was: GameBox, now: GameBox) -> Bool {
   identical(now.contents, was.contents)
     and now.expected == was.expected
@@ -129,7 +135,7 @@ pub fn Cafe.add(
   night: Date,
 ) {
   // A new box never takes the place of another, whose losses would then be forgotten.
-  claim every key, box in old @boxes { @boxes.get(key) is some(kept) and identical(kept, box) }
+  claim keeps_every_box(old self, self)
 
   claim if succeeds {
     any _, box in @boxes {
@@ -221,8 +227,15 @@ pub spec fn latest_event(cafe: Cafe, name: Str) -> Event? {
   cafe.boxes.get(unicode.name_key(name))?.history.last()
 }
 
+pub spec fn is_weighed_once(before: Cafe, after: Cafe, name: Str) -> Bool {
+  before.boxes.get(unicode.name_key(name)) is some(was)
+    and after.boxes.get(unicode.name_key(name)) is some(now)
+    and now.pieces == was.pieces
+    and now.history.size == was.history.size + 1
+}
+
 pub fn Cafe.weigh(edit self, name: Str, weighing: Weighing) {
-  claim succeeds == (old @boxes).has(unicode.name_key(name))
+  claim succeeds == has_box(old self, name)
   claim if succeeds {
     latest_event(self, name) is some(:weighed(latest)) and latest == weighing
   }
@@ -231,13 +244,25 @@ pub fn Cafe.weigh(edit self, name: Str, weighing: Weighing) {
   box.weigh(weighing)
 }
 
+pub spec fn keeps_history(before: Cafe, after: Cafe, name: Str) -> Bool {
+  identical(
+    after.boxes.get(unicode.name_key(name))?.history,
+    before.boxes.get(unicode.name_key(name))?.history,
+  )
+}
+
 pub fn Cafe.revise(edit self, name: Str, list: [Piece]) {
+  claim if succeeds {
+    @boxes.get(unicode.name_key(name)) is some(box) and box.pieces == list
+  }
+
   edit box = @boxes.get(unicode.name_key(name)) else fail no_such_box(name)
   box.revise(list)
 }
 
 pub fn Cafe.remove(edit self, name: Str) {
   claim keeps_other_boxes(old self, self, name)
+  claim succeeds == has_box(old self, name) and not has_box(self, name)
 
   removed = unicode.name_key(name)
   if not @boxes.has(removed) { fail no_such_box(name) }

@@ -6,8 +6,8 @@ import system
 import time { Date }
 import zone
 import ./cafe {
-  Cafe, Tally, is_count, keeps_other_boxes, keeps_records, keeps_the_past, latest_event,
-  starts_as_typed,
+  Cafe, Tally, has_box, is_count, is_weighed_once, keeps_every_box, keeps_history,
+  keeps_other_boxes, keeps_records, keeps_the_past, latest_event, starts_as_typed,
 }
 import ./game_box { Table, Weighing }
 import ./pieces
@@ -112,6 +112,22 @@ spec fn loses_nothing(command: Command, was: Cafe, now: Cafe) -> Bool {
   }
 }
 
+// A command only touches what it's about. A wider tolerance, an extra weighing or a lower minimum
+// would each hide a loss without changing any box's recorded contents.
+spec fn touches_nothing_else(command: Command, was: Cafe, now: Cafe) -> Bool {
+  (command is :scale(_) or now.tolerance == was.tolerance)
+    and (command is :found(_) | :clear(_) or now.finds == was.finds)
+    and (command is :add(_) or every key, _ in now.boxes { was.boxes.has(key) })
+    and match command {
+      :weigh(weigh) =>
+        keeps_other_boxes(was, now, weigh.box) and is_weighed_once(was, now, weigh.box)
+      :count(count) => keeps_other_boxes(was, now, count.box)
+      :revise(box, _) => keeps_other_boxes(was, now, box) and keeps_history(was, now, box)
+      :remove(box) => keeps_other_boxes(was, now, box)
+      else => keeps_every_box(was, now)
+    }
+}
+
 spec fn is_entered(command: Command, now: Cafe) -> Bool {
   match command {
     :add(add) => any _, box in now.boxes {
@@ -122,6 +138,7 @@ spec fn is_entered(command: Command, now: Cafe) -> Bool {
       and (latest.grams, latest.table) == (weigh.grams, weigh.table)
     :found(found) =>
       now.finds.last() is some(find) and (find.grams, find.table) == (found.grams, found.table)
+    :remove(box) => not has_box(now, box)
     else => true
   }
 }
@@ -133,6 +150,7 @@ fn run(options: Options) -> Text {
     last records.open returned was
       and allows(options.command, was, now)
       and loses_nothing(options.command, was, now)
+      and touches_nothing_else(options.command, was, now)
       and is_entered(options.command, now)
   }
 

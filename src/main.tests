@@ -280,6 +280,17 @@ test "another shortage is no cover for lowering a minimum or dropping a piece" w
   })
 }
 
+test "a mistake in a revised list can be taken back" with scenarios {
+  mistake = each(catan_csv.replace("60,56", "60,60"), catan_csv + "ship,2,15,10\n")
+  with_cafe(() => {
+    write_file("wrong.csv", mistake)
+    run_all(["count Catan road=58", "revise Catan wrong.csv"])
+    expect output_of("shelf") == "Azul\n"
+    run_all(["revise Catan catan.csv"])
+    expect output_of("shelf") == "Azul\nCatan\n"
+  })
+}
+
 test "a short game's list can still be corrected" with scenarios {
   with_cafe(() => {
     write_file("typo.csv", catan_csv.replace("60,56", "60,52") + "shp,2,15,10\n")

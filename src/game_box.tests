@@ -97,3 +97,48 @@ test "whatever was listed before, counts from the true list give the true weight
 
   expect box.expected == true_weight(held)
 }
+
+type Minimums = [Few?; 3]  // none leaves a kind off the list
+type Upkeep = set_minimums(Minimums) | tally(Kind, Few)
+
+fn list_needing(minimums: Minimums) -> List<Piece> {
+  [0, 1, 2].filter_map(kind => minimums[kind].map(minimum => Piece {
+    name: "{kind}",
+    grams: 1,
+    full: 2,
+    minimum,
+  }))
+}
+
+test "a list is only refused if it drops a piece that's held, or ends a shortage that was counted" (
+  steps: List<Upkeep>,
+) {
+  var minimums: Minimums = [1, 1, none], held: [Few; 3] = [2, 2, 0]
+  var was_counted_short = [false, false, false]
+  var box = GameBox.new("Box", list_needing(minimums), Map(), 500, night(1))
+  for step in steps {
+    match step {
+      :tally(kind, count) => if minimums[kind] is some(minimum) {
+        box.count(Map.of_pairs([("{kind}", Count(count))]), none, night(2))
+        held[kind] = count
+        was_counted_short[kind] = count < minimum
+      }
+      :set_minimums(wanted) => {
+        is_fair = [0, 1, 2].all(kind => match wanted[kind] {
+          some(minimum) => held[kind] < minimum or not was_counted_short[kind]
+          none => held[kind] == 0 and not was_counted_short[kind]
+        })
+
+        if is_fair {
+          box.revise(list_needing(wanted))
+          minimums = wanted
+        } else {
+          expect box.revise(list_needing(wanted)) fails Refusal { .. }
+        }
+      }
+    }
+
+    expect box.is_playable() == [0, 1, 2].all(kind => held[kind] >= (minimums[kind] else 0))
+    if was_counted_short.has(true) { expect not box.is_playable() }
+  }
+}

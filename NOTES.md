@@ -22,7 +22,7 @@ SPEC.md is silent on these. Each says what the program does until the owner deci
 2. Only a hand count changes what a box is recorded as holding, or what it should weigh. Counting
    some of its pieces never hides the loss of others.
 3. A game that was counted below its playable minimum stays off the shelf list until a count shows
-   that it's been restocked. Every other game is on the list.
+   that it's been restocked. Every game that's recorded as having its minimums is on the list.
 4. One odd weighing never sends me to open a box, and a lasting change is never left unmentioned.
 5. I'm only sent to another game's box if it gained the matching weight on the same night, at the
    same table or the next.
@@ -56,8 +56,10 @@ SPEC.md is silent on these. Each says what the program does until the owner deci
   The rest are named "For another night". `tonight --top N` changes how many are opened.
 - A game that only weighs light stays on the shelf list until it's counted.
 - `revise` keeps a box's record, so a new kind of piece is recorded as 0 until it's counted. It
-  refuses a list that leaves out a recorded piece, or that would make a short game playable. A
-  piece that was counted short has to stay on the list, with a minimum above its count.
+  refuses a list that leaves out a recorded piece. A piece that was counted short has to stay on the
+  list, with a minimum above its count.
+- A new kind of piece or a higher minimum can take a game off the shelf. Until that piece is
+  counted, another revision can take that back.
 - If `revise` corrects the weight of a piece that has been counted in or out, what the box should
   weigh is put right at that piece's next count.
 - A new tolerance applies to past weighings too.

@@ -18,7 +18,7 @@ pub type Cafe {
   finds_ever: Size = 0,
 }
   // Until it's counted or removed, every box keeps its recorded contents and the weight that it
-  // should have, and a game that's too short to play stays that way.
+  // should have.
   claim every method except [count, remove] { keeps_records(old self, self) }
   // Each shortage lasts until that piece is restocked, whatever else is counted or revised, and a
   // box's history only grows.
@@ -54,7 +54,6 @@ spec fn keeps_record(was: GameBox, now: GameBox) -> Bool {
   identical(now.contents, was.contents)
     and now.expected == was.expected
     and keeps_listings(was, now)
-    and (has_enough(was) or not has_enough(now))
 }
 
 pub Cafe is Json { is_saved = true }

@@ -85,21 +85,17 @@ pub fn GameBox.weigh(edit self, weighing: Weighing) { @history.push(:weighed(wei
 
 // Replaces the piece list, to correct a weight or a minimum or to add an expansion's pieces.
 pub fn GameBox.revise(edit self, list: [Piece]) {
-  claim if not (old self).is_playable() { not @is_playable() }
-
   for piece in @pieces {
     if @recorded(piece) > 0 and not list.any(kept => kept.name == piece.name) {
       fail Refusal { message: "the list leaves out {piece.name}, which is recorded as in the box" }
     }
   }
 
-  if not @is_playable() and not list.any(piece => @is_short_of(piece)) {
-    fail Refusal { message: "that would put {@name} back on the shelf without restocking it" }
-  }
-
-  // Each shortage has to stand by itself, since the others can be restocked later.
+  // Each shortage has to stand by itself, since the others can be restocked later. One that only
+  // an earlier revision made can be taken back.
   for piece in @pieces {
-    was_counted_short = @contents.has(piece.name) and @is_short_of(piece)
+    then = @as_counted.get(piece.name) else piece
+    was_counted_short = @contents.get(piece.name) is some(count) and count < then.minimum
     if was_counted_short and not list.any(kept => kept.name == piece.name and @is_short_of(kept)) {
       fail Refusal {
         message: "that would let {@name} back on the shelf without restocking its {piece.name}",
@@ -119,17 +115,21 @@ pub fn GameBox.revise(edit self, list: [Piece]) {
   @pieces = list
 }
 
-// The piece's latest count was below its minimum.
+// The piece's latest count was below its minimum at the time, and still is.
 pub spec fn is_counted_short(box: GameBox, name: Str) -> Bool {
   box.contents.get(name) is some(count)
+    and listing_at_count(box, name) is some(then)
+    and count < then.minimum
     and any piece in box.pieces { piece.name == name and count < piece.minimum }
 }
 
 // A piece that was counted short is still short, unless it has been counted up to its minimum.
 pub spec fn keeps_shortages(was: GameBox, now: GameBox) -> Bool {
   every piece in was.pieces {
-    if was.contents.get(piece.name) is some(count) and count < piece.minimum {
-      is_counted_short(now, piece.name) or (now.contents.get(piece.name) else 0) >= piece.minimum
+    if is_counted_short(was, piece.name) {
+      is_counted_short(now, piece.name) or any listed in was.pieces {
+        listed.name == piece.name and (now.contents.get(piece.name) else 0) >= listed.minimum
+      }
     }
   }
 }

@@ -263,7 +263,7 @@ test "lowering a minimum is no way back onto the shelf" with scenarios {
     run_all(["count Catan die=1"])
     write_file("new.csv", catan_csv.replace("die,4,2,2", "die,4,2,1"))
     expect run_command("revise Catan new.csv")
-      == refused("that would put Catan back on the shelf without restocking it")
+      == refused("that would let Catan back on the shelf without restocking its die")
     expect output_of("shelf") == "Azul\n"
   })
 }

@@ -280,6 +280,18 @@ test "another shortage is no cover for lowering a minimum or dropping a piece" w
   })
 }
 
+test "a list whose pieces outweigh the box is refused, so a short count still works"
+    with scenarios {
+  with_cafe(() => {
+    write_file("wrong.csv", catan_csv.replace("die,4,", "die,4000,"))
+    too_heavy = refused("those pieces would weigh more than the whole box")
+    expect run_command("add Spare wrong.csv --grams 1200") == too_heavy
+    expect run_command("revise Catan wrong.csv") == too_heavy
+    run_all(["count Catan die=1"])
+    expect output_of("shelf") == "Azul\n"
+  })
+}
+
 test "a mistake in a revised list can be taken back" with scenarios {
   mistake = each(catan_csv.replace("60,56", "60,60"), catan_csv + "ship,2,15,10\n")
   with_cafe(() => {

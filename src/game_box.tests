@@ -142,3 +142,35 @@ test "a list is only refused if it drops a piece that's held, or ends a shortage
     if was_counted_short.has(true) { expect not box.is_playable() }
   }
 }
+
+type Heavy = Int where 1 <= it <= 600
+
+test "revise takes just the weights that add does, and any loss can then be counted" (
+  weights: [Heavy; 3],
+  before: [Few; 3],
+  after: [Few; 3],
+) {
+  list = [0, 1, 2].map(kind => Piece {
+    name: "{kind}",
+    grams: Weight(weights[kind]),
+    full: 2,
+    minimum: 0,
+  })
+
+  could_add = {
+    _ = GameBox.new("Box", list, Map(), 1001, night(1))
+    true
+  } catch _ {
+    false
+  }
+
+  var box = GameBox.new("Box", list_of([1, 4, 7]), Map(), 1001, night(1))
+  box.count(Map.of([0, 1, 2], kind => ("{kind}", Count(before[kind]))), none, night(2))
+  if not could_add {
+    expect box.revise(list) fails Refusal { .. }
+    return
+  }
+
+  box.revise(list)
+  box.count(Map.of([0, 1, 2], kind => ("{kind}", Count(after[kind]))), none, night(3))
+}

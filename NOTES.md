@@ -56,8 +56,9 @@ SPEC.md is silent on these. Each says what the program does until the owner deci
   The rest are named "For another night". `tonight --top N` changes how many are opened.
 - A game that only weighs light stays on the shelf list until it's counted.
 - `revise` keeps a box's record, so a new kind of piece is recorded as 0 until it's counted. It
-  refuses a list that leaves out a recorded piece. A piece that was counted short has to stay on the
-  list, with a minimum above its count.
+  refuses a list that leaves out a recorded piece, or whose pieces would have outweighed the box at
+  its last fresh weight. A piece that was counted short has to stay on the list, with a minimum
+  above its count.
 - A new kind of piece or a higher minimum can take a game off the shelf. Until that piece is
   counted, another revision can take that back.
 - If `revise` corrects the weight of a piece that has been counted in or out, what the box should

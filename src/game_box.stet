@@ -103,6 +103,8 @@ pub fn GameBox.revise(edit self, list: [Piece]) {
     }
   }
 
+  if @fresh_count() is some(fresh) { check_they_fit(list, fresh.counts, fresh.expected) }
+
   for at, piece in @pieces {
     invariant every name: Text {
       @as_counted.get(name)
@@ -134,15 +136,21 @@ pub spec fn keeps_shortages(was: GameBox, now: GameBox) -> Bool {
   }
 }
 
-fn milligrams(pieces: [Piece], counts: Counts) -> i128 {
-  pieces.sum(piece => i128(piece.grams.units) * (counts.get(piece.name) else 0))
+fn check_they_fit(pieces: [Piece], counts: Counts, box_weight: Weight) {
+  milligrams = pieces.sum(piece => i128(piece.grams.units) * (counts.get(piece.name) else 0))
+  if milligrams > box_weight.units {
+    fail Refusal { message: "those pieces would weigh more than the whole box" }
+  }
 }
 
-// Returns what the box held when it was added, or last given a fresh weight.
-pub fn GameBox.weighed_with(self) -> Counts {
+// Returns the count with which the box was added, or last given a fresh weight.
+fn GameBox.fresh_count(self) -> HandCount? {
   fresh = @history.last_where(event => event is :counted(count) and count.is_fresh_weight)
-  if fresh is some(:counted(count)) { count.counts } else { Map() }
+  if fresh is some(:counted(count)) { count } else { none }
 }
+
+// Returns what the box held then.
+pub fn GameBox.weighed_with(self) -> Counts { @fresh_count()?.counts else Map() }
 
 // The weight of what's been counted in or out since then, as each piece was listed at its count.
 pub spec fn counted_milligrams(box: GameBox) -> Int {
@@ -195,10 +203,7 @@ pub fn GameBox.count(edit self, counts: Counts, grams: Weight?, night: Date) {
       }
     }
 
-    if milligrams(@pieces, counts) > fresh.units {
-      fail Refusal { message: "those pieces would weigh more than the whole box" }
-    }
-
+    check_they_fit(@pieces, counts, fresh)
     fresh
   } else {
     checked_weight(@milligrams_moved(counts) + @expected.units)

@@ -78,6 +78,26 @@ test "a stray is found on top of earlier losses in both boxes" {
   expect hints(cafe, "Azul") == ["robber<Catan -tile"]
 }
 
+test "a stray is found in a box that's still light" {
+  var cafe = new_cafe()
+  cafe.returned("Azul", 2, 8, 893.4)
+  cafe.returned("Catan", 3, 3, 1196)
+  cafe.returned("Azul", 3, 4, 897.4)
+  expect hints(cafe, "Catan") == ["die>Azul"]
+  expect hints(cafe, "Azul") == ["die<Catan -tile -tile"]
+}
+
+test "a stray or a find is traced to a box that's still heavy" {
+  var cafe = new_cafe()
+  cafe.returned("Catan", 2, 8, 1191)
+  cafe.returned("Azul", 2, 8, 909)
+  cafe.returned("Azul", 3, 3, 905.7)
+  cafe.returned("Sagrada", 3, 4, 903.3)
+  expect hints(cafe, "Sagrada") == ["tile<Azul"]
+  _ = cafe.add_find("tile", 3.3, 3, night(3))
+  expect hints(cafe, "Azul") == ["robber<Catan tile>Sagrada", "robber<Catan tile#1"]
+}
+
 test "a box can hold strays from two games" {
   var cafe = new_cafe()
   cafe.returned("Catan", 2, 3, 1196)

@@ -250,3 +250,37 @@ test "a game that may have just become unplayable is first, and then the largest
   order = plan_for(cafe).suspects.map(suspect => suspect.box.name).join(" ")
   expect order == if is_first { "Catan Sagrada Azul" } else { "Sagrada Azul Catan" }
 }
+
+// Returns everything that there's evidence for, whether or not it completes an explanation.
+fn evidence(cafe: Cafe, name: Str) -> List<Text> {
+  box = cafe.box(name)
+  shifts = trend_of(box, cafe.tolerance).shifts
+  found = leads.strays(cafe, box, shifts, shifts_by_night(cafe)) + leads.dropped(cafe, box, shifts)
+  found.map(parts => parts.map(brief).join(" "))
+}
+
+type Offset = Int where -12 <= it <= 12
+
+test "however far off two boxes have been, a piece that leaves one is traced" (
+  past: List<(Offset, Offset)>,
+) {
+  piece = each(catan().pieces)
+  var cafe = new_cafe()
+  for (catan_offset, azul_offset) in past {
+    cafe.returned("Catan", 2, 10, Weight(1200 + catan_offset))
+    cafe.returned("Azul", 2, 20, Weight(900 + azul_offset))
+  }
+
+  (catan_offset, azul_offset) = past.last() else (0, 0)
+  catan_grams = Weight(Weight(1200 + catan_offset) - piece.grams)
+  azul_grams = Weight(Weight(900 + azul_offset) + piece.grams)
+  cafe.returned("Catan", 3, 3, catan_grams)
+  cafe.returned("Azul", 3, 4, azul_grams)
+  _ = cafe.add_find("cube", piece.grams, 3, night(3))
+
+  // A box that now weighs right is taken to have been put right.
+  expect evidence(cafe, "Catan").has("{piece.name}#1") == (catan_grams != 1200)
+  are_off = catan_grams != 1200 and azul_grams != 900
+  expect evidence(cafe, "Catan").has("{piece.name}>Azul") == are_off
+  expect evidence(cafe, "Azul").has("{piece.name}<Catan") == are_off
+}

@@ -16,7 +16,7 @@ pub data Reading {
 pub data Shift {
   night: Date,
   table: Table?,
-  step: Grams,  // how much further it is from its record
+  step: Grams,  // how far it has moved, compared with its record
   measured: Grams?,  // from what it weighed going out, if that's known and the scale has moved
   is_unsettled: Bool = true,  // The box hasn't weighed right since.
 }
@@ -29,7 +29,7 @@ pub data Trend {
   unsettled: List<Reading>,
   // The pieces that have been counted since the first of those.
   counted: Set<Text>,
-  // Every trip that left the box further from its record, oldest first.
+  // Every trip that changed the box's weight and left it off, oldest first.
   shifts: List<Shift>,
 }
 
@@ -169,7 +169,7 @@ fn Trips.end_current(edit self) {
   trip = @current.take() else return
   after = trip.came_back.change
   step = after - trip.before
-  if max(step, after) < -@tolerance or min(step, after) > @tolerance {
+  if step.abs() > @tolerance and after.abs() > @tolerance {
     measured = trip.measured(@tolerance)
     @shifts.push(Shift { night: trip.night, table: trip.table, step, measured })
   }

@@ -229,6 +229,20 @@ test "a stray is still named once its own box has been counted without it" {
   expect hints(cafe, "Azul") == ["robber<Catan"]
 }
 
+test "a box can't have lost a piece that it went out without" {
+  var cafe = new_cafe()
+  cafe.count_one("Catan", "robber", 0)
+  cafe.returned("Catan", 2, 9, 1191)
+  cafe.returned("Catan", 3, 3, 1182)
+  cafe.returned("Azul", 3, 4, 909)
+  expect hints(cafe, "Azul").is_empty()
+
+  // Nor can it have lost the one that it's given afterward.
+  cafe.count("Catan", [Tally { piece: "robber", count: 1 }], none, night(3))
+  cafe.returned("Catan", 3, none, 1191)
+  expect hints(cafe, "Catan") == ["-robber"]
+}
+
 test "pieces that were just counted don't crowd out the others" {
   var cafe = new_cafe()
   dice = ["a", "b", "c"].map(name => Piece { name, grams: 4, full: 1, minimum: 1 })

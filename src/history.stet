@@ -11,6 +11,18 @@ pub spec fn expected_at(box: GameBox, end: Int) -> Weight {
   if box.history[end - 1] is :counted(count) { count.expected } else { expected_at(box, end - 1) }
 }
 
+// How many of a piece the box is recorded as holding, by that piece's latest count.
+pub spec fn recorded_at(box: GameBox, end: Int, piece: Str) -> Int {
+  decreases end
+
+  if end <= 0 or end > box.history.size { return 0 }
+  if box.history[end - 1] is :counted(count) and count.counts.get(piece) is some(number) {
+    number
+  } else {
+    recorded_at(box, end - 1, piece)
+  }
+}
+
 // What the scale last showed.
 pub spec fn last_weight_at(box: GameBox, end: Int) -> Weight? {
   decreases end
@@ -81,22 +93,21 @@ pub spec fn is_return(box: GameBox, start: Int, end: Int, night: Date, table: Ta
     and every at in start + 1..end { is_correction(box, at, night) }
 }
 
-// The box came back from that table on that night, and its weight had really moved by `step`.
+// At `start`, the box came back from that table on that night, and its weight had moved by `step`.
 pub spec fn made_trip(
   box: GameBox,
+  start: Int,
   night: Date,
   table: Table?,
   step: Grams,
   tolerance: Tolerance,
 ) -> Bool {
-  step.units.abs() > tolerance.units and any start in 0..box.history.size {
-    any end in start + 1..=box.history.size {
-      is_return(box, start, end, night, table)
-        and not is_correction(box, end, night)
-        and weight_out_at(box, start, tolerance) is some(went_out)
-        and last_weight_at(box, end) is some(came_back)
-        and step.units == came_back.units - went_out.units
-    }
+  step.units.abs() > tolerance.units and any end in start + 1..=box.history.size {
+    is_return(box, start, end, night, table)
+      and not is_correction(box, end, night)
+      and weight_out_at(box, start, tolerance) is some(went_out)
+      and last_weight_at(box, end) is some(came_back)
+      and step.units == came_back.units - went_out.units
   }
 }
 

@@ -3,8 +3,8 @@ import time { Date }
 import ./cafe { Cafe, is_in }
 import ./finds { Find }
 import ./game_box { GameBox, Table }
-import ./history { made_trip }
-import ./parts { Fate, Part, Visit, are_pieces_of, fits }
+import ./history { made_trip, recorded_at }
+import ./parts { Fate, Part, Visit, are_pieces_of, fits, how_many }
 import ./search { Goal, Stock, best_sets }
 import ./trend { Shift, are_real, is_real }
 import ./weights { Grams, Tolerance }
@@ -26,8 +26,13 @@ pub spec fn is_lead(parts: [Part]) -> Bool {
   parts.size > 0 and every part in parts { part.has_evidence() and part.fate == parts[0].fate }
 }
 
+// The box was recorded as holding all of these when it left on that trip.
+spec fn went_out_with(box: GameBox, start: Int, parts: [Part]) -> Bool {
+  every part in parts { how_many(parts, part) <= recorded_at(box, start, part.piece) }
+}
+
 // The visit was a real trip by the other box, and this one was at the same table or the next on
-// that night. The parts are the loser's, and weigh what it lost there and what the other gained.
+// that night. The loser went out with the parts, and they weigh what it lost and the other gained.
 pub spec fn is_stray(
   box: GameBox,
   other: GameBox,
@@ -37,12 +42,18 @@ pub spec fn is_stray(
 ) -> Bool {
   other.name == visit.box
     and other.name != box.name
-    and made_trip(other, visit.night, visit.table, visit.step, tolerance)
+    and any start in 0..other.history.size {
+      made_trip(other, start, visit.night, visit.table, visit.step, tolerance)
+        and (visit.step > 0 or went_out_with(other, start, parts))
+    }
     and are_pieces_of(if visit.step > 0 { box } else { other }, parts)
     and fits(parts, -visit.step, tolerance)
     and any table: Table {
       visit.table - 1 <= table <= visit.table + 1 and any step: Grams {
-        made_trip(box, visit.night, table, step, tolerance) and fits(parts, step, tolerance)
+        fits(parts, step, tolerance) and any start in 0..box.history.size {
+          made_trip(box, start, visit.night, table, step, tolerance)
+            and (visit.step < 0 or went_out_with(box, start, parts))
+        }
       }
     }
 }

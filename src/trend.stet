@@ -99,7 +99,11 @@ pub fn trend_of(box: GameBox, tolerance: Tolerance) -> Trend {
 }
 
 pub spec fn is_real(shift: Shift, box: GameBox, tolerance: Tolerance) -> Bool {
-  if shift.measured is some(step) { made_trip(box, shift.night, shift.table, step, tolerance) }
+  if shift.measured is some(step) {
+    any start in 0..box.history.size {
+      made_trip(box, start, shift.night, shift.table, step, tolerance)
+    }
+  }
 }
 
 pub spec fn are_real(shifts: [Shift], box: GameBox, tolerance: Tolerance) -> Bool {

@@ -2,7 +2,7 @@
 import time { Date }
 import ./cafe { Cafe, is_in }
 import ./finds { Find }
-import ./game_box { GameBox, Table }
+import ./game_box { Counts, GameBox, Table }
 import ./history { made_trip, recorded_at }
 import ./parts { Fate, Part, Visit, are_pieces_of, fits, how_many }
 import ./search { Goal, Stock, best_sets }
@@ -159,11 +159,7 @@ fn strays_between(own: BoxShift, other: BoxShift, tolerance: Tolerance) -> List<
 
   visit = Visit { box: other.box.name, night: other.shift.night, table: there, step: other_step }
 
-  stock = if is_loser {
-    stock_of(own.box, :went_to(visit))
-  } else {
-    stock_of(other.box, :came_from(visit))
-  }
+  stock = if is_loser { stock_of(own, :went_to(visit)) } else { stock_of(other, :came_from(visit)) }
 
   best_sets(stock, goal, 3)
 }
@@ -175,14 +171,30 @@ fn goal_for_both(a: Grams, b: Grams, tolerance: Tolerance) -> Goal? {
   Goal { change: middle, tolerance: try Tolerance.of(slack) }
 }
 
-// A stray that came from a box may have been counted out of it since.
-fn stock_of(owner: GameBox, fate: Fate) -> List<Stock> {
-  owner.pieces.map(piece => Stock {
-    part: Part { piece: piece.name, grams: piece.grams, fate },
-    available: if fate is :came_from(_) {
-      max(piece.full, owner.recorded(piece))
-    } else {
-      owner.recorded(piece)
-    },
+// A box can only have lost what it went out with. If it has been counted without a piece since,
+// that piece no longer explains its own weight, but may still be in the other box.
+fn stock_of(loser: BoxShift, fate: Fate) -> List<Stock> {
+  held = contents_before(loser.box, loser.shift.start)
+  loser.box.pieces.map(piece => {
+    had = held.get(piece.name) else 0
+    Stock {
+      part: Part { piece: piece.name, grams: piece.grams, fate },
+      available: if fate is :came_from(_) { had } else { min(had, loser.box.recorded(piece)) },
+    }
   })
+}
+
+fn contents_before(box: GameBox, end: Size) -> Counts {
+  claim every piece: Text { (result.get(piece) else 0) == recorded_at(box, end, piece) }
+
+  var contents: Counts = Map()
+  for at, event in box.history[..end] {
+    invariant every piece: Text { (contents.get(piece) else 0) == recorded_at(box, at, piece) }
+
+    if event is :counted(count) {
+      for piece, number in count.counts { contents[piece] = number }
+    }
+  }
+
+  contents
 }

@@ -58,13 +58,11 @@ pub spec fn are_pieces_of(owner: GameBox, parts: [Part]) -> Bool {
   every part in parts {
     any piece in owner.pieces {
       recorded = owner.contents.get(piece.name) else 0
-      piece.name == part.piece
-        and piece.grams == part.grams
-        and how_many(parts, part) <= match part.fate {
-          :missing | :on_floor(_) | :went_to(_) => recorded
-          :back => piece.full - recorded
-          :came_from(_) => max(piece.full, recorded)
-        }
+      piece.name == part.piece and piece.grams == part.grams and match part.fate {
+        :missing | :on_floor(_) | :went_to(_) => how_many(parts, part) <= recorded
+        :back => how_many(parts, part) <= piece.full - recorded
+        :came_from(_) => true  // `leads.is_stray` limits these to what the owner held that night.
+      }
     }
   }
 }

@@ -14,6 +14,7 @@ pub data Reading {
 
 // The weight that a box lost or gained on one trip to a table.
 pub data Shift {
+  start: Size,  // where the trip is in the box's history
   night: Date,
   table: Table?,
   step: Grams,  // how far it has moved, compared with its record
@@ -42,7 +43,6 @@ pub fn trend_of(box: GameBox, tolerance: Tolerance) -> Trend {
 
   var unsettled = List<Reading>(), counted = Set<Text>(), trips = Trips { tolerance }
   var expected = box.expected, last_weight: Weight? = none
-  spec var start = 0  // where the current trip is in the history
   for at, event in box.history {
     invariant expected == expected_at(box, at) and last_weight == last_weight_at(box, at)
     invariant if unsettled.last() is some(latest) { last_weight == latest.weighing.grams }
@@ -54,15 +54,9 @@ pub fn trend_of(box: GameBox, tolerance: Tolerance) -> Trend {
     invariant trips.tolerance == tolerance and trips.going_out == weight_out_at(box, at, tolerance)
     invariant are_real(trips.shifts, box, tolerance)
     invariant if trips.current is some(trip) {
-      is_return(box, start, at, trip.night, trip.table)
-        and trip.went_out == weight_out_at(box, start, tolerance)
+      is_return(box, trip.start, at, trip.night, trip.table)
+        and trip.went_out == weight_out_at(box, trip.start, tolerance)
         and last_weight == trip.came_back.weighing.grams
-    }
-
-    spec start = if trips.current is some(trip) and is_correction(box, at, trip.night) {
-      start
-    } else {
-      at
     }
 
     match event {
@@ -82,7 +76,7 @@ pub fn trend_of(box: GameBox, tolerance: Tolerance) -> Trend {
       }
       :weighed(weighing) => {
         reading = Reading { weighing, change: weighing.grams - expected }
-        trips.add(reading)
+        trips.add(at, reading)
         last_weight = weighing.grams
         if reading.change.abs() <= tolerance { unsettled.clear() } else { unsettled.push(reading) }
       }
@@ -100,9 +94,7 @@ pub fn trend_of(box: GameBox, tolerance: Tolerance) -> Trend {
 
 pub spec fn is_real(shift: Shift, box: GameBox, tolerance: Tolerance) -> Bool {
   if shift.measured is some(step) {
-    any start in 0..box.history.size {
-      made_trip(box, start, shift.night, shift.table, step, tolerance)
-    }
+    made_trip(box, shift.start, shift.night, shift.table, step, tolerance)
   }
 }
 
@@ -139,6 +131,7 @@ fn weight_after_count(last_weight: Weight?, expected: Weight, tolerance: Toleran
 }
 
 data Trip {
+  start: Size,
   night: Date,
   table: Table?,
   before: Grams,  // how far the box was from its record
@@ -154,7 +147,7 @@ data Trips {
   shifts: List<Shift> = [],
 }
 
-fn Trips.add(edit self, reading: Reading) {
+fn Trips.add(edit self, at: Size, reading: Reading) {
   Weighing { night, table, grams } = reading.weighing
   went_out = replace(edit @going_out, grams)
 
@@ -166,7 +159,7 @@ fn Trips.add(edit self, reading: Reading) {
 
   before = @current?.came_back.change else 0
   @end_current()
-  @current = Trip { night, table, before, went_out, came_back: reading }
+  @current = Trip { start: at, night, table, before, went_out, came_back: reading }
 }
 
 fn Trips.end_current(edit self) {
@@ -175,7 +168,7 @@ fn Trips.end_current(edit self) {
   step = after - trip.before
   if step.abs() > @tolerance and after.abs() > @tolerance {
     measured = trip.measured(@tolerance)
-    @shifts.push(Shift { night: trip.night, table: trip.table, step, measured })
+    @shifts.push(Shift { start: trip.start, night: trip.night, table: trip.table, step, measured })
   }
 }
 

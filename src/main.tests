@@ -214,6 +214,13 @@ test "a find is suggested until it's cleared, and restocks nothing by itself" wi
   })
 }
 
+test "a find that's named as one piece isn't offered as another" with scenarios {
+  with_cafe(() => {
+    run_all(["scale 2", "count Catan die=1", "found road 2.5"])
+    expect_tonight("No boxes to open.\nOff the shelf until restocked:\n  Catan: 1 × die, needs 2")
+  })
+}
+
 test "a box's history is remembered" with scenarios {
   with_cafe(() => {
     run_all(["weigh Catan 1199.5 -t 2"])

@@ -2,6 +2,7 @@ import ./cafe { Tally }
 import ./fixtures { catan, night }
 import ./game_box { Table, Weighing }
 import ./pieces { Count, Piece }
+import ./report
 import ./weights { Weight }
 
 // Catan weighs 1200 g, and the others 900 g.
@@ -297,4 +298,23 @@ test "however far off two boxes have been, a piece that leaves one is traced" (
   are_off = catan_grams != 1200 and azul_grams != 900
   expect evidence(cafe, "Catan").has("{piece.name}>Azul") == are_off
   expect evidence(cafe, "Azul").has("{piece.name}<Catan") == are_off
+}
+
+type Few = Int where 0 <= it <= 2
+
+test "whatever a box holds, a find is only ever the piece that it's named as" (held: [Few; 5]) {
+  names = ["a", "b", "c", "d", "e"]
+  named = each(0..5)
+  var cafe = new_cafe()
+  list = names.map(name => Piece { name, grams: 4, full: 2, minimum: 2 })
+  tallies = List.filled_by(5, at => Tally { piece: names[at], count: held[at] })
+  cafe.add("Dice", list, tallies, 90, night(1))
+  cafe.returned("Dice", 2, 3, 86)
+  _ = cafe.add_find("red {names[named]}", 4, 3, night(2))
+
+  printed = report.tonight(cafe, 5)
+  for at, name in names {
+    expect printed.contains("1 × {name} dropped") == (at == named and held[at] > 0)
+    expect printed.contains("for its {name},") == (at == named and held[at] < 2)
+  }
 }

@@ -2,7 +2,7 @@ import ./fixtures { catan, night }
 
 fn matches_of(what: Str, grams: Weight, tolerance: Tolerance) -> List<Text> {
   find = Find { number: 1, what, grams, table: none, night: night(1) }
-  find.matches(catan().pieces, tolerance).map(piece => piece.name)
+  find.matches(catan(), tolerance).map(piece => piece.name)
 }
 
 expect matches_of("blue thing", 2.6, 1.4) == ["road", "die"]

@@ -9,6 +9,8 @@ import ./search { Goal, Stock, best_sets }
 import ./trend { Shift, are_real, is_real }
 import ./weights { Grams, Tolerance }
 
+const max_pieces_per_find = 3
+
 pub data BoxShift { box: read GameBox, shift: Shift }
 
 // Every box's shifts, by night.
@@ -84,11 +86,11 @@ fn are_neighbors(a: Table, b: Table) -> Bool { (a - b).abs() <= 1 }
 pub fn dropped(cafe: Cafe, box: GameBox, shifts: [Shift]) -> List<List<Part>> {
   claim are_borne_out(cafe, box, result)
 
-  held = box.pieces.filter(piece => box.recorded(piece) > 0)
   var leads = List<List<Part>>()
   for find in cafe.finds {
     if not shifts.any(shift => could_have_dropped(shift, find)) { continue }
-    for piece in find.matches(held, cafe.tolerance) {
+    held = find.matches(box, cafe.tolerance).filter(piece => box.recorded(piece) > 0)
+    for piece in held.first_items(max_pieces_per_find) {
       leads.push([Part { piece: piece.name, grams: piece.grams, fate: :on_floor(find) }])
     }
   }

@@ -101,11 +101,10 @@ pub fn find_line(find: Find) -> Text {
 pub fn finds(cafe: Cafe) -> Text { lines(cafe.finds.map(find => find_line(find))) }
 
 fn restock_lines(box: GameBox, cafe: Cafe) -> List<Text> {
-  short = box.short_pieces()
   var output: List<Text> = ["  {box.name}: {shortage(box)}"]
-  for piece in short {
+  for piece in box.short_pieces() {
     alike = cafe.finds
-      .filter(find => find.matches(short, cafe.tolerance).has(piece))
+      .filter(find => find.matches(box, cafe.tolerance).has(piece))
       .map(find => "{find.number} ({find.what})")
     if not alike.is_empty() {
       output.push("    - for its {piece.name}, try find {alike.join(", ")}")

@@ -254,6 +254,18 @@ test "pieces that were just counted don't crowd out the others" {
   expect hints(cafe, "Dice") == ["-chip -chip", "-a", "-b"]
 }
 
+test "nor do they crowd out the evidence for the others" {
+  var cafe = new_cafe()
+  dice = ["a", "b", "c", "d"].map(name => Piece { name, grams: 4, full: 1, minimum: 1 })
+  cafe.add("Dice", dice, [], 90, night(1))
+  cafe.returned("Dice", 2, 3, 86)
+  cafe.returned("Azul", 2, 4, 904)
+  _ = cafe.add_find("cube", 4, 3, night(2))
+  for name in ["a", "b", "c"] { cafe.count_one("Dice", name, 1) }
+  cafe.returned("Dice", 2, none, 86)
+  expect hints(cafe, "Dice") == ["d>Azul", "d#1", "a>Azul"]
+}
+
 test "a game that may have just become unplayable is first, and then the largest change" {
   // A road has gone. Catan needs 56, so with 55 it was already off the shelf.
   (roads, is_first) = each((Count(57), false), (Count(56), true), (Count(55), false))

@@ -330,3 +330,35 @@ test "whatever a box holds, a find is only ever the piece that it's named as" (h
     expect printed.contains("for its {name},") == (at == named and held[at] < 2)
   }
 }
+
+type Light = Int where 1 <= it <= 4
+
+// Returns the hints for a game that loses weight twice, to nowhere and then perhaps to Azul.
+fn hints_after_counting(list: [Piece], counted: [Piece], first: Few, second: Light) -> List<Text> {
+  var cafe = new_cafe()
+  grams = Weight(90 - first - second)
+  cafe.add("Dice", list, [], 90, night(1))
+  cafe.returned("Dice", 1, 9, Weight(90 - first))
+  cafe.returned("Dice", 2, 3, grams)
+  cafe.returned("Azul", 2, 4, Weight(900 + second))
+  _ = cafe.add_find("cube", 2, 3, night(2))
+  for piece in counted { cafe.count_one("Dice", piece.name, 2) }
+  cafe.returned("Dice", 2, none, grams)
+  hints(cafe, "Dice")
+}
+
+test "once pieces are counted, the first hints are those of a game without them" (
+  kinds: [(Light, Bool); 8],
+  first: Few,
+  second: Light,
+) {
+  var list = List<Piece>(), counted = List<Piece>()
+  for at, (grams, is_counted) in kinds {
+    piece = Piece { name: "p{at}", grams: Weight(grams), full: 2, minimum: 0 }
+    list.push(piece)
+    if is_counted { counted.push(piece) }
+  }
+
+  wanted = hints_after_counting(list.filter(piece => not counted.has(piece)), [], first, second)
+  expect hints_after_counting(list, counted, first, second).first_items(wanted.size) == wanted
+}

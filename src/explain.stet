@@ -24,15 +24,9 @@ pub fn explanations(
     is_made_of(box, leads, parts) and could_have_left(box, parts)
   }
 
-  // Pieces that were counted lately are searched last, so that they can't crowd out the others.
-  stock = own_stock(box, goal.change, [])
-  uncounted = stock.filter(item => not trend.counted.has(item.part.piece))
-  var candidates = best_sets(uncounted, goal, 3)
-  if uncounted.size < stock.size { candidates.append(best_sets(stock, goal, 3)) }
-  prove is_own(box, stock, goal.change) and is_own(box, uncounted, goal.change)
-  prove every parts in candidates { is_from(uncounted, parts) or is_from(stock, parts) }
+  stock = own_stock(box, trend, goal.change, [])
+  var candidates = best_sets(stock, goal, 3)
   prove every parts in candidates { is_guess(box, parts) } by {
-    own_set_is_guess(box, uncounted, goal.change, parts)
     own_set_is_guess(box, stock, goal.change, parts)
   }
 
@@ -44,7 +38,7 @@ pub fn explanations(
     invariant every parts in candidates { fits(parts, goal.change, goal.tolerance) }
     invariant every parts in candidates { is_made_of(box, leads, parts) }
 
-    candidates.append(completions(box, lead, goal))
+    candidates.append(completions(box, trend, lead, goal))
     candidates.append(pairings(lead, leads[..at], goal))
   }
 
@@ -73,7 +67,7 @@ pub spec fn is_made_of(box: GameBox, leads: [List<Part>], parts: [Part]) -> Bool
 }
 
 // Returns the lead by itself if it accounts for the whole change, or else with a piece or two more.
-fn completions(box: GameBox, lead: [Part], goal: Goal) -> List<List<Part>> {
+fn completions(box: GameBox, trend: Trend, lead: [Part], goal: Goal) -> List<List<Part>> {
   claim every parts in result { fits(parts, goal.change, goal.tolerance) }
   claim if is_lead(lead) {
     every parts in result { is_completed(box, lead, parts) }
@@ -81,7 +75,7 @@ fn completions(box: GameBox, lead: [Part], goal: Goal) -> List<List<Part>> {
 
   rest = Goal { ..goal, change: goal.change - total_effect(lead) }
   if rest.change.abs() <= goal.tolerance { return [copy lead] }
-  guesses = best_sets(own_stock(box, rest.change, lead), rest, 2)
+  guesses = best_sets(own_stock(box, trend, rest.change, lead), rest, 2)
   prove every others in guesses {
     if is_lead(lead) { is_completed(box, lead, lead + others) }
   } by {
@@ -114,7 +108,7 @@ fn pairings(lead: [Part], others: [List<Part>], goal: Goal) -> List<List<Part>> 
 
 // A light box can have lost what it's recorded as holding, and a heavy one can have regained what
 // it's recorded as lacking.
-fn own_stock(box: GameBox, change: Grams, lead: [Part]) -> List<Stock> {
+fn own_stock(box: GameBox, trend: Trend, change: Grams, lead: [Part]) -> List<Stock> {
   claim is_own(box, result, change)
 
   box.pieces
@@ -129,6 +123,7 @@ fn own_stock(box: GameBox, change: Grams, lead: [Part]) -> List<Stock> {
       } else {
         piece.full - box.recorded(piece)
       },
+      was_counted: trend.counted.has(piece.name),
     })
     .filter(item => item.available > 0)
 }

@@ -6,7 +6,7 @@ import ./game_box { Counts, GameBox, Table }
 import ./history { made_trip, recorded_at }
 import ./parts { Fate, Part, Visit, are_pieces_of, fits, how_many }
 import ./search { Goal, Stock, best_sets }
-import ./trend { Shift, are_real, is_real }
+import ./trend { Shift, Trend, are_real, is_real }
 import ./weights { Grams, Tolerance }
 
 const max_pieces_per_find = 3
@@ -83,13 +83,15 @@ pub spec fn are_borne_out(cafe: Cafe, box: GameBox, leads: [List<Part>]) -> Bool
 fn are_neighbors(a: Table, b: Table) -> Bool { (a - b).abs() <= 1 }
 
 // Returns the box's pieces that may be among the finds.
-pub fn dropped(cafe: Cafe, box: GameBox, shifts: [Shift]) -> List<List<Part>> {
+pub fn dropped(cafe: Cafe, box: GameBox, trend: Trend) -> List<List<Part>> {
   claim are_borne_out(cafe, box, result)
 
   var leads = List<List<Part>>()
   for find in cafe.finds {
-    if not shifts.any(shift => could_have_dropped(shift, find)) { continue }
-    held = find.matches(box, cafe.tolerance).filter(piece => box.recorded(piece) > 0)
+    if not trend.shifts.any(shift => could_have_dropped(shift, find)) { continue }
+    held = find.matches(box, cafe.tolerance)
+      .filter(piece => box.recorded(piece) > 0)
+      .sorted_by(piece => trend.counted.has(piece.name))
     for piece in held.first_items(max_pieces_per_find) {
       leads.push([Part { piece: piece.name, grams: piece.grams, fate: :on_floor(find) }])
     }
@@ -109,22 +111,27 @@ fn could_have_dropped(shift: Shift, find: Find) -> Bool {
 }
 
 // Returns the pieces that may have gone home in the wrong box, whether that's this one or another.
-pub fn strays(cafe: Cafe, box: GameBox, shifts: [Shift], all: Shifts) -> List<List<Part>> {
-  proved require are_real(shifts, box, cafe.tolerance), are_from(cafe, all)
+pub fn strays(cafe: Cafe, box: GameBox, trend: Trend, all: Shifts) -> List<List<Part>> {
+  proved require are_real(trend.shifts, box, cafe.tolerance), are_from(cafe, all)
   claim are_borne_out(cafe, box, result)
 
   var leads = List<List<Part>>()
-  for shift in shifts {
+  for shift in trend.shifts {
     if not shift.is_unsettled { continue }
     for other in all.get(shift.night) else continue {
-      leads.append(strays_between(BoxShift { box, shift }, other, cafe.tolerance))
+      leads.append(strays_between(BoxShift { box, shift }, other, trend.counted, cafe.tolerance))
     }
   }
 
   leads
 }
 
-fn strays_between(own: BoxShift, other: BoxShift, tolerance: Tolerance) -> List<List<Part>> {
+fn strays_between(
+  own: BoxShift,
+  other: BoxShift,
+  counted: Set<Text>,
+  tolerance: Tolerance,
+) -> List<List<Part>> {
   // What one box lost, the other gained, on the same night and at the same table or the next.
   claim every lead in result {
     own.shift.measured is some(own_step)
@@ -161,7 +168,11 @@ fn strays_between(own: BoxShift, other: BoxShift, tolerance: Tolerance) -> List<
 
   visit = Visit { box: other.box.name, night: other.shift.night, table: there, step: other_step }
 
-  stock = if is_loser { stock_of(own, :went_to(visit)) } else { stock_of(other, :came_from(visit)) }
+  stock = if is_loser {
+    stock_of(own, :went_to(visit), counted)
+  } else {
+    stock_of(other, :came_from(visit), Set())
+  }
 
   best_sets(stock, goal, 3)
 }
@@ -175,13 +186,14 @@ fn goal_for_both(a: Grams, b: Grams, tolerance: Tolerance) -> Goal? {
 
 // A box can only have lost what it went out with. If it has been counted without a piece since,
 // that piece no longer explains its own weight, but may still be in the other box.
-fn stock_of(loser: BoxShift, fate: Fate) -> List<Stock> {
+fn stock_of(loser: BoxShift, fate: Fate, counted: Set<Text>) -> List<Stock> {
   held = contents_before(loser.box, loser.shift.start)
   loser.box.pieces.map(piece => {
     had = held.get(piece.name) else 0
     Stock {
       part: Part { piece: piece.name, grams: piece.grams, fate },
       available: if fate is :came_from(_) { had } else { min(had, loser.box.recorded(piece)) },
+      was_counted: counted.has(piece.name),
     }
   })
 }

@@ -56,8 +56,8 @@ pub fn plan_for(cafe: Cafe) -> Plan {
       :settled => {}
       :weigh_again => to_weigh_again.push(box.name)
       :lasting(change) => {
-        strays = leads.strays(cafe, box, trend.shifts, shifts)
-        dropped = leads.dropped(cafe, box, trend.shifts)
+        strays = leads.strays(cafe, box, trend, shifts)
+        dropped = leads.dropped(cafe, box, trend)
         goal = Goal { change, tolerance: cafe.tolerance }
         explanations = explain.explanations(box, trend, strays + dropped, goal)
         suspects.push(Suspect {

@@ -281,8 +281,8 @@ test "a game that may have just become unplayable is first, and then the largest
 // Returns everything that there's evidence for, whether or not it completes an explanation.
 fn evidence(cafe: Cafe, name: Str) -> List<Text> {
   box = cafe.box(name)
-  shifts = trend_of(box, cafe.tolerance).shifts
-  found = leads.strays(cafe, box, shifts, shifts_by_night(cafe)) + leads.dropped(cafe, box, shifts)
+  trend = trend_of(box, cafe.tolerance)
+  found = leads.strays(cafe, box, trend, shifts_by_night(cafe)) + leads.dropped(cafe, box, trend)
   found.map(parts => parts.map(brief).join(" "))
 }
 

@@ -2,8 +2,9 @@
 import ./parts { Part, fits, how_many }
 import ./weights { Grams, Tolerance }
 
-// A part that a set may use, up to `available` times.
-pub data Stock { part: Part, available: Int }
+// A part that a set may use, up to `available` times. It's less likely if its piece has been
+// counted since the box went off.
+pub data Stock { part: Part, available: Int, was_counted: Bool = false }
 
 pub data Goal { change: Grams, tolerance: Tolerance }
 
@@ -11,10 +12,10 @@ pub type SetSize = Int where 2 <= it <= 3
 
 const max_sets = 3
 
-data Found { parts: List<Part>, error: Grams }
+data Found { parts: List<Part>, was_counted: Bool, error: Grams }
 
-// Returns the best few sets that meet the goal: those with the fewest pieces, and of those, the
-// ones that come closest.
+// Returns the best few sets that meet the goal: those with no piece that was counted, then those
+// with the fewest pieces, and of those, the ones that come closest.
 pub fn best_sets(stock: [Stock], goal: Goal, max_pieces: SetSize) -> List<List<Part>> {
   claim every set in result {
     fits(set, goal.change, goal.tolerance) and is_from(stock, set)
@@ -23,13 +24,13 @@ pub fn best_sets(stock: [Stock], goal: Goal, max_pieces: SetSize) -> List<List<P
   var best = List<Found>()
   for i in 0..stock.size { consider(edit best, stock, [i], goal) }
 
-  if best.size < max_sets {
+  if has_room(best) {
     for i in 0..stock.size {
       for j in i..stock.size { consider(edit best, stock, [i, j], goal) }
     }
   }
 
-  if best.size < max_sets and max_pieces == 3 {
+  if has_room(best) and max_pieces == 3 {
     for i in 0..stock.size {
       invariant all_fit(best, stock, goal)
 
@@ -47,6 +48,9 @@ pub fn best_sets(stock: [Stock], goal: Goal, max_pieces: SetSize) -> List<List<P
 
   best.map(found => found.parts)
 }
+
+// Says whether a set with more pieces could still be among the best.
+fn has_room(best: [Found]) -> Bool { best.count(found => not found.was_counted) < max_sets }
 
 pub spec fn is_from(stock: [Stock], set: [Part]) -> Bool {
   set.size > 0 and every part in set {
@@ -67,7 +71,10 @@ fn consider(edit best: List<Found>, stock: [Stock], picks: [Int], goal: Goal) {
   error = (goal.change - picks.sum(at => stock[at].part.effect())).abs()
   if error > goal.tolerance { return }
 
-  place = best.count(found => (found.parts.size, found.error) <= (picks.size, error))
+  was_counted = picks.any(at => stock[at].was_counted)
+  place = best.count(
+    found => (found.was_counted, found.parts.size, found.error) <= (was_counted, picks.size, error)
+  )
   if place == max_sets { return }
 
   parts = picks.map(at => stock[at].part)
@@ -75,6 +82,6 @@ fn consider(edit best: List<Found>, stock: [Stock], picks: [Int], goal: Goal) {
     if parts.count(part => part.piece == stock[at].part.piece) > stock[at].available { return }
   }
 
-  best.insert(place, Found { parts, error })
+  best.insert(place, Found { parts, was_counted, error })
   best.truncate(max_sets)
 }

@@ -161,6 +161,15 @@ test "a loss from before a count isn't blamed on the next trip" {
   expect hints(cafe, "Catan") == ["die#1"]
 }
 
+test "weighing a box again after a count doesn't make a distant find evidence" {
+  var cafe = new_cafe()
+  cafe.returned("Catan", 2, 3, 1196)
+  _ = cafe.add_find("cube", 4, 20, night(2))
+  cafe.count_one("Catan", "robber", 1)
+  cafe.returned("Catan", 2, none, 1196)
+  expect hints(cafe, "Catan") == ["-die"]
+}
+
 test "a count that lowers a box's record isn't a gain" {
   var cafe = new_cafe()
   cafe.count_one("Catan", "die", 1)

@@ -371,3 +371,27 @@ test "once pieces are counted, the first hints are those of a game without them"
   wanted = hints_after_counting(list.filter(piece => not counted.has(piece)), [], first, second)
   expect hints_after_counting(list, counted, first, second).first_items(wanted.size) == wanted
 }
+
+type Check = count_robber | count_roads | weigh_again | next_night
+type Day = Int where 1 <= it <= 9
+type Seat = Int where 1 <= it <= 6
+
+test "counts and weighings that show nothing new don't change the evidence" (
+  finds: List<(Day, Seat?)>,
+  checks: List<Check>,
+) {
+  var cafe = new_cafe(), day = 2
+  cafe.returned("Catan", day, 3, 1196)
+  for (found_on, table) in finds { _ = cafe.add_find("cube", 4, table, night(found_on)) }
+  at_first = evidence(cafe, "Catan")
+  for check in checks {
+    match check {
+      :count_robber => cafe.count_one("Catan", "robber", 1)
+      :count_roads => cafe.count_one("Catan", "road", 60)
+      :weigh_again => cafe.returned("Catan", day, none, 1196)
+      :next_night => day = min(day + 1, 31)
+    }
+
+    expect evidence(cafe, "Catan") == at_first
+  }
+}

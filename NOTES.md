@@ -51,6 +51,8 @@ SPEC.md is silent on these. Each says what the program does until the owner deci
 - A find is evidence if it weighs the same as a piece, within the tolerance, and turned up on or
   after the night of the loss, at that table or the next. A table that wasn't given could be any.
   If its description names some of the pieces that weigh the same, only those are suggested.
+- If a count leaves a box light, its next table counts as a place where it may have lost a piece.
+  A weighing with no table only does if it's lighter than the one before.
 - A cleared find is forgotten, but its number isn't used again.
 - Boxes that may have become unplayable are opened first, and then those with the largest change.
   The rest are named "For another night". `tonight --top N` changes how many are opened.

@@ -76,7 +76,8 @@ pub fn trend_of(box: GameBox, tolerance: Tolerance) -> Trend {
       }
       :weighed(weighing) => {
         reading = Reading { weighing, change: weighing.grams - expected }
-        trips.add(at, reading)
+        was_off_by = (unsettled.last()?.weighing.grams else expected) - expected
+        trips.add(at, reading, was_off_by)
         last_weight = weighing.grams
         if reading.change.abs() <= tolerance { unsettled.clear() } else { unsettled.push(reading) }
       }
@@ -147,7 +148,7 @@ data Trips {
   shifts: List<Shift> = [],
 }
 
-fn Trips.add(edit self, at: Size, reading: Reading) {
+fn Trips.add(edit self, at: Size, reading: Reading, was_off_by: Grams) {
   Weighing { night, table, grams } = reading.weighing
   went_out = replace(edit @going_out, grams)
 
@@ -157,7 +158,8 @@ fn Trips.add(edit self, at: Size, reading: Reading) {
     return
   }
 
-  before = @current?.came_back.change else 0
+  // A box may have been put right as it was counted, and gone off again at its next table.
+  before: Grams = if @current is none and table is not none { 0 } else { was_off_by }
   @end_current()
   @current = Trip { start: at, night, table, before, went_out, came_back: reading }
 }

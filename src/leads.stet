@@ -202,9 +202,7 @@ fn contents_before(box: GameBox, end: Size) -> Counts {
   claim every piece: Text { (result.get(piece) else 0) == recorded_at(box, end, piece) }
 
   var contents: Counts = Map()
-  for at, event in box.history[..end] {
-    invariant every piece: Text { (contents.get(piece) else 0) == recorded_at(box, at, piece) }
-
+  for event in box.history[..end] {
     if event is :counted(count) {
       for piece, number in count.counts { contents[piece] = number }
     }

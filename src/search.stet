@@ -35,13 +35,7 @@ pub fn best_sets(stock: [Stock], goal: Goal, max_pieces: SetSize) -> List<List<P
       invariant all_fit(best, stock, goal)
 
       for j in i..stock.size {
-        invariant all_fit(best, stock, goal)
-
-        for k in j..stock.size {
-          invariant all_fit(best, stock, goal)
-
-          consider(edit best, stock, [i, j, k], goal)
-        }
+        for k in j..stock.size { consider(edit best, stock, [i, j, k], goal) }
       }
     }
   }

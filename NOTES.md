@@ -13,8 +13,21 @@ SPEC.md is silent on these. Each says what the program does until the owner deci
 - **What does a box weigh after a count, if nobody weighs it?** If it weighed right and the count
   adds pieces, it's taken to have been restocked, and to weigh what it should. If the count leaves
   it off, or finds it short of its last weighing, its weight is unknown until it's weighed again.
+  `count` only asks for that weighing if the box was off. It could ask after every count.
 - **Is one weighing enough to name the box that holds a stray?** Yes, if it matches another box's
   lasting loss. That box is named in the hint, but isn't itself listed to be opened (rule 4).
+- **Does a count start a box's two weighings again?** Only if it accounts for the last weighing. If
+  staff put a piece back and count it, one odd weighing that's off the same way reopens the box.
+  Asking for two would delay every loss that a count missed.
+- **Is a light box searched if it gains just what it lacked?** No. It weighs right, so its own piece
+  is taken to be back, even if the next table's game lost that weight. The same goes for a heavy box
+  that loses just its excess. Searching them would find a few more strays, and open some good boxes.
+- **Can one hint use a trip twice?** Yes. Each stray and find is matched by itself, so if a box lost
+  two dice, one of them between two boxes that each gained a die's weight, a hint may name both
+  boxes. It could name them one at a time.
+- **Does raising a minimum above a piece's count need a restock?** Not if another revision lowers it
+  again before that piece is next counted. The game is off the shelf meanwhile. The same goes for a
+  new kind of piece. Always asking for a restock would leave no honest way to undo a typing mistake.
 
 ## Rules that must always hold
 1. Whatever I'm told to look for accounts for the box's change in weight, within the scale's
@@ -61,8 +74,6 @@ SPEC.md is silent on these. Each says what the program does until the owner deci
   refuses a list that leaves out a recorded piece, or whose pieces would have outweighed the box at
   its last fresh weight. A piece that was counted short has to stay on the list, with a minimum
   above its count.
-- A new kind of piece or a higher minimum can take a game off the shelf. Until that piece is
-  counted, another revision can take that back.
 - If `revise` corrects the weight of a piece that has been counted in or out, what the box should
   weigh is put right at that piece's next count.
 - A new tolerance applies to past weighings too.

@@ -19,6 +19,19 @@ fn with_cafe(scene: fn()) {
   })
 }
 
+const example_catan_csv: [u8] = embed "../examples/catan.csv"
+const example_azul_csv: [u8] = embed "../examples/azul.csv"
+
+// Sets up the café in README.md.
+fn with_example_cafe(scene: fn()) {
+  with_no_records(() => {
+    write_file("catan.csv", example_catan_csv)
+    write_file("azul.csv", example_azul_csv)
+    run_all(["add Catan catan.csv --grams 1200", "add Azul azul.csv --grams 900", "scale 0.3"])
+    scene()
+  })
+}
+
 // Runs a command that has to succeed.
 fn output_of(command: Str) -> Text {
   result = run_command(command)
@@ -104,6 +117,31 @@ test "a box is opened only once its change lasts, and until it's counted" with s
 
     run_all(["weigh Catan 1200", "weigh Catan 1200"])
     expect output_of("tonight").contains("    - 1 × die back in the box\nOff the shelf")
+  })
+}
+
+test "one odd weighing doesn't reopen a box that was put right and counted" with scenarios {
+  with_example_cafe(() => {
+    run_all(["weigh Catan 1195.9 -t 3", "weigh Catan 1195.9", "count Catan die=2"])
+    move_clock(24h)
+    expect output_of("weigh Catan 1199.4") == "Catan is 0.6 g light. Weigh it again to be sure.\n"
+    expect_tonight("No boxes to open.\nWeigh again: Catan")
+    expect output_of("weigh Catan 1199.4") == "Catan is 0.6 g light. That's a lasting change.\n"
+    expect output_of("tonight").contains("0.6 g light, and has been off since 2027-03-01.")
+  })
+}
+
+test "a box is reopened at once if it weighs what it did before the count" with scenarios {
+  (grams, verdict) = each(
+    ("1195.599", "4.401 g light. Weigh it again to be sure."),
+    ("1195.6", "4.4 g light. That's a lasting change."),
+    ("1196.2", "3.8 g light. That's a lasting change."),
+    ("1196.201", "3.799 g light. Weigh it again to be sure."),
+  )
+
+  with_example_cafe(() => {
+    run_all(["weigh Catan 1195.9 -t 3", "weigh Catan 1195.9", "count Catan die=2"])
+    expect output_of("weigh Catan {grams}") == "Catan is {verdict}\n"
   })
 }
 

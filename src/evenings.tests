@@ -40,16 +40,42 @@ type Step =
 // What a box really weighed, each time that it was on the scale.
 data Sighting { day: Int, table: Seat?, grams: Int, follows_count: Bool = false }
 
+data OffWeighing { grams: Int, change: Int }
+
 // What's really in a box, and what its staff know. Each starts with three of each kind.
 data Pile {
   held: [Int; 3] = [3, 3, 3],
   strays: Int = 0,  // in grams
   counted: [Int; 3] = [3, 3, 3],
   changes: List<Int> = [],  // the weighings since its last count, less what that count implies
+  before_count: OffWeighing? = none,  // the weighing before that count, if the box was left off
   sightings: List<Sighting> = [Sighting { day: 1, table: none, grams: 536 }],
 }
 
 fn grams_of(counts: [Int; 3]) -> Int { 500 + Kind.all.sum(kind => kind.grams * counts[Int(kind)]) }
+
+fn Pile.last_grams(self) -> Int { @sightings[@sightings.size - 1].grams }
+
+fn Pile.count(edit self, kind: Kind) {
+  if @changes.last() is some(change) {
+    @before_count = if change.abs() > 1 {
+      OffWeighing { grams: @last_grams(), change }
+    } else {
+      none
+    }
+  }
+
+  @counted[Int(kind)] = @held[Int(kind)]
+  @changes.clear()
+  if (@last_grams() - grams_of(@counted)).abs() <= 1 { @before_count = none }
+}
+
+// Returns the change that the latest weighing would confirm, if both are off the same way.
+fn Pile.change_to_confirm(self) -> Int? {
+  if @changes.size > 1 { return @changes[@changes.size - 2] }
+  earlier = try @before_count
+  if (@last_grams() - earlier.grams).abs() <= 1 { earlier.change } else { none }
+}
 
 data World { cafe: Cafe, piles: [Pile; 3], day: Int = 1 }
 
@@ -102,9 +128,8 @@ fn World.play(edit self, step: Step) {
     :weigh(game, table) => @weigh(game, table)
     :count(game, kind) => {
       edit pile = @piles[Int(game)]
-      count = pile.held[Int(kind)]
-      pile.counted[Int(kind)] = count
-      pile.changes.clear()
+      pile.count(kind)
+      count = pile.counted[Int(kind)]
       @cafe.count(game.title, [Tally { piece: kind.name, count }], none, night(@day))
     }
     :next_night => @day = min(@day + 1, 31)
@@ -177,9 +202,9 @@ fn World.check(self) {
 
     // Every box that's off is mentioned, and it's opened if that was so twice running.
     expect (suspect is not none or plan.to_weigh_again.has(game.title)) == (latest.abs() > 1)
-    if pile.changes.get(pile.changes.size - 2) is some(earlier) {
-      expect (suspect is not none) == (max(earlier, latest) < -1 or min(earlier, latest) > 1)
-    }
+    expect (suspect is not none)
+      == (pile.change_to_confirm() is some(earlier)
+        and (max(earlier, latest) < -1 or min(earlier, latest) > 1))
 
     for parts in (suspect else continue).explanations { @check_explanation(game, parts, latest) }
   }

@@ -60,12 +60,16 @@ pub spec fn is_off(box: GameBox, tolerance: Tolerance) -> Bool {
   balance_at(box, box.history.size, tolerance) is not :right
 }
 
-// The box has just been weighed, and is off the same way as it was before that.
+// The box has just been weighed, and is off the same way as it was before that. If it was counted
+// in between, it also weighs what it did before the count.
 pub spec fn has_lasting_change(box: GameBox, tolerance: Tolerance) -> Bool {
-  box.history.last() is some(:weighed(_))
+  at = box.history.size - 1
+  box.history.last() is some(:weighed(latest))
     and is_off(box, tolerance)
-    and balance_at(box, box.history.size, tolerance)
-      == balance_at(box, box.history.size - 1, tolerance)
+    and balance_at(box, at + 1, tolerance) == balance_at(box, at, tolerance)
+    and (box.history.get(at - 1) is some(:weighed(_))
+      or (last_weight_at(box, at) is some(earlier)
+        and balance_of(latest.grams, earlier, tolerance) is :right))
 }
 
 // What the box weighed as it went out: what the scale last showed, or what it should weigh if it
@@ -122,11 +126,16 @@ pub proof fn two_weighings_last(box: GameBox, tolerance: Tolerance) {
   }
 }
 
-// One odd weighing is never a lasting change.
+// One odd weighing is never a lasting change. The one before it was off too, and either the box
+// hasn't been opened since, or the scale shows the same again.
 pub proof fn one_weighing_never_lasts(box: GameBox, tolerance: Tolerance) {
   claim if has_lasting_change(box, tolerance) {
     any at in 0..box.history.size - 1 {
       was_last_weighed_off(box, at, box.history.size - 1, tolerance)
+        and box.history[at] is :weighed(earlier)
+        and box.history.last() is some(:weighed(latest))
+        and (at == box.history.size - 2
+          or (latest.grams.units - earlier.grams.units).abs() <= tolerance.units)
     }
   }
 
@@ -143,7 +152,11 @@ pub spec fn was_last_weighed_off(box: GameBox, at: Int, end: Int, tolerance: Tol
 
 proof fn off_by_weighing(box: GameBox, end: Int, tolerance: Tolerance) {
   claim if balance_at(box, end, tolerance) is not :right {
-    any at in 0..end { was_last_weighed_off(box, at, end, tolerance) }
+    any at in 0..end {
+      was_last_weighed_off(box, at, end, tolerance)
+        and box.history[at] is :weighed(weighing)
+        and last_weight_at(box, end) == weighing.grams
+    }
   }
 
   decreases end

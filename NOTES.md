@@ -16,9 +16,6 @@ SPEC.md is silent on these. Each says what the program does until the owner deci
   `count` only asks for that weighing if the box was off. It could ask after every count.
 - **Is one weighing enough to name the box that holds a stray?** Yes, if it matches another box's
   lasting loss. That box is named in the hint, but isn't itself listed to be opened (rule 4).
-- **Does a count start a box's two weighings again?** Only if it accounts for the last weighing. If
-  staff put a piece back and count it, one odd weighing that's off the same way reopens the box.
-  Asking for two would delay every loss that a count missed.
 - **Is a light box searched if it gains just what it lacked?** No. It weighs right, so its own piece
   is taken to be back, even if the next table's game lost that weight. The same goes for a heavy box
   that loses just its excess. Searching them would find a few more strays, and open some good boxes.
@@ -36,7 +33,8 @@ SPEC.md is silent on these. Each says what the program does until the owner deci
    some of its pieces never hides the loss of others.
 3. A game that was counted below its playable minimum stays off the shelf list until a count shows
    that it's been restocked. Every game that's recorded as having its minimums is on the list.
-4. One odd weighing never sends me to open a box, and a lasting change is never left unmentioned.
+4. One odd weighing never sends me to open a box, even straight after a count, and a lasting change
+   is never left unmentioned.
 5. I'm only sent to another game's box if it gained the matching weight on the same night, at the
    same table or the next.
 6. Nothing that I was told is recorded gets lost, even if the power fails or a colleague is
@@ -48,7 +46,10 @@ SPEC.md is silent on these. Each says what the program does until the owner deci
 - Weights have up to three decimal places. Weights and counts go up to 1,000,000.
 - A box that's off stays under "Weigh again" until its change lasts or it weighs right.
 - A count that accounts for the latest weighing settles the box. After any other partial count, a
-  box that was off needs one more weighing, and is opened again if that's off the same way.
+  box that was off is still off, and keeps its "off since" date.
+- The first weighing after a count is a lasting change only if the box was still off, and that
+  weighing is off the same way as the last one before the count, and within the tolerance of it.
+  Exactly the tolerance is within it.
 - A count may be above a full game's, as when two copies have been mixed.
 - A weighing with no table, later the same night, corrects the one that an off box came back with.
 - A box gets up to three explanations. Those with pieces that were counted since it went off come

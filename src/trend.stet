@@ -49,6 +49,9 @@ pub fn trend_of(box: GameBox, tolerance: Tolerance) -> Trend {
     invariant balance_after(unsettled, unsettled.size) == balance_at(box, at, tolerance)
     invariant if at > 0 and box.history[at - 1] is :weighed(_) and not unsettled.is_empty() {
       balance_after(unsettled, unsettled.size - 1) == balance_at(box, at - 1, tolerance)
+        and if unsettled.get(unsettled.size - 2) is some(earlier) {
+          last_weight_at(box, at - 1) == earlier.weighing.grams
+        }
     }
 
     invariant trips.tolerance == tolerance and trips.going_out == weight_out_at(box, at, tolerance)
@@ -90,7 +93,7 @@ pub fn trend_of(box: GameBox, tolerance: Tolerance) -> Trend {
   }
 
   trips.end_current()
-  Trend { status: status_of(box, unsettled), unsettled, counted, shifts: trips.shifts }
+  Trend { status: status_of(box, unsettled, tolerance), unsettled, counted, shifts: trips.shifts }
 }
 
 pub spec fn is_real(shift: Shift, box: GameBox, tolerance: Tolerance) -> Bool {
@@ -113,14 +116,19 @@ pub spec fn is_latest_change(box: GameBox, change: Grams) -> Bool {
     and change.units == latest.grams.units - box.expected.units
 }
 
-fn status_of(box: GameBox, unsettled: [Reading]) -> Status {
+fn status_of(box: GameBox, unsettled: [Reading], tolerance: Tolerance) -> Status {
   if unsettled.is_empty() { return :settled }
 
   // A box that has been opened since its last weighing may have been put right.
   some(:weighed(latest)) = box.history.last() else return :weigh_again
   earlier = unsettled.get(unsettled.size - 2) else return :weigh_again
   is_same_way = (unsettled[unsettled.size - 1].change < 0) == (earlier.change < 0)
-  if is_same_way { :lasting(latest.grams - box.expected) } else { :weigh_again }
+  if not is_same_way { return :weigh_again }
+
+  // So a weighing from before a count only backs this one up if the scale shows the same again.
+  follows_count = box.history.get(box.history.size - 2) is some(:counted(_))
+  has_moved = (latest.grams - earlier.weighing.grams).abs() > tolerance
+  if follows_count and has_moved { :weigh_again } else { :lasting(latest.grams - box.expected) }
 }
 
 // Returns what a settled box weighs once it has been counted. Extra pieces were put in by hand. But

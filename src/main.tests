@@ -211,6 +211,25 @@ test "a piece that went home in the wrong box is traced from both ends" with sce
   })
 }
 
+test "a mistyped weight can be corrected by repeating the whole command" with scenarios {
+  again = each("", "--table 3")
+  with_example_cafe(() => {
+    run_all(["weigh Catan 1159.9 --table 3", "weigh Catan 1195.9 {again}"])
+    run_all(["weigh Azul 904.1 --table 4"])
+    expect_tonight("""
+      Open tonight:
+        Catan is 4.1 g light, and has been off since 2027-03-01. It may be unplayable.
+          - 1 × die in Azul (which gained 4.1 g at table 4 on 2027-03-01)
+          - 1 × city + 1 × resource card in Azul (which gained 4.1 g at table 4 on 2027-03-01)
+          - 1 × road + 1 × settlement + 1 × city in Azul (which gained 4.1 g at table 4 on 2027-03-01)
+      Weigh again: Azul
+      """)
+
+    expect output_of("show Catan")
+      .contains("weighed 1159.9 g after table 3 (40.1 g light)\n2027-03-01  weighed 1195.9 g")
+  })
+}
+
 test "pieces that went the same way are listed together" with scenarios {
   with_cafe(() => {
     run_all(["scale 0.1", "weigh Catan 1194.5 -t 3", "weigh Azul 905.5 -t 3"])

@@ -67,6 +67,22 @@ test "weighing again that night corrects a mistyped weight" {
     == [Shift { start: 3, night: night(2), table: 4, step: -4, measured: -4 }]
 }
 
+test "another table, another night, a count or a right weight ends a trip" {
+  (first, is_counted, day, table, starts) = each(
+    (Weight(1196), false, 2, 3, "1"),
+    (Weight(1196), false, 2, 4, "1 2"),
+    (Weight(1196), false, 3, 3, "1 2"),
+    (Weight(1196), true, 2, 3, "1 3"),
+    (Weight(1200), false, 2, 3, "2"),
+  )
+
+  var box = catan()
+  box.weigh(Weighing { night: night(2), table: 3, grams: first })
+  if is_counted { box.count(Map.of_pairs([("robber", 1)]), none, night(2)) }
+  box.weigh(Weighing { night: night(day), table: Table(table), grams: 1192 })
+  expect trend_of(box, 1).shifts.map(shift => "{shift.start}").join(" ") == starts
+}
+
 type Offset = Int where -3 <= it <= 3
 
 test "a change lasts if the two latest weighings are both light or both heavy" (

@@ -142,7 +142,8 @@ fn Pile.made(self, visit: Visit) -> Bool {
     back = @sightings[first]
     if night(back.day) != visit.night or back.table != visit.table { continue }
     for at, again in @sightings[first..] {
-      if at > 0 and (again.day != back.day or again.table is not none) { break }
+      is_same_trip = again.day == back.day and (again.table is none or again.table == back.table)
+      if at > 0 and (again.follows_count or not is_same_trip) { break }
       moved = Grams(again.grams - @sightings[first - 1].grams)
 
       // Pieces that were put in at a count add to what the scale shows.

@@ -1,6 +1,6 @@
 // What a box's history means, for claims. Each function is about its first `end` events.
 import time { Date }
-import ./game_box { GameBox, Table, follows_last_count }
+import ./game_box { GameBox, Table, Weighing, follows_last_count }
 import ./weights { Grams, Tolerance, Weight }
 
 // What the box should weigh, by the latest count.
@@ -85,16 +85,44 @@ pub spec fn weight_out_at(box: GameBox, end: Int, tolerance: Tolerance) -> Weigh
   }
 }
 
-pub spec fn is_correction(box: GameBox, at: Int, night: Date) -> Bool {
-  box.history.get(at) is some(:weighed(again)) and again.night == night and again.table is none
+// The weighing that an off box came back with, unless it has been counted since.
+pub spec fn came_back_with(box: GameBox, end: Int, tolerance: Tolerance) -> Weighing? {
+  decreases end
+
+  if end <= 0 or end > box.history.size { return none }
+  :weighed(latest) = box.history[end - 1] else return none
+  if balance_at(box, end, tolerance) is :right { return none }
+  if came_back_with(box, end - 1, tolerance) is some(back) and repeats(latest, back) {
+    back
+  } else {
+    latest
+  }
+}
+
+spec fn repeats(again: Weighing, back: Weighing) -> Bool {
+  again.night == back.night and (again.table is none or again.table == back.table)
+}
+
+pub spec fn is_correction(box: GameBox, at: Int, tolerance: Tolerance) -> Bool {
+  box.history.get(at) is some(:weighed(again))
+    and came_back_with(box, at, tolerance) is some(back)
+    and repeats(again, back)
 }
 
 // The events in `start..end` are a return from that table on that night, and corrections of it.
-pub spec fn is_return(box: GameBox, start: Int, end: Int, night: Date, table: Table?) -> Bool {
+pub spec fn is_return(
+  box: GameBox,
+  start: Int,
+  end: Int,
+  night: Date,
+  table: Table?,
+  tolerance: Tolerance,
+) -> Bool {
   0 <= start < end <= box.history.size
     and box.history[start] is :weighed(back)
     and (back.night, back.table) == (night, table)
-    and every at in start + 1..end { is_correction(box, at, night) }
+    and not is_correction(box, start, tolerance)
+    and every at in start + 1..end { is_correction(box, at, tolerance) }
 }
 
 // At `start`, the box came back from that table on that night, and its weight had moved by `step`.
@@ -107,8 +135,8 @@ pub spec fn made_trip(
   tolerance: Tolerance,
 ) -> Bool {
   step.units.abs() > tolerance.units and any end in start + 1..=box.history.size {
-    is_return(box, start, end, night, table)
-      and not is_correction(box, end, night)
+    is_return(box, start, end, night, table, tolerance)
+      and not is_correction(box, end, tolerance)
       and weight_out_at(box, start, tolerance) is some(went_out)
       and last_weight_at(box, end) is some(came_back)
       and step.units == came_back.units - went_out.units

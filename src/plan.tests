@@ -395,3 +395,31 @@ test "counts and weighings that show nothing new don't change the evidence" (
     expect evidence(cafe, "Catan") == at_first
   }
 }
+
+// On each of these trips, Azul gains what Catan loses. Either may be misread a few times first.
+data Outing { is_next_night: Bool, table: Seat, slips: List<Offset>, offset: Offset }
+
+// Weighs a box as it comes back, and again after each slip that shows it as off.
+fn Cafe.returned_from(edit self, name: Str, day: Int, outing: Outing, repeats_table: Bool) {
+  var table: Table? = outing.table
+  for offset in outing.slips.filter(slip => slip != 0) + [outing.offset] {
+    grams = if name == "Catan" { 1200 - offset } else { 900 + offset }
+    @weigh(name, Weighing { night: night(day), table, grams: Weight(grams) })
+    if not repeats_table { table = none }
+  }
+}
+
+test "weighing an off box again gives the same advice whether or not its table is repeated" (
+  outings: List<Outing>,
+  catan_repeats: Bool,
+  azul_repeats: Bool,
+) {
+  var plain = new_cafe(), repeating = new_cafe(), day = 2
+  for outing in outings {
+    if outing.is_next_night { day = min(day + 1, 31) }
+    for name in ["Catan", "Azul"] { plain.returned_from(name, day, outing, false) }
+    repeating.returned_from("Catan", day, outing, catan_repeats)
+    repeating.returned_from("Azul", day, outing, azul_repeats)
+    expect report.tonight(repeating, 5) == report.tonight(plain, 5)
+  }
+}

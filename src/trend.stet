@@ -2,7 +2,7 @@
 import time { Date }
 import ./game_box { GameBox, Table, Weighing }
 import ./history {
-  Balance, balance_at, expected_at, has_lasting_change, is_correction, is_off, is_return,
+  Balance, balance_at, came_back_with, expected_at, has_lasting_change, is_correction, is_off, is_return,
   last_weight_at, made_trip, weight_out_at,
 }
 import ./weights { Grams, Tolerance, Weight }
@@ -56,8 +56,11 @@ pub fn trend_of(box: GameBox, tolerance: Tolerance) -> Trend {
 
     invariant trips.tolerance == tolerance and trips.going_out == weight_out_at(box, at, tolerance)
     invariant are_real(trips.shifts, box, tolerance)
+    invariant (trips.current is none) == (came_back_with(box, at, tolerance) is none)
     invariant if trips.current is some(trip) {
-      is_return(box, trip.start, at, trip.night, trip.table)
+      is_return(box, trip.start, at, trip.night, trip.table, tolerance)
+        and came_back_with(box, at, tolerance) is some(back)
+        and (back.night, back.table) == (trip.night, trip.table)
         and trip.went_out == weight_out_at(box, trip.start, tolerance)
         and last_weight == trip.came_back.weighing.grams
     }

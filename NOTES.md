@@ -39,6 +39,7 @@ SPEC.md is silent on these. Each says what the program does until the owner deci
    same table or the next.
 6. Nothing that I was told is recorded gets lost, even if the power fails or a colleague is
    recording something at the same moment.
+7. Weighing an off box again straight away gives the same advice whether or not I repeat its table.
 
 ## Other rules
 - A night runs until 5 in the morning, local time. Everything is dated when it's entered.
@@ -51,7 +52,9 @@ SPEC.md is silent on these. Each says what the program does until the owner deci
   weighing is off the same way as the last one before the count, and within the tolerance of it.
   Exactly the tolerance is within it.
 - A count may be above a full game's, as when two copies have been mixed.
-- A weighing with no table, later the same night, corrects the one that an off box came back with.
+- A weighing later the same night, with no count between, corrects the one that an off box came back
+  with if it gives no table or the same table. Another table, or another night, is a new trip. Both
+  weighings stay in the history.
 - A box gets up to three explanations. Those with pieces that were counted since it went off come
   last. Otherwise the order is fewest pieces with no evidence, fewest pieces, and closest weight.
 - An explanation with evidence has one stray set or find and up to two other pieces, or two stray

@@ -2,8 +2,8 @@
 import time { Date }
 import ./game_box { GameBox, Table, Weighing }
 import ./history {
-  Balance, balance_at, came_back_with, expected_at, has_lasting_change, is_correction, is_off, is_return,
-  last_weight_at, made_trip, weight_out_at,
+  Balance, balance_at, came_back_with, expected_at, has_lasting_change, is_correction, is_off,
+  is_return, last_weight_at, made_trip, weight_out_at,
 }
 import ./weights { Grams, Tolerance, Weight }
 
@@ -163,8 +163,11 @@ fn Trips.add(edit self, at: Size, reading: Reading, was_off_by: Grams) {
   Weighing { night, table, grams } = reading.weighing
   went_out = replace(edit @going_out, grams)
 
-  // Weighing a box again that night corrects the reading that it came back with.
-  if edit @current is some(trip) and table is none and night == trip.night {
+  // Weighing a box again that night corrects the reading that it came back with, unless it has been
+  // to another table.
+  if edit @current is some(trip)
+      and night == trip.night
+      and (table is none or table == trip.table) {
     trip.came_back = reading
     return
   }

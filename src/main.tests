@@ -51,10 +51,11 @@ test "a short count takes a game off the shelf until it's restocked" with scenar
   with_cafe(() => {
     expect output_of("shelf") == "Azul\nCatan\n"
     expect output_of("count catan die=1 road=55")
-      == "Catan should weigh 1188.5 g, and is off the shelf (1 × die, needs 2; 55 × road, needs 56).\n"
+      == "Catan should weigh 1188.5 g, and is off the shelf (1 × die, needs 2; 55 × road, needs 56). Weigh it again to be sure.\n"
     run_all(["count catan die=2"])
     expect output_of("shelf") == "Azul\n"
-    expect output_of("count catan road=56") == "Catan should weigh 1194 g, and is on the shelf.\n"
+    expect output_of("count catan road=56")
+      == "Catan should weigh 1194 g, and is on the shelf. Weigh it again to be sure.\n"
     expect output_of("shelf") == "Azul\nCatan\n"
   })
 }
@@ -227,6 +228,38 @@ test "a mistyped weight can be corrected by repeating the whole command" with sc
 
     expect output_of("show Catan")
       .contains("weighed 1159.9 g after table 3 (40.1 g light)\n2027-03-01  weighed 1195.9 g")
+  })
+}
+
+test "a count that leaves a box's weight unknown asks for it, so strays are traced" with scenarios {
+  with_example_cafe(() => {
+    line = "Catan should weigh 1198.2 g, and is on the shelf."
+    for command in ["count Catan road=57", "show Catan", "revise Catan catan.csv"] {
+      expect output_of(command).lines()[0] == "{line} Weigh it again to be sure."
+    }
+
+    expect_tonight("No boxes to open.")
+    expect output_of("weigh Catan 1198.2") == "Catan weighs right.\n"
+    for command in ["show Catan", "revise Catan catan.csv", "count Catan road=57"] {
+      expect output_of(command).lines()[0] == line
+    }
+
+    run_all(["weigh Catan 1194.1 -t 3", "weigh Catan 1194.1", "weigh Azul 904.1 -t 4"])
+    expect output_of("tonight").contains("    - 1 × die in Azul")
+  })
+}
+
+test "a restock, a fresh weight or a count that agrees with the scale needs no weighing"
+    with scenarios {
+  with_cafe(() => {
+    known = "Catan should weigh 1200 g, and is on the shelf.\n"
+    run_all(["weigh Catan 1197 -t 3"])
+    expect output_of("count Catan road=58") == "Catan should weigh 1197 g, and is on the shelf.\n"
+    expect output_of("count Catan road=60") == known
+    run_all(["weigh Catan 1200", "count Catan road=57"])
+    expect output_of("count Catan road=60") == known
+    run_all(["weigh Catan 1210", "count Catan road=57"])
+    expect output_of("count Catan die=2 road=57 robber=1 --grams 1200") == known
   })
 }
 

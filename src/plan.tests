@@ -423,3 +423,28 @@ test "weighing an off box again gives the same advice whether or not its table i
     expect report.tonight(repeating, 5) == report.tonight(plain, 5)
   }
 }
+
+type Entry = weighs(Offset) | has_dice(Few) | lacks_roads(Few)
+
+test "whatever came before, a count asks for a weighing just if a stray would go untraced" (
+  entries: List<Entry>,
+) {
+  var cafe = new_cafe()
+  cafe.returned("Azul", 3, 4, 909)
+  for entry in entries {
+    match entry {
+      :weighs(offset) => {
+        cafe.returned("Catan", 2, 9, Weight(1200 + offset))
+        continue
+      }
+      :has_dice(dice) => cafe.count_one("Catan", "die", dice)
+      :lacks_roads(roads) => cafe.count_one("Catan", "road", 60 - roads)
+    }
+
+    box = cafe.box("Catan")
+    asks = report.counted(box, cafe.tolerance).ends_with(" Weigh it again to be sure.\n")
+    var next_night = copy cafe
+    next_night.returned("Catan", 3, 3, Weight(box.expected - 9))
+    expect asks == not evidence(next_night, "Catan").has("robber>Azul")
+  }
+}

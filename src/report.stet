@@ -3,6 +3,7 @@ import unicode
 import ./cafe { Cafe }
 import ./finds { Find }
 import ./game_box { GameBox, HandCount, Weighing }
+import ./history { has_lasting_change, is_off, weight_out_at }
 import ./parts { Fate, Part, Visit }
 import ./plan { Suspect, plan_for }
 import ./trend { trend_of }
@@ -22,6 +23,12 @@ fn light_or_heavy(change: Grams) -> Text {
 }
 
 fn next_step(box: GameBox, tolerance: Tolerance) -> Str {
+  // Staff are asked to weigh a box if one weighing left it off, or if its weight is unknown, since
+  // no stray could then be traced on its next trip.
+  claim (result == " Weigh it again to be sure.")
+    == ((is_off(box, tolerance) and not has_lasting_change(box, tolerance))
+      or weight_out_at(box, box.history.size, tolerance) is none)
+
   match trend_of(box, tolerance).status {
     :settled => ""
     :weigh_again => " Weigh it again to be sure."

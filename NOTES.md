@@ -10,10 +10,6 @@ SPEC.md is silent on these. Each says what the program does until the owner deci
 - **How small is a small set, and how few are a few boxes?** Up to three pieces, and five boxes.
 - **What is the scale's tolerance?** The most that two weighings of an unchanged box can differ by.
   It's 1 g until it's set.
-- **What does a box weigh after a count, if nobody weighs it?** If it weighed right and the count
-  adds pieces, it's taken to have been restocked, and to weigh what it should. If the count leaves
-  it off, or finds it short of its last weighing, its weight is unknown until it's weighed again.
-  `count` only asks for that weighing if the box was off. It could ask after every count.
 - **Is one weighing enough to name the box that holds a stray?** Yes, if it matches another box's
   lasting loss. That box is named in the hint, but isn't itself listed to be opened (rule 4).
 - **Is a light box searched if it gains just what it lacked?** No. It weighs right, so its own piece
@@ -51,6 +47,11 @@ SPEC.md is silent on these. Each says what the program does until the owner deci
 - The first weighing after a count is a lasting change only if the box was still off, and that
   weighing is off the same way as the last one before the count, and within the tolerance of it.
   Exactly the tolerance is within it.
+- If a box weighed right and a count adds pieces, it's taken to have been restocked, and to weigh
+  what it should. If a count leaves it off, or finds it short of its last weighing, its weight is
+  unknown until it's weighed again, or a later count does neither.
+- While a box's weight is unknown, the line about it from `count`, `show` and `revise` ends with
+  "Weigh it again to be sure." That alone doesn't put it on tonight's list.
 - A count may be above a full game's, as when two copies have been mixed.
 - A weighing later the same night, with no count between, corrects the one that an off box came back
   with if it gives no table or the same table. Another table, or another night, is a new trip. Both

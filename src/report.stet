@@ -29,9 +29,10 @@ fn next_step(box: GameBox, tolerance: Tolerance) -> Str {
     == ((is_off(box, tolerance) and not has_lasting_change(box, tolerance))
       or weight_out_at(box, box.history.size, tolerance) is none)
 
-  match trend_of(box, tolerance).status {
-    :settled => ""
-    :weigh_again => " Weigh it again to be sure."
+  trend = trend_of(box, tolerance)
+  match trend.status {
+    :settled if trend.is_weight_known => ""
+    :settled | :weigh_again => " Weigh it again to be sure."
     :lasting(_) => " That's a lasting change."
   }
 }

@@ -32,6 +32,8 @@ pub data Trend {
   counted: Set<Text>,
   // Every trip that changed the box's weight and left it off, oldest first.
   shifts: List<Shift>,
+  // A count can leave the box's weight unknown, and then its next trip can't be measured.
+  is_weight_known: Bool,
 }
 
 pub fn trend_of(box: GameBox, tolerance: Tolerance) -> Trend {
@@ -40,6 +42,7 @@ pub fn trend_of(box: GameBox, tolerance: Tolerance) -> Trend {
   claim (result.status is :lasting(_)) == has_lasting_change(box, tolerance)
   claim (result.status is :settled) == not is_off(box, tolerance)
   claim are_real(result.shifts, box, tolerance)
+  claim result.is_weight_known == (weight_out_at(box, box.history.size, tolerance) is not none)
 
   var unsettled = List<Reading>(), counted = Set<Text>(), trips = Trips { tolerance }
   var expected = box.expected, last_weight: Weight? = none
@@ -96,7 +99,13 @@ pub fn trend_of(box: GameBox, tolerance: Tolerance) -> Trend {
   }
 
   trips.end_current()
-  Trend { status: status_of(box, unsettled, tolerance), unsettled, counted, shifts: trips.shifts }
+  Trend {
+    status: status_of(box, unsettled, tolerance),
+    unsettled,
+    counted,
+    shifts: trips.shifts,
+    is_weight_known: trips.going_out is not none,
+  }
 }
 
 pub spec fn is_real(shift: Shift, box: GameBox, tolerance: Tolerance) -> Bool {

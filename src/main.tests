@@ -263,6 +263,42 @@ test "a restock, a fresh weight or a count that agrees with the scale needs no w
   })
 }
 
+// Adds a game with five dice, and a second neighbor for it.
+fn add_yahtzee_and_go() {
+  write_file("yahtzee.csv", "piece,grams,full,minimum\ndie,4.1,5,5\ncup,30,1,1\n")
+  run_all(["add Yahtzee yahtzee.csv --grams 400", "add Go azul.csv --grams 900"])
+}
+
+test "one lost die isn't put in both of the boxes beside it" with scenarios {
+  with_example_cafe(() => {
+    add_yahtzee_and_go()
+    run_all(["weigh Yahtzee 395.9 -t 3", "weigh Azul 904.1 -t 4", "weigh Go 904.1 -t 2"])
+    run_all(["weigh Yahtzee 391.8 -t 9"])
+    expect_tonight("""
+      Open tonight:
+        Yahtzee is 8.2 g light, and has been off since 2027-03-01. It may be unplayable.
+          - 1 × die in Azul (which gained 4.1 g at table 4 on 2027-03-01), and 1 × die missing
+          - 1 × die in Go (which gained 4.1 g at table 2 on 2027-03-01), and 1 × die missing
+      Weigh again: Azul, Go
+      """)
+  })
+}
+
+test "dice that were lost on two trips can be in two boxes" with scenarios {
+  with_example_cafe(() => {
+    add_yahtzee_and_go()
+    run_all(["weigh Yahtzee 395.9 -t 3", "weigh Azul 904.1 -t 4"])
+    move_clock(24h)
+    run_all(["weigh Yahtzee 391.8 -t 3", "weigh Go 904.1 -t 2"])
+    expect_tonight("""
+      Open tonight:
+        Yahtzee is 8.2 g light, and has been off since 2027-03-01. It may be unplayable.
+          - 1 × die in Azul (which gained 4.1 g at table 4 on 2027-03-01), and 1 × die in Go (which gained 4.1 g at table 2 on 2027-03-02)
+      Weigh again: Azul, Go
+      """)
+  })
+}
+
 test "pieces that went the same way are listed together" with scenarios {
   with_cafe(() => {
     run_all(["scale 0.1", "weigh Catan 1194.5 -t 3", "weigh Azul 905.5 -t 3"])

@@ -108,6 +108,32 @@ test "a box can hold strays from two games" {
   expect hints(cafe, "Azul") == ["die<Catan tile<Sagrada"]
 }
 
+test "one gain isn't put down to both of the boxes beside it" {
+  var cafe = new_cafe()
+  cafe.returned("Catan", 2, 3, 1203.3)
+  cafe.returned("Azul", 2, 2, 896.7)
+  cafe.returned("Sagrada", 2, 4, 896.7)
+  cafe.returned("Catan", 2, 9, 1206.6)
+  expect hints(cafe, "Catan").is_empty()
+}
+
+test "a gain beside two of a box's trips is used once, in one hint" {
+  var cafe = new_cafe()
+  cafe.returned("Catan", 2, 3, 1196)
+  cafe.returned("Catan", 2, 5, 1192)
+  cafe.returned("Azul", 2, 4, 904)
+  expect hints(cafe, "Catan") == ["die>Azul -die"]
+}
+
+test "a stray and a find can rest on the same trip" {
+  var cafe = new_cafe()
+  cafe.returned("Catan", 2, 3, 1196)
+  cafe.returned("Azul", 2, 4, 904)
+  _ = cafe.add_find("cube", 4, 3, night(2))
+  cafe.returned("Catan", 2, 9, 1192)
+  expect hints(cafe, "Catan") == ["die>Azul die#1"]
+}
+
 test "a piece that's recorded as gone can't go missing again" {
   var cafe = new_cafe()
   cafe.count("Catan", [Tally { piece: "robber", count: 0 }], none, night(1))

@@ -3,7 +3,9 @@ part proofs/explain
 
 import ./game_box { GameBox }
 import ./leads { is_lead }
-import ./parts { Part, are_pieces_of, could_have_left, fits, total_effect, with_fate }
+import ./parts {
+  Part, are_pieces_of, could_have_left, fits, have_own_trips, total_effect, with_fate,
+}
 import ./pieces { Piece }
 import ./search { Goal, Stock, best_sets, is_from }
 import ./trend { Trend }
@@ -23,6 +25,8 @@ pub fn explanations(
   claim every parts in result {
     is_made_of(box, leads, parts) and could_have_left(box, parts)
   }
+
+  claim every parts in result { have_own_trips(parts) }
 
   stock = own_stock(box, trend, goal.change, [])
   var candidates = best_sets(stock, goal, 3)
@@ -147,5 +151,5 @@ fn rank(parts: [Part], trend: Trend, goal: Goal) -> (Bool, Int, Int, Grams) {
 // "A die is missing" adds nothing to "a die may be in Azul".
 fn makes_redundant(better: [Part], parts: [Part]) -> Bool {
   better.map(part => part.piece).sorted() == parts.map(part => part.piece).sorted()
-    and parts.all(part => not part.has_evidence() or better.has(part))
+    and parts.all(part => not part.has_evidence() or better.any(each => each.says_same_as(part)))
 }

@@ -143,6 +143,20 @@ pub spec fn made_trip(
   }
 }
 
+// A trip has just one night, table and change in weight.
+pub proof fn one_visit_per_trip(
+  box: GameBox,
+  start: Int,
+  a: (Date, Table, Grams),
+  b: (Date, Table, Grams),
+  tolerance: Tolerance,
+) {
+  claim if made_trip(box, start, a.0, a.1, a.2, tolerance)
+      and made_trip(box, start, b.0, b.1, b.2, tolerance) {
+    a == b
+  }
+}
+
 // Two weighings in a row that are both light or both heavy are always a lasting change.
 pub proof fn two_weighings_last(box: GameBox, tolerance: Tolerance) {
   require follows_last_count(box)

@@ -25,7 +25,9 @@ pub spec fn are_from(cafe: Cafe, shifts: Shifts) -> Bool {
 }
 
 pub spec fn is_lead(parts: [Part]) -> Bool {
-  parts.size > 0 and every part in parts { part.has_evidence() and part.fate == parts[0].fate }
+  parts.size > 0 and every part in parts {
+    part.has_evidence() and part.fate == parts[0].fate and part.trip == parts[0].trip
+  }
 }
 
 // The box was recorded as holding all of these when it left on that trip.
@@ -33,8 +35,9 @@ spec fn went_out_with(box: GameBox, start: Int, parts: [Part]) -> Bool {
   every part in parts { how_many(parts, part) <= recorded_at(box, start, part.piece) }
 }
 
-// The visit was a real trip by the other box, and this one was at the same table or the next on
-// that night. The loser went out with the parts, and they weigh what it lost and the other gained.
+// The visit was a real trip by the other box, and the parts' trip took this one to the same table
+// or the next on that night. The loser went out with the parts, and they weigh what it lost and the
+// other gained.
 pub spec fn is_stray(
   box: GameBox,
   other: GameBox,
@@ -55,6 +58,7 @@ pub spec fn is_stray(
         fits(parts, step, tolerance) and any start in 0..box.history.size {
           made_trip(box, start, visit.night, table, step, tolerance)
             and (visit.step < 0 or went_out_with(box, start, parts))
+            and every part in parts { part.trip == start }
         }
       }
     }
@@ -169,9 +173,9 @@ fn strays_between(
   visit = Visit { box: other.box.name, night: other.shift.night, table: there, step: other_step }
 
   stock = if is_loser {
-    stock_of(own, :went_to(visit), counted)
+    stock_of(own, :went_to(visit), own.shift.start, counted)
   } else {
-    stock_of(other, :came_from(visit), Set())
+    stock_of(other, :came_from(visit), own.shift.start, Set())
   }
 
   best_sets(stock, goal, 3)
@@ -186,12 +190,12 @@ fn goal_for_both(a: Grams, b: Grams, tolerance: Tolerance) -> Goal? {
 
 // A box can only have lost what it went out with. If it has been counted without a piece since,
 // that piece no longer explains its own weight, but may still be in the other box.
-fn stock_of(loser: BoxShift, fate: Fate, counted: Set<Text>) -> List<Stock> {
+fn stock_of(loser: BoxShift, fate: Fate, trip: Size, counted: Set<Text>) -> List<Stock> {
   held = contents_before(loser.box, loser.shift.start)
   loser.box.pieces.map(piece => {
     had = held.get(piece.name) else 0
     Stock {
-      part: Part { piece: piece.name, grams: piece.grams, fate },
+      part: Part { piece: piece.name, grams: piece.grams, fate, trip },
       available: if fate is :came_from(_) { had } else { min(had, loser.box.recorded(piece)) },
       was_counted: counted.has(piece.name),
     }

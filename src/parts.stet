@@ -14,13 +14,23 @@ pub type Fate =
   | went_to(Visit)
   | came_from(Visit)  // It's one of that box's pieces.
 
-pub data Part { piece: Text, grams: Weight, fate: Fate }
+pub data Part {
+  piece: Text,
+  grams: Weight,
+  fate: Fate,
+  trip: Size? = none,  // for a stray, where its trip is in the history of the box to open
+}
 
 pub fn Part.has_left(self) -> Bool { @fate is :missing | :on_floor(_) | :went_to(_) }
 
 pub fn Part.is_foreign(self) -> Bool { @fate is :came_from(_) }
 
 pub fn Part.has_evidence(self) -> Bool { @fate is :on_floor(_) | :went_to(_) | :came_from(_) }
+
+// Staff aren't told which of the box's own trips a stray rests on.
+pub fn Part.says_same_as(self, other: Part) -> Bool {
+  @piece == other.piece and @fate == other.fate
+}
 
 // Returns what this part does to the box's weight.
 pub fn Part.effect(self) -> Grams {
@@ -47,6 +57,15 @@ pub spec fn fits(parts: [Part], change: Grams, tolerance: Tolerance) -> Bool {
 
 pub spec fn with_fate(parts: [Part], fate: Fate) -> [Part] {
   parts.filter(part => part.fate == fate)
+}
+
+// On any one trip, a box's strays all went to the same box, or all came from it.
+pub spec fn have_own_trips(parts: [Part]) -> Bool {
+  every a in parts {
+    every b in parts {
+      if a.trip is not none and a.trip == b.trip { a.fate == b.fate }
+    }
+  }
 }
 
 pub spec fn how_many(parts: [Part], like: Part) -> Int {

@@ -6,7 +6,7 @@ import ./explain
 import ./game_box { GameBox }
 import ./history { has_lasting_change, is_off }
 import ./leads { BoxShift, Shifts, are_from, is_borne_out }
-import ./parts { Part, could_have_left, fits, with_fate }
+import ./parts { Part, could_have_left, fits, have_own_trips, with_fate }
 import ./search { Goal }
 import ./trend { is_latest_change, trend_of }
 import ./weights { Grams }
@@ -33,6 +33,13 @@ pub fn plan_for(cafe: Cafe) -> Plan {
         is_borne_out(cafe, suspect.box, part.fate, with_fate(parts, part.fate))
       }
     }
+  }
+
+  // No two sets of strays rest on the same trip by this box. That they don't share a trip by
+  // another box follows from `history.one_visit_per_trip`, since parts with the same fate are one
+  // set.
+  claim every suspect in result.suspects {
+    every parts in suspect.explanations { have_own_trips(parts) }
   }
 
   // The boxes to open are exactly those with a lasting change, and no box that's off is left out.

@@ -474,3 +474,27 @@ test "whatever came before, a count asks for a weighing just if a stray would go
     expect asks == not evidence(next_night, "Catan").has("robber>Azul")
   }
 }
+
+test "two strays share a hint just if the box passed each of them on a different trip" (
+  first: Seat,
+  second: Seat,
+  azul_table: Seat,
+  sagrada_table: Seat,
+  is_heavy: Bool,
+) {
+  step: Grams = if is_heavy { 3.3 } else { -4 }
+  var cafe = new_cafe()
+  cafe.returned("Catan", 2, first, Weight(step + 1200))
+  cafe.returned("Catan", 2, second, Weight(step + step + 1200))
+  cafe.returned("Azul", 2, azul_table, Weight(-step + 900))
+  cafe.returned("Sagrada", 2, sagrada_table, Weight(-step + 900))
+
+  passed_both = first != second
+    and [(first, second), (second, first)].any(
+      ((one, other)) => (one - azul_table).abs() <= 1 and (other - sagrada_table).abs() <= 1
+    )
+
+  naming_both =
+    hints(cafe, "Catan").count(hint => hint.contains("Azul") and hint.contains("Sagrada"))
+  expect naming_both == if passed_both { 1 } else { 0 }
+}

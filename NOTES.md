@@ -15,9 +15,6 @@ SPEC.md is silent on these. Each says what the program does until the owner deci
 - **Is a light box searched if it gains just what it lacked?** No. It weighs right, so its own piece
   is taken to be back, even if the next table's game lost that weight. The same goes for a heavy box
   that loses just its excess. Searching them would find a few more strays, and open some good boxes.
-- **Can one hint use a trip twice?** Yes. Each stray and find is matched by itself, so if a box lost
-  two dice, one of them between two boxes that each gained a die's weight, a hint may name both
-  boxes. It could name them one at a time.
 - **Does raising a minimum above a piece's count need a restock?** Not if another revision lowers it
   again before that piece is next counted. The game is off the shelf meanwhile. The same goes for a
   new kind of piece. Always asking for a restock would leave no honest way to undo a typing mistake.
@@ -36,6 +33,7 @@ SPEC.md is silent on these. Each says what the program does until the owner deci
 6. Nothing that I was told is recorded gets lost, even if the power fails or a colleague is
    recording something at the same moment.
 7. Weighing an off box again straight away gives the same advice whether or not I repeat its table.
+8. Every stray in a hint has a trip of its own.
 
 ## Other rules
 - A night runs until 5 in the morning, local time. Everything is dated when it's entered.
@@ -60,6 +58,8 @@ SPEC.md is silent on these. Each says what the program does until the owner deci
   last. Otherwise the order is fewest pieces with no evidence, fewest pieces, and closest weight.
 - An explanation with evidence has one stray set or find and up to two other pieces, or two stray
   sets or finds. So it can have more than three pieces.
+- No hint rests two stray sets on the same trip, whether the box to open is light or heavy. A find
+  needs no trip of its own.
 - A stray is only traced if both weighings gave a table, and the whole of one trip's loss matches
   the other's gain. Pieces of equal weight that were swapped can't be noticed.
 - A trip's gain or loss is measured from the box's previous weighing, or from what it should weigh

@@ -41,6 +41,7 @@ pub fn explanations(
   for at, lead in leads {
     invariant every parts in candidates { fits(parts, goal.change, goal.tolerance) }
     invariant every parts in candidates { is_made_of(box, leads, parts) }
+    invariant every parts in candidates { have_own_trips(parts) }
 
     candidates.append(completions(box, trend, lead, goal))
     candidates.append(pairings(lead, leads[..at], goal))
@@ -74,7 +75,7 @@ pub spec fn is_made_of(box: GameBox, leads: [List<Part>], parts: [Part]) -> Bool
 fn completions(box: GameBox, trend: Trend, lead: [Part], goal: Goal) -> List<List<Part>> {
   claim every parts in result { fits(parts, goal.change, goal.tolerance) }
   claim if is_lead(lead) {
-    every parts in result { is_completed(box, lead, parts) }
+    every parts in result { is_completed(box, lead, parts) and have_own_trips(parts) }
   }
 
   rest = Goal { ..goal, change: goal.change - total_effect(lead) }
@@ -94,7 +95,7 @@ fn pairings(lead: [Part], others: [List<Part>], goal: Goal) -> List<List<Part>> 
   claim every parts in result { fits(parts, goal.change, goal.tolerance) }
   claim if is_lead(lead) and every other in others { is_lead(other) } {
     every parts in result {
-      every part in parts {
+      have_own_trips(parts) and every part in parts {
         lead == with_fate(parts, part.fate)
           or any other in others { other[..] == with_fate(parts, part.fate) }
       }
@@ -104,11 +105,13 @@ fn pairings(lead: [Part], others: [List<Part>], goal: Goal) -> List<List<Part>> 
   rest = goal.change - total_effect(lead)
   others
     .filter(
-      other => (rest - total_effect(other)).abs() <= goal.tolerance
-        and other[0].fate != lead[0].fate
+      other => (rest - total_effect(other)).abs() <= goal.tolerance and are_apart(other[0], lead[0])
     )
     .map(other => other + lead)
 }
+
+// Two leads can't share a find, or a trip by this box or by another.
+fn are_apart(a: Part, b: Part) -> Bool { a.fate != b.fate and (a.trip is none or a.trip != b.trip) }
 
 // A light box can have lost what it's recorded as holding, and a heavy one can have regained what
 // it's recorded as lacking.

@@ -8,6 +8,7 @@ spec fn is_own(box: GameBox, stock: [Stock], change: Grams) -> Bool {
       recorded = box.contents.get(piece.name) else 0
       item.part.piece == piece.name
         and item.part.grams == piece.grams
+        and item.part.trip is none
         and if change < 0 {
           item.part.fate is :missing and item.available <= recorded
         } else {
@@ -19,8 +20,9 @@ spec fn is_own(box: GameBox, stock: [Stock], change: Grams) -> Bool {
 
 // The parts are the box's own, with one fate and no evidence.
 spec fn is_guess(box: GameBox, parts: [Part]) -> Bool {
-  are_pieces_of(box, parts)
-    and every part in parts { not part.has_evidence() and part.fate == parts[0].fate }
+  are_pieces_of(box, parts) and every part in parts {
+    not part.has_evidence() and part.trip is none and part.fate == parts[0].fate
+  }
 }
 
 // The parts are the lead, and perhaps some of the box's own pieces.

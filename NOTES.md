@@ -1,24 +1,5 @@
 # Notes
 
-## Open questions
-SPEC.md is silent on these. Each says what the program does until the owner decides.
-
-- **When is a change lasting?** When a box's two latest weighings are both too light or both too
-  heavy. They can be a minute apart, so staff can confirm a change at once.
-- **Which table is the next one?** Tables are numbered, and two are neighbors if their numbers are
-  the same or differ by one. There's no floor plan.
-- **How small is a small set, and how few are a few boxes?** Up to three pieces, and five boxes.
-- **What is the scale's tolerance?** The most that two weighings of an unchanged box can differ by.
-  It's 1 g until it's set.
-- **Is one weighing enough to name the box that holds a stray?** Yes, if it matches another box's
-  lasting loss. That box is named in the hint, but isn't itself listed to be opened (rule 4).
-- **Is a light box searched if it gains just what it lacked?** No. It weighs right, so its own piece
-  is taken to be back, even if the next table's game lost that weight. The same goes for a heavy box
-  that loses just its excess. Searching them would find a few more strays, and open some good boxes.
-- **Does raising a minimum above a piece's count need a restock?** Not if another revision lowers it
-  again before that piece is next counted. The game is off the shelf meanwhile. The same goes for a
-  new kind of piece. Always asking for a restock would leave no honest way to undo a typing mistake.
-
 ## Rules that must always hold
 1. Whatever I'm told to look for accounts for the box's change in weight, within the scale's
    tolerance.
@@ -39,6 +20,12 @@ SPEC.md is silent on these. Each says what the program does until the owner deci
 - A night runs until 5 in the morning, local time. Everything is dated when it's entered.
 - Each copy of a game is a box with its own name. Case doesn't matter in a name that's typed.
 - Weights have up to three decimal places. Weights and counts go up to 1,000,000.
+- The scale's tolerance is the most that two weighings of an unchanged box can differ by. It's 1 g
+  until it's set.
+- Tables are numbered, and two are neighbors if their numbers are the same or differ by one. There's
+  no floor plan.
+- A change is lasting when a box's two latest weighings, with no count between, are both too light
+  or both too heavy. They can be a minute apart, so staff can confirm a change at once.
 - A box that's off stays under "Weigh again" until its change lasts or it weighs right.
 - A count that accounts for the latest weighing settles the box. After any other partial count, a
   box that was off is still off, and keeps its "off since" date.
@@ -54,6 +41,7 @@ SPEC.md is silent on these. Each says what the program does until the owner deci
 - A weighing later the same night, with no count between, corrects the one that an off box came back
   with if it gives no table or the same table. Another table, or another night, is a new trip. Both
   weighings stay in the history.
+- A small set has up to three pieces, and five boxes are opened a night.
 - A box gets up to three explanations. Those with pieces that were counted since it went off come
   last. Otherwise the order is fewest pieces with no evidence, fewest pieces, and closest weight.
 - An explanation with evidence has one stray set or find and up to two other pieces, or two stray
@@ -65,7 +53,12 @@ SPEC.md is silent on these. Each says what the program does until the owner deci
 - A trip's gain or loss is measured from the box's previous weighing, or from what it should weigh
   if it has been restocked since. If its weight was unknown after a count, no stray is traced to or
   from it on that trip.
+- One weighing is enough to name the box that holds a stray, if it matches another box's lasting
+  loss. That box is named in the hint, but isn't itself listed to be opened (rule 4).
 - A box that has weighed right since its gain is no longer searched for the stray.
+- A light box that gains just what it lacked isn't searched. It weighs right, so its own piece is
+  taken to be back, even if the next table's game lost that weight. The same goes for a heavy box
+  that loses just its excess.
 - A find is evidence if it weighs the same as a piece, within the tolerance, and turned up on or
   after the night of the loss, at that table or the next. A table that wasn't given could be any.
   If its description names some of the pieces that weigh the same, only those are suggested.
@@ -79,6 +72,9 @@ SPEC.md is silent on these. Each says what the program does until the owner deci
   refuses a list that leaves out a recorded piece, or whose pieces would have outweighed the box at
   its last fresh weight. A piece that was counted short has to stay on the list, with a minimum
   above its count.
+- A minimum that's raised above a piece's count needs no restock if another revision lowers it again
+  before that piece is next counted. The game is off the shelf meanwhile. The same goes for a new
+  kind of piece.
 - If `revise` corrects the weight of a piece that has been counted in or out, what the box should
   weigh is put right at that piece's next count.
 - A new tolerance applies to past weighings too.

@@ -48,6 +48,8 @@
   sets or finds. So it can have more than three pieces.
 - No hint rests two stray sets on the same trip, whether the box to open is light or heavy. A find
   needs no trip of its own.
+- Each stray set from another box is compared with that box's record by itself, so a heavy box's
+  hint can name that game's only robber once for each of two trips.
 - A stray is only traced if both weighings gave a table, and the whole of one trip's loss matches
   the other's gain. Pieces of equal weight that were swapped can't be noticed.
 - A trip's gain or loss is measured from the box's previous weighing, or from what it should weigh

@@ -15,6 +15,10 @@
    recording something at the same moment.
 7. Weighing an off box again straight away gives the same advice whether or not I repeat its table.
 8. Every stray in a hint has a trip of its own.
+9. No hint uses a find twice, and each find in it weighs what its own pieces do, within the
+   tolerance.
+10. However many pieces a hint names, together they fit the box's change within one tolerance, and
+    no more have left the box than it's recorded as holding.
 
 ## Other rules
 - A night runs until 5 in the morning, local time. Everything is dated when it's entered.
@@ -42,10 +46,24 @@
   with if it gives no table or the same table. Another table, or another night, is a new trip. Both
   weighings stay in the history.
 - A small set has up to three pieces, and five boxes are opened a night.
+- A handful is four or more of one kind of piece. It can be missing, back in the box or a stray set,
+  and is limited by what the box is recorded as holding, lacking or going out with.
+- For each kind, only the closest handful that fits is offered, the smaller on a tie. None is if
+  three or fewer of that kind fit, even beside a stray set or a find, where three are too many.
+- A stray set has to fit both the loss and the gain. A stray handful's number is the closest to
+  their mean.
 - A box gets up to three explanations. Those with pieces that were counted since it went off come
   last. Otherwise the order is fewest pieces with no evidence, fewest pieces, and closest weight.
-- An explanation with evidence has one stray set or find and up to two other pieces, or two stray
-  sets or finds. So it can have more than three pieces.
+- In that order a handful counts as two and a half pieces, and so does a find or a pile of four or
+  more. The rest of a spill counts as one.
+- An explanation with no evidence is one small set or one handful. One with evidence has a stray set
+  or a find and up to two other pieces or a handful, or else two stray sets or finds. A pile serves
+  as one find.
+- Beside a find or a pile that doesn't explain the whole loss, any number of the same kind may be
+  missing, as the rest of the spill. Only the closest number that fits is offered, the smaller on a
+  tie. One of that kind and one of another are still just two other pieces.
+- A hint is left out if a better one has the same pieces and all of its evidence.
+- "It may be unplayable" goes by the hints that are shown, with every piece in them.
 - No hint rests two stray sets on the same trip, whether the box to open is light or heavy. A find
   needs no trip of its own.
 - Each stray set from another box is compared with that box's record by itself, so a heavy box's
@@ -61,9 +79,17 @@
 - A light box that gains just what it lacked isn't searched. It weighs right, so its own piece is
   taken to be back, even if the next table's game lost that weight. The same goes for a heavy box
   that loses just its excess.
-- A find is evidence if it weighs the same as a piece, within the tolerance, and turned up on or
-  after the night of the loss, at that table or the next. A table that wasn't given could be any.
-  If its description names some of the pieces that weigh the same, only those are suggested.
+- A find is from 1 to 1,000,000 alike pieces, weighed together. It's one if `--pieces` is left out,
+  or if it was saved without "pieces". The number is only shown if it's above 1.
+- A find matches a piece if that many of the piece weigh the same, within one tolerance. If its
+  description names some of those pieces, with or without an "s" on the end, it only matches them.
+- A find is evidence for a piece that it matches if it turned up on or after the night of the loss,
+  at that table or the next. A table that wasn't given could be any. A hint uses it whole or not at
+  all. Under "Off the shelf", it's offered for any short piece that it matches.
+- For a light box, the finds that are evidence for a kind of piece are gathered in order of number.
+  Any is skipped that would make more pieces than the box is recorded as holding, or more listed
+  weight than its loss plus the tolerance. Two or more are a pile, and aren't offered separately as
+  that piece for that box. Skipped finds still are.
 - If a count leaves a box light, its next table counts as a place where it may have lost a piece.
   A weighing with no table only does if it's lighter than the one before.
 - A cleared find is forgotten, but its number isn't used again.

@@ -168,7 +168,7 @@ fn World.check_visit(self, game: Game, visit: Visit, effect: Int) {
 fn effect_of(parts: [Part]) -> Int {
   parts.sum(part => {
     kind = Kind.from_name(part.piece) else panic("it's one of the three")
-    if part.fate is :back | :came_from(_) { kind.grams } else { -kind.grams }
+    part.count * if part.fate is :back | :came_from(_) { kind.grams } else { -kind.grams }
   })
 }
 
@@ -177,8 +177,9 @@ fn World.check_explanation(self, game: Game, parts: [Part], change: Int) {
   for kind in Kind.all {
     counted = @piles[Int(game)].counted[Int(kind)]
     alike = parts.filter(part => part.piece == kind.name)
-    expect alike.count(part => part.fate is :missing | :on_floor(_) | :went_to(_)) <= counted
-    expect alike.count(part => part.fate is :back) <= 3 - counted
+    gone = alike.filter(part => part.fate is :missing | :on_floor(_) | :went_to(_))
+    expect gone.sum(part => part.count) <= counted
+    expect alike.filter(part => part.fate is :back).sum(part => part.count) <= 3 - counted
   }
 
   for part in parts {

@@ -4,7 +4,7 @@ part proofs/explain
 import ./game_box { GameBox }
 import ./leads { is_lead }
 import ./parts {
-  Part, are_pieces_of, could_have_left, fits, have_own_trips, total_effect, with_fate,
+  Part, are_pieces_of, could_have_left, fits, have_own_trips, piece_totals, total_effect, with_fate,
 }
 import ./pieces { Piece }
 import ./search { Goal, Stock, best_sets, is_from }
@@ -137,7 +137,8 @@ fn own_stock(box: GameBox, trend: Trend, change: Grams, lead: [Part]) -> List<St
 
 // Returns how many of a piece the box would hold if these parts had left it.
 pub fn left_after(box: GameBox, piece: Piece, parts: [Part]) -> Int {
-  box.recorded(piece) - parts.count(part => part.has_left() and part.piece == piece.name)
+  box.recorded(piece)
+    - parts.sum(part => if part.has_left() and part.piece == piece.name { part.count } else { 0 })
 }
 
 fn is_possible(box: GameBox, parts: [Part]) -> Bool {
@@ -153,6 +154,6 @@ fn rank(parts: [Part], trend: Trend, goal: Goal) -> (Bool, Int, Int, Grams) {
 
 // "A die is missing" adds nothing to "a die may be in Azul".
 fn makes_redundant(better: [Part], parts: [Part]) -> Bool {
-  better.map(part => part.piece).sorted() == parts.map(part => part.piece).sorted()
+  piece_totals(better) == piece_totals(parts)
     and parts.all(part => not part.has_evidence() or better.any(each => each.says_same_as(part)))
 }

@@ -1,7 +1,9 @@
-// An explanation of a change in weight is a list of parts, one for each piece that it involves.
+// An explanation of a change in weight is a list of parts. Each is one piece, or several alike
+// that went the same way together.
 import time { Date }
 import ./finds { Find }
 import ./game_box { GameBox, Table }
+import ./pieces { Count }
 import ./weights { Grams, Tolerance, Weight }
 
 // Another box's trip to a table, and the weight that it gained or lost there.
@@ -16,8 +18,9 @@ pub type Fate =
 
 pub data Part {
   piece: Text,
-  grams: Weight,
+  grams: Weight,  // of one piece
   fate: Fate,
+  count: Count = 1,
   trip: Size? = none,  // for a stray, where its trip is in the history of the box to open
 }
 
@@ -34,7 +37,7 @@ pub fn Part.says_same_as(self, other: Part) -> Bool {
 
 // Returns what this part does to the box's weight.
 pub fn Part.effect(self) -> Grams {
-  if @has_left() { -@grams } else { @grams }
+  if @has_left() { -@grams * @count } else { @grams * @count }
 }
 
 pub fn total_effect(parts: [Part]) -> Grams {
@@ -43,10 +46,17 @@ pub fn total_effect(parts: [Part]) -> Grams {
   parts.sum(part => part.effect())
 }
 
+// Returns how many there are of each piece, in the order in which they first appear.
+pub fn piece_totals(parts: [Part]) -> Map<Text, Int> {
+  var totals = Map<Text, Int>()
+  for part in parts { totals.get_or_insert(part.piece, 0) += part.count }
+  totals
+}
+
 pub spec fn exact_effect(parts: [Part]) -> Int {
   parts.sum(part => match part.fate {
-    :missing | :on_floor(_) | :went_to(_) => -part.grams.units
-    :back | :came_from(_) => part.grams.units
+    :missing | :on_floor(_) | :went_to(_) => -part.grams.units * part.count
+    :back | :came_from(_) => part.grams.units * part.count
   })
 }
 
@@ -69,7 +79,7 @@ pub spec fn have_own_trips(parts: [Part]) -> Bool {
 }
 
 pub spec fn how_many(parts: [Part], like: Part) -> Int {
-  parts.count(part => part.piece == like.piece)
+  parts.sum(part => if part.piece == like.piece { part.count } else { 0 })
 }
 
 // Each part is one of the owner's pieces, at its listed weight, and there can be that many of it.
@@ -89,8 +99,9 @@ pub spec fn are_pieces_of(owner: GameBox, parts: [Part]) -> Bool {
 // Wherever they're said to be, no more of a piece have left the box than it's recorded as holding.
 pub spec fn could_have_left(box: GameBox, parts: [Part]) -> Bool {
   every piece in box.pieces {
-    parts.count(
-      part => part.fate is :missing | :on_floor(_) | :went_to(_) and part.piece == piece.name
-    ) <= (box.contents.get(piece.name) else 0)
+    parts.sum(part => match part.fate {
+      :missing | :on_floor(_) | :went_to(_) if part.piece == piece.name => part.count
+      else => 0
+    }) <= (box.contents.get(piece.name) else 0)
   }
 }

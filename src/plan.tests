@@ -24,12 +24,13 @@ fn Cafe.returned(edit self, name: Str, day: Int, table: Table?, grams: Weight) {
 }
 
 fn brief(part: Part) -> Text {
+  what: Text = if part.count == 1 { part.piece } else { "{part.count}×{part.piece}" }
   match part.fate {
-    :missing => "-{part.piece}"
-    :back => "+{part.piece}"
-    :on_floor(find) => "{part.piece}#{find.number}"
-    :went_to(visit) => "{part.piece}>{visit.box}"
-    :came_from(visit) => "{part.piece}<{visit.box}"
+    :missing => "-{what}"
+    :back => "+{what}"
+    :on_floor(find) => "{what}#{find.number}"
+    :went_to(visit) => "{what}>{visit.box}"
+    :came_from(visit) => "{what}<{visit.box}"
   }
 }
 

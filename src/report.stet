@@ -4,7 +4,7 @@ import ./cafe { Cafe }
 import ./finds { Find }
 import ./game_box { GameBox, HandCount, Weighing }
 import ./history { has_lasting_change, is_off, weight_out_at }
-import ./parts { Fate, Part, Visit }
+import ./parts { Fate, Part, Visit, piece_totals }
 import ./plan { Suspect, plan_for }
 import ./trend { trend_of }
 import ./weights { Grams, Tolerance, shown }
@@ -138,9 +138,7 @@ fn describe(fate: Fate) -> Text {
 }
 
 fn piece_counts(parts: [Part]) -> Text {
-  var counts = Map<Text, Int>()
-  for part in parts { counts.increment(part.piece) }
-  counts.map((piece, number) => "{number} × {piece}").join(" + ")
+  piece_totals(parts).map((piece, number) => "{number} × {piece}").join(" + ")
 }
 
 fn explanation(parts: [Part]) -> Text {

@@ -73,7 +73,9 @@ fn consider(edit best: List<Found>, stock: [Stock], picks: [Int], goal: Goal) {
 
   parts = picks.map(at => stock[at].part)
   for at in picks {
-    if parts.count(part => part.piece == stock[at].part.piece) > stock[at].available { return }
+    item = stock[at]
+    used = parts.sum(part => if part.piece == item.part.piece { part.count } else { 0 })
+    if used > item.available { return }
   }
 
   best.insert(place, Found { parts, was_counted, error })

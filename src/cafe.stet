@@ -2,7 +2,7 @@
 import json { Json }
 import time { Date }
 import unicode
-import ./finds { Find }
+import ./finds { Find, FindSize }
 import ./game_box {
   Counts, Event, GameBox, Table, Weighing, counted_milligrams, keeps_listings, keeps_shortages,
 }
@@ -271,8 +271,16 @@ pub fn Cafe.remove(edit self, name: Str) {
 pub fn Cafe.set_tolerance(edit self, tolerance: Tolerance) { @tolerance = tolerance }
 
 // A find's number is never used again, since it may be written on a bag.
-pub fn Cafe.add_find(edit self, what: Str, grams: Weight, table: Table?, night: Date) -> Find {
-  find = Find { number: @finds_ever + 1, what: pieces.checked_name(what), grams, table, night }
+pub fn Cafe.add_find(
+  edit self,
+  typed_name: Str,
+  grams: Weight,
+  table: Table?,
+  night: Date,
+  size: FindSize = 1,
+) -> Find {
+  what = pieces.checked_name(typed_name)
+  find = Find { number: @finds_ever + 1, what, grams, table, night, pieces: size }
   @finds_ever += 1
   @finds.push(find)
   find

@@ -148,8 +148,9 @@ fn is_possible(box: GameBox, parts: [Part]) -> Bool {
 // Lower is likelier.
 fn rank(parts: [Part], trend: Trend, goal: Goal) -> (Bool, Int, Int, Grams) {
   was_counted = parts.any(part => not part.is_foreign() and trend.counted.has(part.piece))
-  guesses = parts.count(part => not part.has_evidence())
-  (was_counted, guesses, parts.size, (goal.change - total_effect(parts)).abs())
+  guesses = parts.sum(part => if part.has_evidence() { 0 } else { part.count })
+  size = parts.sum(part => part.count)
+  (was_counted, guesses, size, (goal.change - total_effect(parts)).abs())
 }
 
 // "A die is missing" adds nothing to "a die may be in Azul".

@@ -3,24 +3,41 @@ import time { Date }
 import unicode
 import ./game_box { GameBox, Table }
 import ./pieces { Piece }
-import ./weights { Tolerance, Weight }
+import ./weights { Grams, Tolerance, Weight }
 
-// `table` is the one that it was found nearest to, if that's known.
-pub data Find { number: Int, what: Text, grams: Weight, table: Table?, night: Date }
+pub type FindSize = Int where 1 <= it <= 1_000_000
+
+pub data Find {
+  number: Int,
+  what: Text,
+  grams: Weight,  // of all its pieces together
+  table: Table?,  // the one that it was found nearest to, if that's known
+  night: Date,
+  pieces: FindSize = 1,
+}
+
+// The find weighs what its number of pieces would, at `each` apiece.
+pub spec fn weighs_as(find: Find, each: Weight, tolerance: Tolerance) -> Bool {
+  (each.units * find.pieces - find.grams.units).abs() <= tolerance.units
+}
 
 // Returns the game's pieces that a find could be, closest in weight first. If its description names
 // some of those, the rest are left out.
 pub fn Find.matches(self, box: GameBox, tolerance: Tolerance) -> List<Piece> {
   claim every piece in result {
-    box.pieces.has(piece) and (piece.grams.units - @grams.units).abs() <= tolerance.units
+    box.pieces.has(piece) and weighs_as(self, piece.grams, tolerance)
   }
 
-  var alike = box.pieces.filter(piece => (piece.grams - @grams).abs() <= tolerance)
+  var alike = box.pieces.filter(piece => @error_as(piece) <= tolerance)
   if alike.any(piece => @names(piece)) { alike.retain(piece => @names(piece)) }
-  alike.sort_by(piece => (piece.grams - @grams).abs())
+  alike.sort_by(piece => @error_as(piece))
   alike
 }
 
+fn Find.error_as(self, piece: Piece) -> Grams { (piece.grams * @pieces - @grams).abs() }
+
 fn Find.names(self, piece: Piece) -> Bool {
-  " {unicode.name_key(@what)} ".contains(" {unicode.name_key(piece.name)} ")
+  words = " {unicode.name_key(@what)} "
+  name = unicode.name_key(piece.name)
+  words.contains(" {name} ") or words.contains(" {name}s ")
 }

@@ -1,7 +1,7 @@
 // A lead is a set of parts with evidence of where they are.
 import time { Date }
 import ./cafe { Cafe, is_in }
-import ./finds { Find }
+import ./finds { Find, weighs_as }
 import ./game_box { Counts, GameBox, Table }
 import ./history { made_trip, recorded_at }
 import ./parts { Fate, Part, Visit, are_pieces_of, fits, how_many }
@@ -70,7 +70,9 @@ pub spec fn is_borne_out(cafe: Cafe, box: GameBox, fate: Fate, parts: [Part]) ->
     :missing | :back => are_pieces_of(box, parts)
     :on_floor(find) => are_pieces_of(box, parts)
       and cafe.finds.has(find)
-      and fits(parts, -find.grams, cafe.tolerance)
+      and parts is [part]
+      and part.count == find.pieces
+      and weighs_as(find, part.grams, cafe.tolerance)
     :went_to(visit) => visit.step > 0
       and any _, other in cafe.boxes { is_stray(box, other, visit, parts, cafe.tolerance) }
     :came_from(visit) => visit.step < 0
@@ -94,10 +96,12 @@ pub fn dropped(cafe: Cafe, box: GameBox, trend: Trend) -> List<List<Part>> {
   for find in cafe.finds {
     if not trend.shifts.any(shift => could_have_dropped(shift, find)) { continue }
     held = find.matches(box, cafe.tolerance)
-      .filter(piece => box.recorded(piece) > 0)
+      .filter(piece => box.recorded(piece) >= find.pieces)
       .sorted_by(piece => trend.counted.has(piece.name))
     for piece in held.first_items(max_pieces_per_find) {
-      leads.push([Part { piece: piece.name, grams: piece.grams, fate: :on_floor(find) }])
+      leads.push([
+        Part { piece: piece.name, grams: piece.grams, fate: :on_floor(find), count: find.pieces },
+      ])
     }
   }
 

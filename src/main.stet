@@ -9,6 +9,7 @@ import ./cafe {
   Cafe, Tally, has_box, is_count, is_weighed_once, keeps_every_box, keeps_history,
   keeps_other_boxes, keeps_records, keeps_the_past, latest_event, starts_as_typed,
 }
+import ./finds { FindSize }
 import ./game_box { Table, Weighing }
 import ./pieces
 import ./records
@@ -67,7 +68,8 @@ data Count {
 data Found {
   what: Text,
   grams: Weight,
-  table: Table?,  // the nearest table
+  table: Table?,         // the nearest table
+  pieces: FindSize = 1,  // how many alike pieces weigh that together
 }
 
 type Tallies = List<Tally> where it.size > 0
@@ -80,7 +82,9 @@ Add is cli.Cli {
 
 Weigh is cli.Cli { box as "BOX", grams as "GRAMS", table as "-t --table N" }
 
-Found is cli.Cli { what as "WHAT", grams as "GRAMS", table as "-t --table N" }
+Found is cli.Cli {
+  what as "WHAT", grams as "GRAMS", table as "-t --table N", pieces as "--pieces N"
+}
 
 Count is cli.Cli {
   box as "BOX", tallies as "PIECE=COUNT", grams as "--grams GRAMS"
@@ -136,8 +140,8 @@ spec fn is_entered(command: Command, now: Cafe) -> Bool {
     :scale(some(tolerance)) => now.tolerance == tolerance
     :weigh(weigh) => latest_event(now, weigh.box) is some(:weighed(latest))
       and (latest.grams, latest.table) == (weigh.grams, weigh.table)
-    :found(found) =>
-      now.finds.last() is some(find) and (find.grams, find.table) == (found.grams, found.table)
+    :found(found) => now.finds.last() is some(find)
+      and (find.grams, find.table, find.pieces) == (found.grams, found.table, found.pieces)
     :remove(box) => not has_box(now, box)
     else => true
   }
@@ -180,7 +184,8 @@ fn run(options: Options) -> Text {
       report.counted(cafe.box(count.box), cafe.tolerance)
     })
     :found(found) => records.change(path, :refuse, (edit cafe) => {
-      "{report.find_line(cafe.add_find(found.what, found.grams, found.table, night))}.\n"
+      find = cafe.add_find(found.what, found.grams, found.table, night, found.pieces)
+      "{report.find_line(find)}.\n"
     })
     :finds => report.finds(records.load(path))
     :clear(number) => records.change(path, :refuse, (edit cafe) => {

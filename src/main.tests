@@ -347,6 +347,53 @@ test "a find that's named as one piece isn't offered as another" with scenarios 
   })
 }
 
+test "pieces that were weighed together are one find" with scenarios {
+  with_example_cafe(() => {
+    run_all(["weigh Azul 880.8 -t 4", "weigh Azul 880.8"])
+    expect output_of("found tiles 19.5 -t 4 --pieces 6")
+      == "Find 1: tiles, 6 pieces, 19.5 g, found by table 4 on 2027-03-01.\n"
+    run_all(["found tiles 19.6 -t 4 --pieces 6", "found key 19.2 -t 4 --pieces 1"])
+    expect_tonight("""
+      Open tonight:
+        Azul is 19.2 g light, and has been off since 2027-03-01. It may be unplayable.
+          - 6 × tile dropped on the floor (find 1, tiles)
+      """)
+
+    expect output_of("finds") == """
+      Find 1: tiles, 6 pieces, 19.5 g, found by table 4 on 2027-03-01
+      Find 2: tiles, 6 pieces, 19.6 g, found by table 4 on 2027-03-01
+      Find 3: key, 19.2 g, found by table 4 on 2027-03-01
+
+      """
+
+    // It's offered for a short piece even if it's more than the game lacks.
+    run_all(["count Azul tile=95"])
+    expect output_of("tonight").ends_with("needs 96\n    - for its tile, try find 1 (tiles)\n")
+  })
+}
+
+test "a find is from one piece to a million" with scenarios {
+  with_cafe(() => {
+    for bad in ["0", "-1", "1000001", "1.5", "six", "''", ""] {
+      result = run_command("found tiles 19.2 --pieces {bad}")
+      expect (result.exit_code, result.stdout) == (2, "") and result.stderr.contains("pieces")
+    }
+
+    expect output_of("found beads 1000 --pieces 1000000")
+      == "Find 1: beads, 1000000 pieces, 1000 g, found on 2027-03-01.\n"
+  })
+}
+
+test "a find's number of pieces is saved, and is one in older records" with scenarios {
+  with_no_records(() => {
+    find = `{"number":1,"what":"key","grams":19.2,"night":"2026-03-14"}`
+    write_file("boxes.json", `{"tolerance":1,"boxes":{},"finds_ever":1,"finds":[` + find + "]}")
+    run_all(["found tiles 19.2 --pieces 6"])
+    expect read_file("boxes.json") is some(saved) and saved.contains(`"pieces":6`)
+    expect output_of("finds").starts_with("Find 1: key, 19.2 g, found on 2026-03-14\n")
+  })
+}
+
 test "a box's history is remembered" with scenarios {
   with_cafe(() => {
     run_all(["weigh Catan 1199.5 -t 2"])

@@ -162,6 +162,21 @@ test "a find is one piece, and may be just part of the loss" {
   expect hints(cafe, "Catan")[0] == "die#1 die#2"
 }
 
+test "a find of several pieces is used whole or not at all" {
+  (grams, hint) = each((Weight(1197), "2×road#1"), (Weight(1198.5), "-road"))
+  var cafe = new_cafe()
+  cafe.returned("Catan", 2, 3, grams)
+  _ = cafe.add_find("roads", 3, 3, night(2), size: 2)
+  expect hints(cafe, "Catan") == [hint]
+}
+
+test "a find can't be more of a piece than the box is recorded as holding" {
+  var cafe = new_cafe()
+  cafe.returned("Catan", 2, 3, 1188)
+  _ = cafe.add_find("dice", 12, 3, night(2), size: 3)
+  expect evidence(cafe, "Catan").is_empty()
+}
+
 fn Cafe.count_one(edit self, name: Str, piece: Str, count: Count) {
   @count(name, [Tally { piece, count }], none, night(2))
 }

@@ -103,7 +103,8 @@ pub fn shelf(cafe: Cafe) -> Text { lines(cafe.shelf()) }
 
 pub fn find_line(find: Find) -> Text {
   place: Text = if find.table is some(table) { " by table {table}" } else { "" }
-  "Find {find.number}: {find.what}, {shown(find.grams)}, found{place} on {find.night}"
+  size: Text = if find.pieces > 1 { "{find.pieces} pieces, " } else { "" }
+  "Find {find.number}: {find.what}, {size}{shown(find.grams)}, found{place} on {find.night}"
 }
 
 pub fn finds(cafe: Cafe) -> Text { lines(cafe.finds.map(find => find_line(find))) }

@@ -167,7 +167,7 @@ fn strays_between(
   (some(here), some(there)) = (own.shift.table, other.shift.table) else return []
   if not are_neighbors(here, there) { return [] }
   (some(own_step), some(other_step)) = (own.shift.measured, other.shift.measured) else return []
-  goal = goal_for_both(own_step, -other_step, tolerance) else return []
+  if (own_step + other_step).abs() > tolerance * 2 { return [] }  // Nothing could fit both.
 
   // A box that has weighed right since no longer holds the stray. But the box that lost it may
   // have been counted or restocked while the stray is still in the wrong box.
@@ -182,14 +182,8 @@ fn strays_between(
     stock_of(other, :came_from(visit), own.shift.start, Set())
   }
 
+  goal = Goal { change: own_step, tolerance, other_change: -other_step }
   best_sets(stock, goal, 3)
-}
-
-// Returns a goal that's only met by sets that fit both changes, or none if they're too far apart.
-fn goal_for_both(a: Grams, b: Grams, tolerance: Tolerance) -> Goal? {
-  middle = (a + b).div(2, :down)
-  slack = tolerance - max((a - middle).abs(), (b - middle).abs())
-  Goal { change: middle, tolerance: try Tolerance.of(slack) }
 }
 
 // A box can only have lost what it went out with. If it has been counted without a piece since,

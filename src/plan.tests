@@ -62,6 +62,14 @@ test "a stray has to fit both boxes' changes" {
   expect hints(cafe, "Catan") == [hint]
 }
 
+test "a stray is traced at the very edge of the tolerance, though the mean is half a milligram" {
+  (loss, gain) = each((Grams(3.8), Grams(4.199)), (Grams(3.801), Grams(4.2)))
+  var cafe = new_cafe()
+  cafe.returned("Catan", 2, 3, Weight(-loss + 1200))
+  cafe.returned("Azul", 2, 3, Weight(gain + 900))
+  expect hints(cafe, "Catan") == ["die>Azul"] and hints(cafe, "Azul") == ["die<Catan"]
+}
+
 test "nobody is sent to a box that has weighed right since" {
   var cafe = new_cafe()
   cafe.returned("Catan", 2, 3, 1196)

@@ -6,7 +6,21 @@ import ./weights { Grams, Tolerance }
 // counted since the box went off.
 pub data Stock { part: Part, available: Int, was_counted: Bool = false }
 
-pub data Goal { change: Grams, tolerance: Tolerance }
+pub data Goal {
+  change: Grams,
+  tolerance: Tolerance,
+  other_change: Grams? = none,  // for a stray, the same change as the other box's weighings show it
+}
+
+// With two changes this is the larger error, which is least at their mean.
+fn Goal.error(self, effect: Grams) -> Grams {
+  max((@change - effect).abs(), ((@other_change else @change) - effect).abs())
+}
+
+pub spec fn meets(set: [Part], goal: Goal) -> Bool {
+  fits(set, goal.change, goal.tolerance)
+    and if goal.other_change is some(other) { fits(set, other, goal.tolerance) }
+}
 
 pub type SetSize = Int where 2 <= it <= 3
 
@@ -17,9 +31,7 @@ data Found { parts: List<Part>, was_counted: Bool, error: Grams }
 // Returns the best few sets that meet the goal: those with no piece that was counted, then those
 // with the fewest pieces, and of those, the ones that come closest.
 pub fn best_sets(stock: [Stock], goal: Goal, max_pieces: SetSize) -> List<List<Part>> {
-  claim every set in result {
-    fits(set, goal.change, goal.tolerance) and is_from(stock, set)
-  }
+  claim every set in result { meets(set, goal) and is_from(stock, set) }
 
   var best = List<Found>()
   for i in 0..stock.size { consider(edit best, stock, [i], goal) }
@@ -53,16 +65,14 @@ pub spec fn is_from(stock: [Stock], set: [Part]) -> Bool {
 }
 
 spec fn all_fit(best: [Found], stock: [Stock], goal: Goal) -> Bool {
-  every found in best {
-    fits(found.parts, goal.change, goal.tolerance) and is_from(stock, found.parts)
-  }
+  every found in best { meets(found.parts, goal) and is_from(stock, found.parts) }
 }
 
 // Puts the set of these positions in `stock` among the best, if it belongs there.
 fn consider(edit best: List<Found>, stock: [Stock], picks: [Int], goal: Goal) {
   claim if all_fit(old best, stock, goal) and picks.size > 0 { all_fit(best, stock, goal) }
 
-  error = (goal.change - picks.sum(at => stock[at].part.effect())).abs()
+  error = goal.error(picks.sum(at => stock[at].part.effect()))
   if error > goal.tolerance { return }
 
   was_counted = picks.any(at => stock[at].was_counted)

@@ -7,7 +7,7 @@ import ./parts {
   Part, are_pieces_of, could_have_left, fits, have_own_trips, piece_totals, total_effect, with_fate,
 }
 import ./pieces { Piece }
-import ./search { Goal, Stock, best_sets, is_from }
+import ./search { Goal, SetSize, Stock, best_sets, handfuls, is_from, meets }
 import ./trend { Trend }
 import ./weights { Grams }
 
@@ -29,7 +29,7 @@ pub fn explanations(
   claim every parts in result { have_own_trips(parts) }
 
   stock = own_stock(box, trend, goal.change, [])
-  var candidates = best_sets(stock, goal, 3)
+  var candidates = best_guesses(stock, goal, 3)
   prove every parts in candidates { is_guess(box, parts) } by {
     own_set_is_guess(box, stock, goal.change, parts)
   }
@@ -71,7 +71,15 @@ pub spec fn is_made_of(box: GameBox, leads: [List<Part>], parts: [Part]) -> Bool
   }
 }
 
-// Returns the lead by itself if it accounts for the whole change, or else with a piece or two more.
+// Returns the best few small sets of the box's own pieces, and the best few handfuls.
+fn best_guesses(stock: [Stock], goal: Goal, max_pieces: SetSize) -> List<List<Part>> {
+  claim every set in result { meets(set, goal) and is_from(stock, set) }
+
+  best_sets(stock, goal, max_pieces) + handfuls(stock, goal).first_items(max_suggestions)
+}
+
+// Returns the lead by itself if it accounts for the whole change, or else with a piece or two more,
+// or a handful.
 fn completions(box: GameBox, trend: Trend, lead: [Part], goal: Goal) -> List<List<Part>> {
   claim every parts in result { fits(parts, goal.change, goal.tolerance) }
   claim if is_lead(lead) {
@@ -80,7 +88,7 @@ fn completions(box: GameBox, trend: Trend, lead: [Part], goal: Goal) -> List<Lis
 
   rest = Goal { ..goal, change: goal.change - total_effect(lead) }
   if rest.change.abs() <= goal.tolerance { return [copy lead] }
-  guesses = best_sets(own_stock(box, trend, rest.change, lead), rest, 2)
+  guesses = best_guesses(own_stock(box, trend, rest.change, lead), rest, 2)
   prove every others in guesses {
     if is_lead(lead) { is_completed(box, lead, lead + others) }
   } by {
@@ -148,9 +156,14 @@ fn is_possible(box: GameBox, parts: [Part]) -> Bool {
 // Lower is likelier.
 fn rank(parts: [Part], trend: Trend, goal: Goal) -> (Bool, Int, Int, Grams) {
   was_counted = parts.any(part => not part.is_foreign() and trend.counted.has(part.piece))
-  guesses = parts.sum(part => if part.has_evidence() { 0 } else { part.count })
-  size = parts.sum(part => part.count)
+  guesses = parts.sum(part => if part.has_evidence() { 0 } else { half_pieces(part) })
+  size = parts.sum(half_pieces)
   (was_counted, guesses, size, (goal.change - total_effect(parts)).abs())
+}
+
+// A handful counts as two and a half pieces.
+fn half_pieces(part: Part) -> Int {
+  if part.is_handful() { 5 } else { 2 * part.count }
 }
 
 // "A die is missing" adds nothing to "a die may be in Azul".

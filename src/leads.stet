@@ -5,7 +5,7 @@ import ./finds { Find, weighs_as }
 import ./game_box { Counts, GameBox, Table }
 import ./history { made_trip, recorded_at }
 import ./parts { Fate, Part, Visit, are_pieces_of, fits, how_many }
-import ./search { Goal, Stock, best_sets }
+import ./search { Goal, Stock, best_sets, handfuls }
 import ./trend { Shift, Trend, are_real, is_real }
 import ./weights { Grams, Tolerance }
 
@@ -183,7 +183,7 @@ fn strays_between(
   }
 
   goal = Goal { change: own_step, tolerance, other_change: -other_step }
-  best_sets(stock, goal, 3)
+  best_sets(stock, goal, 3) + handfuls(stock, goal)
 }
 
 // A box can only have lost what it went out with. If it has been counted without a piece since,

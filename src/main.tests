@@ -156,6 +156,65 @@ test "pieces that were just counted are suggested last" with scenarios {
   })
 }
 
+test "a handful is suggested before three odd pieces" with scenarios {
+  with_example_cafe(() => {
+    run_all(["weigh Catan 1188.1 -t 3", "weigh Catan 1188.1"])
+    expect_tonight("""
+      Open tonight:
+        Catan is 11.9 g light, and has been off since 2027-03-01. It may be unplayable.
+          - 7 × resource card missing
+          - 20 × road missing
+          - 11 × settlement missing
+      """)
+  })
+}
+
+test "each kind offers its closest handful, within what the box holds or lacks" with scenarios {
+  with_example_cafe(() => {
+    write_file("go.csv", "piece,grams,full,minimum\nstone,2,361,300\n")
+    run_all(["scale 1", "weigh Azul 887.2 -t 1", "weigh Azul 887.2"])
+    for (name, stones, table, grams) in [
+      ("Go", 361, 4, 1479),
+      ("Pente", 361, 7, 1493),
+      ("Gomoku", 355, 10, 1512),
+      ("Renju", 355, 13, 1516),
+    ] {
+      weigh = "weigh {name} {grams}"
+      run_all(["add {name} go.csv stone={stones} --grams 1500", "{weigh} -t {table}", weigh])
+    }
+
+    expect_tonight("""
+      Open tonight:
+        Azul is 12.8 g light, and has been off since 2027-03-01. It may be unplayable.
+          - 1 × factory missing
+          - 1 × factory + 1 × score marker missing
+          - 4 × tile missing
+        Go is 21 g light, and has been off since 2027-03-01.
+          - 10 × stone missing
+        Renju is 16 g heavy, and has been off since 2027-03-01.
+          No small set of pieces fits. Look for what doesn't belong.
+        Gomoku is 12 g heavy, and has been off since 2027-03-01.
+          - 6 × stone back in the box
+        Pente is 7 g light, and has been off since 2027-03-01.
+          - 3 × stone missing
+      """)
+  })
+}
+
+test "a handful that went home in the wrong box is traced from both ends" with scenarios {
+  with_example_cafe(() => {
+    run_all(["weigh Catan 1219.2 -t 3", "weigh Catan 1219.2"])
+    run_all(["weigh Azul 880.8 -t 4", "weigh Azul 880.8"])
+    expect_tonight("""
+      Open tonight:
+        Azul is 19.2 g light, and has been off since 2027-03-01. It may be unplayable.
+          - 6 × tile in Catan (which gained 19.2 g at table 3 on 2027-03-01)
+        Catan is 19.2 g heavy, and has been off since 2027-03-01.
+          - 6 × tile from Azul (which lost 19.2 g at table 4 on 2027-03-01)
+      """)
+  })
+}
+
 test "a change that nothing fits is still reported, and the urgent box is first" with scenarios {
   with_cafe(() => {
     run_all(["weigh Catan 1300", "weigh Catan 1300", "weigh Azul 870", "weigh Azul 870"])
@@ -222,7 +281,7 @@ test "a mistyped weight can be corrected by repeating the whole command" with sc
         Catan is 4.1 g light, and has been off since 2027-03-01. It may be unplayable.
           - 1 × die in Azul (which gained 4.1 g at table 4 on 2027-03-01)
           - 1 × city + 1 × resource card in Azul (which gained 4.1 g at table 4 on 2027-03-01)
-          - 1 × road + 1 × settlement + 1 × city in Azul (which gained 4.1 g at table 4 on 2027-03-01)
+          - 7 × road in Azul (which gained 4.1 g at table 4 on 2027-03-01)
       Weigh again: Azul
       """)
 

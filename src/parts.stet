@@ -6,6 +6,8 @@ import ./game_box { GameBox, Table }
 import ./pieces { Count }
 import ./weights { Grams, Tolerance, Weight }
 
+pub const min_handful = 4
+
 // Another box's trip to a table, and the weight that it gained or lost there.
 pub data Visit { box: Text, night: Date, table: Table, step: Grams }
 
@@ -35,10 +37,14 @@ pub fn Part.says_same_as(self, other: Part) -> Bool {
   @piece == other.piece and @fate == other.fate
 }
 
-// Returns what this part does to the box's weight.
-pub fn Part.effect(self) -> Grams {
-  if @has_left() { -@grams * @count } else { @grams * @count }
+pub fn Part.is_handful(self) -> Bool { @count >= min_handful }
+
+// Returns what one of its pieces does to the box's weight.
+pub fn Part.effect_of_one(self) -> Grams {
+  if @has_left() { -@grams } else { @grams }
 }
+
+pub fn Part.effect(self) -> Grams { @effect_of_one() * @count }
 
 pub fn total_effect(parts: [Part]) -> Grams {
   claim result.units == exact_effect(parts)

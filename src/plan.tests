@@ -84,8 +84,8 @@ test "a stray is found on top of earlier losses in both boxes" {
   cafe.returned("Azul", 2, 8, 896.7)
   cafe.returned("Catan", 3, 3, 1189.5)
   cafe.returned("Azul", 3, 4, 905.7)
-  expect hints(cafe, "Catan") == ["robber>Azul -road"]
-  expect hints(cafe, "Azul") == ["robber<Catan -tile"]
+  expect hints(cafe, "Catan") == ["robber>Azul -road", "6×road>Azul -road"]
+  expect hints(cafe, "Azul") == ["robber<Catan -tile", "6×road<Catan -tile"]
 }
 
 test "a stray is found in a box that's still light" {
@@ -105,7 +105,8 @@ test "a stray or a find is traced to a box that's still heavy" {
   cafe.returned("Sagrada", 3, 4, 903.3)
   expect hints(cafe, "Sagrada") == ["tile<Azul"]
   _ = cafe.add_find("tile", 3.3, 3, night(3))
-  expect hints(cafe, "Azul") == ["robber<Catan tile>Sagrada", "robber<Catan tile#1"]
+  expect hints(cafe, "Azul")
+    == ["robber<Catan tile>Sagrada", "robber<Catan tile#1", "6×road<Catan tile>Sagrada"]
 }
 
 test "a box can hold strays from two games" {
@@ -143,12 +144,37 @@ test "a stray and a find can rest on the same trip" {
   expect hints(cafe, "Catan") == ["die>Azul die#1"]
 }
 
+test "a handful can be missing beside a stray or a find, and be a stray beside other pieces" {
+  var cafe = new_cafe()
+  cafe.returned("Catan", 2, 3, 1196)
+  cafe.returned("Azul", 2, 4, 904)
+  _ = cafe.add_find("cube", 4, 3, night(2))
+  cafe.returned("Catan", 3, 9, 1185.5)
+  expect hints(cafe, "Catan")
+    == ["die>Azul -road -robber", "die#1 -road -robber", "die>Azul -7×road"]
+
+  cafe.returned("Sagrada", 3, 10, 910.5)
+  expect evidence(cafe, "Catan").has("7×road>Sagrada")
+  expect hints(cafe, "Sagrada") == ["road<Catan robber<Catan", "7×road<Catan"]
+}
+
+test "a stray handful is no more than the box went out with" {
+  (roads, is_traced) = each((Count(7), true), (Count(6), false))
+  var cafe = new_cafe()
+  cafe.count_one("Catan", "road", roads)
+  cafe.returned("Catan", 2, 9, cafe.box("Catan").expected)
+  cafe.returned("Catan", 3, 3, Weight(cafe.box("Catan").expected - 10.5))
+  cafe.returned("Azul", 3, 4, 910.5)
+  expect hints(cafe, "Catan").has("7×road>Azul") == is_traced
+  expect hints(cafe, "Azul").has("7×road<Catan") == is_traced
+}
+
 test "a piece that's recorded as gone can't go missing again" {
   var cafe = new_cafe()
   cafe.count("Catan", [Tally { piece: "robber", count: 0 }], none, night(1))
   cafe.returned("Catan", 2, 3, 1182)
   cafe.returned("Azul", 2, 3, 909)
-  expect hints(cafe, "Catan").is_empty()
+  expect hints(cafe, "Catan") == ["-6×road"]  // They weigh the same as the robber.
 }
 
 test "a find only counts if it was near the table, and turned up after the loss" {
@@ -286,7 +312,7 @@ test "a stray is still named once its own box has been counted without it" {
   cafe.returned("Catan", 2, 3, 1191)
   cafe.returned("Azul", 2, 3, 909)
   cafe.count_one("Catan", "robber", 0)
-  expect hints(cafe, "Azul") == ["robber<Catan"]
+  expect hints(cafe, "Azul") == ["robber<Catan", "6×road<Catan"]
 }
 
 test "a box can't have lost a piece that it went out without" {
@@ -295,12 +321,12 @@ test "a box can't have lost a piece that it went out without" {
   cafe.returned("Catan", 2, 9, 1191)
   cafe.returned("Catan", 3, 3, 1182)
   cafe.returned("Azul", 3, 4, 909)
-  expect hints(cafe, "Azul").is_empty()
+  expect hints(cafe, "Azul") == ["6×road<Catan"]
 
   // Nor can it have lost the one that it's given afterward.
   cafe.count("Catan", [Tally { piece: "robber", count: 1 }], none, night(3))
   cafe.returned("Catan", 3, none, 1191)
-  expect hints(cafe, "Catan") == ["-robber"]
+  expect hints(cafe, "Catan") == ["6×road>Azul", "-robber"]
 }
 
 test "pieces that were just counted don't crowd out the others" {

@@ -1,5 +1,6 @@
-// Finds the small sets of pieces that add up to a change in weight.
-import ./parts { Part, fits, how_many }
+// Finds the small sets of pieces, and the handfuls, that add up to a change in weight.
+import ./parts { Part, fits, how_many, min_handful }
+import ./pieces { Count }
 import ./weights { Grams, Tolerance }
 
 // A part that a set may use, up to `available` times. It's less likely if its piece has been
@@ -55,12 +56,44 @@ pub fn best_sets(stock: [Stock], goal: Goal, max_pieces: SetSize) -> List<List<P
   best.map(found => found.parts)
 }
 
+// Returns each kind's closest handful, unless three or fewer of that kind would do. They're in the
+// same order as small sets.
+pub fn handfuls(stock: [Stock], goal: Goal) -> List<List<Part>> {
+  claim every set in result { meets(set, goal) and is_from(stock, set) }
+
+  var all = List<Found>()
+  for item in stock {
+    each = item.part.effect_of_one()
+    if goal.error(each * (min_handful - 1)) <= goal.tolerance { continue }
+    count = closest_count(each, item.available, goal) else continue
+    if count < min_handful { continue }
+    parts = [Part { ..item.part, count }]
+    all.push(Found { parts, was_counted: item.was_counted, error: goal.error(each * count) })
+  }
+
+  all.sort_by(found => (found.was_counted, found.error))
+  all.map(found => found.parts)
+}
+
+// Returns how many of a piece come closest to the goal, the smaller number on a tie, if any meets
+// it. There may be a million, so this only tries the number on each side of the mean.
+fn closest_count(each: Grams, available: Int, goal: Goal) -> Count? {
+  if available < 1 { return none }
+  twice_mean = goal.change + (goal.other_change else goal.change)
+  below = (twice_mean.units / (2 * each.units)).clamp(1, available)
+  above = min(below + 1, available)
+  count = if goal.error(each * above) < goal.error(each * below) { above } else { below }
+  if goal.error(each * count) <= goal.tolerance { Count(count) } else { none }
+}
+
 // Says whether a set with more pieces could still be among the best.
 fn has_room(best: [Found]) -> Bool { best.count(found => not found.was_counted) < max_sets }
 
 pub spec fn is_from(stock: [Stock], set: [Part]) -> Bool {
   set.size > 0 and every part in set {
-    any item in stock { item.part == part and how_many(set, part) <= item.available }
+    any item in stock {
+      Part { ..item.part, count: part.count } == part and how_many(set, part) <= item.available
+    }
   }
 }
 

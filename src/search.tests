@@ -45,3 +45,51 @@ test "the search finds the best of all the sets that fit" (
   sets = best_sets(stock, Goal { change: -Grams(loss), tolerance: Tolerance(slack) }, 3)
   expect sets.map(set => (set.size, (set.sum(part => part.grams) - Grams(loss)).abs())) == ranks
 }
+
+// Returns the size of the handful that's offered, for pieces of 2 g.
+fn handful_of(available: Int, change: Grams, tolerance: Tolerance, other: Grams? = none) -> Int? {
+  goal = Goal { change, tolerance, other_change: other }
+  set = try handfuls([stock_of("stone", 2, available)], goal).first()
+  set[0].count
+}
+
+expect handful_of(361, -21, 1) == 10
+expect handful_of(361, -21.001, 1) == 11
+expect handful_of(10, -21.001, 1.001) == 10
+expect handful_of(10, -21.001, 1) is none
+expect handful_of(361, -7.5, 1.5) is none  // Four are closer, but three fit.
+expect handful_of(361, -7.5, 1.499) == 4
+expect handful_of(361, 21, 1) is none
+expect handful_of(1_000_000, -1_999_999.5, 1_000) == 1_000_000
+
+// A stray's is the closest to the mean, to half a milligram, and has to fit both changes.
+expect handful_of(361, -20, 3, other: -22) == 10
+expect handful_of(361, -20, 3, other: -22.001) == 11
+expect handful_of(361, -20, 1.5, other: -22) is none
+
+type Dozens = Int where 0 <= it <= 40
+
+test "a handful is the closest of all the numbers that fit, unless a small one does" (
+  grams: Whole,
+  available: Dozens,
+  loss: Dozens,
+  more_gained: Small,
+  slack: Small,
+) {
+  losses = [slack + 1 + loss, slack + 1 + loss + more_gained]
+  var fitting = List<Int>()
+  for count in 1..=available {
+    if losses.all(each => (each - count * grams).abs() <= slack) { fitting.push(count) }
+  }
+
+  closest = fitting.min_by(count => ((losses.sum() - 2 * count * grams).abs(), count))
+  goal = Goal {
+    change: Grams.units(-losses[0]),
+    tolerance: Tolerance(Grams.units(slack)),
+    other_change: Grams.units(-losses[1]),
+  }
+
+  sets = handfuls([stock_of("bead", Weight(Grams.units(grams)), available)], goal)
+  expect sets.first().map(set => Int(set[0].count))
+    == if fitting.any(count => count <= 3) { none } else { closest }
+}

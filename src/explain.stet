@@ -4,7 +4,8 @@ part proofs/explain
 import ./game_box { GameBox }
 import ./leads { is_lead }
 import ./parts {
-  Part, are_pieces_of, could_have_left, fits, have_own_trips, piece_totals, total_effect, with_fate,
+  Part, are_pieces_of, could_have_left, fits, have_own_finds, have_own_trips, piece_totals,
+  total_effect, with_fate,
 }
 import ./pieces { Piece }
 import ./search { Goal, SetSize, Stock, best_sets, handfuls, is_from, meets }
@@ -26,7 +27,7 @@ pub fn explanations(
     is_made_of(box, leads, parts) and could_have_left(box, parts)
   }
 
-  claim every parts in result { have_own_trips(parts) }
+  claim every parts in result { have_own_trips(parts) and have_own_finds(parts) }
 
   stock = own_stock(box, trend, goal.change, [])
   var candidates = best_guesses(stock, goal, 3)
@@ -41,7 +42,7 @@ pub fn explanations(
   for at, lead in leads {
     invariant every parts in candidates { fits(parts, goal.change, goal.tolerance) }
     invariant every parts in candidates { is_made_of(box, leads, parts) }
-    invariant every parts in candidates { have_own_trips(parts) }
+    invariant every parts in candidates { have_own_trips(parts) and have_own_finds(parts) }
 
     candidates.append(completions(box, trend, lead, goal))
     candidates.append(pairings(lead, leads[..at], goal))
@@ -83,7 +84,9 @@ fn best_guesses(stock: [Stock], goal: Goal, max_pieces: SetSize) -> List<List<Pa
 fn completions(box: GameBox, trend: Trend, lead: [Part], goal: Goal) -> List<List<Part>> {
   claim every parts in result { fits(parts, goal.change, goal.tolerance) }
   claim if is_lead(lead) {
-    every parts in result { is_completed(box, lead, parts) and have_own_trips(parts) }
+    every parts in result {
+      is_completed(box, lead, parts) and have_own_trips(parts) and have_own_finds(parts)
+    }
   }
 
   rest = Goal { ..goal, change: goal.change - total_effect(lead) }
@@ -103,7 +106,7 @@ fn pairings(lead: [Part], others: [List<Part>], goal: Goal) -> List<List<Part>> 
   claim every parts in result { fits(parts, goal.change, goal.tolerance) }
   claim if is_lead(lead) and every other in others { is_lead(other) } {
     every parts in result {
-      have_own_trips(parts) and every part in parts {
+      have_own_trips(parts) and have_own_finds(parts) and every part in parts {
         lead == with_fate(parts, part.fate)
           or any other in others { other[..] == with_fate(parts, part.fate) }
       }
@@ -119,7 +122,11 @@ fn pairings(lead: [Part], others: [List<Part>], goal: Goal) -> List<List<Part>> 
 }
 
 // Two leads can't share a find, or a trip by this box or by another.
-fn are_apart(a: Part, b: Part) -> Bool { a.fate != b.fate and (a.trip is none or a.trip != b.trip) }
+fn are_apart(a: Part, b: Part) -> Bool {
+  a.fate != b.fate
+    and (a.trip is none or a.trip != b.trip)
+    and not a.finds().any(this => b.finds().any(that => this.number == that.number))
+}
 
 // A light box can have lost what it's recorded as holding, and a heavy one can have regained what
 // it's recorded as lacking.

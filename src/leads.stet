@@ -5,9 +5,10 @@ import ./finds { Find, weighs_as }
 import ./game_box { Counts, GameBox, Table }
 import ./history { made_trip, recorded_at }
 import ./parts { Fate, Part, Visit, are_pieces_of, fits, how_many }
+import ./pieces { Count, Piece }
 import ./search { Goal, Stock, best_sets, handfuls }
 import ./trend { Shift, Trend, are_real, is_real }
-import ./weights { Grams, Tolerance }
+import ./weights { Grams, Tolerance, Weight }
 
 const max_pieces_per_find = 3
 
@@ -64,15 +65,23 @@ pub spec fn is_stray(
     }
 }
 
+// These are different finds on the list, and each weighs what its own pieces do.
+spec fn are_finds_of(cafe: Cafe, each: Weight, finds: [Find]) -> Bool {
+  finds.size > 0
+    and every find in finds {
+      cafe.finds.has(find) and weighs_as(find, each, cafe.tolerance)
+    }
+    and every at in 1..finds.size { finds[at - 1].number < finds[at].number }
+}
+
 // The café's records bear out these parts, which share a fate.
 pub spec fn is_borne_out(cafe: Cafe, box: GameBox, fate: Fate, parts: [Part]) -> Bool {
   match fate {
     :missing | :back => are_pieces_of(box, parts)
-    :on_floor(find) => are_pieces_of(box, parts)
-      and cafe.finds.has(find)
+    :on_floor(finds) => are_pieces_of(box, parts)
       and parts is [part]
-      and part.count == find.pieces
-      and weighs_as(find, part.grams, cafe.tolerance)
+      and part.count == finds.sum(find => find.pieces)
+      and are_finds_of(cafe, part.grams, finds)
     :went_to(visit) => visit.step > 0
       and any _, other in cafe.boxes { is_stray(box, other, visit, parts, cafe.tolerance) }
     :came_from(visit) => visit.step < 0
@@ -88,24 +97,67 @@ pub spec fn are_borne_out(cafe: Cafe, box: GameBox, leads: [List<Part>]) -> Bool
 
 fn are_neighbors(a: Table, b: Table) -> Bool { (a - b).abs() <= 1 }
 
+// A find that may have come from a box, and the pieces of that box that it could be.
+data Clue { find: read Find, pieces: List<Piece> }
+
 // Returns the box's pieces that may be among the finds.
 pub fn dropped(cafe: Cafe, box: GameBox, trend: Trend) -> List<List<Part>> {
   claim are_borne_out(cafe, box, result)
 
-  var leads = List<List<Part>>()
+  var clues = List<Clue>()
   for find in cafe.finds {
     if not trend.shifts.any(shift => could_have_dropped(shift, find)) { continue }
     held = find.matches(box, cafe.tolerance)
       .filter(piece => box.recorded(piece) >= find.pieces)
       .sorted_by(piece => trend.counted.has(piece.name))
-    for piece in held.first_items(max_pieces_per_find) {
-      leads.push([
-        Part { piece: piece.name, grams: piece.grams, fate: :on_floor(find), count: find.pieces },
-      ])
+    clues.push(Clue { find, pieces: held })
+  }
+
+  clues.sort_by(clue => clue.find.number)
+
+  var leads = List<List<Part>>()
+  if trend.status is :lasting(change) and change < 0 {
+    for piece in box.pieces {
+      pile = gather(clues, piece, box.recorded(piece), cafe.tolerance - change)
+      if pile.size < 2 { continue }
+      leads.push(lead_of(piece, pile))
+      for edit clue in clues {
+        if pile.has(clue.find) { clue.pieces.retain(other => other != piece) }
+      }
     }
   }
 
+  for clue in clues {
+    for piece in clue.pieces.first_items(max_pieces_per_find) {
+      leads.push(lead_of(piece, [clue.find]))
+    }
+  }
+
+  // A hint with two leads names them in this order.
+  leads.sort_by(lead => lead[0].finds()[0].number)
   leads
+}
+
+// Returns the finds that could be this piece, skipping any that would make too many or too much.
+fn gather(clues: [Clue], piece: Piece, max_count: Count, max_grams: Grams) -> List<Find> {
+  var pile = List<Find>(), count = 0
+  for clue in clues {
+    if not clue.pieces.has(piece) { continue }
+
+    // Records that were edited by hand could list a find twice.
+    if pile.last() is some(last) and last.number >= clue.find.number { continue }
+    total = count + clue.find.pieces
+    if total > max_count or piece.grams * total > max_grams { continue }
+    pile.push(clue.find)
+    count = total
+  }
+
+  pile
+}
+
+fn lead_of(piece: Piece, finds: [Find]) -> List<Part> {
+  count = Count(finds.sum(find => find.pieces))
+  [Part { piece: piece.name, grams: piece.grams, fate: :on_floor(finds), count }]
 }
 
 // A piece can lie under a table for days. A table that wasn't noted could be any.

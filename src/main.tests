@@ -431,6 +431,32 @@ test "pieces that were weighed together are one find" with scenarios {
   })
 }
 
+test "cards that were logged singly are offered together" with scenarios {
+  with_example_cafe(() => {
+    run_all(["weigh Catan 1194.9 -t 3", "weigh Catan 1194.9"])
+    for _ in 0..3 { run_all(["found 'resource card' 1.7 -t 3"]) }
+    expect_tonight("""
+      Open tonight:
+        Catan is 5.1 g light, and has been off since 2027-03-01. It may be unplayable.
+          - 3 × resource card dropped on the floor (finds 1, 2, 3)
+          - 1 × die + 1 × settlement missing
+          - 8 × road missing
+      """)
+  })
+}
+
+test "a pile is in order of number, even if the records were edited by hand" with scenarios {
+  with_cafe(() => {
+    run_all(["scale 0.1", "weigh Azul 893.6 -t 3", "weigh Azul 893.6"])
+    list = [3, 1, 1, 2]
+      .map(number => `{"what":"tile","grams":3.2,"night":"2027-03-01","number":` + "{number}}")
+      .join(",")
+    saved = read_file("boxes.json") else panic("it has been saved")
+    write_file("boxes.json", saved.replace(`"finds":[]`, `"finds":[` + list + "]"))
+    expect output_of("tonight").lines()[2] == "    - 2 × tile dropped on the floor (finds 1, 2)"
+  })
+}
+
 test "a find is from one piece to a million" with scenarios {
   with_cafe(() => {
     for bad in ["0", "-1", "1000001", "1.5", "six", "''", ""] {

@@ -13,8 +13,8 @@ pub data Visit { box: Text, night: Date, table: Table, step: Grams }
 
 pub type Fate =
   | missing
-  | back  // It's in the box again, after a count had found it gone.
-  | on_floor(Find)
+  | back                  // It's in the box again, after a count had found it gone.
+  | on_floor(List<Find>)  // one find, or a pile of them in order of number
   | went_to(Visit)
   | came_from(Visit)  // It's one of that box's pieces.
 
@@ -31,6 +31,10 @@ pub fn Part.has_left(self) -> Bool { @fate is :missing | :on_floor(_) | :went_to
 pub fn Part.is_foreign(self) -> Bool { @fate is :came_from(_) }
 
 pub fn Part.has_evidence(self) -> Bool { @fate is :on_floor(_) | :went_to(_) | :came_from(_) }
+
+pub fn Part.finds(self) -> [Find] {
+  if @fate is :on_floor(finds) { finds } else { [] }
+}
 
 // Staff aren't told which of the box's own trips a stray rests on.
 pub fn Part.says_same_as(self, other: Part) -> Bool {
@@ -81,6 +85,21 @@ pub spec fn have_own_trips(parts: [Part]) -> Bool {
     every b in parts {
       if a.trip is not none and a.trip == b.trip { a.fate == b.fate }
     }
+  }
+}
+
+// Parts that share a find are from the same lead.
+pub spec fn have_own_finds(parts: [Part]) -> Bool {
+  every a in parts {
+    every b in parts {
+      if share_a_find(a.fate, b.fate) { a.fate == b.fate }
+    }
+  }
+}
+
+pub spec fn share_a_find(a: Fate, b: Fate) -> Bool {
+  a is :on_floor(these) and b is :on_floor(those) and any this in these {
+    any that in those { this.number == that.number }
   }
 }
 

@@ -6,7 +6,7 @@ import ./explain
 import ./game_box { GameBox }
 import ./history { has_lasting_change, is_off }
 import ./leads { BoxShift, Shifts, are_from, is_borne_out }
-import ./parts { Part, could_have_left, fits, have_own_trips, with_fate }
+import ./parts { Part, could_have_left, fits, have_own_finds, have_own_trips, with_fate }
 import ./search { Goal }
 import ./trend { is_latest_change, trend_of }
 import ./weights { Grams }
@@ -40,6 +40,12 @@ pub fn plan_for(cafe: Cafe) -> Plan {
   // set.
   claim every suspect in result.suspects {
     every parts in suspect.explanations { have_own_trips(parts) }
+  }
+
+  // No find is used twice. `is_borne_out` says that parts with the same finds are just one, and
+  // that it lists each of them once.
+  claim every suspect in result.suspects {
+    every parts in suspect.explanations { have_own_finds(parts) }
   }
 
   // The boxes to open are exactly those with a lasting change, and no box that's off is left out.

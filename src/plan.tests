@@ -1,4 +1,5 @@
 import ./cafe { Tally }
+import ./finds { FindSize }
 import ./fixtures { catan, night }
 import ./game_box { Table, Weighing }
 import ./pieces { Count, Piece }
@@ -28,7 +29,7 @@ fn brief(part: Part) -> Text {
   match part.fate {
     :missing => "-{what}"
     :back => "+{what}"
-    :on_floor(find) => "{what}#{find.number}"
+    :on_floor(finds) => "{what}{finds.map(find => "#{find.number}").join("")}"
     :went_to(visit) => "{what}>{visit.box}"
     :came_from(visit) => "{what}<{visit.box}"
   }
@@ -187,13 +188,69 @@ test "a find only counts if it was near the table, and turned up after the loss"
   expect hints(cafe, "Catan") == [if is_lead { "die#1" } else { "-die" }]
 }
 
-test "a find is one piece, and may be just part of the loss" {
+test "a find may be just part of the loss, until another joins it" {
   var cafe = new_cafe()
   cafe.returned("Catan", 2, 3, 1192)
   _ = cafe.add_find("die", 4, 3, night(2))
   expect hints(cafe, "Catan") == ["die#1 -die"]
   _ = cafe.add_find("die", 4, 3, night(2))
-  expect hints(cafe, "Catan")[0] == "die#1 die#2"
+  expect hints(cafe, "Catan")[0] == "2×die#1#2"
+}
+
+// Catan has come back weighing that, and each find is that many of a piece.
+fn after_finding(grams: Weight, piece: Str, sizes: [Int]) -> Cafe {
+  var cafe = new_cafe()
+  cafe.returned("Catan", 2, 3, grams)
+  listed = catan().pieces.first_where(each => each.name == piece) else panic("Catan has it")
+  for size in sizes {
+    _ = cafe.add_find(piece, Weight(listed.grams * size), 3, night(2), FindSize(size))
+  }
+
+  cafe
+}
+
+test "a pile skips a find that would make it heavier than the loss, and goes on" {
+  expect evidence(after_finding(1192.7, "road", [2, 4, 3]), "Catan") == ["5×road#1#3", "4×road#2"]
+  expect evidence(after_finding(1192.701, "road", [2, 4, 3]), "Catan")
+    == ["2×road#1", "4×road#2", "3×road#3"]
+}
+
+test "a pile skips a find that would make more pieces than the box holds" {
+  expect evidence(after_finding(1188, "die", [1, 2, 1, 1]), "Catan")
+    == ["2×die#1#3", "2×die#2", "die#4"]
+}
+
+test "a heavy box has no piles" {
+  var cafe = after_finding(1197, "road", [1, 1])
+  cafe.returned("Catan", 3, 9, 1206)
+  expect evidence(cafe, "Catan") == ["road#1", "road#2"]
+}
+
+test "a find in a pile can still be another piece, but not in the same hint" {
+  var cafe = new_cafe()
+  list = [("a", Count(2)), ("b", Count(1))].map(((name, full)) => Piece {
+    name,
+    grams: 4,
+    full,
+    minimum: 0,
+  })
+
+  cafe.add("Dice", list, [], 90, night(1))
+  cafe.returned("Dice", 2, 3, 78)
+  for _ in 0..2 { _ = cafe.add_find("cube", 4, 3, night(2)) }
+  expect evidence(cafe, "Dice") == ["2×a#1#2", "b#1", "b#2"]
+  expect hints(cafe, "Dice") == ["2×a#1#2 -b", "b#1 -a -a", "b#2 -a -a"]
+  _ = cafe.add_find("b", 4, 3, night(2))
+  expect hints(cafe, "Dice")[0] == "2×a#1#2 b#3"
+}
+
+test "a pile takes in a find however many other pieces that could be" {
+  var cafe = new_cafe()
+  dice = ["a", "b", "c", "d"].map(name => Piece { name, grams: 4, full: 2, minimum: 0 })
+  cafe.add("Dice", dice, [], 90, night(1))
+  cafe.returned("Dice", 2, 3, 82)
+  for what in ["cube", "d"] { _ = cafe.add_find(what, 4, 3, night(2)) }
+  expect evidence(cafe, "Dice") == ["2×d#1#2", "a#1", "b#1", "c#1"]
 }
 
 test "a find of several pieces is used whole or not at all" {

@@ -132,7 +132,8 @@ fn describe(fate: Fate) -> Text {
   match fate {
     :missing => "missing"
     :back => "back in the box"
-    :on_floor(find) => "dropped on the floor (find {find.number}, {find.what})"
+    :on_floor([find]) => "dropped on the floor (find {find.number}, {find.what})"
+    :on_floor(pile) => "dropped on the floor (finds {pile.map(find => "{find.number}").join(", ")})"
     :went_to(visit) => "in {visit.box} ({evidence(visit)})"
     :came_from(visit) => "from {visit.box} ({evidence(visit)})"
   }

@@ -80,7 +80,7 @@ fn best_guesses(stock: [Stock], goal: Goal, max_pieces: SetSize) -> List<List<Pa
 }
 
 // Returns the lead by itself if it accounts for the whole change, or else with a piece or two more,
-// or a handful.
+// a handful or the rest of a spill.
 fn completions(box: GameBox, trend: Trend, lead: [Part], goal: Goal) -> List<List<Part>> {
   claim every parts in result { fits(parts, goal.change, goal.tolerance) }
   claim if is_lead(lead) {
@@ -146,8 +146,13 @@ fn own_stock(box: GameBox, trend: Trend, change: Grams, lead: [Part]) -> List<St
         piece.full - box.recorded(piece)
       },
       was_counted: trend.counted.has(piece.name),
+      is_spilled: change < 0 and is_on_floor(piece.name, lead),
     })
     .filter(item => item.available > 0)
+}
+
+fn is_on_floor(piece: Str, parts: [Part]) -> Bool {
+  parts.any(part => part.fate is :on_floor(_) and part.piece == piece)
 }
 
 // Returns how many of a piece the box would hold if these parts had left it.
@@ -163,13 +168,14 @@ fn is_possible(box: GameBox, parts: [Part]) -> Bool {
 // Lower is likelier.
 fn rank(parts: [Part], trend: Trend, goal: Goal) -> (Bool, Int, Int, Grams) {
   was_counted = parts.any(part => not part.is_foreign() and trend.counted.has(part.piece))
-  guesses = parts.sum(part => if part.has_evidence() { 0 } else { half_pieces(part) })
-  size = parts.sum(half_pieces)
+  guesses = parts.sum(part => if part.has_evidence() { 0 } else { half_pieces(part, parts) })
+  size = parts.sum(part => half_pieces(part, parts))
   (was_counted, guesses, size, (goal.change - total_effect(parts)).abs())
 }
 
-// A handful counts as two and a half pieces.
-fn half_pieces(part: Part) -> Int {
+// The rest of a spill counts as one piece, and a handful as two and a half.
+fn half_pieces(part: Part, hint: [Part]) -> Int {
+  if part.fate is :missing and is_on_floor(part.piece, hint) { return 2 }
   if part.is_handful() { 5 } else { 2 * part.count }
 }
 

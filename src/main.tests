@@ -445,6 +445,31 @@ test "cards that were logged singly are offered together" with scenarios {
   })
 }
 
+test "the rest of a spill may be missing beside a pile or a skipped find" with scenarios {
+  with_example_cafe(() => {
+    run_all([
+      "weigh Catan 1188.1 -t 3",
+      "weigh Catan 1188.1",
+      "weigh Azul 884 -t 20",
+      "weigh Azul 884",
+    ])
+    run_all(["found cards 3.4 -t 3 --pieces 2", "found card 1.7 -t 9", "found card 1.7 -t 4"])
+    run_all(["found tiles 6.4 -t 20 --pieces 2", "found tiles 12.8 -t 20 --pieces 4"])
+    run_all(["found tiles 9.6 -t 21 --pieces 3"])
+    expect_tonight("""
+      Open tonight:
+        Azul is 16 g light, and has been off since 2027-03-01. It may be unplayable.
+          - 5 × tile dropped on the floor (finds 4, 6)
+          - 4 × tile dropped on the floor (find 5, tiles), and 1 × tile missing
+          - 1 × tile + 1 × factory + 1 × score marker missing
+        Catan is 11.9 g light, and has been off since 2027-03-01. It may be unplayable.
+          - 3 × resource card dropped on the floor (finds 1, 3), and 4 × resource card missing
+          - 20 × road missing
+          - 11 × settlement missing
+      """)
+  })
+}
+
 test "a pile is in order of number, even if the records were edited by hand" with scenarios {
   with_cafe(() => {
     run_all(["scale 0.1", "weigh Azul 893.6 -t 3", "weigh Azul 893.6"])

@@ -220,6 +220,28 @@ test "a pile skips a find that would make more pieces than the box holds" {
     == ["2×die#1#3", "2×die#2", "die#4"]
 }
 
+test "the rest of a spill is the closest number that fits, the smaller on a tie" {
+  (grams, rest) = each(
+    (Weight(1196.25), "-road"),
+    (Weight(1196.249), "-2×road"),
+    (Weight(1194), "-3×road"),
+    (Weight(1110), "-59×road"),
+    (Weight(1109), "-59×road"),
+  )
+
+  var cafe = after_finding(grams, "road", [1])
+  cafe.set_tolerance(1)
+  of_roads =
+    hints(cafe, "Catan").filter(hint => hint.starts_with("road#1") and not hint.contains("die"))
+  expect of_roads == ["road#1 {rest}"]
+}
+
+test "the rest of a spill counts as one piece, however many it is" {
+  expect hints(after_finding(1189.5, "road", [1]), "Catan") == ["road#1 -6×road", "road#1 -robber"]
+  expect hints(after_finding(1188, "road", [1]), "Catan")
+    == ["road#1 -7×road", "road#1 -road -robber"]
+}
+
 test "a heavy box has no piles" {
   var cafe = after_finding(1197, "road", [1, 1])
   cafe.returned("Catan", 3, 9, 1206)

@@ -3,9 +3,13 @@ import ./parts { Part, fits, how_many, min_handful }
 import ./pieces { Count }
 import ./weights { Grams, Tolerance }
 
-// A part that a set may use, up to `available` times. It's less likely if its piece has been
-// counted since the box went off.
-pub data Stock { part: Part, available: Int, was_counted: Bool = false }
+// A part that a set may use, up to `available` times.
+pub data Stock {
+  part: Part,
+  available: Int,
+  was_counted: Bool = false,  // It's less likely if it has been counted since the box went off.
+  is_spilled: Bool = false,   // Some were found, so any number more may be the rest of that spill.
+}
 
 pub data Goal {
   change: Grams,
@@ -35,7 +39,13 @@ pub fn best_sets(stock: [Stock], goal: Goal, max_pieces: SetSize) -> List<List<P
   claim every set in result { meets(set, goal) and is_from(stock, set) }
 
   var best = List<Found>()
-  for i in 0..stock.size { consider(edit best, stock, [i], goal) }
+  for i, item in stock {
+    if item.is_spilled {
+      consider_rest(edit best, item, goal)
+    } else {
+      consider(edit best, stock, [i], goal)
+    }
+  }
 
   if has_room(best) {
     for i in 0..stock.size {
@@ -64,7 +74,7 @@ pub fn handfuls(stock: [Stock], goal: Goal) -> List<List<Part>> {
   var all = List<Found>()
   for item in stock {
     each = item.part.effect_of_one()
-    if goal.error(each * (min_handful - 1)) <= goal.tolerance { continue }
+    if item.is_spilled or goal.error(each * (min_handful - 1)) <= goal.tolerance { continue }
     count = closest_count(each, item.available, goal) else continue
     if count < min_handful { continue }
     parts = [Part { ..item.part, count }]
@@ -106,12 +116,10 @@ fn consider(edit best: List<Found>, stock: [Stock], picks: [Int], goal: Goal) {
   claim if all_fit(old best, stock, goal) and picks.size > 0 { all_fit(best, stock, goal) }
 
   error = goal.error(picks.sum(at => stock[at].part.effect()))
-  if error > goal.tolerance { return }
+  if error > goal.tolerance or picks.all(at => stock[at].is_spilled) { return }
 
   was_counted = picks.any(at => stock[at].was_counted)
-  place = best.count(
-    found => (found.was_counted, found.parts.size, found.error) <= (was_counted, picks.size, error)
-  )
+  place = place_among(best, was_counted, picks.size, error)
   if place == max_sets { return }
 
   parts = picks.map(at => stock[at].part)
@@ -123,4 +131,25 @@ fn consider(edit best: List<Found>, stock: [Stock], picks: [Int], goal: Goal) {
 
   best.insert(place, Found { parts, was_counted, error })
   best.truncate(max_sets)
+}
+
+// The rest of a spill is the only set of just that kind, and ranks as one piece. If its kind has
+// been counted, that holds back every set beside the find alike.
+fn consider_rest(edit best: List<Found>, item: Stock, goal: Goal) {
+  count = closest_count(item.part.effect_of_one(), item.available, goal) else return
+  rest = Part { ..item.part, count }
+  error = goal.error(rest.effect())
+  best.insert(place_among(best, false, 1, error), Found {
+    parts: [rest],
+    was_counted: false,
+    error,
+  })
+
+  best.truncate(max_sets)
+}
+
+fn place_among(best: [Found], was_counted: Bool, size: Int, error: Grams) -> Size {
+  best.count(
+    found => (found.was_counted, found.parts.size, found.error) <= (was_counted, size, error)
+  )
 }

@@ -50,6 +50,8 @@
   and is limited by what the box is recorded as holding, lacking or going out with.
 - For each kind, only the closest handful that fits is offered, the smaller on a tie. None is if
   three or fewer of that kind fit, even beside a stray set or a find, where three are too many.
+- A loss and a gain that match offer their three best small sets as strays, and every kind's handful.
+  A find by itself is offered as at most three kinds of piece, and in a pile as any that it matches.
 - A stray set has to fit both the loss and the gain. A stray handful's number is the closest to
   their mean.
 - A box gets up to three explanations. Those with pieces that were counted since it went off come

@@ -4,15 +4,14 @@ part proofs/explain
 import ./game_box { GameBox }
 import ./leads { is_lead }
 import ./parts {
-  Part, are_pieces_of, could_have_left, fits, have_own_finds, have_own_trips, piece_totals,
-  total_effect, with_fate,
+  Part, are_pieces_of, could_have_left, fits, have_own_finds, have_own_trips, is_on_floor,
+  piece_totals, total_effect, with_fate,
 }
 import ./pieces { Piece }
+import ./ranking { Bar, max_suggestions, score }
 import ./search { Goal, SetSize, Stock, best_sets, handfuls, is_from, meets }
 import ./trend { Trend }
 import ./weights { Grams }
-
-const max_suggestions = 3
 
 // Returns the likeliest explanations, best first.
 pub fn explanations(
@@ -39,17 +38,34 @@ pub fn explanations(
     guess_is_whole(box, leads, parts)
   }
 
+  candidates.retain(parts => is_possible(box, parts))
+
+  // Every two leads may fit together, so hints that couldn't be shown aren't built.
+  var bar = Bar.new()
+  scores = leads.map(lead => score(lead, trend))
   for at, lead in leads {
+    invariant every parts in candidates { could_have_left(box, parts) }
     invariant every parts in candidates { fits(parts, goal.change, goal.tolerance) }
     invariant every parts in candidates { is_made_of(box, leads, parts) }
     invariant every parts in candidates { have_own_trips(parts) and have_own_finds(parts) }
 
-    candidates.append(completions(box, trend, lead, goal))
-    candidates.append(pairings(lead, leads[..at], goal))
+    alone = completions(box, trend, lead, goal, bar.admits(scores[at].rank_with_guess()))
+    paired = pairings(
+      lead,
+      leads[..at],
+      goal,
+      other => bar.admits(scores[other].plus(scores[at]).rank(goal.change)),
+    )
+    for parts in alone + paired {
+      rank = score(parts, trend).rank(goal.change)
+      if bar.admits(rank) and is_possible(box, parts) {
+        bar.raise(rank, parts)
+        candidates.push(parts)
+      }
+    }
   }
 
-  candidates.retain(parts => is_possible(box, parts))
-  candidates.sort_by(parts => rank(parts, trend, goal))
+  candidates.sort_by(parts => score(parts, trend).rank(goal.change))
 
   var chosen = List<List<Part>>()
   for parts in candidates {
@@ -81,7 +97,13 @@ fn best_guesses(stock: [Stock], goal: Goal, max_pieces: SetSize) -> List<List<Pa
 
 // Returns the lead by itself if it accounts for the whole change, or else with a piece or two more,
 // a handful or the rest of a spill.
-fn completions(box: GameBox, trend: Trend, lead: [Part], goal: Goal) -> List<List<Part>> {
+fn completions(
+  box: GameBox,
+  trend: Trend,
+  lead: [Part],
+  goal: Goal,
+  may_guess: Bool,
+) -> List<List<Part>> {
   claim every parts in result { fits(parts, goal.change, goal.tolerance) }
   claim if is_lead(lead) {
     every parts in result {
@@ -91,6 +113,7 @@ fn completions(box: GameBox, trend: Trend, lead: [Part], goal: Goal) -> List<Lis
 
   rest = Goal { ..goal, change: goal.change - total_effect(lead) }
   if rest.change.abs() <= goal.tolerance { return [copy lead] }
+  if not may_guess { return [] }
   guesses = best_guesses(own_stock(box, trend, rest.change, lead), rest, 2)
   prove every others in guesses {
     if is_lead(lead) { is_completed(box, lead, lead + others) }
@@ -102,7 +125,12 @@ fn completions(box: GameBox, trend: Trend, lead: [Part], goal: Goal) -> List<Lis
 }
 
 // Returns the lead with each other one that, together with it, accounts for the whole change.
-fn pairings(lead: [Part], others: [List<Part>], goal: Goal) -> List<List<Part>> {
+fn pairings(
+  lead: [Part],
+  others: [List<Part>],
+  goal: Goal,
+  is_worth_trying: fn(Size) -> Bool,
+) -> List<List<Part>> {
   claim every parts in result { fits(parts, goal.change, goal.tolerance) }
   claim if is_lead(lead) and every other in others { is_lead(other) } {
     every parts in result {
@@ -114,11 +142,16 @@ fn pairings(lead: [Part], others: [List<Part>], goal: Goal) -> List<List<Part>> 
   }
 
   rest = goal.change - total_effect(lead)
-  others
-    .filter(
-      other => (rest - total_effect(other)).abs() <= goal.tolerance and are_apart(other[0], lead[0])
-    )
-    .map(other => other + lead)
+  var pairs = List<List<Part>>()
+  for at, other in others {
+    if is_worth_trying(at)
+        and (rest - total_effect(other)).abs() <= goal.tolerance
+        and are_apart(other[0], lead[0]) {
+      pairs.push(other + lead)
+    }
+  }
+
+  pairs
 }
 
 // Two leads can't share a find, or a trip by this box or by another.
@@ -151,10 +184,6 @@ fn own_stock(box: GameBox, trend: Trend, change: Grams, lead: [Part]) -> List<St
     .filter(item => item.available > 0)
 }
 
-fn is_on_floor(piece: Str, parts: [Part]) -> Bool {
-  parts.any(part => part.fate is :on_floor(_) and part.piece == piece)
-}
-
 // Returns how many of a piece the box would hold if these parts had left it.
 pub fn left_after(box: GameBox, piece: Piece, parts: [Part]) -> Int {
   box.recorded(piece)
@@ -163,20 +192,6 @@ pub fn left_after(box: GameBox, piece: Piece, parts: [Part]) -> Int {
 
 fn is_possible(box: GameBox, parts: [Part]) -> Bool {
   box.pieces.all(piece => left_after(box, piece, parts) >= 0)
-}
-
-// Lower is likelier.
-fn rank(parts: [Part], trend: Trend, goal: Goal) -> (Bool, Int, Int, Grams) {
-  was_counted = parts.any(part => not part.is_foreign() and trend.counted.has(part.piece))
-  guesses = parts.sum(part => if part.has_evidence() { 0 } else { half_pieces(part, parts) })
-  size = parts.sum(part => half_pieces(part, parts))
-  (was_counted, guesses, size, (goal.change - total_effect(parts)).abs())
-}
-
-// The rest of a spill counts as one piece, and a handful as two and a half.
-fn half_pieces(part: Part, hint: [Part]) -> Int {
-  if part.fate is :missing and is_on_floor(part.piece, hint) { return 2 }
-  if part.is_handful() { 5 } else { 2 * part.count }
 }
 
 // "A die is missing" adds nothing to "a die may be in Azul".

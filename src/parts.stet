@@ -56,6 +56,10 @@ pub fn total_effect(parts: [Part]) -> Grams {
   parts.sum(part => part.effect())
 }
 
+pub fn is_on_floor(piece: Str, parts: [Part]) -> Bool {
+  parts.any(part => part.fate is :on_floor(_) and part.piece == piece)
+}
+
 // Returns how many there are of each piece, in the order in which they first appear.
 pub fn piece_totals(parts: [Part]) -> Map<Text, Int> {
   var totals = Map<Text, Int>()

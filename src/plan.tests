@@ -430,6 +430,34 @@ test "nor do they crowd out the evidence for the others" {
   expect hints(cafe, "Dice") == ["d>Azul", "d#1", "a>Azul"]
 }
 
+test "a handful of a piece that was just counted comes last" {
+  var cafe = new_cafe()
+  list = [("a", 1), ("b", 2), ("c", 3), ("d", 4)].map(((name, grams)) => Piece {
+    name,
+    grams: Weight(grams),
+    full: 30,
+    minimum: 0,
+  })
+
+  cafe.add("Dice", list, [], 900, night(1))
+  cafe.returned("Dice", 2, 3, 876)
+  expect hints(cafe, "Dice") == ["-24×a", "-12×b", "-8×c"]
+  cafe.count_one("Dice", "a", 30)
+  cafe.returned("Dice", 2, none, 876)
+  expect hints(cafe, "Dice") == ["-12×b", "-8×c", "-6×d"]
+}
+
+test "the rest of a spill isn't crowded out once its kind has been counted" {
+  var cafe = new_cafe()
+  others = ["b", "c", "d"].map(name => Piece { name, grams: 3, full: 2, minimum: 0 })
+  cafe.add("Dice", [Piece { name: "a", grams: 1, full: 9, minimum: 0 }] + others, [], 90, night(1))
+  cafe.returned("Dice", 2, 3, 83)
+  _ = cafe.add_find("a", 1, 3, night(2))
+  cafe.count_one("Dice", "a", 9)
+  cafe.returned("Dice", 2, none, 83)
+  expect hints(cafe, "Dice") == ["a#1 -6×a", "a#1 -b -b", "a#1 -b -c"]
+}
+
 test "a game that may have just become unplayable is first, and then the largest change" {
   // A road has gone. Catan needs 56, so with 55 it was already off the shelf.
   (roads, is_first) = each((Count(57), false), (Count(56), true), (Count(55), false))

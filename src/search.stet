@@ -17,6 +17,8 @@ pub data Goal {
   other_change: Grams? = none,  // for a stray, the same change as the other box's weighings show it
 }
 
+fn Goal.is_near(self, effect: Grams) -> Bool { (@change - effect).abs() <= @tolerance }
+
 // With two changes this is the larger error, which is least at their mean.
 fn Goal.error(self, effect: Grams) -> Grams {
   max((@change - effect).abs(), ((@other_change else @change) - effect).abs())
@@ -47,9 +49,13 @@ pub fn best_sets(stock: [Stock], goal: Goal, max_pieces: SetSize) -> List<List<P
     }
   }
 
+  // Few sets come near the goal, so these loops rule out the others by weight alone.
+  effects = stock.map(item => item.part.effect())
   if has_room(best) {
     for i in 0..stock.size {
-      for j in i..stock.size { consider(edit best, stock, [i, j], goal) }
+      for j in i..stock.size {
+        if goal.is_near(effects[i] + effects[j]) { consider(edit best, stock, [i, j], goal) }
+      }
     }
   }
 
@@ -58,7 +64,11 @@ pub fn best_sets(stock: [Stock], goal: Goal, max_pieces: SetSize) -> List<List<P
       invariant all_fit(best, stock, goal)
 
       for j in i..stock.size {
-        for k in j..stock.size { consider(edit best, stock, [i, j, k], goal) }
+        for k in j..stock.size {
+          if goal.is_near(effects[i] + effects[j] + effects[k]) {
+            consider(edit best, stock, [i, j, k], goal)
+          }
+        }
       }
     }
   }

@@ -52,3 +52,25 @@ assert "piece 0=1" in run("show", "game 999")
 assert run("found", "cube", "2").startswith("Find 201")
 tonight = run("tonight")
 assert tonight.count("has been off since") == 5 and "For another night" in tonight, tonight
+
+# A million of every piece gives a handful of every kind to try, and each is found without counting
+# up to it. One game has spilled nearly all of its beads, and half of those have been swept up.
+for box in boxes.values():
+    for piece in box["pieces"]:
+        piece["full"] = box["contents"][piece["name"]] = 1_000_000
+with open("boxes.json", "w") as file:
+    json.dump({"tolerance": 1, "boxes": boxes, "finds": finds, "finds_ever": 200}, file)
+with open("beads.csv", "w") as file:
+    file.write("piece,grams,full,minimum\nbead,0.9,1000000,2\n")
+
+run("add", "Beads", "beads.csv", "--grams", "1000000")
+run("weigh", "Beads", "100000.9")
+run("weigh", "Beads", "100000.9")
+run("found", "beads", "450000", "--pieces", "500000")
+tonight = run("tonight", "--top", "1000")
+assert "Beads is 899999.1 g light" in tonight, tonight
+hints = tonight.split("Beads is ")[1].splitlines()
+assert hints[0].endswith("It may be unplayable."), hints[0]
+assert hints[1] == (
+    "    - 500000 × bead dropped on the floor (find 201, beads), and 499999 × bead missing"
+), hints[1]

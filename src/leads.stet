@@ -71,7 +71,13 @@ spec fn are_finds_of(cafe: Cafe, each: Weight, finds: [Find]) -> Bool {
     and every find in finds {
       cafe.finds.has(find) and weighs_as(find, each, cafe.tolerance)
     }
-    and every at in 1..finds.size { finds[at - 1].number < finds[at].number }
+    and are_in_order(finds)
+}
+
+spec fn are_in_order(finds: [Find]) -> Bool {
+  every later in 0..finds.size {
+    every at in 0..later { finds[at].number < finds[later].number }
+  }
 }
 
 // The café's records bear out these parts, which share a fate.
@@ -100,12 +106,24 @@ fn are_neighbors(a: Table, b: Table) -> Bool { (a - b).abs() <= 1 }
 // A find that may have come from a box, and the pieces of that box that it could be.
 data Clue { find: read Find, pieces: List<Piece> }
 
+spec fn are_clues(cafe: Cafe, box: GameBox, clues: [Clue]) -> Bool {
+  every clue in clues {
+    cafe.finds.has(clue.find) and every piece in clue.pieces {
+      box.pieces.has(piece)
+        and clue.find.pieces <= box.recorded(piece)
+        and weighs_as(clue.find, piece.grams, cafe.tolerance)
+    }
+  }
+}
+
 // Returns the box's pieces that may be among the finds.
 pub fn dropped(cafe: Cafe, box: GameBox, trend: Trend) -> List<List<Part>> {
   claim are_borne_out(cafe, box, result)
 
   var clues = List<Clue>()
   for find in cafe.finds {
+    invariant are_clues(cafe, box, clues)
+
     if not trend.shifts.any(shift => could_have_dropped(shift, find)) { continue }
     held = find.matches(box, cafe.tolerance)
       .filter(piece => box.recorded(piece) >= find.pieces)
@@ -118,6 +136,8 @@ pub fn dropped(cafe: Cafe, box: GameBox, trend: Trend) -> List<List<Part>> {
   var leads = List<List<Part>>()
   if trend.status is :lasting(change) and change < 0 {
     for piece in box.pieces {
+      invariant are_clues(cafe, box, clues) and are_borne_out(cafe, box, leads)
+
       pile = gather(clues, piece, box.recorded(piece), cafe.tolerance - change)
       if pile.size < 2 { continue }
       leads.push(lead_of(piece, pile))
@@ -128,7 +148,11 @@ pub fn dropped(cafe: Cafe, box: GameBox, trend: Trend) -> List<List<Part>> {
   }
 
   for clue in clues {
+    invariant are_borne_out(cafe, box, leads)
+
     for piece in clue.pieces.first_items(max_pieces_per_find) {
+      invariant are_borne_out(cafe, box, leads)
+
       leads.push(lead_of(piece, [clue.find]))
     }
   }
@@ -140,8 +164,16 @@ pub fn dropped(cafe: Cafe, box: GameBox, trend: Trend) -> List<List<Part>> {
 
 // Returns the finds that could be this piece, skipping any that would make too many or too much.
 fn gather(clues: [Clue], piece: Piece, max_count: Count, max_grams: Grams) -> List<Find> {
+  claim every find in result {
+    any clue in clues { clue.find == find and clue.pieces.has(piece) }
+  }
+
+  claim are_in_order(result) and result.sum(find => find.pieces) <= max_count
+
   var pile = List<Find>(), count = 0
   for clue in clues {
+    invariant count == pile.sum(find => find.pieces) and count <= max_count and are_in_order(pile)
+
     if not clue.pieces.has(piece) { continue }
 
     // Records that were edited by hand could list a find twice.

@@ -83,6 +83,8 @@ pub fn handfuls(stock: [Stock], goal: Goal) -> List<List<Part>> {
 
   var all = List<Found>()
   for item in stock {
+    invariant all_fit(all, stock, goal)
+
     each = item.part.effect_of_one()
     if item.is_spilled or goal.error(each * (min_handful - 1)) <= goal.tolerance { continue }
     count = closest_count(each, item.available, goal) else continue
@@ -98,12 +100,36 @@ pub fn handfuls(stock: [Stock], goal: Goal) -> List<List<Part>> {
 // Returns how many of a piece come closest to the goal, the smaller number on a tie, if any meets
 // it. There may be a million, so this only tries the number on each side of the mean.
 fn closest_count(each: Grams, available: Int, goal: Goal) -> Count? {
+  claim if result is some(count) {
+    1 <= count <= available and fits_both(count * each.units, goal)
+  }
+
+  claim every other in 1..=available {
+    if fits_both(other * each.units, goal) {
+      result is some(count)
+        and (from_mean(count * each.units, goal), count)
+          <= (from_mean(other * each.units, goal), other)
+    }
+  }
+
   if available < 1 { return none }
   twice_mean = goal.change + (goal.other_change else goal.change)
   below = (twice_mean.units / (2 * each.units)).clamp(1, available)
   above = min(below + 1, available)
   count = if goal.error(each * above) < goal.error(each * below) { above } else { below }
   if goal.error(each * count) <= goal.tolerance { Count(count) } else { none }
+}
+
+spec fn fits_both(milligrams: Int, goal: Goal) -> Bool {
+  (goal.change.units - milligrams).abs() <= goal.tolerance.units
+    and if goal.other_change is some(other) {
+      (other.units - milligrams).abs() <= goal.tolerance.units
+    }
+}
+
+// In half milligrams.
+spec fn from_mean(milligrams: Int, goal: Goal) -> Int {
+  (goal.change.units + (goal.other_change else goal.change).units - 2 * milligrams).abs()
 }
 
 // Says whether a set with more pieces could still be among the best.

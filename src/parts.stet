@@ -101,7 +101,13 @@ pub spec fn have_own_finds(parts: [Part]) -> Bool {
   }
 }
 
-pub spec fn share_a_find(a: Fate, b: Fate) -> Bool {
+pub spec fn share_no_finds(parts: [Part]) -> Bool {
+  every later in 0..parts.size {
+    every at in 0..later { not share_a_find(parts[at].fate, parts[later].fate) }
+  }
+}
+
+spec fn share_a_find(a: Fate, b: Fate) -> Bool {
   a is :on_floor(these) and b is :on_floor(those) and any this in these {
     any that in those { this.number == that.number }
   }

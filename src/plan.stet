@@ -5,8 +5,10 @@ import ./cafe { Cafe, is_in }
 import ./explain
 import ./game_box { GameBox }
 import ./history { has_lasting_change, is_off }
-import ./leads { BoxShift, Shifts, are_from, is_borne_out }
-import ./parts { Part, could_have_left, fits, have_own_finds, have_own_trips, with_fate }
+import ./leads { BoxShift, Shifts, are_borne_out, are_from, is_borne_out }
+import ./parts {
+  Part, could_have_left, fits, have_own_finds, have_own_trips, share_no_finds, with_fate,
+}
 import ./search { Goal }
 import ./trend { is_latest_change, trend_of }
 import ./weights { Grams }
@@ -42,10 +44,9 @@ pub fn plan_for(cafe: Cafe) -> Plan {
     every parts in suspect.explanations { have_own_trips(parts) }
   }
 
-  // No find is used twice. `is_borne_out` says that parts with the same finds are just one, and
-  // that it lists each of them once.
+  // No two parts of a hint share a find, and `is_borne_out` says that no part lists one twice.
   claim every suspect in result.suspects {
-    every parts in suspect.explanations { have_own_finds(parts) }
+    every parts in suspect.explanations { share_no_finds(parts) }
   }
 
   // The boxes to open are exactly those with a lasting change, and no box that's off is left out.
@@ -69,10 +70,13 @@ pub fn plan_for(cafe: Cafe) -> Plan {
       :settled => {}
       :weigh_again => to_weigh_again.push(box.name)
       :lasting(change) => {
-        strays = leads.strays(cafe, box, trend, shifts)
-        dropped = leads.dropped(cafe, box, trend)
+        all_leads = leads.strays(cafe, box, trend, shifts) + leads.dropped(cafe, box, trend)
         goal = Goal { change, tolerance: cafe.tolerance }
-        explanations = explain.explanations(box, trend, strays + dropped, goal)
+        explanations = explain.explanations(box, trend, all_leads, goal)
+        prove every parts in explanations { share_no_finds(parts) } by {
+          finds_stay_apart(cafe, box, all_leads, parts)
+        }
+
         suspects.push(Suspect {
           box,
           change,
@@ -86,6 +90,18 @@ pub fn plan_for(cafe: Cafe) -> Plan {
   suspects.sort_by(suspect => (not suspect.may_be_unplayable(), -suspect.change.abs()))
   to_weigh_again.sort_by(name => unicode.name_key(name))
   Plan { suspects, to_weigh_again }
+}
+
+// Parts that share a find are one lead, and a lead on the floor has just one part.
+proof fn finds_stay_apart(cafe: Cafe, box: GameBox, leads: [List<Part>], parts: [Part]) {
+  require are_borne_out(cafe, box, leads),
+    explain.is_made_of(box, leads, parts),
+    have_own_finds(parts)
+  claim share_no_finds(parts)
+
+  prove every part in parts {
+    if part.fate is :on_floor(_) { with_fate(parts, part.fate).size == 1 }
+  }
 }
 
 fn shifts_by_night(cafe: Cafe) -> Shifts {

@@ -80,10 +80,12 @@ pub fn best_sets(stock: [Stock], goal: Goal, max_pieces: SetSize) -> List<List<P
 // same order as small sets.
 pub fn handfuls(stock: [Stock], goal: Goal) -> List<List<Part>> {
   claim every set in result { meets(set, goal) and is_from(stock, set) }
+  claim every set in result { is_needed_handful(set, goal) }
 
   var all = List<Found>()
   for item in stock {
     invariant all_fit(all, stock, goal)
+    invariant every found in all { is_needed_handful(found.parts, goal) }
 
     each = item.part.effect_of_one()
     if item.is_spilled or goal.error(each * (min_handful - 1)) <= goal.tolerance { continue }
@@ -95,6 +97,12 @@ pub fn handfuls(stock: [Stock], goal: Goal) -> List<List<Part>> {
 
   all.sort_by(found => (found.was_counted, found.error))
   all.map(found => found.parts)
+}
+
+spec fn is_needed_handful(set: [Part], goal: Goal) -> Bool {
+  set is [part]
+    and part.count >= 4
+    and every fewer in 1..=3 { not fits_both(fewer * part.effect_of_one().units, goal) }
 }
 
 // Returns how many of a piece come closest to the goal, the smaller number on a tie, if any meets

@@ -98,10 +98,6 @@ proof fn finds_stay_apart(cafe: Cafe, box: GameBox, leads: [List<Part>], parts: 
     explain.is_made_of(box, leads, parts),
     have_own_finds(parts)
   claim share_no_finds(parts)
-
-  prove every part in parts {
-    if part.fate is :on_floor(_) { with_fate(parts, part.fate).size == 1 }
-  }
 }
 
 fn shifts_by_night(cafe: Cafe) -> Shifts {

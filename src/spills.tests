@@ -1,5 +1,4 @@
 // Compares the hints with a slow model of the rules, which tries every number of every piece.
-import arrays
 import random
 import ./cafe { Cafe, Tally }
 import ./fixtures { night }
@@ -286,16 +285,16 @@ fn check(story: Story) {
 
 test "the hints are the best three that the rules allow" (story: Story) { check(story) }
 
+fn draw_kind(edit rng: random.Rng) -> Kind {
+  Kind { grams: Each(1 + rng.below(6)), lacking: Lacking(rng.below(full + 1)) }
+}
+
 // Generated stories lean toward small numbers and few finds, so these are drawn evenly.
 test "so they are in a few thousand busy stories" {
   set_time_limit(120s)
   var rng = random.new(1)
   for _ in 0..3000 {
-    kinds = arrays.map([0, 1, 2], _ => Kind {
-      grams: Each(1 + rng.below(6)),
-      lacking: Lacking(rng.below(full + 1)),
-    })
-
+    kinds = [draw_kind(edit rng), draw_kind(edit rng), draw_kind(edit rng)]
     finds = List.filled_by(rng.below(7), _ => Sweeping {
       kind: Which(rng.below(3)),
       pieces: Several(1 + rng.below(1 + rng.below(5))),

@@ -1,5 +1,13 @@
 # Notes
 
+## Open question
+**Should "Off the shelf" name a heavy box that wasn't beside the game when the piece was lost?** The
+ticket that added those lines asks for every box that's heavy by the piece's weight. Rule 5 forbids
+sending staff to one that gained it on another night or at a distant table, and the ticket doesn't
+mention that rule. So rule 5 stands until the owner decides, and such a box isn't named. Nor is any
+box if the weighings don't show where the loss or the gain happened, as when no table was given or
+the game was counted short without being weighed.
+
 ## Rules that must always hold
 1. Whatever I'm told to look for accounts for the box's change in weight, within the scale's
    tolerance.
@@ -19,6 +27,9 @@
    tolerance.
 10. However many pieces a hint names, together they fit the box's change within one tolerance, and
     no more have left the box than it's recorded as holding.
+11. A box that's named for a short piece under "Off the shelf" is heavy by what one or more of the
+    lacking ones weigh, within the tolerance.
+12. Being named there doesn't add a box to those to open.
 
 ## Other rules
 - A night runs until 5 in the morning, local time. Everything is dated when it's entered.
@@ -97,6 +108,19 @@
 - A cleared find is forgotten, but its number isn't used again.
 - Boxes that may have become unplayable are opened first, and then those with the largest change.
   The rest are named "For another night". `tonight --top N` changes how many are opened.
+- Under "Off the shelf", each short piece gets one line of heavy boxes, if there are any, straight
+  after its line of finds. They're in alphabetical order, whatever their case. The game itself is
+  never among them.
+- A box is heavy there if its latest weighing is more than the tolerance above what it should weigh,
+  and it hasn't been counted since. One weighing is enough. That difference is shown, and has to be
+  within one tolerance of the listed weight of one or more of the piece, up to as many as the game
+  lacks of a full set. Exactly the tolerance is within it.
+- For rule 5, that box also has to have gained the weight of one or more of the piece on one trip,
+  and not weighed right since. That night, at the same table or the next, the game has to have gone
+  out with that many and lost at least their weight, within the tolerance. It may have lost other
+  pieces too. Trips are measured as they are for strays.
+- That loss no longer counts once it has been put right: the game has weighed right or been settled
+  by a count, and then or later was recorded with as many of the piece as it went out with.
 - A game that only weighs light stays on the shelf list until it's counted.
 - `revise` keeps a box's record, so a new kind of piece is recorded as 0 until it's counted. It
   refuses a list that leaves out a recorded piece, or whose pieces would have outweighed the box at

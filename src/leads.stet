@@ -101,7 +101,7 @@ pub spec fn are_borne_out(cafe: Cafe, box: GameBox, leads: [List<Part>]) -> Bool
   }
 }
 
-fn are_neighbors(a: Table, b: Table) -> Bool { (a - b).abs() <= 1 }
+pub fn are_neighbors(a: Table, b: Table) -> Bool { (a - b).abs() <= 1 }
 
 // A find that may have come from a box, and the pieces of that box that it could be.
 data Clue { find: read Find, pieces: List<Piece> }
@@ -284,7 +284,7 @@ fn stock_of(loser: BoxShift, fate: Fate, trip: Size, counted: Set<Text>) -> List
   })
 }
 
-fn contents_before(box: GameBox, end: Size) -> Counts {
+pub fn contents_before(box: GameBox, end: Size) -> Counts {
   claim every piece: Text { (result.get(piece) else 0) == recorded_at(box, end, piece) }
 
   var contents: Counts = Map()

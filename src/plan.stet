@@ -9,6 +9,7 @@ import ./leads { BoxShift, Shifts, are_borne_out, are_from, is_borne_out }
 import ./parts {
   Part, could_have_left, fits, have_own_finds, have_own_trips, share_no_finds, with_fate,
 }
+import ./restock { Restock }
 import ./search { Goal }
 import ./trend { is_latest_change, trend_of }
 import ./weights { Grams }
@@ -19,6 +20,7 @@ pub data Suspect { box: read GameBox, change: Grams, since: Date, explanations: 
 pub data Plan {
   suspects: List<Suspect>,  // the most urgent first
   to_weigh_again: List<Text>,
+  to_restock: List<Restock>,
 }
 
 pub fn plan_for(cafe: Cafe) -> Plan {
@@ -63,9 +65,10 @@ pub fn plan_for(cafe: Cafe) -> Plan {
   }
 
   shifts = shifts_by_night(cafe)
-  var suspects = List<Suspect>(), to_weigh_again = List<Text>()
+  var suspects = List<Suspect>(), to_weigh_again = List<Text>(), to_restock = List<Restock>()
   for _, box in cafe.boxes {
     trend = trend_of(box, cafe.tolerance)
+    if not box.is_playable() { to_restock.push(restock.tips_for(cafe, box, trend, shifts)) }
     match trend.status {
       :settled => {}
       :weigh_again => to_weigh_again.push(box.name)
@@ -89,7 +92,7 @@ pub fn plan_for(cafe: Cafe) -> Plan {
 
   suspects.sort_by(suspect => (not suspect.may_be_unplayable(), -suspect.change.abs()))
   to_weigh_again.sort_by(name => unicode.name_key(name))
-  Plan { suspects, to_weigh_again }
+  Plan { suspects, to_weigh_again, to_restock }
 }
 
 // Parts that share a find are one lead, and a lead on the floor has just one part.

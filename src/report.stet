@@ -6,6 +6,7 @@ import ./game_box { GameBox, HandCount, Weighing }
 import ./history { has_lasting_change, is_off, weight_out_at }
 import ./parts { Fate, Part, Visit, piece_totals }
 import ./plan { Suspect, plan_for }
+import ./restock { Restock, Shortage }
 import ./trend { trend_of }
 import ./weights { Grams, Tolerance, shown }
 
@@ -109,14 +110,20 @@ pub fn find_line(find: Find) -> Text {
 
 pub fn finds(cafe: Cafe) -> Text { lines(cafe.finds.map(find => find_line(find))) }
 
-fn restock_lines(box: GameBox, cafe: Cafe) -> List<Text> {
+fn restock_lines(game: Restock, cafe: Cafe) -> List<Text> {
+  box = game.box
   var output: List<Text> = ["  {box.name}: {shortage(box)}"]
-  for piece in box.short_pieces() {
+  for Shortage { piece, heavy_boxes } in game.shortages {
     alike = cafe.finds
       .filter(find => find.matches(box, cafe.tolerance).has(piece))
       .map(find => "{find.number} ({find.what})")
     if not alike.is_empty() {
       output.push("    - for its {piece.name}, try find {alike.join(", ")}")
+    }
+
+    to_try = heavy_boxes.map(heavy => "{heavy.name} ({light_or_heavy(heavy.excess)})")
+    if not to_try.is_empty() {
+      output.push("    - for its {piece.name}, try {to_try.join(", ")}")
     }
   }
 
@@ -173,11 +180,7 @@ pub fn tonight(cafe: Cafe, max_boxes: Size) -> Text {
     output.push("Weigh again: {plan.to_weigh_again.join(", ")}")
   }
 
-  var to_restock = List<Text>()
-  for _, box in cafe.boxes {
-    if not box.is_playable() { to_restock.append(restock_lines(box, cafe)) }
-  }
-
+  to_restock = plan.to_restock.flat_map(game => restock_lines(game, cafe))
   if not to_restock.is_empty() { output += ["Off the shelf until restocked:"] + to_restock }
   lines(output)
 }

@@ -1,7 +1,7 @@
 // Finds the small sets of pieces, and the handfuls, that add up to a change in weight.
 import ./parts { Part, fits, how_many, min_handful }
 import ./pieces { Count }
-import ./weights { Grams, Tolerance }
+import ./weights { Grams, Tolerance, Weight }
 
 // A part that a set may use, up to `available` times.
 pub data Stock {
@@ -103,6 +103,17 @@ spec fn is_needed_handful(set: [Part], goal: Goal) -> Bool {
   set is [part]
     and part.count >= 4
     and every fewer in 1..=3 { not fits_both(fewer * part.effect_of_one().units, goal) }
+}
+
+// Says whether one or more of a piece, up to `most`, weigh `grams` within the tolerance.
+pub fn could_weigh(each: Weight, most: Int, grams: Grams, tolerance: Tolerance) -> Bool {
+  claim result == any count in 1..=most { weigh_about(count, each, grams, tolerance) }
+
+  closest_count(each, most, Goal { change: grams, tolerance }) is not none
+}
+
+pub spec fn weigh_about(count: Int, each: Weight, grams: Grams, tolerance: Tolerance) -> Bool {
+  (count * each.units - grams.units).abs() <= tolerance.units
 }
 
 // Returns how many of a piece come closest to the goal, the smaller number on a tie, if any meets

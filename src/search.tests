@@ -1,5 +1,3 @@
-import ./weights { Weight }
-
 fn stock_of(piece: Str, grams: Weight, available: Int) -> Stock {
   Stock { part: Part { piece, grams, fate: :missing }, available }
 }

@@ -199,7 +199,7 @@ fn could_have_dropped(shift: Shift, find: Find) -> Bool {
     else => true
   }
 
-  shift.is_unsettled and shift.step < 0 and shift.night <= find.night and is_near
+  shift.is_unsettled() and shift.step < 0 and shift.night <= find.night and is_near
 }
 
 // Returns the pieces that may have gone home in the wrong box, whether that's this one or another.
@@ -209,7 +209,7 @@ pub fn strays(cafe: Cafe, box: GameBox, trend: Trend, all: Shifts) -> List<List<
 
   var leads = List<List<Part>>()
   for shift in trend.shifts {
-    if not shift.is_unsettled { continue }
+    if not shift.is_unsettled() { continue }
     for other in all.get(shift.night) else continue {
       leads.append(strays_between(BoxShift { box, shift }, other, trend.counted, cafe.tolerance))
     }
@@ -256,7 +256,7 @@ fn strays_between(
   // A box that has weighed right since no longer holds the stray. But the box that lost it may
   // have been counted or restocked while the stray is still in the wrong box.
   is_loser = own_step < 0
-  if is_loser and not other.shift.is_unsettled { return [] }
+  if is_loser and not other.shift.is_unsettled() { return [] }
 
   visit = Visit { box: other.box.name, night: other.shift.night, table: there, step: other_step }
 

@@ -1,7 +1,7 @@
 // Points a game that's off the shelf to the heavy boxes that may hold its pieces.
 import unicode
 import ./cafe { Cafe }
-import ./game_box { GameBox }
+import ./game_box { Counts, GameBox }
 import ./leads { BoxShift, Shifts, are_neighbors, contents_before }
 import ./pieces { Piece }
 import ./search { could_weigh }
@@ -28,7 +28,7 @@ pub fn tips_for(cafe: Cafe, game: GameBox, trend: Trend, all: Shifts) -> Restock
     gains = gains_beside(game, shift, all.get(shift.night) else continue, cafe.tolerance)
     if gains.is_empty() { continue }
 
-    held = contents_before(game, shift.start)
+    held = could_still_be_out(game, shift)
     for edit shortage in shortages {
       piece = shortage.piece
       lacking = piece.full - game.recorded(piece)
@@ -53,6 +53,23 @@ pub fn tips_for(cafe: Cafe, game: GameBox, trend: Trend, all: Shifts) -> Restock
   Restock { box: game, shortages }
 }
 
+// Returns what the game went out with on that trip, except for any piece of which it has had as
+// many since it was settled. A loss that was put right is no evidence for a later one.
+fn could_still_be_out(game: GameBox, loss: Shift) -> Counts {
+  var held = contents_before(game, loss.start)
+  end = (loss.settled_at else return held) + 1
+  drop_restored(edit held, contents_before(game, end))
+  for event in game.history[end..] {
+    if event is :counted(count) { drop_restored(edit held, count.counts) }
+  }
+
+  held
+}
+
+fn drop_restored(edit held: Counts, later: Counts) {
+  held.retain((piece, had) => not (later.get(piece) is some(has) and has >= had))
+}
+
 // Returns what the other heavy boxes gained at that trip's table or the next, and may still hold.
 fn gains_beside(
   game: GameBox,
@@ -64,7 +81,7 @@ fn gains_beside(
   var gains = List<Gain>()
   for BoxShift { box, shift } in that_night {
     (some(there), some(grams)) = (shift.table, shift.measured) else continue
-    if grams <= 0 or not shift.is_unsettled or not are_neighbors(here, there) { continue }
+    if grams <= 0 or not shift.is_unsettled() or not are_neighbors(here, there) { continue }
     if box.name == game.name { continue }
     excess = excess_of(box, tolerance) else continue
     gains.push(Gain { heavy: HeavyBox { name: box.name, excess }, grams })

@@ -116,3 +116,37 @@ test "a game is never sent to its own box" {
   cafe.came_back("Catan", 2, 4, 1200)
   expect named(cafe).is_empty()
 }
+
+type Remedy = turned_up | restocked | replaced_at_once
+
+test "a loss that was put right is no evidence for a later one" {
+  var cafe = new_cafe()
+  cafe.came_back("Catan", 2, 3, 1196)
+  cafe.came_back("Azul", 2, 4, 904)
+  match each(Remedy.all) {
+    :turned_up => cafe.came_back("Catan", 3, none, 1200)
+    :restocked => for dice in [1, 2] { cafe.count_catan(3, "die", Count(dice)) }
+    :replaced_at_once => {
+      cafe.count_catan(2, "die", 2)
+      cafe.came_back("Catan", 2, none, 1200)
+    }
+  }
+
+  cafe.came_back("Catan", 4, 9, 1196)
+  cafe.came_back("Sagrada", 4, 9, 904)
+  cafe.count_catan(4, "die", 1)
+  expect named(cafe) == ["die: Sagrada 4 g"]
+}
+
+test "a miscount, a short weight that's right or another piece's restock puts nothing right" {
+  var cafe = new_cafe()
+  cafe.came_back("Catan", 2, 3, 1187)
+  cafe.came_back("Azul", 2, 4, 904)
+  cafe.count_catan(2, "robber", 0)
+  cafe.count_catan(2, "die", 2)
+  cafe.count_catan(2, "die", 1)
+  cafe.came_back("Catan", 3, none, 1187)
+  cafe.count_catan(3, "robber", 1)
+  cafe.came_back("Catan", 3, none, 1196)
+  expect named(cafe) == ["die: Azul 4 g"]
+}

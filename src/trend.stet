@@ -19,8 +19,10 @@ pub data Shift {
   table: Table?,
   step: Grams,  // how far it has moved, compared with its record
   measured: Grams?,  // from what it weighed going out, if that's known and the scale has moved
-  is_unsettled: Bool = true,  // The box hasn't weighed right since.
+  settled_at: Size? = none,  // the next weighing that was right, or count that settled the box
 }
+
+pub fn Shift.is_unsettled(self) -> Bool { @settled_at is none }
 
 pub type Status = settled | weigh_again | lasting(change: Grams)
 
@@ -94,7 +96,7 @@ pub fn trend_of(box: GameBox, tolerance: Tolerance) -> Trend {
 
     if unsettled.is_empty() {
       counted.clear()
-      trips.settle()
+      trips.settle(at)
     }
   }
 
@@ -202,10 +204,10 @@ fn Trip.measured(self, tolerance: Tolerance) -> Grams? {
   if step.abs() > tolerance { step } else { none }
 }
 
-fn Trips.settle(edit self) {
+fn Trips.settle(edit self, at: Size) {
   @end_current()
   for edit shift in reverse @shifts {
-    if not shift.is_unsettled { break }
-    shift.is_unsettled = false
+    if not shift.is_unsettled() { break }
+    shift.settled_at = at
   }
 }

@@ -50,7 +50,7 @@ test "each trip's shift is measured from the trip before" {
   box.weigh(Weighing { night: night(3), table: 4, grams: 1198 })
   box.weigh(Weighing { night: night(4), table: 5, grams: 1194 })
   expect trend_of(box, 1).shifts == [
-    Shift { start: 1, night: night(2), table: 1, step: -9, measured: -9, is_unsettled: false },
+    Shift { start: 1, night: night(2), table: 1, step: -9, measured: -9, settled_at: 2 },
     Shift { start: 3, night: night(3), table: 3, step: -1.5, measured: -1.5 },
     Shift { start: 5, night: night(4), table: 5, step: -4, measured: -4 },
   ]

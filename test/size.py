@@ -74,3 +74,25 @@ assert hints[0].endswith("It may be unplayable."), hints[0]
 assert hints[1] == (
     "    - 500000 × bead dropped on the floor (find 201, beads), and 499999 × bead missing"
 ), hints[1]
+
+# Half of the games are counted down to one of every piece, on a night when the rest gain 4.5 g.
+for number, box in enumerate(boxes.values()):
+    grams[box["name"]] += -50 if number % 2 else 4.5
+    weighing = {"night": "2026-12-31", "table": number // 2 % 30, "grams": grams[box["name"]]}
+    box["history"].append({"weighed": weighing})
+    if number % 2:
+        box["contents"] = counts = {piece["name"]: 1 for piece in box["pieces"]}
+        box["expected"] = weighing["grams"]
+        count = {"counts": counts, "expected": box["expected"], "is_fresh_weight": True}
+        box["history"].append({"counted": {"night": "2026-12-31", **count}})
+boxes["game 999"]["pieces"][0]["grams"] = 0.001
+with open("boxes.json", "w") as file:
+    json.dump({"tolerance": 1, "boxes": boxes, "finds": [], "finds_ever": 200}, file)
+
+tips = run("tonight").split("Off the shelf until restocked:\n")[1].split("  game 999: ")[1]
+beside = [number for number in range(250, 1000, 2) if number // 2 % 30 in (18, 19, 20)]
+line = tips.splitlines()[1]
+assert line.startswith("    - for its piece 0, try "), line
+named = line.split(" try ")[1].split(", ")
+steady = [entry for entry in named if entry.split(" (")[0] not in drifting]
+assert steady == [f"game {number} (4.5 g heavy)" for number in beside], line

@@ -64,6 +64,12 @@ pub fn plan_for(cafe: Cafe) -> Plan {
     }
   }
 
+  // A box that's named for a short piece is heavy by what some of the lacking ones weigh, and
+  // gained such a weight beside the game on a night when the game lost it.
+  claim every game in result.to_restock {
+    is_in(cafe, game.box) and restock.are_sound(cafe, game.box, game.shortages)
+  }
+
   shifts = shifts_by_night(cafe)
   var suspects = List<Suspect>(), to_weigh_again = List<Text>(), to_restock = List<Restock>()
   for _, box in cafe.boxes {

@@ -1,11 +1,13 @@
 // Points a game that's off the shelf to the heavy boxes that may hold its pieces.
+import time { Date }
 import unicode
 import ./cafe { Cafe }
-import ./game_box { Counts, GameBox }
-import ./leads { BoxShift, Shifts, are_neighbors, contents_before }
+import ./game_box { Counts, GameBox, Table }
+import ./history { made_trip, recorded_at }
+import ./leads { BoxShift, Shifts, are_from, are_neighbors, contents_before }
 import ./pieces { Piece }
-import ./search { could_weigh }
-import ./trend { Shift, Trend }
+import ./search { could_weigh, weigh_about }
+import ./trend { Shift, Trend, are_real, is_latest_change }
 import ./weights { Grams, Tolerance }
 
 // `excess` is how far its latest weighing is above what it should weigh.
@@ -18,18 +20,85 @@ pub data Restock { box: read GameBox, shortages: List<Shortage> }
 // What a heavy box gained on one trip.
 data Gain { heavy: HeavyBox, grams: Grams }
 
+// The box hasn't been counted since its latest weighing, which was that much too heavy.
+spec fn is_heavy_by(box: GameBox, excess: Grams, tolerance: Tolerance) -> Bool {
+  is_latest_change(box, excess) and excess > tolerance
+}
+
+spec fn weighs_as_lacking(game: GameBox, piece: Piece, grams: Grams, tolerance: Tolerance) -> Bool {
+  any count in 1..=piece.full - (game.contents.get(piece.name) else 0) {
+    weigh_about(count, piece.grams, grams, tolerance)
+  }
+}
+
+spec fn gained_beside(
+  box: GameBox,
+  night: Date,
+  table: Table,
+  gain: Grams,
+  tolerance: Tolerance,
+) -> Bool {
+  gain > 0 and any there: Table {
+    table - 1 <= there <= table + 1
+      and any start in 0..box.history.size { made_trip(box, start, night, there, gain, tolerance) }
+  }
+}
+
+// The game went out with some of that piece and lost at least their weight. On the same night, at
+// the same table or the next, the other box gained their weight.
+spec fn may_have_taken(other: GameBox, game: GameBox, piece: Piece, tolerance: Tolerance) -> Bool {
+  any start in 0..game.history.size {
+    any night: Date {
+      any table: Table {
+        any step: Grams {
+          made_trip(game, start, night, table, step, tolerance) and step < 0 and any gain: Grams {
+            gained_beside(other, night, table, gain, tolerance)
+              and any count in 1..=recorded_at(game, start, piece.name) {
+                weigh_about(count, piece.grams, gain, tolerance)
+                  and count * piece.grams.units <= tolerance.units - step.units
+              }
+          }
+        }
+      }
+    }
+  }
+}
+
+spec fn is_worth_trying(cafe: Cafe, game: GameBox, piece: Piece, heavy: HeavyBox) -> Bool {
+  heavy.name != game.name
+    and weighs_as_lacking(game, piece, heavy.excess, cafe.tolerance)
+    and any _, other in cafe.boxes {
+      other.name == heavy.name
+        and is_heavy_by(other, heavy.excess, cafe.tolerance)
+        and may_have_taken(other, game, piece, cafe.tolerance)
+    }
+}
+
+pub spec fn are_sound(cafe: Cafe, game: GameBox, shortages: [Shortage]) -> Bool {
+  every shortage in shortages {
+    game.pieces.has(shortage.piece)
+      and every heavy in shortage.heavy_boxes { is_worth_trying(cafe, game, shortage.piece, heavy) }
+  }
+}
+
 pub fn tips_for(cafe: Cafe, game: GameBox, trend: Trend, all: Shifts) -> Restock {
   from game
+  proved require are_real(trend.shifts, game, cafe.tolerance), are_from(cafe, all)
+  claim identical(result.box, game) and are_sound(cafe, game, result.shortages)
 
   var shortages = game.short_pieces().map(piece => Shortage { piece, heavy_boxes: [] })
   for shift in trend.shifts {
+    invariant are_sound(cafe, game, shortages)
+
     step = shift.measured else continue
     if step >= 0 { continue }
-    gains = gains_beside(game, shift, all.get(shift.night) else continue, cafe.tolerance)
+    gains = gains_beside(cafe, game, shift, all)
     if gains.is_empty() { continue }
 
     held = could_still_be_out(game, shift)
     for edit shortage in shortages {
+      invariant are_sound(cafe, game, shortages)
+
       piece = shortage.piece
       lacking = piece.full - game.recorded(piece)
 
@@ -37,8 +106,12 @@ pub fn tips_for(cafe: Cafe, game: GameBox, trend: Trend, all: Shifts) -> Restock
       most_lost =
         min(held.get(piece.name) else 0, (cafe.tolerance - step).units / piece.grams.units)
       for gain in gains {
+        invariant shortage.piece == piece
+        invariant every heavy in shortage.heavy_boxes { is_worth_trying(cafe, game, piece, heavy) }
+
         if could_weigh(piece.grams, lacking, gain.heavy.excess, cafe.tolerance)
             and could_weigh(piece.grams, most_lost, gain.grams, cafe.tolerance) {
+          prove is_worth_trying(cafe, game, piece, gain.heavy)
           shortage.heavy_boxes.push(gain.heavy)
         }
       }
@@ -46,6 +119,8 @@ pub fn tips_for(cafe: Cafe, game: GameBox, trend: Trend, all: Shifts) -> Restock
   }
 
   for edit shortage in shortages {
+    invariant are_sound(cafe, game, shortages)
+
     shortage.heavy_boxes.sort_by(heavy => unicode.name_key(heavy.name))
     shortage.heavy_boxes.dedup_by(heavy => heavy.name)
   }
@@ -56,6 +131,10 @@ pub fn tips_for(cafe: Cafe, game: GameBox, trend: Trend, all: Shifts) -> Restock
 // Returns what the game went out with on that trip, except for any piece of which it has had as
 // many since it was settled. A loss that was put right is no evidence for a later one.
 fn could_still_be_out(game: GameBox, loss: Shift) -> Counts {
+  claim every piece: Text {
+    (result.get(piece) else 0) <= recorded_at(game, loss.start, piece)
+  }
+
   var held = contents_before(game, loss.start)
   end = (loss.settled_at else return held) + 1
   drop_restored(edit held, contents_before(game, end))
@@ -70,20 +149,28 @@ fn drop_restored(edit held: Counts, later: Counts) {
   held.retain((piece, had) => not (later.get(piece) is some(has) and has >= had))
 }
 
+spec fn is_gain_beside(cafe: Cafe, game: GameBox, loss: Shift, gain: Gain) -> Bool {
+  gain.heavy.name != game.name and loss.table is some(table) and any _, other in cafe.boxes {
+    other.name == gain.heavy.name
+      and is_heavy_by(other, gain.heavy.excess, cafe.tolerance)
+      and gained_beside(other, loss.night, table, gain.grams, cafe.tolerance)
+  }
+}
+
 // Returns what the other heavy boxes gained at that trip's table or the next, and may still hold.
-fn gains_beside(
-  game: GameBox,
-  loss: Shift,
-  that_night: [BoxShift],
-  tolerance: Tolerance,
-) -> List<Gain> {
+fn gains_beside(cafe: Cafe, game: GameBox, loss: Shift, all: Shifts) -> List<Gain> {
+  proved require are_from(cafe, all)
+  claim every gain in result { is_gain_beside(cafe, game, loss, gain) }
+
   here = loss.table else return []
   var gains = List<Gain>()
-  for BoxShift { box, shift } in that_night {
+  for BoxShift { box, shift } in all.get(loss.night) else return [] {
+    invariant every gain in gains { is_gain_beside(cafe, game, loss, gain) }
+
     (some(there), some(grams)) = (shift.table, shift.measured) else continue
     if grams <= 0 or not shift.is_unsettled() or not are_neighbors(here, there) { continue }
-    if box.name == game.name { continue }
-    excess = excess_of(box, tolerance) else continue
+    if box.name == game.name or shift.night != loss.night { continue }
+    excess = excess_of(box, cafe.tolerance) else continue
     gains.push(Gain { heavy: HeavyBox { name: box.name, excess }, grams })
   }
 

@@ -109,7 +109,9 @@ spec fn is_needed_handful(set: [Part], goal: Goal) -> Bool {
 pub fn could_weigh(each: Weight, most: Int, grams: Grams, tolerance: Tolerance) -> Bool {
   claim result == any count in 1..=most { weigh_about(count, each, grams, tolerance) }
 
-  closest_count(each, most, Goal { change: grams, tolerance }) is not none
+  closest = closest_count(each, most, Goal { change: grams, tolerance })
+  prove if closest is some(count) { weigh_about(count, each, grams, tolerance) }
+  closest is not none
 }
 
 pub spec fn weigh_about(count: Int, each: Weight, grams: Grams, tolerance: Tolerance) -> Bool {

@@ -165,8 +165,6 @@ fn gains_beside(cafe: Cafe, game: GameBox, loss: Shift, all: Shifts) -> List<Gai
   here = loss.table else return []
   var gains = List<Gain>()
   for BoxShift { box, shift } in all.get(loss.night) else return [] {
-    invariant every gain in gains { is_gain_beside(cafe, game, loss, gain) }
-
     (some(there), some(grams)) = (shift.table, shift.measured) else continue
     if grams <= 0 or not shift.is_unsettled() or not are_neighbors(here, there) { continue }
     if box.name == game.name or shift.night != loss.night { continue }

@@ -146,6 +146,70 @@ test "a box is reopened at once if it weighs what it did before the count" with 
   })
 }
 
+const die_in_azul: [Str] = [
+  "weigh Catan 1195.9 -t 3",
+  "weigh Catan 1195.9",
+  "weigh Azul 904.1 -t 4",
+]
+
+test "correcting a count doesn't hide a lasting loss" with scenarios {
+  (slip, right) = each(("road=53", "road=60"), ("die=1", "die=2"))
+  with_example_cafe(() => {
+    run_all(die_in_azul)
+    run_all(["count Catan {slip}"])
+    expect output_of("count Catan {right}")
+      == "Catan should weigh 1200 g, and is on the shelf. Weigh it again to be sure.\n"
+    expect_tonight("No boxes to open.\nWeigh again: Azul, Catan")
+    expect output_of("show Catan").contains("counted {slip}; should weigh 1195.")
+  })
+}
+
+test "a box that still weighs light after a corrected count is opened" with scenarios {
+  with_example_cafe(() => {
+    run_all(die_in_azul)
+    run_all(["count Catan road=53", "count Catan road=60", "weigh Catan 1195.9"])
+    expect_tonight("""
+      Open tonight:
+        Catan is 4.1 g light, and has been off since 2027-03-01. It may be unplayable.
+          - 1 × die in Azul (which gained 4.1 g at table 4 on 2027-03-01)
+          - 1 × city + 1 × resource card in Azul (which gained 4.1 g at table 4 on 2027-03-01)
+          - 4 × settlement in Azul (which gained 4.1 g at table 4 on 2027-03-01)
+      Weigh again: Azul
+      """)
+  })
+}
+
+test "a count that's corrected doesn't end the search for a short piece" with scenarios {
+  between = each("shelf", "weigh Catan 1195.9")
+  with_example_cafe(() => {
+    run_all(die_in_azul)
+    run_all(["count Catan die=1", between, "count Catan die=11"])
+    expect output_of("shelf") == "Azul\nCatan\n"
+    run_all(["count Catan die=1"])
+    expect_tonight("""
+      No boxes to open.
+      Weigh again: Azul
+      Off the shelf until restocked:
+        Catan: 1 × die, needs 2
+          - for its die, try Azul (4.1 g heavy)
+      """)
+  })
+}
+
+test "a fresh weight is a weighing just after its count" with scenarios {
+  others = "robber=1 road=60 settlement=20 city=16 'resource card'=95"
+  with_example_cafe(() => {
+    run_all(die_in_azul)
+    run_all(["count Catan die=1", "count Catan die=2", "count Catan die=1 {others} --grams 1195.9"])
+    expect output_of("tonight").contains("for its die, try Azul")
+
+    // So this count is a restock, and no correction.
+    expect output_of("count Catan die=2") == "Catan should weigh 1200 g, and is on the shelf.\n"
+    run_all(["count Catan die=2 {others} --grams 1200", "count Catan die=1"])
+    expect not output_of("tonight").contains("try Azul")
+  })
+}
+
 test "pieces that were just counted are suggested last" with scenarios {
   with_cafe(() => {
     run_all(["weigh Catan 1196", "weigh Catan 1196", "count Catan die=2"])

@@ -45,11 +45,23 @@ pub spec fn balance_of(grams: Weight, expected: Weight, tolerance: Tolerance) ->
   if gap < -tolerance.units { :light } else if gap > tolerance.units { :heavy } else { :right }
 }
 
-// A box is as its latest weighing found it, until a count accounts for that weight.
+// The box was counted again before it was next weighed. A fresh weight is a weighing just after its
+// count.
+spec fn is_recounted(box: GameBox, at: Int) -> Bool {
+  is_bare_count(box, at) and box.history.get(at + 1) is some(:counted(_))
+}
+
+spec fn is_bare_count(box: GameBox, at: Int) -> Bool {
+  box.history.get(at) is some(:counted(count)) and not count.is_fresh_weight
+}
+
+// A box is as its latest weighing found it, unless the last count before its next weighing accounts
+// for that weight.
 pub spec fn balance_at(box: GameBox, end: Int, tolerance: Tolerance) -> Balance {
   decreases end
 
   if end <= 0 or end > box.history.size { return :right }
+  if is_recounted(box, end - 1) { return balance_at(box, end - 1, tolerance) }
   grams = last_weight_at(box, end) else return :right
   balance = balance_of(grams, expected_at(box, end), tolerance)
   if box.history[end - 1] is :weighed(_) or balance is :right { return balance }
@@ -204,4 +216,28 @@ proof fn off_by_weighing(box: GameBox, end: Int, tolerance: Tolerance) {
   decreases end
 
   if end > 0 { off_by_weighing(box, end - 1, tolerance) }
+}
+
+// However often a box has been counted since it was weighed, the earlier numbers don't matter. It's
+// off just if that weighing was, and still disagrees with what the box should now weigh.
+pub proof fn no_slip_hides_a_loss(box: GameBox, at: Int, tolerance: Tolerance) {
+  claim if box.history.get(at) is some(:weighed(weighing))
+      and every later in at + 1..box.history.size { is_bare_count(box, later) } {
+    is_off(box, tolerance)
+      == (balance_of(weighing.grams, expected_at(box, at), tolerance) is not :right
+        and balance_of(weighing.grams, expected_at(box, box.history.size), tolerance) is not :right)
+  }
+
+  recounts_change_nothing(box, at, box.history.size - 1, tolerance)
+}
+
+proof fn recounts_change_nothing(box: GameBox, at: Int, end: Int, tolerance: Tolerance) {
+  claim if 0 <= at < end and every later in at + 1..=end { is_bare_count(box, later) } {
+    balance_at(box, end, tolerance) == balance_at(box, at + 1, tolerance)
+      and last_weight_at(box, end) == last_weight_at(box, at + 1)
+  }
+
+  decreases end
+
+  if end > 0 { recounts_change_nothing(box, at, end - 1, tolerance) }
 }

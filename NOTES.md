@@ -30,6 +30,7 @@ the game was counted short without being weighed.
 11. A box that's named for a short piece under "Off the shelf" is heavy by what one or more of the
     lacking ones weigh, within the tolerance.
 12. Being named there doesn't add a box to those to open.
+13. Correcting a count before the box is next weighed gives the same advice as typing it right.
 
 ## Other rules
 - A night runs until 5 in the morning, local time. Everything is dated when it's entered.
@@ -42,6 +43,8 @@ the game was counted short without being weighed.
 - A change is lasting when a box's two latest weighings, with no count between, are both too light
   or both too heavy. They can be a minute apart, so staff can confirm a change at once.
 - A box that's off stays under "Weigh again" until its change lasts or it weighs right.
+- A box's counts with no weighing between them are one count of their latest numbers, in every rule
+  about advice, however far apart they were typed.
 - A count that accounts for the latest weighing settles the box. After any other partial count, a
   box that was off is still off, and keeps its "off since" date.
 - The first weighing after a count is a lasting change only if the box was still off, and that

@@ -48,7 +48,7 @@ data Pile {
   strays: Int = 0,  // in grams
   counted: [Int; 3] = [3, 3, 3],
   changes: List<Int> = [],  // the weighings since its last count, less what that count implies
-  before_count: OffWeighing? = none,  // the weighing before that count, if the box was left off
+  before_count: OffWeighing? = none,  // the weighing before that count, if it was off
   sightings: List<Sighting> = [Sighting { day: 1, table: none, grams: 536 }],
 }
 
@@ -67,13 +67,13 @@ fn Pile.count(edit self, kind: Kind) {
 
   @counted[Int(kind)] = @held[Int(kind)]
   @changes.clear()
-  if (@last_grams() - grams_of(@counted)).abs() <= 1 { @before_count = none }
 }
 
 // Returns the change that the latest weighing would confirm, if both are off the same way.
 fn Pile.change_to_confirm(self) -> Int? {
   if @changes.size > 1 { return @changes[@changes.size - 2] }
   earlier = try @before_count
+  if (earlier.grams - grams_of(@counted)).abs() <= 1 { return none }  // Its counts settled it.
   if (@last_grams() - earlier.grams).abs() <= 1 { earlier.change } else { none }
 }
 

@@ -83,6 +83,14 @@ pub fn GameBox.is_playable(self) -> Bool { not @pieces.any(piece => @is_short_of
 
 pub fn GameBox.weigh(edit self, weighing: Weighing) { @history.push(:weighed(weighing)) }
 
+// Says whether that event is a count with another after it, and no weighing between. Such counts
+// are read as one, since the later may be a correction. A fresh weight is a weighing.
+pub fn GameBox.has_recount_after(self, at: Int) -> Bool {
+  @history.get(at) is some(:counted(count))
+    and not count.is_fresh_weight
+    and @history.get(at + 1) is some(:counted(_))
+}
+
 // Replaces the piece list, to correct a weight or a minimum or to add an expansion's pieces.
 pub fn GameBox.revise(edit self, list: [Piece]) {
   for piece in @pieces {

@@ -378,6 +378,7 @@ test "a restock, a fresh weight or a count that agrees with the scale needs no w
     known = "Catan should weigh 1200 g, and is on the shelf.\n"
     run_all(["weigh Catan 1197 -t 3"])
     expect output_of("count Catan road=58") == "Catan should weigh 1197 g, and is on the shelf.\n"
+    run_all(["weigh Catan 1197"])  // Or the next count is a correction.
     expect output_of("count Catan road=60") == known
     run_all(["weigh Catan 1200", "count Catan road=57"])
     expect output_of("count Catan road=60") == known

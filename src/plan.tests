@@ -358,8 +358,10 @@ test "strays are traced straight after a count that settles a box, or a restock"
   var cafe = new_cafe()
   cafe.returned("Azul", 2, 9, 896.7)
   cafe.count_one("Azul", "tile", 99)
-  if each(false, true) { cafe.returned("Catan", 2, 1, 1196) }
+  was_light = each(false, true)
+  if was_light { cafe.returned("Catan", 2, 1, 1196) }
   cafe.count_one("Catan", "die", 1)
+  if was_light { cafe.returned("Catan", 2, none, 1196) }  // Or the next count is a correction.
   cafe.count_one("Catan", "die", 2)
   cafe.returned("Azul", 3, 4, 900.7)
   cafe.returned("Catan", 3, 3, 1196)

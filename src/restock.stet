@@ -136,17 +136,19 @@ fn could_still_be_out(game: GameBox, loss: Shift) -> Counts {
   }
 
   var held = contents_before(game, loss.start)
-  end = (loss.settled_at else return held) + 1
-  drop_restored(edit held, contents_before(game, end))
-  for event in game.history[end..] {
-    if event is :counted(count) { drop_restored(edit held, count.counts) }
+  settled_at = loss.settled_at else return held
+  var latest = contents_before(game, settled_at)  // the numbers that haven't been compared yet
+  for at in settled_at..game.history.size {
+    if game.history[at] is :counted(count) {
+      for piece, number in count.counts { latest[piece] = number }
+    }
+
+    if latest.is_empty() or game.has_recount_after(at) { continue }
+    held.retain((piece, had) => not (latest.get(piece) is some(has) and has >= had))
+    latest.clear()
   }
 
   held
-}
-
-fn drop_restored(edit held: Counts, later: Counts) {
-  held.retain((piece, had) => not (later.get(piece) is some(has) and has >= had))
 }
 
 spec fn is_gain_beside(cafe: Cafe, game: GameBox, loss: Shift, gain: Gain) -> Bool {

@@ -125,7 +125,11 @@ test "a loss that was put right is no evidence for a later one" {
   cafe.came_back("Azul", 2, 4, 904)
   match each(Remedy.all) {
     :turned_up => cafe.came_back("Catan", 3, none, 1200)
-    :restocked => for dice in [1, 2] { cafe.count_catan(3, "die", Count(dice)) }
+    :restocked => {
+      cafe.count_catan(3, "die", 1)
+      cafe.came_back("Catan", 3, none, 1196)
+      cafe.count_catan(3, "die", 2)
+    }
     :replaced_at_once => {
       cafe.count_catan(2, "die", 2)
       cafe.came_back("Catan", 2, none, 1200)

@@ -75,8 +75,9 @@ pub fn trend_of(box: GameBox, tolerance: Tolerance) -> Trend {
         expected = count.expected
         counted.extend(count.counts.keys())
         trips.end_current()
-        is_accounted_for =
-          unsettled.last() is some(latest) and (latest.weighing.grams - expected).abs() <= tolerance
+        is_accounted_for = not box.has_recount_after(at)
+          and unsettled.last() is some(latest)
+          and (latest.weighing.grams - expected).abs() <= tolerance
         if count.is_fresh_weight or is_accounted_for { unsettled.clear() }
         if count.is_fresh_weight { last_weight = expected }
         trips.going_out = if unsettled.is_empty() {

@@ -220,6 +220,30 @@ test "pieces that were just counted are suggested last" with scenarios {
   })
 }
 
+test "a count doesn't hide a piece that was lost afterwards" with scenarios {
+  with_example_cafe(() => {
+    run_all(["weigh Catan 1197.7 -t 1", "weigh Catan 1197.7", "count Catan die=2"])
+    run_all(["weigh Catan 1197.7", "weigh Catan 1193.6 -t 5", "found 'red die' 4.1 -t 5"])
+
+    // This box has lost weight since its count too, but less than a die's.
+    rows = "die,4.1,2,2\ncoin,2.3,4,2\nmarker,2.4,4,2\nstone,0.85,2,0\n"
+    write_file("dice.csv", "piece,grams,full,minimum\n{rows}")
+    run_all(["add Dice dice.csv --grams 300", "weigh Dice 296.75 -t 20", "weigh Dice 296.75"])
+    run_all(["count Dice die=2", "weigh Dice 295.9 -t 22", "weigh Dice 295.9"])
+    expect_tonight("""
+      Open tonight:
+        Catan is 6.4 g light, and has been off since 2027-03-01. It may be unplayable.
+          - 1 × die dropped on the floor (find 1, red die), and 1 × city missing
+          - 1 × die dropped on the floor (find 1, red die), and 1 × road + 1 × resource card missing
+          - 1 × die dropped on the floor (find 1, red die), and 2 × settlement missing
+        Dice is 4.1 g light, and has been off since 2027-03-01. It may be unplayable.
+          - 1 × marker + 2 × stone missing
+          - 1 × coin + 2 × stone missing
+          - 1 × die missing
+      """)
+  })
+}
+
 test "a handful is suggested before three odd pieces" with scenarios {
   with_example_cafe(() => {
     run_all(["weigh Catan 1188.1 -t 3", "weigh Catan 1188.1"])

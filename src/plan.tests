@@ -1,10 +1,11 @@
+import random
 import ./cafe { Tally }
 import ./finds { FindSize }
 import ./fixtures { catan, night }
 import ./game_box { Table, Weighing }
 import ./pieces { Count, Piece }
 import ./report
-import ./weights { Weight }
+import ./weights { Tolerance, Weight }
 
 // Catan weighs 1200 g, and the others 900 g.
 fn new_cafe() -> Cafe {
@@ -555,6 +556,76 @@ test "once pieces are counted, the first hints are those of a game without them"
 
   wanted = hints_after_counting(list.filter(piece => not counted.has(piece)), [], first, second)
   expect hints_after_counting(list, counted, first, second).first_items(wanted.size) == wanted
+}
+
+// A game comes back off by that much, and then one of its pieces may be counted, with no surprise.
+data Return { offset: Int, counted: Int? }
+
+// Returns the pieces whose latest count still tells against them, by the words of the rule.
+fn still_counted(list: [Piece], returns: [Return], tolerance: Int) -> List<Piece> {
+  latest = returns[returns.size - 1].offset
+  off_since = (returns.find_last_where(each => each.offset.abs() <= tolerance) else -1) + 1
+  var pieces = List<Piece>()
+  for at, piece in list {
+    before = returns[off_since..].last_where(each => each.counted == at) else continue
+    drop = before.offset - latest
+    is_lost_since = latest < 0 and drop > tolerance and Grams(drop + tolerance) >= piece.grams
+    if not is_lost_since { pieces.push(piece) }
+  }
+
+  pieces
+}
+
+// The board is counted wherever a piece isn't, so that the trips are the same either way.
+fn hints_after(
+  list: [Piece],
+  returns: [Return],
+  at_the_end: [Piece],
+  tolerance: Int,
+) -> List<Text> {
+  var cafe = new_cafe(), offset = 0
+  cafe.set_tolerance(Tolerance(tolerance))
+  board = Piece { name: "board", grams: 500, full: 1, minimum: 0 }
+  held = list.map(piece => Tally { piece: piece.name, count: 2 })
+  cafe.add("Dice", list + [board], held, 900, night(1))
+  for day, each in returns {
+    cafe.returned("Dice", day + 1, 3, Weight(900 + each.offset))
+    cafe.returned("Azul", day + 1, 4, Weight(900 - each.offset))
+    cafe.count_one("Dice", "board", 1)
+    if each.counted is some(at) { cafe.count_one("Dice", list[at].name, 2) }
+    cafe.returned("Dice", day + 1, none, Weight(900 + each.offset))
+    offset = each.offset
+  }
+
+  for piece in at_the_end { cafe.count_one("Dice", piece.name, 2) }
+  cafe.returned("Dice", 9, none, Weight(900 + offset))
+  _ = cafe.add_find("cube", 3, 3, night(9))
+  hints(cafe, "Dice")
+}
+
+test "an old count is as good as a new one, or as none if the piece could have been lost since" {
+  set_time_limit(120s)
+  var rng = random.new(1)
+  for _ in 0..1500 {
+    tolerance = rng.below(3)
+    list = List.filled_by(5, at => Piece {
+      name: "p{at}",
+      grams: Weight(1 + rng.below(6)),
+      full: 4,
+      minimum: 0,
+    })
+
+    returns = List.filled_by(2 + rng.below(3), _ => Return {
+      offset: rng.below(22) - 13,
+      counted: if rng.below(5) == 0 { none } else { rng.below(list.size) },
+    })
+
+    if returns[returns.size - 1].offset.abs() <= tolerance { continue }
+    standing = still_counted(list, returns, tolerance)
+    uncounted = returns.map(each => Return { ..each, counted: none })
+    expect hints_after(list, returns, [], tolerance)
+      == hints_after(list, uncounted, standing, tolerance)
+  }
 }
 
 type Check = count_robber | count_roads | weigh_again | next_night

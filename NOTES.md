@@ -72,6 +72,10 @@ the game was counted short without being weighed.
   last. Otherwise the order is fewest pieces with no evidence, fewest pieces, and closest weight.
 - In that order a handful counts as two and a half pieces, and so does a find or a pile of four or
   more. The rest of a spill counts as one.
+- A light box's piece is treated as uncounted, in choosing and ordering hints, if the box has
+  dropped by more than the tolerance, and by at least the piece's weight less the tolerance. That's
+  from its last weighing before the piece's latest count to its latest weighing. A heavy box's
+  counts always stand.
 - An explanation with no evidence is one small set or one handful. One with evidence has a stray set
   or a find and up to two other pieces or a handful, or else two stray sets or finds. A pile serves
   as one find.

@@ -30,7 +30,7 @@ pub data Trend {
   status: Status,
   // The weighings since the box last weighed right, or since a count accounted for its weight.
   unsettled: List<Reading>,
-  // The pieces that have been counted since the first of those.
+  // The pieces that have been counted since the first of those, and couldn't have been lost since.
   counted: Set<Text>,
   // Every trip that changed the box's weight and left it off, oldest first.
   shifts: List<Shift>,
@@ -46,7 +46,8 @@ pub fn trend_of(box: GameBox, tolerance: Tolerance) -> Trend {
   claim are_real(result.shifts, box, tolerance)
   claim result.is_weight_known == (weight_out_at(box, box.history.size, tolerance) is not none)
 
-  var unsettled = List<Reading>(), counted = Set<Text>(), trips = Trips { tolerance }
+  var unsettled = List<Reading>(), trips = Trips { tolerance }
+  var counted = Map<Text, Weight>()  // what the box last weighed before each piece's latest count
   var expected = box.expected, last_weight: Weight? = none
   for at, event in box.history {
     invariant expected == expected_at(box, at) and last_weight == last_weight_at(box, at)
@@ -73,7 +74,10 @@ pub fn trend_of(box: GameBox, tolerance: Tolerance) -> Trend {
     match event {
       :counted(count) => {
         expected = count.expected
-        counted.extend(count.counts.keys())
+        if unsettled.last() is some(latest) {
+          for piece, _ in count.counts { counted[piece] = latest.weighing.grams }
+        }
+
         trips.end_current()
         is_accounted_for = not box.has_recount_after(at)
           and unsettled.last() is some(latest)
@@ -104,8 +108,8 @@ pub fn trend_of(box: GameBox, tolerance: Tolerance) -> Trend {
   trips.end_current()
   Trend {
     status: status_of(box, unsettled, tolerance),
+    counted: still_counted(box, counted, unsettled, tolerance),
     unsettled,
-    counted,
     shifts: trips.shifts,
     is_weight_known: trips.going_out is not none,
   }
@@ -144,6 +148,24 @@ fn status_of(box: GameBox, unsettled: [Reading], tolerance: Tolerance) -> Status
   follows_count = box.history.get(box.history.size - 2) is some(:counted(_))
   has_moved = (latest.grams - earlier.weighing.grams).abs() > tolerance
   if follows_count and has_moved { :weigh_again } else { :lasting(latest.grams - box.expected) }
+}
+
+// A count says nothing about a piece once a light box has dropped by enough to have lost one.
+fn still_counted(
+  box: GameBox,
+  counted: Map<Text, Weight>,
+  unsettled: [Reading],
+  tolerance: Tolerance,
+) -> Set<Text> {
+  latest = unsettled.last() else return Set()
+  var names = Set<Text>()
+  for piece in box.pieces {
+    drop = (counted.get(piece.name) else continue) - latest.weighing.grams
+    may_be_lost = latest.change < 0 and drop > tolerance and drop >= piece.grams - tolerance
+    if not may_be_lost { names.add(piece.name) }
+  }
+
+  names
 }
 
 // Returns what a settled box weighs once it has been counted. Extra pieces were put in by hand. But

@@ -447,6 +447,37 @@ test "dice that were lost on two trips can be in two boxes" with scenarios {
   })
 }
 
+test "a heavy box isn't searched for two of a game's only robber" with scenarios {
+  with_example_cafe(() => {
+    run_all(["weigh Catan 1191 -t 3", "weigh Azul 909 -t 4"])
+    if each(false, true) {
+      run_all(["count Catan robber=0", "weigh Catan 1191", "count Catan robber=1"])
+      run_all(["weigh Catan 1191 -t 7"])
+    } else {
+      run_all(["weigh Catan 1182 -t 7"])
+    }
+
+    run_all(["weigh Azul 918 -t 8"])
+    hints = output_of("tonight").lines().filter(line => line.contains("from Catan"))
+    expect hints.map(hint => hint.count("robber")) == [1, 1, 1]
+  })
+}
+
+test "the strays from one game are no more than it had, whichever box is opened" with scenarios {
+  with_example_cafe(() => {
+    write_file("hunt.csv", "piece,grams,full,minimum\nrobber,9,1,1\ndie,4.1,2,2\ncoin,4.5,2,0\n")
+    run_all(["add Hunt hunt.csv --grams 300", "weigh Hunt 291 -t 3", "weigh Azul 909 -t 4"])
+    run_all(["weigh Hunt 273.8 -t 7", "weigh Azul 926.2 -t 8"])
+    expect_tonight("""
+      Open tonight:
+        Hunt is 26.2 g light, and has been off since 2027-03-01. It may be unplayable.
+          - 2 × coin in Azul (which gained 9 g at table 4 on 2027-03-01), and 1 × robber + 2 × die in Azul (which gained 17.2 g at table 8 on 2027-03-01)
+        Azul is 26.2 g heavy, and has been off since 2027-03-01.
+          - 2 × coin from Hunt (which lost 9 g at table 3 on 2027-03-01), and 1 × robber + 2 × die from Hunt (which lost 17.2 g at table 7 on 2027-03-01)
+      """)
+  })
+}
+
 test "pieces that went the same way are listed together" with scenarios {
   with_cafe(() => {
     run_all(["scale 0.1", "weigh Catan 1194.5 -t 3", "weigh Azul 905.5 -t 3"])

@@ -120,6 +120,32 @@ test "a box can hold strays from two games" {
   expect hints(cafe, "Azul") == ["die<Catan tile<Sagrada"]
 }
 
+test "two games' pieces of one name aren't added together" {
+  var cafe = new_cafe()
+  cafe.add("Copy", catan().pieces, [], 1200, night(1))
+  for day, name in ["Catan", "Copy"] {
+    cafe.returned(name, day + 2, 3, 1191)
+    cafe.returned("Azul", day + 2, 4, Weight(909 + 9 * day))
+  }
+
+  expect hints(cafe, "Azul")[0] == "robber<Catan robber<Copy"
+}
+
+test "two handfuls from one game are no more than it went out with on one of the trips" {
+  first = each(Count(13), Count(14))
+  second = each(Count(13), Count(14))
+  var cafe = new_cafe()
+  for day, roads in [first, second] {
+    cafe.count_one("Catan", "road", roads)
+    going_out = cafe.box("Catan").expected
+    cafe.returned("Catan", day + 2, 9, going_out)
+    cafe.returned("Catan", day + 2, 3, Weight(going_out - 10.5))
+    cafe.returned("Azul", day + 2, 4, if day == 0 { 910.5 } else { 921 })
+  }
+
+  expect hints(cafe, "Azul").has("7×road<Catan 7×road<Catan") == (max(first, second) == 14)
+}
+
 test "one gain isn't put down to both of the boxes beside it" {
   var cafe = new_cafe()
   cafe.returned("Catan", 2, 3, 1203.3)

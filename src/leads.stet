@@ -4,7 +4,7 @@ import ./cafe { Cafe, is_in }
 import ./finds { Find, weighs_as }
 import ./game_box { Counts, GameBox, Table }
 import ./history { made_trip, recorded_at }
-import ./parts { Fate, Part, Visit, are_pieces_of, fits, how_many }
+import ./parts { Fate, Part, Visit, are_pieces_of, fits, how_many, taken_from }
 import ./pieces { Count, Piece }
 import ./search { Goal, Stock, best_sets, handfuls }
 import ./trend { Shift, Trend, are_real, is_real }
@@ -63,6 +63,30 @@ pub spec fn is_stray(
         }
       }
     }
+}
+
+// The visit was a real trip, on which that game went out with that many of the piece or more.
+spec fn had_on(cafe: Cafe, visit: Visit, piece: Str, count: Int) -> Bool {
+  any _, game in cafe.boxes {
+    game.name == visit.box and any start in 0..game.history.size {
+      made_trip(game, start, visit.night, visit.table, visit.step, cafe.tolerance)
+        and count <= recorded_at(game, start, piece)
+    }
+  }
+}
+
+// All that's taken of a piece from another game is no more than it went out with, on one of the
+// trips that these parts name.
+pub spec fn could_have_come(cafe: Cafe, parts: [Part]) -> Bool {
+  every part in parts {
+    if part.fate is :came_from(visit) {
+      any each in parts {
+        each.fate is :came_from(trip)
+          and trip.box == visit.box
+          and had_on(cafe, trip, part.piece, taken_from(visit.box, part.piece, parts))
+      }
+    }
+  }
 }
 
 // These are different finds on the list, and each weighs what its own pieces do.

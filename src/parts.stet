@@ -117,6 +117,14 @@ pub spec fn how_many(parts: [Part], like: Part) -> Int {
   parts.sum(part => if part.piece == like.piece { part.count } else { 0 })
 }
 
+// How many of a piece the parts take from that game, over all of its trips.
+pub spec fn taken_from(game: Str, piece: Str, parts: [Part]) -> Int {
+  parts.sum(part => match part.fate {
+    :came_from(visit) if visit.box == game and part.piece == piece => part.count
+    else => 0
+  })
+}
+
 // Each part is one of the owner's pieces, at its listed weight, and there can be that many of it.
 pub spec fn are_pieces_of(owner: GameBox, parts: [Part]) -> Bool {
   every part in parts {

@@ -5,7 +5,7 @@ import ./cafe { Cafe, is_in }
 import ./explain
 import ./game_box { GameBox }
 import ./history { has_lasting_change, is_off }
-import ./leads { BoxShift, Shifts, are_borne_out, are_from, is_borne_out }
+import ./leads { BoxShift, Shifts, are_borne_out, are_from, could_have_come, is_borne_out }
 import ./parts {
   Part, could_have_left, fits, have_own_finds, have_own_trips, share_no_finds, with_fate,
 }
@@ -37,6 +37,11 @@ pub fn plan_for(cafe: Cafe) -> Plan {
         is_borne_out(cafe, suspect.box, part.fate, with_fate(parts, part.fate))
       }
     }
+  }
+
+  // No hint takes more of a piece from another game than it went out with.
+  claim every suspect in result.suspects {
+    every parts in suspect.explanations { could_have_come(cafe, parts) }
   }
 
   // No two sets of strays rest on the same trip by this box. That they don't share a trip by

@@ -1,4 +1,5 @@
 // Compares the hints with a slow model of the rules, which tries every number of every piece.
+import arrays
 import random
 import ./cafe { Cafe, Tally }
 import ./fixtures { night }
@@ -17,11 +18,14 @@ type Several = Int where 1 <= it <= 5
 type Noise = Int where -2 <= it <= 2
 type Slack = Int where 0 <= it <= 2
 type Swing = Int where 1 <= it <= 24
-type Drift = Int where -20 <= it <= 8
+type Drift = Int where -20 <= it <= 20
 
 data Kind { grams: Each, lacking: Lacking }
 
 data Sweeping { kind: Which, pieces: Several, noise: Noise, is_named: Bool }
+
+// B is beside A on its second trip too. It may first be restocked or emptied, with a fresh weight.
+data Reunion { noise: Noise, lacking: [Lacking; 3]? }
 
 // Box A passes box B on one trip, and drifts on the next. They list the same weights.
 data Story {
@@ -32,6 +36,7 @@ data Story {
   b_noise: Noise?,  // how far B's change is from matching, if it changed
   drift: Drift,
   finds: List<Sweeping>,
+  reunion: Reunion? = none,
 }
 
 fn Story.step(self) -> Int {
@@ -41,6 +46,20 @@ fn Story.step(self) -> Int {
 fn Story.change(self) -> Int { @step() + @drift }
 
 fn Story.held(self, kind: Int) -> Int { full - @kinds[kind].lacking }
+
+fn Story.b_held(self, trip: Int, kind: Int) -> Int {
+  if trip == 1 and @reunion?.lacking is some(lacking) { full - lacking[kind] } else { @held(kind) }
+}
+
+fn Story.b_step(self, trip: Int) -> Int {
+  noise = (if trip == 0 { @b_noise } else { @reunion?.noise }) else return 0
+  noise - if trip == 0 { @step() } else { @drift }
+}
+
+// How far off B is in the end.
+fn Story.b_change(self) -> Int {
+  @b_step(1) + if @reunion?.lacking is none { @b_step(0) } else { 0 }
+}
 
 fn Story.grams_of(self, find: Sweeping) -> Int {
   max(@kinds[find.kind].grams * find.pieces + find.noise, 1)
@@ -62,8 +81,14 @@ fn Story.cafe(self) -> Cafe {
   }
 
   cafe.came_back("A", 2, 3, @step())
-  if @b_noise is some(noise) { cafe.came_back("B", 2, 4, noise - @step()) }
+  if @b_noise is not none { cafe.came_back("B", 2, 4, @b_step(0)) }
+  if @reunion?.lacking is not none {
+    tallies = List.filled_by(3, at => Tally { piece: "B{at}", count: @b_held(1, at) })
+    cafe.count("B", tallies, 500, night(2))
+  }
+
   cafe.came_back("A", 3, 9, @change())
+  if @reunion is not none { cafe.came_back("B", 3, 10, @b_change()) }
   for find in @finds {
     what: Text = if find.is_named { "A{find.kind}s" } else { "bits" }
     _ = cafe.add_find(what, Weight(@grams_of(find)), none, night(3), find.pieces)
@@ -76,7 +101,7 @@ fn Cafe.came_back(edit self, box: Str, day: Int, table: Table, change: Int) {
   @weigh(box, Weighing { night: night(day), table, grams: Weight(500 + change) })
 }
 
-type Place = missing | back | floor(List<Int>) | in_b | from_b
+type Place = missing | back | floor(List<Int>) | in_b(trip: Int) | from_b(trip: Int)
 
 // All of a hint's pieces of one kind in one place.
 data Group { place: Place, kind: Int, count: Int, is_rest: Bool = false }
@@ -87,11 +112,11 @@ fn Group.finds(self) -> [Int] {
   if @place is :floor(numbers) { numbers } else { [] }
 }
 
-fn Group.has_left(self) -> Bool { @place is not :back | :from_b }
+fn Group.has_left(self) -> Bool { @place is not :back | :from_b(_) }
 
 fn Group.is_guess(self) -> Bool { @place is :missing | :back }
 
-fn Group.piece(self) -> Text { "{if @place is :from_b { "B" } else { "A" }}{@kind}" }
+fn Group.piece(self) -> Text { "{if @place is :from_b(_) { "B" } else { "A" }}{@kind}" }
 
 // In tenths of a piece.
 fn Group.size(self) -> Int {
@@ -112,7 +137,7 @@ fn Story.distance(self, hint: [Group], changes: [Int]) -> Int {
 
 fn Story.limit(self, place: Place, kind: Int, beside: [Group]) -> Int {
   if place is :back { return @kinds[kind].lacking }
-  if place is :from_b { return @held(kind) }
+  if place is :from_b(trip) { return @b_held(trip, kind) }
   @held(kind)
     - beside.filter(group => group.has_left() and group.kind == kind).sum(group => group.count)
 }
@@ -155,11 +180,15 @@ fn Story.small_sets(self, place: Place, most: Int, beside: [Group], changes: [In
   hints
 }
 
-fn Story.strays(self) -> List<Hint> {
-  noise = @b_noise else return []
-  if (@step() - noise).abs() <= @tolerance { return [] }
-  changes = [@step(), @step() - noise]
-  place: Place = if @is_gain { :from_b } else { :in_b }
+fn Story.strays(self, trip: Int) -> List<Hint> {
+  changes = [if trip == 0 { @step() } else { @drift }, -@b_step(trip)]
+  if changes.any(change => change.abs() <= @tolerance) { return [] }
+
+  // If B has been put right, all that's left is what it lost before that.
+  is_b_right = @b_change().abs() <= @tolerance or (trip == 0 and @reunion?.lacking is not none)
+  if is_b_right and (trip == 1 or not @is_gain) { return [] }
+
+  place: Place = if changes[0] > 0 { :from_b(trip) } else { :in_b(trip) }
   small = @small_sets(place, 3, [], changes)
     .sorted_by(set => (set.sum(group => group.count), @distance(set, changes)))
   small.first_items(3) + @handfuls(place, [], changes)
@@ -208,7 +237,7 @@ fn Story.guesses(self, lead: [Group], most: Int) -> List<Hint> {
 }
 
 fn Story.all_hints(self) -> List<Hint> {
-  leads = @strays() + @on_floor(0) + @on_floor(1) + @on_floor(2)
+  leads = @strays(0) + @strays(1) + @on_floor(0) + @on_floor(1) + @on_floor(2)
   var hints = @guesses([], 3)
   for at, lead in leads {
     if @fits(lead, [@change()]) { hints.push(lead) } else { hints.append(@guesses(lead, 2)) }
@@ -219,7 +248,20 @@ fn Story.all_hints(self) -> List<Hint> {
     }
   }
 
-  hints.filter(hint => [0, 1, 2].all(kind => @limit(:missing, kind, hint) >= 0))
+  hints.filter(
+    hint => [0, 1, 2].all(kind => @limit(:missing, kind, hint) >= 0 and @b_had_enough(kind, hint))
+  )
+}
+
+fn Story.b_had_enough(self, kind: Int, hint: [Group]) -> Bool {
+  var taken = 0, most = 0
+  for group in hint {
+    :from_b(trip) = group.place else continue
+    most = max(most, @b_held(trip, kind))
+    if group.kind == kind { taken += group.count }
+  }
+
+  taken <= most
 }
 
 fn Story.rank(self, hint: [Group]) -> (Int, Int, Int) {
@@ -250,8 +292,8 @@ fn words_for_parts(parts: [Part]) -> List<Text> {
         :missing => :missing
         :back => :back
         :on_floor(finds) => :floor(finds.map(find => find.number))
-        :went_to(_) => :in_b
-        :came_from(_) => :from_b
+        :went_to(visit) => :in_b(if visit.night == night(2) { 0 } else { 1 })
+        :came_from(visit) => :from_b(if visit.night == night(2) { 0 } else { 1 })
       }
 
       List.filled(part.count, "{part.piece} {place}")
@@ -265,11 +307,12 @@ fn check(story: Story) {
   var cafe = story.cafe()
   cafe.came_back("A", 3, 9, story.change())
   plan = plan_for(cafe)
-  expect plan.suspects.size == 1
+  expect plan.suspects.count(each => each.box.name == "A") == 1
+  expect plan.suspects.size == 1 or story.reunion is not none
 
   all = story.all_hints()
   var shown = List<Hint>()
-  for parts in plan.suspects[0].explanations {
+  for parts in plan.suspects.filter(each => each.box.name == "A")[0].explanations {
     words = words_for_parts(parts)
     hint = all.first_where(each => words_for(each) == words) else panic("not allowed: {words}")
     expect shown.all(better => story.rank(better) <= story.rank(hint) and not covers(better, hint))
@@ -289,27 +332,48 @@ fn draw_kind(edit rng: random.Rng) -> Kind {
   Kind { grams: Each(1 + rng.below(6)), lacking: Lacking(rng.below(full + 1)) }
 }
 
+fn draw_story(edit rng: random.Rng) -> Story {
+  kinds = [draw_kind(edit rng), draw_kind(edit rng), draw_kind(edit rng)]
+  finds = List.filled_by(rng.below(7), _ => Sweeping {
+    kind: Which(rng.below(3)),
+    pieces: Several(1 + rng.below(1 + rng.below(5))),
+    noise: Noise(rng.below(3) - 1),
+    is_named: rng.below(2) == 0,
+  })
+
+  Story {
+    kinds,
+    tolerance: Slack(rng.below(3)),
+    is_gain: rng.below(3) == 0,
+    swing: Swing(1 + rng.below(24)),
+    b_noise: if rng.below(2) == 0 { Noise(rng.below(5) - 2) } else { none },
+    drift: Drift(rng.below(29) - 20),
+    finds,
+  }
+}
+
 // Generated stories lean toward small numbers and few finds, so these are drawn evenly.
 test "so they are in a few thousand busy stories" {
   set_time_limit(120s)
   var rng = random.new(1)
-  for _ in 0..3000 {
-    kinds = [draw_kind(edit rng), draw_kind(edit rng), draw_kind(edit rng)]
-    finds = List.filled_by(rng.below(7), _ => Sweeping {
-      kind: Which(rng.below(3)),
-      pieces: Several(1 + rng.below(1 + rng.below(5))),
-      noise: Noise(rng.below(3) - 1),
-      is_named: rng.below(2) == 0,
-    })
+  for _ in 0..3000 { check(draw_story(edit rng)) }
+}
 
+test "so they are when the boxes meet twice" {
+  set_time_limit(120s)
+  var rng = random.new(2)
+  for _ in 0..3000 {
+    story = draw_story(edit rng)
+    lacking = arrays.map([0, 1, 2], _ => Lacking(rng.below(full + 1)))
     check(Story {
-      kinds,
-      tolerance: Slack(rng.below(3)),
-      is_gain: rng.below(3) == 0,
-      swing: Swing(1 + rng.below(24)),
-      b_noise: if rng.below(2) == 0 { Noise(rng.below(5) - 2) } else { none },
-      drift: Drift(rng.below(29) - 20),
-      finds,
+      ..story,
+      is_gain: rng.below(3) > 0,
+      b_noise: Noise(rng.below(3) - 1),
+      drift: Drift(rng.below(33) - 12),
+      reunion: Reunion {
+        noise: Noise(rng.below(3) - 1),
+        lacking: if rng.below(2) == 0 { lacking } else { none },
+      },
     })
   }
 }

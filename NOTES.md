@@ -31,6 +31,7 @@ the game was counted short without being weighed.
     lacking ones weigh, within the tolerance.
 12. Being named there doesn't add a box to those to open.
 13. Correcting a count before the box is next weighed gives the same advice as typing it right.
+14. No hint takes more of a piece from another game than it went out with.
 
 ## Other rules
 - A night runs until 5 in the morning, local time. Everything is dated when it's entered.
@@ -86,8 +87,8 @@ the game was counted short without being weighed.
 - "It may be unplayable" goes by the hints that are shown, with every piece in them.
 - No hint rests two stray sets on the same trip, whether the box to open is light or heavy. A find
   needs no trip of its own.
-- Each stray set from another box is compared with that box's record by itself, so a heavy box's
-  hint can name that game's only robber once for each of two trips.
+- Two stray sets from one game, handfuls included, take no more of a piece between them than the
+  most that it went out with on either trip. Each also keeps within its own trip's number.
 - A stray is only traced if both weighings gave a table, and the whole of one trip's loss matches
   the other's gain. Pieces of equal weight that were swapped can't be noticed.
 - A trip's gain or loss is measured from the box's previous weighing, or from what it should weigh

@@ -4,8 +4,8 @@ part proofs/explain
 import ./game_box { GameBox }
 import ./leads { is_lead }
 import ./parts {
-  Part, are_pieces_of, could_have_left, fits, have_own_finds, have_own_trips, is_on_floor,
-  piece_totals, total_effect, with_fate,
+  Part, are_pieces_of, are_within_what_owners_had, could_have_left, fits, have_own_finds,
+  have_own_trips, is_on_floor, owners_had_enough, piece_totals, total_effect, with_fate,
 }
 import ./pieces { Piece }
 import ./ranking { Bar, max_suggestions, score }
@@ -26,6 +26,8 @@ pub fn explanations(
     is_made_of(box, leads, parts) and could_have_left(box, parts)
   }
 
+  claim every parts in result { are_within_what_owners_had(parts) }
+
   claim every parts in result { have_own_trips(parts) and have_own_finds(parts) }
 
   stock = own_stock(box, trend, goal.change, [])
@@ -45,6 +47,7 @@ pub fn explanations(
   scores = leads.map(lead => score(lead, trend))
   for at, lead in leads {
     invariant every parts in candidates { could_have_left(box, parts) }
+    invariant every parts in candidates { are_within_what_owners_had(parts) }
     invariant every parts in candidates { fits(parts, goal.change, goal.tolerance) }
     invariant every parts in candidates { is_made_of(box, leads, parts) }
     invariant every parts in candidates { have_own_trips(parts) and have_own_finds(parts) }
@@ -191,7 +194,7 @@ pub fn left_after(box: GameBox, piece: Piece, parts: [Part]) -> Int {
 }
 
 fn is_possible(box: GameBox, parts: [Part]) -> Bool {
-  box.pieces.all(piece => left_after(box, piece, parts) >= 0)
+  owners_had_enough(parts) and box.pieces.all(piece => left_after(box, piece, parts) >= 0)
 }
 
 // "A die is missing" adds nothing to "a die may be in Azul".

@@ -4,7 +4,10 @@ import ./cafe { Cafe, is_in }
 import ./finds { Find, weighs_as }
 import ./game_box { Counts, GameBox, Table }
 import ./history { made_trip, recorded_at }
-import ./parts { Fate, Part, Visit, are_pieces_of, fits, how_many, taken_from }
+import ./parts {
+  Fate, Part, Visit, are_pieces_of, are_within_what_owners_had, fits, how_many, taken_from,
+  with_fate,
+}
 import ./pieces { Count, Piece }
 import ./search { Goal, Stock, best_sets, handfuls }
 import ./trend { Shift, Trend, are_real, is_real }
@@ -33,7 +36,10 @@ pub spec fn is_lead(parts: [Part]) -> Bool {
 
 // The box was recorded as holding all of these when it left on that trip.
 spec fn went_out_with(box: GameBox, start: Int, parts: [Part]) -> Bool {
-  every part in parts { how_many(parts, part) <= recorded_at(box, start, part.piece) }
+  every part in parts {
+    how_many(parts, part) <= part.owner_had
+      and part.owner_had == recorded_at(box, start, part.piece)
+  }
 }
 
 // The visit was a real trip by the other box, and the parts' trip took this one to the same table
@@ -122,6 +128,30 @@ pub spec fn is_borne_out(cafe: Cafe, box: GameBox, fate: Fate, parts: [Part]) ->
 pub spec fn are_borne_out(cafe: Cafe, box: GameBox, leads: [List<Part>]) -> Bool {
   every lead in leads {
     is_lead(lead) and is_borne_out(cafe, box, lead[0].fate, lead)
+  }
+}
+
+// Each stray says truly what its owner went out with, so a hint can be checked by its parts alone.
+pub proof fn owners_had_them(cafe: Cafe, box: GameBox, parts: [Part]) {
+  require are_within_what_owners_had(parts),
+    every part in parts {
+      is_borne_out(cafe, box, part.fate, with_fate(parts, part.fate))
+    }
+
+  claim could_have_come(cafe, parts)
+
+  prove every part in parts {
+    if part.fate is :came_from(visit) { had_on(cafe, visit, part.piece, part.owner_had) }
+  } by {
+    owner_had_it(cafe, box, with_fate(parts, part.fate), part)
+  }
+}
+
+proof fn owner_had_it(cafe: Cafe, box: GameBox, lead: [Part], part: Part) {
+  claim if lead.has(part)
+      and part.fate is :came_from(visit)
+      and is_borne_out(cafe, box, part.fate, lead) {
+    had_on(cafe, visit, part.piece, part.owner_had)
   }
 }
 
@@ -301,7 +331,7 @@ fn stock_of(loser: BoxShift, fate: Fate, trip: Size, counted: Set<Text>) -> List
   loser.box.pieces.map(piece => {
     had = held.get(piece.name) else 0
     Stock {
-      part: Part { piece: piece.name, grams: piece.grams, fate, trip },
+      part: Part { piece: piece.name, grams: piece.grams, fate, trip, owner_had: had },
       available: if fate is :came_from(_) { had } else { min(had, loser.box.recorded(piece)) },
       was_counted: counted.has(piece.name),
     }

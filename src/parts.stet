@@ -24,11 +24,16 @@ pub data Part {
   fate: Fate,
   count: Count = 1,
   trip: Size? = none,  // for a stray, where its trip is in the history of the box to open
+  owner_had: Int = 0,  // for a stray, how many of the piece its own box went out with
 }
 
 pub fn Part.has_left(self) -> Bool { @fate is :missing | :on_floor(_) | :went_to(_) }
 
 pub fn Part.is_foreign(self) -> Bool { @fate is :came_from(_) }
+
+fn Part.takes(self, piece: Str, game: Str) -> Bool {
+  @fate is :came_from(visit) and visit.box == game and @piece == piece
+}
 
 pub fn Part.has_evidence(self) -> Bool { @fate is :on_floor(_) | :went_to(_) | :came_from(_) }
 
@@ -58,6 +63,17 @@ pub fn total_effect(parts: [Part]) -> Grams {
 
 pub fn is_on_floor(piece: Str, parts: [Part]) -> Bool {
   parts.any(part => part.fate is :on_floor(_) and part.piece == piece)
+}
+
+// Says whether each other game had enough for all that's taken from it, on one trip or the other.
+pub fn owners_had_enough(parts: [Part]) -> Bool {
+  claim if result { are_within_what_owners_had(parts) }
+
+  parts.all(part => {
+    :came_from(visit) = part.fate else return true
+    taken = parts.sum(each => if each.takes(part.piece, visit.box) { each.count } else { 0 })
+    parts.any(each => each.takes(part.piece, visit.box) and taken <= each.owner_had)
+  })
 }
 
 // Returns how many there are of each piece, in the order in which they first appear.
@@ -123,6 +139,18 @@ pub spec fn taken_from(game: Str, piece: Str, parts: [Part]) -> Int {
     :came_from(visit) if visit.box == game and part.piece == piece => part.count
     else => 0
   })
+}
+
+pub spec fn are_within_what_owners_had(parts: [Part]) -> Bool {
+  every part in parts {
+    if part.fate is :came_from(visit) {
+      any each in parts {
+        each.fate is :came_from(trip)
+          and (trip.box, each.piece) == (visit.box, part.piece)
+          and taken_from(visit.box, part.piece, parts) <= each.owner_had
+      }
+    }
+  }
 }
 
 // Each part is one of the owner's pieces, at its listed weight, and there can be that many of it.

@@ -91,6 +91,10 @@ pub fn plan_for(cafe: Cafe) -> Plan {
           finds_stay_apart(cafe, box, all_leads, parts)
         }
 
+        prove every parts in explanations { could_have_come(cafe, parts) } by {
+          leads.owners_had_them(cafe, box, parts)
+        }
+
         suspects.push(Suspect {
           box,
           change,

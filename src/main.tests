@@ -526,6 +526,40 @@ test "a find that's named as one piece isn't offered as another" with scenarios 
   })
 }
 
+fn add_ludo() {
+  write_file("ludo.csv", "piece,grams,full,minimum\ndie,4.1,2,2\npawn,4,4,4\n")
+  run_all(["add Ludo ludo.csv --grams 400"])
+}
+
+test "punctuation doesn't stop a find from naming a short piece" with scenarios {
+  with_no_records(() => {
+    add_ludo()
+    run_all(["count Ludo die=1 pawn=3"])
+    for what in ["die, red", "(pawns)", "blue/PAWN?", "soldier", "die2"] {
+      run_all(["found '{what}' 4"])
+    }
+
+    expect_tonight("""
+      No boxes to open.
+      Off the shelf until restocked:
+        Ludo: 1 × die, needs 2; 3 × pawn, needs 4
+          - for its die, try find 1 (die, red), 4 (soldier), 5 (die2)
+          - for its pawn, try find 2 ((pawns)), 3 (blue/PAWN?), 4 (soldier), 5 (die2)
+      """)
+  })
+}
+
+test "nor from naming a piece in a hint or a pile" with scenarios {
+  with_no_records(() => {
+    add_ludo()
+    run_all(["weigh Ludo 392 -t 3", "weigh Ludo 392", "found 'die, red' 4 -t 3"])
+    expect not output_of("tonight").contains("pawn dropped")
+    run_all(["found 'die, blue' 4 -t 3"])
+    expect output_of("tonight").lines()[2] == "    - 2 × die dropped on the floor (finds 1, 2)"
+    expect not output_of("tonight").contains("pawn dropped")
+  })
+}
+
 const catan_without_a_die: [Str] = [
   "weigh Catan 1195.9 -t 3",
   "weigh Catan 1195.9",

@@ -103,7 +103,10 @@ the game was counted short without being weighed.
 - A find is from 1 to 1,000,000 alike pieces, weighed together. It's one if `--pieces` is left out,
   or if it was saved without "pieces". The number is only shown if it's above 1.
 - A find matches a piece if that many of the piece weigh the same, within one tolerance. If its
-  description names some of those pieces, with or without an "s" on the end, it only matches them.
+  description names some of those pieces, it only matches them.
+- A description names a piece if it has the name, in any case, with or without an "s" on the end,
+  and no letter or digit touches that on either side. They may be from any script, and an accent is
+  part of its letter. So "(pawns)" names the pawn, and "soldier" and "die2" name nothing.
 - A find is evidence for a piece that it matches if it turned up on or after the night of the loss,
   at that table or the next. A table that wasn't given could be any. A hint uses it whole or not at
   all. Under "Off the shelf", it's offered for any short piece that it matches.

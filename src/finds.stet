@@ -37,7 +37,26 @@ pub fn Find.matches(self, box: GameBox, tolerance: Tolerance) -> List<Piece> {
 fn Find.error_as(self, piece: Piece) -> Grams { (piece.grams * @pieces - @grams).abs() }
 
 fn Find.names(self, piece: Piece) -> Bool {
-  words = " {unicode.name_key(@what)} "
+  what = unicode.name_key(@what)
   name = unicode.name_key(piece.name)
-  words.contains(" {name} ") or words.contains(" {name}s ")
+  has_word(what, name) or has_word(what, "{name}s")
+}
+
+// Says whether the word is somewhere in the text with no letter or digit touching it.
+fn has_word(text: Str, word: Str) -> Bool {
+  var searched = 0
+  while searched < text.size and text.bytes[searched..].find_bytes(word) is some(offset) {
+    start = searched + offset
+    if not is_in_word(text, start - 1) and not is_in_word(text, start + word.size) { return true }
+    searched = start + 1
+  }
+
+  false
+}
+
+// Says whether that byte is part of a letter or a digit, or of an accent on one.
+fn is_in_word(text: Str, at: Int) -> Bool {
+  at >= 0
+    and text.bytes.decode_char(unicode.grapheme_start(text, at)) is some((base, _))
+    and (unicode.is_letter(base) or unicode.is_digit(base))
 }

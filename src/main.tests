@@ -244,6 +244,23 @@ test "a count doesn't hide a piece that was lost afterwards" with scenarios {
   })
 }
 
+test "the best hint is shown even if its find and its missing piece were both counted"
+    with scenarios {
+  with_example_cafe(() => {
+    rows = "tower,40,1,0\ndie,4.1,2,2\ncoin,2.05,10,5\ncard,2,10,5\n"
+    write_file("keep.csv", "piece,grams,full,minimum\n{rows}")
+    run_all(["add Keep keep.csv --grams 500", "weigh Keep 455.9 -t 3", "count Keep tower=1 die=2"])
+    run_all(["weigh Keep 455.9", "found tower 40 -t 3"])
+    expect_tonight("""
+      Open tonight:
+        Keep is 44.1 g light, and has been off since 2027-03-01. It may be unplayable.
+          - 1 × tower dropped on the floor (find 1, tower), and 1 × die missing
+          - 1 × tower dropped on the floor (find 1, tower), and 2 × coin missing
+          - 1 × tower dropped on the floor (find 1, tower), and 1 × coin + 1 × card missing
+      """)
+  })
+}
+
 test "a handful is suggested before three odd pieces" with scenarios {
   with_example_cafe(() => {
     run_all(["weigh Catan 1188.1 -t 3", "weigh Catan 1188.1"])

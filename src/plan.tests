@@ -487,6 +487,37 @@ test "the rest of a spill isn't crowded out once its kind has been counted" {
   expect hints(cafe, "Dice") == ["a#1 -6×a", "a#1 -b -b", "a#1 -b -c"]
 }
 
+// A game has lost its tower to Azul, and then 12 g more. Its tower and its "a" are counted.
+fn beside_counted_stray(weights: [Int]) -> List<Text> {
+  var cafe = new_cafe(), list = List<Piece>()
+  list.push(Piece { name: "tower", grams: 400.5, full: 1, minimum: 0 })
+  for at, name in ["a", "b", "c", "d"] {
+    list.push(Piece { name, grams: Weight(Grams.units(weights[at])), full: 9, minimum: 0 })
+  }
+
+  cafe.add("Keep", list, [], 900, night(1))
+  cafe.returned("Keep", 2, 3, 499.5)
+  cafe.returned("Azul", 2, 4, 1300.5)
+  cafe.returned("Keep", 2, 9, 487.5)
+  cafe.count(
+    "Keep",
+    [Tally { piece: "tower", count: 1 }, Tally { piece: "a", count: 9 }],
+    none,
+    night(2),
+  )
+  cafe.returned("Keep", 2, none, 487.5)
+  hints(cafe, "Keep").map(hint => "{hint.trim_prefix("tower>Azul ")}")
+}
+
+test "beside a counted stray, a piece or a handful isn't held back for being counted too" {
+  expect beside_counted_stray([12_000, 12_050, 12_100, 12_150]) == ["-a", "-b", "-c"]
+  expect beside_counted_stray([3000, 3010, 3020, 3030]) == ["-4×a", "-4×b", "-4×c"]
+
+  // All else being equal, it's still the less likely.
+  expect beside_counted_stray([12_000, 12_000, 12_000, 12_100]) == ["-b", "-c", "-a"]
+  expect beside_counted_stray([3000, 3000, 3000, 3030]) == ["-4×b", "-4×c", "-4×a"]
+}
+
 test "a game that may have just become unplayable is first, and then the largest change" {
   // A road has gone. Catan needs 56, so with 55 it was already off the shelf.
   (roads, is_first) = each((Count(57), false), (Count(56), true), (Count(55), false))

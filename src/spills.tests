@@ -37,6 +37,7 @@ data Story {
   drift: Drift,
   finds: List<Sweeping>,
   reunion: Reunion? = none,
+  is_counted: [Bool; 3] = [false, false, false],  // whether each of A's kinds is, in the end
 }
 
 fn Story.step(self) -> Int {
@@ -89,6 +90,11 @@ fn Story.cafe(self) -> Cafe {
 
   cafe.came_back("A", 3, 9, @change())
   if @reunion is not none { cafe.came_back("B", 3, 10, @b_change()) }
+  for kind in 0..3 {
+    tally = Tally { piece: "A{kind}", count: @held(kind) }
+    if @is_counted[kind] { cafe.count("A", [tally], none, night(3)) }
+  }
+
   for find in @finds {
     what: Text = if find.is_named { "A{find.kind}s" } else { "bits" }
     _ = cafe.add_find(what, Weight(@grams_of(find)), none, night(3), find.pieces)
@@ -133,6 +139,10 @@ fn Story.fits(self, hint: [Group], changes: [Int]) -> Bool {
 
 fn Story.distance(self, hint: [Group], changes: [Int]) -> Int {
   (changes.sum() - changes.size * @effect(hint)).abs()
+}
+
+fn Story.has_counted(self, hint: [Group]) -> Bool {
+  hint.any(group => group.place is not :from_b(_) and @is_counted[group.kind])
 }
 
 fn Story.limit(self, place: Place, kind: Int, beside: [Group]) -> Int {
@@ -190,7 +200,7 @@ fn Story.strays(self, trip: Int) -> List<Hint> {
 
   place: Place = if changes[0] > 0 { :from_b(trip) } else { :in_b(trip) }
   small = @small_sets(place, 3, [], changes)
-    .sorted_by(set => (set.sum(group => group.count), @distance(set, changes)))
+    .sorted_by(set => (@has_counted(set), set.sum(group => group.count), @distance(set, changes)))
   small.first_items(3) + @handfuls(place, [], changes)
 }
 
@@ -264,9 +274,9 @@ fn Story.b_had_enough(self, kind: Int, hint: [Group]) -> Bool {
   taken <= most
 }
 
-fn Story.rank(self, hint: [Group]) -> (Int, Int, Int) {
+fn Story.rank(self, hint: [Group]) -> (Bool, Int, Int, Int) {
   guessed = hint.filter(group => group.is_guess()).sum(group => group.size())
-  (guessed, hint.sum(group => group.size()), @distance(hint, [@change()]))
+  (@has_counted(hint), guessed, hint.sum(group => group.size()), @distance(hint, [@change()]))
 }
 
 fn covers(better: [Group], hint: [Group]) -> Bool {
@@ -359,21 +369,32 @@ test "so they are in a few thousand busy stories" {
   for _ in 0..3000 { check(draw_story(edit rng)) }
 }
 
+fn draw_two_meetings(edit rng: random.Rng) -> Story {
+  story = draw_story(edit rng)
+  lacking = arrays.map([0, 1, 2], _ => Lacking(rng.below(full + 1)))
+  Story {
+    ..story,
+    is_gain: rng.below(3) > 0,
+    b_noise: Noise(rng.below(3) - 1),
+    drift: Drift(rng.below(33) - 12),
+    reunion: Reunion {
+      noise: Noise(rng.below(3) - 1),
+      lacking: if rng.below(2) == 0 { lacking } else { none },
+    },
+  }
+}
+
 test "so they are when the boxes meet twice" {
   set_time_limit(120s)
   var rng = random.new(2)
-  for _ in 0..3000 {
-    story = draw_story(edit rng)
-    lacking = arrays.map([0, 1, 2], _ => Lacking(rng.below(full + 1)))
-    check(Story {
-      ..story,
-      is_gain: rng.below(3) > 0,
-      b_noise: Noise(rng.below(3) - 1),
-      drift: Drift(rng.below(33) - 12),
-      reunion: Reunion {
-        noise: Noise(rng.below(3) - 1),
-        lacking: if rng.below(2) == 0 { lacking } else { none },
-      },
-    })
+  for _ in 0..3000 { check(draw_two_meetings(edit rng)) }
+}
+
+test "so they are when some of the pieces have been counted" {
+  set_time_limit(120s)
+  var rng = random.new(3)
+  for _ in 0..6000 {
+    story = if rng.below(3) == 0 { draw_two_meetings(edit rng) } else { draw_story(edit rng) }
+    check(Story { ..story, is_counted: arrays.map([0, 1, 2], _ => rng.below(2) == 0) })
   }
 }

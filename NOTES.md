@@ -32,6 +32,7 @@ the game was counted short without being weighed.
 12. Being named there doesn't add a box to those to open.
 13. Correcting a count before the box is next weighed gives the same advice as typing it right.
 14. No hint takes more of a piece from another game than it went out with.
+15. The hints that are shown are the best that the rules allow.
 
 ## Other rules
 - A night runs until 5 in the morning, local time. Everything is dated when it's entered.
@@ -67,10 +68,12 @@ the game was counted short without being weighed.
   three or fewer of that kind fit, even beside a stray set or a find, where three are too many.
 - A loss and a gain that match offer their three best small sets as strays, and every kind's handful.
   A find by itself is offered as at most three kinds of piece, and in a pile as any that it matches.
+  Those threes are chosen before any hint is, with counted pieces last.
 - A stray set has to fit both the loss and the gain. A stray handful's number is the closest to
   their mean.
 - A box gets up to three explanations. Those with pieces that were counted since it went off come
-  last. Otherwise the order is fewest pieces with no evidence, fewest pieces, and closest weight.
+  last, whether they have one such piece or several. Otherwise the order is fewest pieces with no
+  evidence, fewest pieces, and closest weight.
 - In that order a handful counts as two and a half pieces, and so does a find or a pile of four or
   more. The rest of a spill counts as one.
 - A light box's piece is treated as uncounted, in choosing and ordering hints, if the box has

@@ -117,7 +117,8 @@ fn completions(
   rest = Goal { ..goal, change: goal.change - total_effect(lead) }
   if rest.change.abs() <= goal.tolerance { return [copy lead] }
   if not may_guess { return [] }
-  guesses = best_guesses(own_stock(box, trend, rest.change, lead), rest, 2)
+  beside = Goal { ..rest, is_beside_counted: score(lead, trend).was_counted }
+  guesses = best_guesses(own_stock(box, trend, rest.change, lead), beside, 2)
   prove every others in guesses {
     if is_lead(lead) { is_completed(box, lead, lead + others) }
   } by {

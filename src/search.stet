@@ -15,6 +15,16 @@ pub data Goal {
   change: Grams,
   tolerance: Tolerance,
   other_change: Grams? = none,  // for a stray, the same change as the other box's weighings show it
+  is_beside_counted: Bool = false,  // The rest of the hint has a piece that was counted.
+}
+
+// Lower is likelier.
+type Order = (Bool, Int, Grams, Bool)
+
+// A hint comes last whether one of its pieces was counted or several. So beside one that was,
+// another only breaks a tie.
+fn Goal.order(self, was_counted: Bool, size: Int, error: Grams) -> Order {
+  (was_counted and not @is_beside_counted, size, error, was_counted)
 }
 
 fn Goal.is_near(self, effect: Grams) -> Bool { (@change - effect).abs() <= @tolerance }
@@ -33,10 +43,10 @@ pub type SetSize = Int where 2 <= it <= 3
 
 const max_sets = 3
 
-data Found { parts: List<Part>, was_counted: Bool, error: Grams }
+data Found { parts: List<Part>, order: Order }
 
-// Returns the best few sets that meet the goal: those with no piece that was counted, then those
-// with the fewest pieces, and of those, the ones that come closest.
+// Returns the best few sets that meet the goal: those that leave the hint with no counted piece,
+// then those with the fewest pieces, and of those, the ones that come closest.
 pub fn best_sets(stock: [Stock], goal: Goal, max_pieces: SetSize) -> List<List<Part>> {
   claim every set in result { meets(set, goal) and is_from(stock, set) }
 
@@ -92,10 +102,10 @@ pub fn handfuls(stock: [Stock], goal: Goal) -> List<List<Part>> {
     count = closest_count(each, item.available, goal) else continue
     if count < min_handful { continue }
     parts = [Part { ..item.part, count }]
-    all.push(Found { parts, was_counted: item.was_counted, error: goal.error(each * count) })
+    all.push(Found { parts, order: goal.order(item.was_counted, 1, goal.error(each * count)) })
   }
 
-  all.sort_by(found => (found.was_counted, found.error))
+  all.sort_by(found => found.order)
   all.map(found => found.parts)
 }
 
@@ -154,7 +164,7 @@ spec fn from_mean(milligrams: Int, goal: Goal) -> Int {
 }
 
 // Says whether a set with more pieces could still be among the best.
-fn has_room(best: [Found]) -> Bool { best.count(found => not found.was_counted) < max_sets }
+fn has_room(best: [Found]) -> Bool { best.count(found => not found.order.0) < max_sets }
 
 pub spec fn is_from(stock: [Stock], set: [Part]) -> Bool {
   set.size > 0 and every part in set {
@@ -175,8 +185,8 @@ fn consider(edit best: List<Found>, stock: [Stock], picks: [Int], goal: Goal) {
   error = goal.error(picks.sum(at => stock[at].part.effect()))
   if error > goal.tolerance or picks.all(at => stock[at].is_spilled) { return }
 
-  was_counted = picks.any(at => stock[at].was_counted)
-  place = place_among(best, was_counted, picks.size, error)
+  order = goal.order(picks.any(at => stock[at].was_counted), picks.size, error)
+  place = place_among(best, order)
   if place == max_sets { return }
 
   parts = picks.map(at => stock[at].part)
@@ -186,7 +196,7 @@ fn consider(edit best: List<Found>, stock: [Stock], picks: [Int], goal: Goal) {
     if used > item.available { return }
   }
 
-  best.insert(place, Found { parts, was_counted, error })
+  best.insert(place, Found { parts, order })
   best.truncate(max_sets)
 }
 
@@ -195,18 +205,9 @@ fn consider(edit best: List<Found>, stock: [Stock], picks: [Int], goal: Goal) {
 fn consider_rest(edit best: List<Found>, item: Stock, goal: Goal) {
   count = closest_count(item.part.effect_of_one(), item.available, goal) else return
   rest = Part { ..item.part, count }
-  error = goal.error(rest.effect())
-  best.insert(place_among(best, false, 1, error), Found {
-    parts: [rest],
-    was_counted: false,
-    error,
-  })
-
+  order = goal.order(false, 1, goal.error(rest.effect()))
+  best.insert(place_among(best, order), Found { parts: [rest], order })
   best.truncate(max_sets)
 }
 
-fn place_among(best: [Found], was_counted: Bool, size: Int, error: Grams) -> Size {
-  best.count(
-    found => (found.was_counted, found.parts.size, found.error) <= (was_counted, size, error)
-  )
-}
+fn place_among(best: [Found], order: Order) -> Size { best.count(found => found.order <= order) }

@@ -464,6 +464,15 @@ test "dice that were lost on two trips can be in two boxes" with scenarios {
   })
 }
 
+test "a game that loses a die at the same table twice is traced both times" with scenarios {
+  with_example_cafe(() => {
+    run_all(["weigh Catan 1195.9 -t 3", "weigh Azul 904.1 -t 4", "weigh Catan 1195.9 -t 9"])
+    run_all(["weigh Catan 1191.8 -t 3", "weigh Azul 908.2 -t 2"])
+    die = "1 × die from Catan (which lost 4.1 g at table 3 on 2027-03-01)"
+    expect output_of("tonight").contains("since 2027-03-01.\n    - {die}, and {die}\n")
+  })
+}
+
 test "a heavy box isn't searched for two of a game's only robber" with scenarios {
   with_example_cafe(() => {
     run_all(["weigh Catan 1191 -t 3", "weigh Azul 909 -t 4"])

@@ -785,3 +785,36 @@ test "two strays share a hint just if the box passed each of them on a different
     hints(cafe, "Catan").count(hint => hint.contains("Azul") and hint.contains("Sagrada"))
   expect naming_both == if passed_both { 1 } else { 0 }
 }
+
+// Catan is beside Azul at table 3, goes away, and is beside it again at that table.
+fn met_twice(first: Int, second: Int, table: Table) -> Cafe {
+  var cafe = new_cafe()
+  cafe.set_tolerance(0.5)
+  cafe.returned("Catan", 2, 3, Weight(1200 - first))
+  cafe.returned("Azul", 2, 3, Weight(900 + first))
+  cafe.returned("Catan", 2, 9, Weight(1200 - first))
+  cafe.returned("Catan", 2, table, Weight(1200 - first - second))
+  cafe.returned("Azul", 2, 4, Weight(900 + first + second))
+  cafe
+}
+
+test "a box's best hint is the same if the other went back to its table, and none is repeated" {
+  first = each(-13..=13)
+  second = each(-13..=13)
+  if first + second == 0 { return }
+  cafe = met_twice(first, second, 3)
+  expect hints(cafe, "Azul").first() == hints(met_twice(first, second, 4), "Azul").first()
+  lines = report.tonight(cafe, 5).lines().filter(line => line.contains("Catan (which"))
+  expect Set.of(lines).size == lines.size
+}
+
+test "two trips that look alike are more evidence than one of them" {
+  var cafe = new_cafe()
+  cafe.returned("Azul", 2, 3, 896.7)
+  cafe.returned("Catan", 2, 3, 1203.3)
+  cafe.returned("Sagrada", 2, 2, 903.3)
+  cafe.returned("Catan", 2, 9, 1203.3)
+  cafe.returned("Azul", 2, 4, 893.4)
+  cafe.returned("Catan", 2, 3, 1206.6)
+  expect hints(cafe, "Azul").sorted() == ["tile>Catan tile>Catan", "tile>Sagrada tile>Catan"]
+}

@@ -89,7 +89,8 @@ the game was counted short without being weighed.
 - A hint is left out if a better one has the same pieces and all of its evidence.
 - "It may be unplayable" goes by the hints that are shown, with every piece in them.
 - No hint rests two stray sets on the same trip, whether the box to open is light or heavy. A find
-  needs no trip of its own.
+  needs no trip of its own. Two trips with the same night, table and change are still two, so a hint
+  may have the same words twice.
 - Two stray sets from one game, handfuls included, take no more of a piece between them than the
   most that it went out with on either trip. Each also keeps within its own trip's number.
 - A stray is only traced if both weighings gave a table, and the whole of one trip's loss matches

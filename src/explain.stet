@@ -201,5 +201,12 @@ fn is_possible(box: GameBox, parts: [Part]) -> Bool {
 // "A die is missing" adds nothing to "a die may be in Azul".
 fn makes_redundant(better: [Part], parts: [Part]) -> Bool {
   piece_totals(better) == piece_totals(parts)
-    and parts.all(part => not part.has_evidence() or better.any(each => each.says_same_as(part)))
+    and parts.all(
+      part => not part.has_evidence() or times_said(part, better) >= times_said(part, parts)
+    )
+}
+
+// A hint can say the same thing twice, of two trips that look alike.
+fn times_said(part: Part, hint: [Part]) -> Int {
+  Set.of(hint.filter(each => each.says_same_as(part)).map(each => each.trip)).size
 }

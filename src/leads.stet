@@ -54,10 +54,8 @@ pub spec fn is_stray(
 ) -> Bool {
   other.name == visit.box
     and other.name != box.name
-    and any start in 0..other.history.size {
-      made_trip(other, start, visit.night, visit.table, visit.step, tolerance)
-        and (visit.step > 0 or went_out_with(other, start, parts))
-    }
+    and made_trip(other, visit.start, visit.night, visit.table, visit.step, tolerance)
+    and (visit.step > 0 or went_out_with(other, visit.start, parts))
     and are_pieces_of(if visit.step > 0 { box } else { other }, parts)
     and fits(parts, -visit.step, tolerance)
     and any table: Table {
@@ -74,10 +72,9 @@ pub spec fn is_stray(
 // The visit was a real trip, on which that game went out with that many of the piece or more.
 spec fn had_on(cafe: Cafe, visit: Visit, piece: Str, count: Int) -> Bool {
   any _, game in cafe.boxes {
-    game.name == visit.box and any start in 0..game.history.size {
-      made_trip(game, start, visit.night, visit.table, visit.step, cafe.tolerance)
-        and count <= recorded_at(game, start, piece)
-    }
+    game.name == visit.box
+      and made_trip(game, visit.start, visit.night, visit.table, visit.step, cafe.tolerance)
+      and count <= recorded_at(game, visit.start, piece)
   }
 }
 
@@ -312,7 +309,13 @@ fn strays_between(
   is_loser = own_step < 0
   if is_loser and not other.shift.is_unsettled() { return [] }
 
-  visit = Visit { box: other.box.name, night: other.shift.night, table: there, step: other_step }
+  visit = Visit {
+    box: other.box.name,
+    start: other.shift.start,
+    night: other.shift.night,
+    table: there,
+    step: other_step,
+  }
 
   stock = if is_loser {
     stock_of(own, :went_to(visit), own.shift.start, counted)

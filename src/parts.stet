@@ -9,7 +9,13 @@ import ./weights { Grams, Tolerance, Weight }
 pub const min_handful = 4
 
 // Another box's trip to a table, and the weight that it gained or lost there.
-pub data Visit { box: Text, night: Date, table: Table, step: Grams }
+pub data Visit {
+  box: Text,
+  start: Size,  // where the trip is in that box's history
+  night: Date,
+  table: Table,
+  step: Grams,
+}
 
 pub type Fate =
   | missing
@@ -41,9 +47,14 @@ pub fn Part.finds(self) -> [Find] {
   if @fate is :on_floor(finds) { finds } else { [] }
 }
 
-// Staff aren't told which of the box's own trips a stray rests on.
+// Staff aren't told which of the box's own trips a stray rests on, and can't tell apart two of the
+// other box's that have the same night, table and change.
 pub fn Part.says_same_as(self, other: Part) -> Bool {
-  @piece == other.piece and @fate == other.fate
+  @piece == other.piece and match (@fate, other.fate) {
+    (:went_to(a), :went_to(b)) | (:came_from(a), :came_from(b)) =>
+      Visit { ..a, start: b.start } == b
+    else => @fate == other.fate
+  }
 }
 
 pub fn Part.is_handful(self) -> Bool { @count >= min_handful }

@@ -1,13 +1,5 @@
 # Notes
 
-## Open question
-**Should "Off the shelf" name a heavy box that wasn't beside the game when the piece was lost?** The
-ticket that added those lines asks for every box that's heavy by the piece's weight. Rule 5 forbids
-sending staff to one that gained it on another night or at a distant table, and the ticket doesn't
-mention that rule. So rule 5 stands until the owner decides, and such a box isn't named. Nor is any
-box if the weighings don't show where the loss or the gain happened, as when no table was given or
-the game was counted short without being weighed.
-
 ## Rules that must always hold
 1. Whatever I'm told to look for accounts for the box's change in weight, within the scale's
    tolerance.
@@ -133,7 +125,9 @@ the game was counted short without being weighed.
 - For rule 5, that box also has to have gained the weight of one or more of the piece on one trip,
   and not weighed right since. That night, at the same table or the next, the game has to have gone
   out with that many and lost at least their weight, within the tolerance. It may have lost other
-  pieces too. Trips are measured as they are for strays.
+  pieces too. Trips are measured as they are for strays. So no box is named if the weighings don't
+  show where the loss or the gain happened, as when no table was given or the game was counted short
+  without being weighed.
 - That loss no longer counts once it has been put right: the game has weighed right or been settled
   by a count, and then or later was recorded with as many of the piece as it went out with.
 - A game that only weighs light stays on the shelf list until it's counted.

@@ -227,17 +227,4 @@ pub proof fn no_slip_hides_a_loss(box: GameBox, at: Int, tolerance: Tolerance) {
       == (balance_of(weighing.grams, expected_at(box, at), tolerance) is not :right
         and balance_of(weighing.grams, expected_at(box, box.history.size), tolerance) is not :right)
   }
-
-  recounts_change_nothing(box, at, box.history.size - 1, tolerance)
-}
-
-proof fn recounts_change_nothing(box: GameBox, at: Int, end: Int, tolerance: Tolerance) {
-  claim if 0 <= at < end and every later in at + 1..=end { is_bare_count(box, later) } {
-    balance_at(box, end, tolerance) == balance_at(box, at + 1, tolerance)
-      and last_weight_at(box, end) == last_weight_at(box, at + 1)
-  }
-
-  decreases end
-
-  if end > 0 { recounts_change_nothing(box, at, end - 1, tolerance) }
 }

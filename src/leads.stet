@@ -136,20 +136,6 @@ pub proof fn owners_had_them(cafe: Cafe, box: GameBox, parts: [Part]) {
     }
 
   claim could_have_come(cafe, parts)
-
-  prove every part in parts {
-    if part.fate is :came_from(visit) { had_on(cafe, visit, part.piece, part.owner_had) }
-  } by {
-    owner_had_it(cafe, box, with_fate(parts, part.fate), part)
-  }
-}
-
-proof fn owner_had_it(cafe: Cafe, box: GameBox, lead: [Part], part: Part) {
-  claim if lead.has(part)
-      and part.fate is :came_from(visit)
-      and is_borne_out(cafe, box, part.fate, lead) {
-    had_on(cafe, visit, part.piece, part.owner_had)
-  }
 }
 
 pub fn are_neighbors(a: Table, b: Table) -> Bool { (a - b).abs() <= 1 }

@@ -53,12 +53,12 @@ pub fn explanations(
     invariant every parts in candidates { have_own_trips(parts) and have_own_finds(parts) }
 
     alone = completions(box, trend, lead, goal, bar.admits(scores[at].rank_with_guess()))
-    paired = pairings(
-      lead,
-      leads[..at],
-      goal,
-      other => bar.admits(scores[other].plus(scores[at]).rank(goal.change)),
-    )
+    paired = pairings(lead, leads[..at], goal, other => {
+      // The scores rule out most pairs by weight, which is quicker than reading their parts.
+      both = scores[other].plus(scores[at])
+      (goal.change - both.effect).abs() <= goal.tolerance and bar.admits(both.rank(goal.change))
+    })
+
     for parts in alone + paired {
       rank = score(parts, trend).rank(goal.change)
       if bar.admits(rank) and is_possible(box, parts) {

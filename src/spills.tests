@@ -1,5 +1,4 @@
 // Compares the hints with a slow model of the rules, which tries every number of every piece.
-import arrays
 import random
 import ./cafe { Cafe, Tally }
 import ./fixtures { night }
@@ -338,8 +337,10 @@ fn check(story: Story) {
 
 test "the hints are the best three that the rules allow" (story: Story) { check(story) }
 
+fn draw_lacking(edit rng: random.Rng) -> Lacking { Lacking(rng.below(full + 1)) }
+
 fn draw_kind(edit rng: random.Rng) -> Kind {
-  Kind { grams: Each(1 + rng.below(6)), lacking: Lacking(rng.below(full + 1)) }
+  Kind { grams: Each(1 + rng.below(6)), lacking: draw_lacking(edit rng) }
 }
 
 fn draw_story(edit rng: random.Rng) -> Story {
@@ -371,7 +372,7 @@ test "so they are in a few thousand busy stories" {
 
 fn draw_two_meetings(edit rng: random.Rng) -> Story {
   story = draw_story(edit rng)
-  lacking = arrays.map([0, 1, 2], _ => Lacking(rng.below(full + 1)))
+  lacking = [draw_lacking(edit rng), draw_lacking(edit rng), draw_lacking(edit rng)]
   Story {
     ..story,
     is_gain: rng.below(3) > 0,
@@ -395,6 +396,7 @@ test "so they are when some of the pieces have been counted" {
   var rng = random.new(3)
   for _ in 0..6000 {
     story = if rng.below(3) == 0 { draw_two_meetings(edit rng) } else { draw_story(edit rng) }
-    check(Story { ..story, is_counted: arrays.map([0, 1, 2], _ => rng.below(2) == 0) })
+    is_counted = [rng.below(2) == 0, rng.below(2) == 0, rng.below(2) == 0]
+    check(Story { ..story, is_counted })
   }
 }

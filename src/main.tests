@@ -68,6 +68,15 @@ test "a box can be short from the start" with scenarios {
   })
 }
 
+test "the shelf is in alphabetical order whatever the case, with accented names last"
+    with scenarios {
+  with_example_cafe(() => {
+    for name in ["Évolution", "Zombicide", "go"] { run_all(["add {name} azul.csv --grams 900"]) }
+    run_all(["count Azul tile=95"])
+    expect output_of("shelf") == "Catan\ngo\nZombicide\nÉvolution\n"
+  })
+}
+
 test "each weighing says how the box compares with its record" with scenarios {
   with_cafe(() => {
     expect output_of("weigh catan 1199 -t 3") == "Catan weighs right.\n"
@@ -257,6 +266,20 @@ test "the best hint is shown even if its find and its missing piece were both co
           - 1 × tower dropped on the floor (find 1, tower), and 1 × die missing
           - 1 × tower dropped on the floor (find 1, tower), and 2 × coin missing
           - 1 × tower dropped on the floor (find 1, tower), and 1 × coin + 1 × card missing
+      """)
+  })
+}
+
+test "of two hints that tie beside a counted find, the uncounted piece comes first" with scenarios {
+  with_example_cafe(() => {
+    write_file("keep.csv", "piece,grams,full,minimum\ntower,40,1,0\ndie,4,2,0\npawn,4,2,0\n")
+    run_all(["add Keep keep.csv --grams 500", "weigh Keep 456 -t 3", "count Keep tower=1 die=2"])
+    run_all(["weigh Keep 456", "found tower 40 -t 3"])
+    expect_tonight("""
+      Open tonight:
+        Keep is 44 g light, and has been off since 2027-03-01.
+          - 1 × tower dropped on the floor (find 1, tower), and 1 × pawn missing
+          - 1 × tower dropped on the floor (find 1, tower), and 1 × die missing
       """)
   })
 }
@@ -470,6 +493,23 @@ test "a game that loses a die at the same table twice is traced both times" with
     run_all(["weigh Catan 1191.8 -t 3", "weigh Azul 908.2 -t 2"])
     die = "1 × die from Catan (which lost 4.1 g at table 3 on 2027-03-01)"
     expect output_of("tonight").contains("since 2027-03-01.\n    - {die}, and {die}\n")
+  })
+}
+
+test "a box that took a die on each of two trips that look alike is named for both" with scenarios {
+  with_example_cafe(() => {
+    add_yahtzee_and_go()
+    run_all(["weigh Yahtzee 395.9 -t 3", "weigh Azul 904.1 -t 4", "weigh Yahtzee 395.9 -t 9"])
+    run_all(["weigh Yahtzee 391.8 -t 3", "weigh Azul 908.2 -t 2", "count Yahtzee die=3"])
+    die = "1 × die from Yahtzee (which lost 4.1 g at table 3 on 2027-03-01)"
+    expect_tonight("""
+      Open tonight:
+        Azul is 8.2 g heavy, and has been off since 2027-03-01.
+          - {die}, and {die}
+      Off the shelf until restocked:
+        Yahtzee: 3 × die, needs 5
+          - for its die, try Azul (8.2 g heavy)
+      """)
   })
 }
 
@@ -800,6 +840,25 @@ test "a find's number of pieces is saved, and is one in older records" with scen
   })
 }
 
+const saved_records: [u8] = embed "golden/records.json"
+
+test "records that an earlier version saved still open" with scenarios {
+  with_no_records(() => {
+    write_file("boxes.json", saved_records)
+    expect output_of("tonight --top 1") == """
+      Open tonight:
+        Catan is 4.1 g light, and has been off since 2026-03-14. It may be unplayable.
+          - 1 × die missing
+          - 1 × city + 1 × resource card missing
+          - 7 × road missing
+      For another night: Azul
+
+      """
+
+    expect output_of("clear 1") == "Find 1 (red die) is off the list.\n"
+  })
+}
+
 test "a box's history is remembered" with scenarios {
   with_cafe(() => {
     run_all(["weigh Catan 1199.5 -t 2"])
@@ -818,6 +877,29 @@ test "a box's history is remembered" with scenarios {
       2027-03-02  weighed 1197 g after table 3 (3 g light)
       2027-03-02  counted road=58; should weigh 1197 g
       2027-03-02  weighed 1197 g
+
+      """
+  })
+}
+
+test "a count that was corrected stays in the history" with scenarios {
+  with_example_cafe(() => {
+    run_all(["weigh Azul 900.3 -t 2", "weigh Azul 884 -t 4"])
+    run_all(["count Azul tile=59", "count Azul tile=95", "weigh Azul 884"])
+    expect output_of("show azul") == """
+      Azul should weigh 884 g, and is off the shelf (95 × tile, needs 96).
+
+      piece          each  recorded  full  minimum
+      tile          3.2 g        95   100       96
+      factory        12 g         9     9        9
+      score marker  0.7 g         4     4        2
+
+      2027-03-01  counted tile=100, factory=9, score marker=4; weighed 900 g
+      2027-03-01  weighed 900.3 g after table 2
+      2027-03-01  weighed 884 g after table 4 (16 g light)
+      2027-03-01  counted tile=59; should weigh 768.8 g
+      2027-03-01  counted tile=95; should weigh 884 g
+      2027-03-01  weighed 884 g
 
       """
   })
@@ -851,6 +933,16 @@ test "lowering a minimum is no way back onto the shelf" with scenarios {
     expect run_command("revise Catan new.csv")
       == refused("that would let Catan back on the shelf without restocking its die")
     expect output_of("shelf") == "Azul\n"
+  })
+}
+
+test "a minimum can't be lowered for a piece that was short from the start" with scenarios {
+  with_example_cafe(() => {
+    expect output_of("add 'Old Catan' catan.csv die=1 --grams 1195.9")
+      == "Old Catan should weigh 1195.9 g, and is off the shelf (1 × die, needs 2).\n"
+    write_file("easy.csv", example_catan_csv.replace("die,4.1,2,2", "die,4.1,2,1"))
+    expect run_command("revise 'old catan' easy.csv")
+      == refused("that would let Old Catan back on the shelf without restocking its die")
   })
 }
 

@@ -137,21 +137,21 @@ pub spec fn is_return(
     and every at in start + 1..end { is_correction(box, at, tolerance) }
 }
 
-// At `start`, the box came back from that table on that night, and its weight had moved by `step`.
+// At `start`, the box came back from that table on that night, and the scale had moved by `change`.
 pub spec fn made_trip(
   box: GameBox,
   start: Int,
   night: Date,
   table: Table?,
-  step: Grams,
+  change: Grams,
   tolerance: Tolerance,
 ) -> Bool {
-  step.units.abs() > tolerance.units and any end in start + 1..=box.history.size {
+  change.units.abs() > tolerance.units and any end in start + 1..=box.history.size {
     is_return(box, start, end, night, table, tolerance)
       and not is_correction(box, end, tolerance)
       and weight_out_at(box, start, tolerance) is some(went_out)
       and last_weight_at(box, end) is some(came_back)
-      and step.units == came_back.units - went_out.units
+      and change.units == came_back.units - went_out.units
   }
 }
 

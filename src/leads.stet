@@ -10,21 +10,18 @@ import ./parts {
 }
 import ./pieces { Count, Piece }
 import ./search { Goal, Stock, best_sets, handfuls }
-import ./trend { Shift, Trend, are_real, is_real }
+import ./trend { Trend }
+import ./trips { Trip, are_trips_of, is_real }
 import ./weights { Grams, Tolerance, Weight }
 
 const max_pieces_per_find = 3
 
-pub data BoxShift { box: read GameBox, shift: Shift }
+// Every box's trips.
+pub type TripsByNight = Map<Date, List<Trip>>
 
-// Every box's shifts, by night.
-pub type Shifts = Map<Date, List<BoxShift>>
-
-pub spec fn are_from(cafe: Cafe, shifts: Shifts) -> Bool {
-  every _, that_night in shifts {
-    every each in that_night {
-      is_in(cafe, each.box) and is_real(each.shift, each.box, cafe.tolerance)
-    }
+pub spec fn are_from(cafe: Cafe, all: TripsByNight) -> Bool {
+  every _, that_night in all {
+    every trip in that_night { is_in(cafe, trip.box) and is_real(trip, cafe.tolerance) }
   }
 }
 
@@ -161,7 +158,7 @@ pub fn dropped(cafe: Cafe, box: GameBox, trend: Trend) -> List<List<Part>> {
   for find in cafe.finds {
     invariant are_clues(cafe, box, clues)
 
-    if not trend.shifts.any(shift => could_have_dropped(shift, find)) { continue }
+    if not trend.trips.any(trip => could_have_dropped(trip, find)) { continue }
     held = find.matches(box, cafe.tolerance)
       .filter(piece => box.recorded(piece) >= find.pieces)
       .sorted_by(piece => trend.counted.has(piece.name))
@@ -230,25 +227,25 @@ fn lead_of(piece: Piece, finds: [Find]) -> List<Part> {
 }
 
 // A piece can lie under a table for days. A table that wasn't noted could be any.
-fn could_have_dropped(shift: Shift, find: Find) -> Bool {
-  is_near = match (shift.table, find.table) {
+fn could_have_dropped(trip: Trip, find: Find) -> Bool {
+  is_near = match (trip.table, find.table) {
     (some(played), some(found)) => are_neighbors(played, found)
     else => true
   }
 
-  shift.is_unsettled() and shift.step < 0 and shift.night <= find.night and is_near
+  trip.is_unsettled() and trip.change_from_record < 0 and trip.night <= find.night and is_near
 }
 
 // Returns the pieces that may have gone home in the wrong box, whether that's this one or another.
-pub fn strays(cafe: Cafe, box: GameBox, trend: Trend, all: Shifts) -> List<List<Part>> {
-  proved require are_real(trend.shifts, box, cafe.tolerance), are_from(cafe, all)
+pub fn strays(cafe: Cafe, box: GameBox, trend: Trend, all: TripsByNight) -> List<List<Part>> {
+  proved require are_trips_of(box, trend.trips, cafe.tolerance), are_from(cafe, all)
   claim are_borne_out(cafe, box, result)
 
   var leads = List<List<Part>>()
-  for shift in trend.shifts {
-    if not shift.is_unsettled() { continue }
-    for other in all.get(shift.night) else continue {
-      leads.append(strays_between(BoxShift { box, shift }, other, trend.counted, cafe.tolerance))
+  for trip in trend.trips {
+    if not trip.is_unsettled() { continue }
+    for other in all.get(trip.night) else continue {
+      leads.append(strays_between(trip, other, trend.counted, cafe.tolerance))
     }
   }
 
@@ -256,25 +253,25 @@ pub fn strays(cafe: Cafe, box: GameBox, trend: Trend, all: Shifts) -> List<List<
 }
 
 fn strays_between(
-  own: BoxShift,
-  other: BoxShift,
+  own: Trip,
+  other: Trip,
   counted: Set<Text>,
   tolerance: Tolerance,
 ) -> List<List<Part>> {
   // What one box lost, the other gained, on the same night and at the same table or the next.
   claim every lead in result {
-    own.shift.measured is some(own_step)
-      and other.shift.measured is some(other_step)
-      and fits(lead, own_step, tolerance)
-      and fits(lead, -other_step, tolerance)
+    own.measured_change is some(own_change)
+      and other.measured_change is some(other_change)
+      and fits(lead, own_change, tolerance)
+      and fits(lead, -other_change, tolerance)
       and own.box.name != other.box.name
-      and own.shift.night == other.shift.night
-      and own.shift.table is some(here)
-      and other.shift.table is some(there)
+      and own.night == other.night
+      and own.table is some(here)
+      and other.table is some(there)
       and here - 1 <= there <= here + 1
   }
 
-  claim if is_real(own.shift, own.box, tolerance) and is_real(other.shift, other.box, tolerance) {
+  claim if is_real(own, tolerance) and is_real(other, tolerance) {
     every lead in result {
       is_lead(lead) and match lead[0].fate {
         :went_to(visit) => visit.step > 0 and is_stray(own.box, other.box, visit, lead, tolerance)
@@ -284,39 +281,40 @@ fn strays_between(
     }
   }
 
-  if own.box.name == other.box.name or own.shift.night != other.shift.night { return [] }
-  (some(here), some(there)) = (own.shift.table, other.shift.table) else return []
+  if own.box.name == other.box.name or own.night != other.night { return [] }
+  (some(here), some(there)) = (own.table, other.table) else return []
   if not are_neighbors(here, there) { return [] }
-  (some(own_step), some(other_step)) = (own.shift.measured, other.shift.measured) else return []
-  if (own_step + other_step).abs() > tolerance * 2 { return [] }  // Nothing could fit both.
+  (some(own_change), some(other_change)) =
+    (own.measured_change, other.measured_change) else return []
+  if (own_change + other_change).abs() > tolerance * 2 { return [] }  // Nothing could fit both.
 
   // A box that has weighed right since no longer holds the stray. But the box that lost it may
   // have been counted or restocked while the stray is still in the wrong box.
-  is_loser = own_step < 0
-  if is_loser and not other.shift.is_unsettled() { return [] }
+  is_loser = own_change < 0
+  if is_loser and not other.is_unsettled() { return [] }
 
   visit = Visit {
     box: other.box.name,
-    start: other.shift.start,
-    night: other.shift.night,
+    start: other.start,
+    night: other.night,
     table: there,
-    step: other_step,
+    step: other_change,
   }
 
   stock = if is_loser {
-    stock_of(own, :went_to(visit), own.shift.start, counted)
+    stock_of(own, :went_to(visit), own.start, counted)
   } else {
-    stock_of(other, :came_from(visit), own.shift.start, Set())
+    stock_of(other, :came_from(visit), own.start, Set())
   }
 
-  goal = Goal { change: own_step, tolerance, other_change: -other_step }
+  goal = Goal { change: own_change, tolerance, other_change: -other_change }
   best_sets(stock, goal, 3) + handfuls(stock, goal)
 }
 
 // A box can only have lost what it went out with. If it has been counted without a piece since,
 // that piece no longer explains its own weight, but may still be in the other box.
-fn stock_of(loser: BoxShift, fate: Fate, trip: Size, counted: Set<Text>) -> List<Stock> {
-  held = contents_before(loser.box, loser.shift.start)
+fn stock_of(loser: Trip, fate: Fate, trip: Size, counted: Set<Text>) -> List<Stock> {
+  held = contents_before(loser.box, loser.start)
   loser.box.pieces.map(piece => {
     had = held.get(piece.name) else 0
     Stock {

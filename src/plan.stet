@@ -5,7 +5,7 @@ import ./cafe { Cafe, is_in }
 import ./explain
 import ./game_box { GameBox }
 import ./history { has_lasting_change, is_off }
-import ./leads { BoxShift, Shifts, are_borne_out, are_from, could_have_come, is_borne_out }
+import ./leads { TripsByNight, are_borne_out, are_from, could_have_come, is_borne_out }
 import ./parts {
   Part, could_have_left, fits, have_own_finds, have_own_trips, share_no_finds, with_fate,
 }
@@ -75,16 +75,19 @@ pub fn plan_for(cafe: Cafe) -> Plan {
     is_in(cafe, game.box) and restock.are_sound(cafe, game.box, game.shortages)
   }
 
-  shifts = shifts_by_night(cafe)
+  all_trips = trips_by_night(cafe)
   var suspects = List<Suspect>(), to_weigh_again = List<Text>(), to_restock = List<Restock>()
   for _, box in cafe.boxes {
     trend = trend_of(box, cafe.tolerance)
-    if not box.is_playable() { to_restock.push(restock.tips_for(cafe, box, trend, shifts)) }
+    if not box.is_playable() {
+      to_restock.push(restock.tips_for(cafe, box, trend, all_trips))
+    }
+
     match trend.status {
       :settled => {}
       :weigh_again => to_weigh_again.push(box.name)
       :lasting(change) => {
-        all_leads = leads.strays(cafe, box, trend, shifts) + leads.dropped(cafe, box, trend)
+        all_leads = leads.strays(cafe, box, trend, all_trips) + leads.dropped(cafe, box, trend)
         goal = Goal { change, tolerance: cafe.tolerance }
         explanations = explain.explanations(box, trend, all_leads, goal)
         prove every parts in explanations { share_no_finds(parts) } by {
@@ -118,17 +121,17 @@ proof fn finds_stay_apart(cafe: Cafe, box: GameBox, leads: [List<Part>], parts: 
   claim share_no_finds(parts)
 }
 
-fn shifts_by_night(cafe: Cafe) -> Shifts {
+fn trips_by_night(cafe: Cafe) -> TripsByNight {
   claim are_from(cafe, result)
 
-  var shifts: Shifts = Map()
+  var all_trips: TripsByNight = Map()
   for _, box in cafe.boxes {
-    for shift in trend_of(box, cafe.tolerance).shifts {
-      shifts.get_or_insert(shift.night, []).push(BoxShift { box, shift })
+    for trip in trend_of(box, cafe.tolerance).trips {
+      all_trips.get_or_insert(trip.night, []).push(trip)
     }
   }
 
-  shifts
+  all_trips
 }
 
 // Says whether a game that's still on the shelf list might let its next table down.

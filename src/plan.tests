@@ -534,7 +534,7 @@ test "a game that may have just become unplayable is first, and then the largest
 fn evidence(cafe: Cafe, name: Str) -> List<Text> {
   box = cafe.box(name)
   trend = trend_of(box, cafe.tolerance)
-  found = leads.strays(cafe, box, trend, shifts_by_night(cafe)) + leads.dropped(cafe, box, trend)
+  found = leads.strays(cafe, box, trend, trips_by_night(cafe)) + leads.dropped(cafe, box, trend)
   found.map(parts => parts.map(brief).join(" "))
 }
 

@@ -4,10 +4,11 @@ import unicode
 import ./cafe { Cafe }
 import ./game_box { Counts, GameBox, Table }
 import ./history { made_trip, recorded_at }
-import ./leads { BoxShift, Shifts, are_from, are_neighbors, contents_before }
+import ./leads { TripsByNight, are_from, are_neighbors, contents_before }
 import ./pieces { Piece }
 import ./search { could_weigh, weigh_about }
-import ./trend { Shift, Trend, are_real, is_latest_change }
+import ./trend { Trend, is_latest_change }
+import ./trips { Trip, are_trips_of }
 import ./weights { Grams, Tolerance }
 
 // `excess` is how far its latest weighing is above what it should weigh.
@@ -50,14 +51,16 @@ spec fn may_have_taken(other: GameBox, game: GameBox, piece: Piece, tolerance: T
   any start in 0..game.history.size {
     any night: Date {
       any table: Table {
-        any step: Grams {
-          made_trip(game, start, night, table, step, tolerance) and step < 0 and any gain: Grams {
-            gained_beside(other, night, table, gain, tolerance)
-              and any count in 1..=recorded_at(game, start, piece.name) {
-                weigh_about(count, piece.grams, gain, tolerance)
-                  and count * piece.grams.units <= tolerance.units - step.units
-              }
-          }
+        any change: Grams {
+          made_trip(game, start, night, table, change, tolerance)
+            and change < 0
+            and any gain: Grams {
+              gained_beside(other, night, table, gain, tolerance)
+                and any count in 1..=recorded_at(game, start, piece.name) {
+                  weigh_about(count, piece.grams, gain, tolerance)
+                    and count * piece.grams.units <= tolerance.units - change.units
+                }
+            }
         }
       }
     }
@@ -81,21 +84,21 @@ pub spec fn are_sound(cafe: Cafe, game: GameBox, shortages: [Shortage]) -> Bool 
   }
 }
 
-pub fn tips_for(cafe: Cafe, game: GameBox, trend: Trend, all: Shifts) -> Restock {
+pub fn tips_for(cafe: Cafe, game: GameBox, trend: Trend, all: TripsByNight) -> Restock {
   from game
-  proved require are_real(trend.shifts, game, cafe.tolerance), are_from(cafe, all)
+  proved require are_trips_of(game, trend.trips, cafe.tolerance), are_from(cafe, all)
   claim identical(result.box, game) and are_sound(cafe, game, result.shortages)
 
   var shortages = game.short_pieces().map(piece => Shortage { piece, heavy_boxes: [] })
-  for shift in trend.shifts {
+  for trip in trend.trips {
     invariant are_sound(cafe, game, shortages)
 
-    step = shift.measured else continue
-    if step >= 0 { continue }
-    gains = gains_beside(cafe, game, shift, all)
+    change = trip.measured_change else continue
+    if change >= 0 { continue }
+    gains = gains_beside(cafe, trip, all)
     if gains.is_empty() { continue }
 
-    held = could_still_be_out(game, shift)
+    held = could_still_be_out(trip)
     for edit shortage in shortages {
       invariant are_sound(cafe, game, shortages)
 
@@ -104,7 +107,7 @@ pub fn tips_for(cafe: Cafe, game: GameBox, trend: Trend, all: Shifts) -> Restock
 
       // The game may have lost other pieces on that trip too.
       most_lost =
-        min(held.get(piece.name) else 0, (cafe.tolerance - step).units / piece.grams.units)
+        min(held.get(piece.name) else 0, (cafe.tolerance - change).units / piece.grams.units)
       for gain in gains {
         invariant shortage.piece == piece
         invariant every heavy in shortage.heavy_boxes { is_worth_trying(cafe, game, piece, heavy) }
@@ -130,11 +133,12 @@ pub fn tips_for(cafe: Cafe, game: GameBox, trend: Trend, all: Shifts) -> Restock
 
 // Returns what the game went out with on that trip, except for any piece of which it has had as
 // many since it was settled. A loss that was put right is no evidence for a later one.
-fn could_still_be_out(game: GameBox, loss: Shift) -> Counts {
+fn could_still_be_out(loss: Trip) -> Counts {
   claim every piece: Text {
-    (result.get(piece) else 0) <= recorded_at(game, loss.start, piece)
+    (result.get(piece) else 0) <= recorded_at(loss.box, loss.start, piece)
   }
 
+  game = loss.box
   var held = contents_before(game, loss.start)
   settled_at = loss.settled_at else return held
   var latest = contents_before(game, settled_at)  // the numbers that haven't been compared yet
@@ -151,8 +155,8 @@ fn could_still_be_out(game: GameBox, loss: Shift) -> Counts {
   held
 }
 
-spec fn is_gain_beside(cafe: Cafe, game: GameBox, loss: Shift, gain: Gain) -> Bool {
-  gain.heavy.name != game.name and loss.table is some(table) and any _, other in cafe.boxes {
+spec fn is_gain_beside(cafe: Cafe, loss: Trip, gain: Gain) -> Bool {
+  gain.heavy.name != loss.box.name and loss.table is some(table) and any _, other in cafe.boxes {
     other.name == gain.heavy.name
       and is_heavy_by(other, gain.heavy.excess, cafe.tolerance)
       and gained_beside(other, loss.night, table, gain.grams, cafe.tolerance)
@@ -160,18 +164,18 @@ spec fn is_gain_beside(cafe: Cafe, game: GameBox, loss: Shift, gain: Gain) -> Bo
 }
 
 // Returns what the other heavy boxes gained at that trip's table or the next, and may still hold.
-fn gains_beside(cafe: Cafe, game: GameBox, loss: Shift, all: Shifts) -> List<Gain> {
+fn gains_beside(cafe: Cafe, loss: Trip, all: TripsByNight) -> List<Gain> {
   proved require are_from(cafe, all)
-  claim every gain in result { is_gain_beside(cafe, game, loss, gain) }
+  claim every gain in result { is_gain_beside(cafe, loss, gain) }
 
   here = loss.table else return []
   var gains = List<Gain>()
-  for BoxShift { box, shift } in all.get(loss.night) else return [] {
-    (some(there), some(grams)) = (shift.table, shift.measured) else continue
-    if grams <= 0 or not shift.is_unsettled() or not are_neighbors(here, there) { continue }
-    if box.name == game.name or shift.night != loss.night { continue }
-    excess = excess_of(box, cafe.tolerance) else continue
-    gains.push(Gain { heavy: HeavyBox { name: box.name, excess }, grams })
+  for trip in all.get(loss.night) else return [] {
+    (some(there), some(grams)) = (trip.table, trip.measured_change) else continue
+    if grams <= 0 or not trip.is_unsettled() or not are_neighbors(here, there) { continue }
+    if trip.box.name == loss.box.name or trip.night != loss.night { continue }
+    excess = excess_of(trip.box, cafe.tolerance) else continue
+    gains.push(Gain { heavy: HeavyBox { name: trip.box.name, excess }, grams })
   }
 
   gains

@@ -1,28 +1,15 @@
 // Reads a box's history, to tell a lasting change from one odd weighing.
-import time { Date }
-import ./game_box { GameBox, Table, Weighing }
+import ./game_box { GameBox, Weighing }
 import ./history {
-  Balance, balance_at, came_back_with, expected_at, has_lasting_change, is_correction, is_off,
-  is_return, last_weight_at, made_trip, weight_out_at,
+  Balance, balance_at, expected_at, has_lasting_change, is_off, last_weight_at, weight_out_at,
 }
+import ./trips { Trip, TripLog, are_trips_of, has_logged }
 import ./weights { Grams, Tolerance, Weight }
 
 pub data Reading {
   weighing: Weighing,
   change: Grams,  // from what the box should have weighed then
 }
-
-// The weight that a box lost or gained on one trip to a table.
-pub data Shift {
-  start: Size,  // where the trip is in the box's history
-  night: Date,
-  table: Table?,
-  step: Grams,  // how far it has moved, compared with its record
-  measured: Grams?,  // from what it weighed going out, if that's known and the scale has moved
-  settled_at: Size? = none,  // the next weighing that was right, or count that settled the box
-}
-
-pub fn Shift.is_unsettled(self) -> Bool { @settled_at is none }
 
 pub type Status = settled | weigh_again | lasting(change: Grams)
 
@@ -33,7 +20,7 @@ pub data Trend {
   // The pieces that have been counted since the first of those, and couldn't have been lost since.
   counted: Set<Text>,
   // Every trip that changed the box's weight and left it off, oldest first.
-  shifts: List<Shift>,
+  trips: List<Trip>,
   // A count can leave the box's weight unknown, and then its next trip can't be measured.
   is_weight_known: Bool,
 }
@@ -43,12 +30,12 @@ pub fn trend_of(box: GameBox, tolerance: Tolerance) -> Trend {
   claim if result.status is :lasting(change) { is_latest_change(box, change) }
   claim (result.status is :lasting(_)) == has_lasting_change(box, tolerance)
   claim (result.status is :settled) == not is_off(box, tolerance)
-  claim are_real(result.shifts, box, tolerance)
+  claim are_trips_of(box, result.trips, tolerance)
   claim result.is_weight_known == (weight_out_at(box, box.history.size, tolerance) is not none)
 
-  var unsettled = List<Reading>(), trips = Trips { tolerance }
+  var unsettled = List<Reading>(), log = TripLog.new(box, tolerance)
   var counted = Map<Text, Weight>()  // what the box last weighed before each piece's latest count
-  var expected = box.expected, last_weight: Weight? = none
+  var expected = box.expected, last_weight: Weight? = none, going_out: Weight? = none
   for at, event in box.history {
     invariant expected == expected_at(box, at) and last_weight == last_weight_at(box, at)
     invariant if unsettled.last() is some(latest) { last_weight == latest.weighing.grams }
@@ -60,16 +47,8 @@ pub fn trend_of(box: GameBox, tolerance: Tolerance) -> Trend {
         }
     }
 
-    invariant trips.tolerance == tolerance and trips.going_out == weight_out_at(box, at, tolerance)
-    invariant are_real(trips.shifts, box, tolerance)
-    invariant (trips.current is none) == (came_back_with(box, at, tolerance) is none)
-    invariant if trips.current is some(trip) {
-      is_return(box, trip.start, at, trip.night, trip.table, tolerance)
-        and came_back_with(box, at, tolerance) is some(back)
-        and (back.night, back.table) == (trip.night, trip.table)
-        and trip.went_out == weight_out_at(box, trip.start, tolerance)
-        and last_weight == trip.came_back.weighing.grams
-    }
+    invariant going_out == weight_out_at(box, at, tolerance)
+    invariant has_logged(log, box, at, tolerance)
 
     match event {
       :counted(count) => {
@@ -78,13 +57,13 @@ pub fn trend_of(box: GameBox, tolerance: Tolerance) -> Trend {
           for piece, _ in count.counts { counted[piece] = latest.weighing.grams }
         }
 
-        trips.end_current()
+        log.end_current()
         is_accounted_for = not box.has_recount_after(at)
           and unsettled.last() is some(latest)
           and (latest.weighing.grams - expected).abs() <= tolerance
         if count.is_fresh_weight or is_accounted_for { unsettled.clear() }
         if count.is_fresh_weight { last_weight = expected }
-        trips.going_out = if unsettled.is_empty() {
+        going_out = if unsettled.is_empty() {
           weight_after_count(last_weight, expected, tolerance)
         } else {
           none
@@ -93,7 +72,8 @@ pub fn trend_of(box: GameBox, tolerance: Tolerance) -> Trend {
       :weighed(weighing) => {
         reading = Reading { weighing, change: weighing.grams - expected }
         was_off_by = (unsettled.last()?.weighing.grams else expected) - expected
-        trips.add(at, reading, was_off_by)
+        log.add_weighing(at, weighing, going_out, was_off_by, reading.change)
+        going_out = weighing.grams
         last_weight = weighing.grams
         if reading.change.abs() <= tolerance { unsettled.clear() } else { unsettled.push(reading) }
       }
@@ -101,28 +81,17 @@ pub fn trend_of(box: GameBox, tolerance: Tolerance) -> Trend {
 
     if unsettled.is_empty() {
       counted.clear()
-      trips.settle(at)
+      log.settle(at)
     }
   }
 
-  trips.end_current()
   Trend {
     status: status_of(box, unsettled, tolerance),
     counted: still_counted(box, counted, unsettled, tolerance),
     unsettled,
-    shifts: trips.shifts,
-    is_weight_known: trips.going_out is not none,
+    trips: log.finish(),
+    is_weight_known: going_out is not none,
   }
-}
-
-pub spec fn is_real(shift: Shift, box: GameBox, tolerance: Tolerance) -> Bool {
-  if shift.measured is some(step) {
-    made_trip(box, shift.start, shift.night, shift.table, step, tolerance)
-  }
-}
-
-pub spec fn are_real(shifts: [Shift], box: GameBox, tolerance: Tolerance) -> Bool {
-  every shift in shifts { is_real(shift, box, tolerance) }
 }
 
 spec fn balance_after(unsettled: [Reading], end: Int) -> Balance {
@@ -174,63 +143,4 @@ fn weight_after_count(last_weight: Weight?, expected: Weight, tolerance: Toleran
   weighed = try last_weight
   if weighed - expected > tolerance { return none }
   if expected - weighed > tolerance { expected } else { weighed }
-}
-
-data Trip {
-  start: Size,
-  night: Date,
-  table: Table?,
-  before: Grams,  // how far the box was from its record
-  went_out: Weight?,
-  came_back: Reading,
-}
-
-// Turns a box's readings into shifts.
-data Trips {
-  tolerance: Tolerance,
-  going_out: Weight? = none,  // what the box weighs before its next trip, if that's known
-  current: Trip? = none,
-  shifts: List<Shift> = [],
-}
-
-fn Trips.add(edit self, at: Size, reading: Reading, was_off_by: Grams) {
-  Weighing { night, table, grams } = reading.weighing
-  went_out = replace(edit @going_out, grams)
-
-  // Weighing a box again that night corrects the reading that it came back with, unless it has been
-  // to another table.
-  if edit @current is some(trip)
-      and night == trip.night
-      and (table is none or table == trip.table) {
-    trip.came_back = reading
-    return
-  }
-
-  // A box may have been put right as it was counted, and gone off again at its next table.
-  before: Grams = if @current is none and table is not none { 0 } else { was_off_by }
-  @end_current()
-  @current = Trip { start: at, night, table, before, went_out, came_back: reading }
-}
-
-fn Trips.end_current(edit self) {
-  trip = @current.take() else return
-  after = trip.came_back.change
-  step = after - trip.before
-  if step.abs() > @tolerance and after.abs() > @tolerance {
-    measured = trip.measured(@tolerance)
-    @shifts.push(Shift { start: trip.start, night: trip.night, table: trip.table, step, measured })
-  }
-}
-
-fn Trip.measured(self, tolerance: Tolerance) -> Grams? {
-  step = @came_back.weighing.grams - try @went_out
-  if step.abs() > tolerance { step } else { none }
-}
-
-fn Trips.settle(edit self, at: Size) {
-  @end_current()
-  for edit shift in reverse @shifts {
-    if not shift.is_unsettled() { break }
-    shift.settled_at = at
-  }
 }

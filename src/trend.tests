@@ -1,4 +1,5 @@
 import ./fixtures { catan, night }
+import ./game_box { Table }
 import ./weights { Weight }
 
 fn weighed(weights: [Weight]) -> GameBox {
@@ -42,17 +43,32 @@ test "a full count with a fresh weight starts again" {
   expect status(box) == :settled
 }
 
-test "each trip's shift is measured from the trip before" {
+test "each trip's change is measured from the trip before" {
   var box = catan()
   box.weigh(Weighing { night: night(2), table: 1, grams: 1191 })
   box.weigh(Weighing { night: night(2), table: 2, grams: 1200 })
   box.weigh(Weighing { night: night(3), table: 3, grams: 1198.5 })
   box.weigh(Weighing { night: night(3), table: 4, grams: 1198 })
   box.weigh(Weighing { night: night(4), table: 5, grams: 1194 })
-  expect trend_of(box, 1).shifts == [
-    Shift { start: 1, night: night(2), table: 1, step: -9, measured: -9, settled_at: 2 },
-    Shift { start: 3, night: night(3), table: 3, step: -1.5, measured: -1.5 },
-    Shift { start: 5, night: night(4), table: 5, step: -4, measured: -4 },
+  expect trend_of(box, 1).trips == [
+    Trip {
+      box,
+      start: 1,
+      night: night(2),
+      table: 1,
+      change_from_record: -9,
+      measured_change: -9,
+      settled_at: 2,
+    },
+    Trip {
+      box,
+      start: 3,
+      night: night(3),
+      table: 3,
+      change_from_record: -1.5,
+      measured_change: -1.5,
+    },
+    Trip { box, start: 5, night: night(4), table: 5, change_from_record: -4, measured_change: -4 },
   ]
 }
 
@@ -60,11 +76,12 @@ test "weighing again that night corrects a mistyped weight" {
   var box = catan()
   box.weigh(Weighing { night: night(2), table: 3, grams: 196 })
   box.weigh(Weighing { night: night(2), table: none, grams: 1200 })
-  expect trend_of(box, 1).shifts.is_empty()
+  expect trend_of(box, 1).trips.is_empty()
   box.weigh(Weighing { night: night(2), table: 4, grams: 196 })
   box.weigh(Weighing { night: night(2), table: none, grams: 1196 })
-  expect trend_of(box, 1).shifts
-    == [Shift { start: 3, night: night(2), table: 4, step: -4, measured: -4 }]
+  expect trend_of(box, 1).trips == [
+    Trip { box, start: 3, night: night(2), table: 4, change_from_record: -4, measured_change: -4 },
+  ]
 }
 
 test "another table, another night, a count or a right weight ends a trip" {
@@ -80,7 +97,7 @@ test "another table, another night, a count or a right weight ends a trip" {
   box.weigh(Weighing { night: night(2), table: 3, grams: first })
   if is_counted { box.count(Map.of_pairs([("robber", 1)]), none, night(2)) }
   box.weigh(Weighing { night: night(day), table: Table(table), grams: 1192 })
-  expect trend_of(box, 1).shifts.map(shift => "{shift.start}").join(" ") == starts
+  expect trend_of(box, 1).trips.map(trip => "{trip.start}").join(" ") == starts
 }
 
 type Offset = Int where -3 <= it <= 3

@@ -2,7 +2,7 @@
 import ./cafe { Cafe, Tally }
 import ./fixtures { night }
 import ./game_box { Weighing }
-import ./parts { Part, Visit }
+import ./parts { Part, Meeting }
 import ./pieces { Piece }
 import ./plan { plan_for }
 import ./report
@@ -137,38 +137,40 @@ fn World.play(edit self, step: Step) {
 }
 
 // Says whether the box came back from that table on that night, by that much lighter or heavier.
-fn Pile.made(self, visit: Visit) -> Bool {
+fn Pile.made(self, meeting: Meeting) -> Bool {
   for first in 1..@sightings.size {
     back = @sightings[first]
-    if night(back.day) != visit.night or back.table != visit.table { continue }
+    if night(back.day) != meeting.night or back.table != meeting.other_table { continue }
     for at, again in @sightings[first..] {
       is_same_trip = again.day == back.day and (again.table is none or again.table == back.table)
       if at > 0 and (again.follows_count or not is_same_trip) { break }
       moved = Grams(again.grams - @sightings[first - 1].grams)
 
       // Pieces that were put in at a count add to what the scale shows.
-      if moved == visit.step or (back.follows_count and moved > visit.step) { return true }
+      if moved == meeting.other_change or (back.follows_count and moved > meeting.other_change) {
+        return true
+      }
     }
   }
 
   false
 }
 
-fn World.check_visit(self, game: Game, visit: Visit, effect: Int) {
-  other = game_called(visit.box)
-  expect other != game and @piles[Int(other)].made(visit)
-  expect visit.step.abs() > 1 and (visit.step + Grams(effect)).abs() <= 1
+fn World.check_meeting(self, game: Game, meeting: Meeting, effect: Int) {
+  other = game_called(meeting.other_box)
+  expect other != game and @piles[Int(other)].made(meeting)
+  expect meeting.other_change.abs() > 1 and (meeting.other_change + Grams(effect)).abs() <= 1
   expect @piles[Int(game)].sightings.any(
-    seen => night(seen.day) == visit.night
+    seen => night(seen.day) == meeting.night
       and seen.table is some(table)
-      and (table - visit.table).abs() <= 1
+      and (table - meeting.other_table).abs() <= 1
   )
 }
 
 fn effect_of(parts: [Part]) -> Int {
   parts.sum(part => {
     kind = Kind.from_name(part.piece) else panic("it's one of the three")
-    part.count * if part.fate is :back | :came_from(_) { kind.grams } else { -kind.grams }
+    part.count * if part.fate is :back | :came_from(_, _) { kind.grams } else { -kind.grams }
   })
 }
 
@@ -183,8 +185,8 @@ fn World.check_explanation(self, game: Game, parts: [Part], change: Int) {
   }
 
   for part in parts {
-    if part.fate is :went_to(visit) | :came_from(visit) {
-      @check_visit(game, visit, effect_of(parts.filter(each => each.fate == part.fate)))
+    if part.fate is :went_to(meeting) | :came_from(meeting, _) {
+      @check_meeting(game, meeting, effect_of(parts.filter(each => each.fate == part.fate)))
     }
   }
 }

@@ -84,7 +84,7 @@ pub spec fn is_made_of(box: GameBox, leads: [List<Part>], parts: [Part]) -> Bool
   every part in parts {
     alike = with_fate(parts, part.fate)
     if part.has_evidence() {
-      any lead in leads { lead[..] == alike }
+      any lead in leads { identical(lead[..], alike) }
     } else {
       are_pieces_of(box, alike)
     }
@@ -139,8 +139,8 @@ fn pairings(
   claim if is_lead(lead) and every other in others { is_lead(other) } {
     every parts in result {
       have_own_trips(parts) and have_own_finds(parts) and every part in parts {
-        lead == with_fate(parts, part.fate)
-          or any other in others { other[..] == with_fate(parts, part.fate) }
+        identical(lead, with_fate(parts, part.fate))
+          or any other in others { identical(other[..], with_fate(parts, part.fate)) }
       }
     }
   }
@@ -160,9 +160,10 @@ fn pairings(
 
 // Two leads can't share a find, or a trip by this box or by another.
 fn are_apart(a: Part, b: Part) -> Bool {
-  a.fate != b.fate
-    and (a.trip is none or a.trip != b.trip)
-    and not a.finds().any(this => b.finds().any(that => this.number == that.number))
+  match (a.meeting(), b.meeting()) {
+    (some(this), some(that)) => not this.shares_a_trip_with(that)
+    else => not a.finds().any(this => b.finds().any(that => this.number == that.number))
+  }
 }
 
 // A light box can have lost what it's recorded as holding, and a heavy one can have regained what
@@ -208,5 +209,5 @@ fn makes_redundant(better: [Part], parts: [Part]) -> Bool {
 
 // A hint can say the same thing twice, of two trips that look alike.
 fn times_said(part: Part, hint: [Part]) -> Int {
-  Set.of(hint.filter(each => each.says_same_as(part)).map(each => each.trip)).size
+  Set.of(hint.filter(each => each.says_same_as(part)).map(each => each.meeting()?.own_start)).size
 }

@@ -156,7 +156,7 @@ pub spec fn made_trip(
 }
 
 // A trip has just one night, table and change in weight.
-pub proof fn one_visit_per_trip(
+pub proof fn trip_is_unique(
   box: GameBox,
   start: Int,
   a: (Date, Table, Grams),

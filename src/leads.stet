@@ -5,7 +5,7 @@ import ./finds { Find, weighs_as }
 import ./game_box { Counts, GameBox, Table }
 import ./history { made_trip, recorded_at }
 import ./parts {
-  Fate, Part, Visit, are_pieces_of, are_within_what_owners_had, fits, how_many, taken_from,
+  Fate, Meeting, Part, are_pieces_of, are_within_what_owners_had, fits, how_many, taken_from,
   with_fate,
 }
 import ./pieces { Count, Piece }
@@ -27,51 +27,69 @@ pub spec fn are_from(cafe: Cafe, all: TripsByNight) -> Bool {
 
 pub spec fn is_lead(parts: [Part]) -> Bool {
   parts.size > 0 and every part in parts {
-    part.has_evidence() and part.fate == parts[0].fate and part.trip == parts[0].trip
+    part.has_evidence() and part.fate is not :on_floor([]) and identical(part.fate, parts[0].fate)
   }
 }
 
 // The box was recorded as holding all of these when it left on that trip.
 spec fn went_out_with(box: GameBox, start: Int, parts: [Part]) -> Bool {
-  every part in parts {
-    how_many(parts, part) <= part.owner_had
-      and part.owner_had == recorded_at(box, start, part.piece)
-  }
+  every part in parts { how_many(parts, part) <= recorded_at(box, start, part.piece) }
 }
 
-// The visit was a real trip by the other box, and the parts' trip took this one to the same table
-// or the next on that night. The loser went out with the parts, and they weigh what it lost and the
-// other gained.
+spec fn are_contents_before(box: GameBox, end: Int, contents: Counts) -> Bool {
+  every piece: Text { (contents.get(piece) else 0) == recorded_at(box, end, piece) }
+}
+
+// Both of the meeting's trips were real, and were to the same table or the next on that night. The
+// loser went out with the parts, and they weigh what it lost and the other gained.
 pub spec fn is_stray(
   box: GameBox,
   other: GameBox,
-  visit: Visit,
+  meeting: Meeting,
   parts: [Part],
   tolerance: Tolerance,
 ) -> Bool {
-  other.name == visit.box
+  Meeting { night, own_start, other_box, other_start, other_table, other_change } = meeting
+  other.name == other_box
     and other.name != box.name
-    and made_trip(other, visit.start, visit.night, visit.table, visit.step, tolerance)
-    and (visit.step > 0 or went_out_with(other, visit.start, parts))
-    and are_pieces_of(if visit.step > 0 { box } else { other }, parts)
-    and fits(parts, -visit.step, tolerance)
+    and made_trip(other, other_start, night, other_table, other_change, tolerance)
+    and (other_change > 0 or went_out_with(other, other_start, parts))
+    and (other_change < 0 or went_out_with(box, own_start, parts))
+    and are_pieces_of(if other_change > 0 { box } else { other }, parts)
+    and fits(parts, -other_change, tolerance)
     and any table: Table {
-      visit.table - 1 <= table <= visit.table + 1 and any step: Grams {
-        fits(parts, step, tolerance) and any start in 0..box.history.size {
-          made_trip(box, start, visit.night, table, step, tolerance)
-            and (visit.step < 0 or went_out_with(box, start, parts))
-            and every part in parts { part.trip == start }
-        }
+      other_table - 1 <= table <= other_table + 1 and any change: Grams {
+        fits(parts, change, tolerance)
+          and made_trip(box, own_start, night, table, change, tolerance)
       }
     }
 }
 
-// The visit was a real trip, on which that game went out with that many of the piece or more.
-spec fn had_on(cafe: Cafe, visit: Visit, piece: Str, count: Int) -> Bool {
+// The parts went to the other box or came from it, as their fate says.
+spec fn have_strayed(
+  box: GameBox,
+  other: GameBox,
+  fate: Fate,
+  parts: [Part],
+  tolerance: Tolerance,
+) -> Bool {
+  match fate {
+    :went_to(meeting) =>
+      meeting.other_change > 0 and is_stray(box, other, meeting, parts, tolerance)
+    :came_from(meeting, owner_had) => meeting.other_change < 0
+      and is_stray(box, other, meeting, parts, tolerance)
+      and are_contents_before(other, meeting.other_start, owner_had.value)
+    else => false
+  }
+}
+
+// The other game's trip was real, and it went out with that many of the piece or more.
+spec fn other_had(cafe: Cafe, meeting: Meeting, piece: Str, count: Int) -> Bool {
+  Meeting { night, other_box, other_start, other_table, other_change, .. } = meeting
   any _, game in cafe.boxes {
-    game.name == visit.box
-      and made_trip(game, visit.start, visit.night, visit.table, visit.step, cafe.tolerance)
-      and count <= recorded_at(game, visit.start, piece)
+    game.name == other_box
+      and made_trip(game, other_start, night, other_table, other_change, cafe.tolerance)
+      and count <= recorded_at(game, other_start, piece)
   }
 }
 
@@ -79,11 +97,11 @@ spec fn had_on(cafe: Cafe, visit: Visit, piece: Str, count: Int) -> Bool {
 // trips that these parts name.
 pub spec fn could_have_come(cafe: Cafe, parts: [Part]) -> Bool {
   every part in parts {
-    if part.fate is :came_from(visit) {
+    if part.fate is :came_from(meeting, _) {
       any each in parts {
-        each.fate is :came_from(trip)
-          and trip.box == visit.box
-          and had_on(cafe, trip, part.piece, taken_from(visit.box, part.piece, parts))
+        each.fate is :came_from(its, _)
+          and its.other_box == meeting.other_box
+          and other_had(cafe, its, part.piece, taken_from(meeting.other_box, part.piece, parts))
       }
     }
   }
@@ -112,10 +130,9 @@ pub spec fn is_borne_out(cafe: Cafe, box: GameBox, fate: Fate, parts: [Part]) ->
       and parts is [part]
       and part.count == finds.sum(find => find.pieces)
       and are_finds_of(cafe, part.grams, finds)
-    :went_to(visit) => visit.step > 0
-      and any _, other in cafe.boxes { is_stray(box, other, visit, parts, cafe.tolerance) }
-    :came_from(visit) => visit.step < 0
-      and any _, other in cafe.boxes { is_stray(box, other, visit, parts, cafe.tolerance) }
+    :went_to(_) | :came_from(_, _) => any _, other in cafe.boxes {
+      have_strayed(box, other, fate, parts, cafe.tolerance)
+    }
   }
 }
 
@@ -273,11 +290,7 @@ fn strays_between(
 
   claim if is_real(own, tolerance) and is_real(other, tolerance) {
     every lead in result {
-      is_lead(lead) and match lead[0].fate {
-        :went_to(visit) => visit.step > 0 and is_stray(own.box, other.box, visit, lead, tolerance)
-        :came_from(visit) => visit.step < 0 and is_stray(own.box, other.box, visit, lead, tolerance)
-        else => false
-      }
+      is_lead(lead) and have_strayed(own.box, other.box, lead[0].fate, lead, tolerance)
     }
   }
 
@@ -293,40 +306,42 @@ fn strays_between(
   is_loser = own_change < 0
   if is_loser and not other.is_unsettled() { return [] }
 
-  visit = Visit {
-    box: other.box.name,
-    start: other.start,
+  meeting = Meeting {
     night: other.night,
-    table: there,
-    step: other_change,
+    own_start: own.start,
+    other_box: other.box.name,
+    other_start: other.start,
+    other_table: there,
+    other_change,
   }
 
-  stock = if is_loser {
-    stock_of(own, :went_to(visit), own.start, counted)
-  } else {
-    stock_of(other, :came_from(visit), own.start, Set())
-  }
-
+  stock = if is_loser { lost_stock(own, meeting, counted) } else { gained_stock(other, meeting) }
   goal = Goal { change: own_change, tolerance, other_change: -other_change }
   best_sets(stock, goal, 3) + handfuls(stock, goal)
 }
 
 // A box can only have lost what it went out with. If it has been counted without a piece since,
-// that piece no longer explains its own weight, but may still be in the other box.
-fn stock_of(loser: Trip, fate: Fate, trip: Size, counted: Set<Text>) -> List<Stock> {
-  held = contents_before(loser.box, loser.start)
-  loser.box.pieces.map(piece => {
-    had = held.get(piece.name) else 0
-    Stock {
-      part: Part { piece: piece.name, grams: piece.grams, fate, trip, owner_had: had },
-      available: if fate is :came_from(_) { had } else { min(had, loser.box.recorded(piece)) },
-      was_counted: counted.has(piece.name),
-    }
+// that piece no longer explains its weight.
+fn lost_stock(own: Trip, meeting: Meeting, counted: Set<Text>) -> List<Stock> {
+  had = contents_before(own.box, own.start)
+  own.box.pieces.map(piece => Stock {
+    part: Part { piece: piece.name, grams: piece.grams, fate: :went_to(meeting) },
+    available: min(had.get(piece.name) else 0, own.box.recorded(piece)),
+    was_counted: counted.has(piece.name),
+  })
+}
+
+// A box may hold anything that the other went out with, however that one has been counted since.
+fn gained_stock(other: Trip, meeting: Meeting) -> List<Stock> {
+  had = Frozen.of(contents_before(other.box, other.start))
+  other.box.pieces.map(piece => Stock {
+    part: Part { piece: piece.name, grams: piece.grams, fate: :came_from(meeting, had) },
+    available: had.get(piece.name) else 0,
   })
 }
 
 pub fn contents_before(box: GameBox, end: Size) -> Counts {
-  claim every piece: Text { (result.get(piece) else 0) == recorded_at(box, end, piece) }
+  claim are_contents_before(box, end, result)
 
   var contents: Counts = Map()
   for event in box.history[..end] {

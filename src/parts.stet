@@ -2,57 +2,70 @@
 // that went the same way together.
 import time { Date }
 import ./finds { Find }
-import ./game_box { GameBox, Table }
+import ./game_box { Counts, GameBox, Table }
 import ./pieces { Count }
 import ./weights { Grams, Tolerance, Weight }
 
 pub const min_handful = 4
 
-// Another box's trip to a table, and the weight that it gained or lost there.
-pub data Visit {
-  box: Text,
-  start: Size,  // where the trip is in that box's history
+// The evidence for a stray: a trip by the box to open, and one by another box on the same night, at
+// the same table or the next. What one of them lost, the other gained.
+pub data Meeting {
   night: Date,
-  table: Table,
-  step: Grams,
+  own_start: Size,  // where its trip is in the history of the box to open
+  other_box: Text,
+  other_start: Size,  // where the other box's trip is in that box's history
+  other_table: Table,
+  other_change: Grams,  // that trip's `measured_change`
+}
+
+// Staff are only told the other box's name, night, table and change, and two of its trips can have
+// the same.
+fn Meeting.reads_like(self, that: Meeting) -> Bool {
+  @other_box == that.other_box
+    and (@night, @other_table, @other_change) == (that.night, that.other_table, that.other_change)
+}
+
+pub fn Meeting.shares_a_trip_with(self, that: Meeting) -> Bool {
+  @own_start == that.own_start or (@other_start == that.other_start and @reads_like(that))
 }
 
 pub type Fate =
   | missing
   | back                  // It's in the box again, after a count had found it gone.
   | on_floor(List<Find>)  // one find, or a pile of them in order of number
-  | went_to(Visit)
-  | came_from(Visit)  // It's one of that box's pieces.
+  | went_to(Meeting)
+  // It's one of the other box's pieces. `owner_had` is all that the other box went out with.
+  | came_from(Meeting, owner_had: Frozen<Counts>)
 
 pub data Part {
   piece: Text,
   grams: Weight,  // of one piece
   fate: Fate,
   count: Count = 1,
-  trip: Size? = none,  // for a stray, where its trip is in the history of the box to open
-  owner_had: Int = 0,  // for a stray, how many of the piece its own box went out with
 }
 
 pub fn Part.has_left(self) -> Bool { @fate is :missing | :on_floor(_) | :went_to(_) }
 
-pub fn Part.is_foreign(self) -> Bool { @fate is :came_from(_) }
+pub fn Part.is_foreign(self) -> Bool { @fate is :came_from(_, _) }
 
 fn Part.takes(self, piece: Str, game: Str) -> Bool {
-  @fate is :came_from(visit) and visit.box == game and @piece == piece
+  @fate is :came_from(meeting, _) and meeting.other_box == game and @piece == piece
 }
 
-pub fn Part.has_evidence(self) -> Bool { @fate is :on_floor(_) | :went_to(_) | :came_from(_) }
+pub fn Part.has_evidence(self) -> Bool { @fate is :on_floor(_) | :went_to(_) | :came_from(_, _) }
 
 pub fn Part.finds(self) -> [Find] {
   if @fate is :on_floor(finds) { finds } else { [] }
 }
 
-// Staff aren't told which of the box's own trips a stray rests on, and can't tell apart two of the
-// other box's that have the same night, table and change.
+pub fn Part.meeting(self) -> read Meeting? {
+  if @fate is :went_to(meeting) | :came_from(meeting, _) { meeting } else { none }
+}
+
 pub fn Part.says_same_as(self, other: Part) -> Bool {
-  @piece == other.piece and match (@fate, other.fate) {
-    (:went_to(a), :went_to(b)) | (:came_from(a), :came_from(b)) =>
-      Visit { ..a, start: b.start } == b
+  @piece == other.piece and match (@meeting(), other.meeting()) {
+    (some(this), some(that)) => this.reads_like(that)
     else => @fate == other.fate
   }
 }
@@ -81,9 +94,14 @@ pub fn owners_had_enough(parts: [Part]) -> Bool {
   claim if result { are_within_what_owners_had(parts) }
 
   parts.all(part => {
-    :came_from(visit) = part.fate else return true
-    taken = parts.sum(each => if each.takes(part.piece, visit.box) { each.count } else { 0 })
-    parts.any(each => each.takes(part.piece, visit.box) and taken <= each.owner_had)
+    :came_from(meeting, _) = part.fate else return true
+    game = meeting.other_box
+    taken = parts.sum(each => if each.takes(part.piece, game) { each.count } else { 0 })
+    parts.any(
+      each => each.takes(part.piece, game)
+        and each.fate is :came_from(_, owner_had)
+        and taken <= (owner_had.get(part.piece) else 0)
+    )
   })
 }
 
@@ -97,7 +115,7 @@ pub fn piece_totals(parts: [Part]) -> Map<Text, Int> {
 pub spec fn exact_effect(parts: [Part]) -> Int {
   parts.sum(part => match part.fate {
     :missing | :on_floor(_) | :went_to(_) => -part.grams.units * part.count
-    :back | :came_from(_) => part.grams.units * part.count
+    :back | :came_from(_, _) => part.grams.units * part.count
   })
 }
 
@@ -107,16 +125,23 @@ pub spec fn fits(parts: [Part], change: Grams, tolerance: Tolerance) -> Bool {
 }
 
 pub spec fn with_fate(parts: [Part], fate: Fate) -> [Part] {
-  parts.filter(part => part.fate == fate)
+  parts.filter(part => identical(part.fate, fate))
 }
 
-// On any one trip, a box's strays all went to the same box, or all came from it.
+// Strays that rest on the same trip, by either box, are from the same lead.
 pub spec fn have_own_trips(parts: [Part]) -> Bool {
   every a in parts {
     every b in parts {
-      if a.trip is not none and a.trip == b.trip { a.fate == b.fate }
+      if share_a_trip(a.fate, b.fate) { identical(a.fate, b.fate) }
     }
   }
+}
+
+// `history.trip_is_unique` shows that the other box's trip has just one night, table and change.
+spec fn share_a_trip(a: Fate, b: Fate) -> Bool {
+  a is :went_to(this) | :came_from(this, _)
+    and b is :went_to(that) | :came_from(that, _)
+    and (this.own_start == that.own_start or Meeting { ..this, own_start: that.own_start } == that)
 }
 
 // Parts that share a find are from the same lead.
@@ -147,18 +172,18 @@ pub spec fn how_many(parts: [Part], like: Part) -> Int {
 // How many of a piece the parts take from that game, over all of its trips.
 pub spec fn taken_from(game: Str, piece: Str, parts: [Part]) -> Int {
   parts.sum(part => match part.fate {
-    :came_from(visit) if visit.box == game and part.piece == piece => part.count
+    :came_from(meeting, _) if meeting.other_box == game and part.piece == piece => part.count
     else => 0
   })
 }
 
 pub spec fn are_within_what_owners_had(parts: [Part]) -> Bool {
   every part in parts {
-    if part.fate is :came_from(visit) {
+    if part.fate is :came_from(meeting, _) {
       any each in parts {
-        each.fate is :came_from(trip)
-          and (trip.box, each.piece) == (visit.box, part.piece)
-          and taken_from(visit.box, part.piece, parts) <= each.owner_had
+        each.fate is :came_from(its, owner_had)
+          and (its.other_box, each.piece) == (meeting.other_box, part.piece)
+          and taken_from(meeting.other_box, part.piece, parts) <= (owner_had.get(part.piece) else 0)
       }
     }
   }
@@ -172,7 +197,8 @@ pub spec fn are_pieces_of(owner: GameBox, parts: [Part]) -> Bool {
       piece.name == part.piece and piece.grams == part.grams and match part.fate {
         :missing | :on_floor(_) | :went_to(_) => how_many(parts, part) <= recorded
         :back => how_many(parts, part) <= piece.full - recorded
-        :came_from(_) => true  // `leads.is_stray` limits these to what the owner held that night.
+        // `leads.is_stray` limits these to what the owner held that night.
+        :came_from(_, _) => true
       }
     }
   }

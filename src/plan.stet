@@ -44,9 +44,7 @@ pub fn plan_for(cafe: Cafe) -> Plan {
     every parts in suspect.explanations { could_have_come(cafe, parts) }
   }
 
-  // No two sets of strays rest on the same trip by this box. That they don't share a trip by
-  // another box follows from `history.one_visit_per_trip`, since parts with the same fate are one
-  // set.
+  // No two sets of strays rest on the same trip, by either box.
   claim every suspect in result.suspects {
     every parts in suspect.explanations { have_own_trips(parts) }
   }

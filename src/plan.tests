@@ -31,8 +31,8 @@ fn brief(part: Part) -> Text {
     :missing => "-{what}"
     :back => "+{what}"
     :on_floor(finds) => "{what}{finds.map(find => "#{find.number}").join("")}"
-    :went_to(visit) => "{what}>{visit.box}"
-    :came_from(visit) => "{what}<{visit.box}"
+    :went_to(meeting) => "{what}>{meeting.other_box}"
+    :came_from(meeting, _) => "{what}<{meeting.other_box}"
   }
 }
 

@@ -4,7 +4,7 @@ import ./cafe { Cafe }
 import ./finds { Find }
 import ./game_box { GameBox, HandCount, Weighing }
 import ./history { has_lasting_change, is_off, weight_out_at }
-import ./parts { Fate, Part, Visit, piece_totals }
+import ./parts { Fate, Meeting, Part, piece_totals }
 import ./plan { Suspect, plan_for }
 import ./restock { Restock, Shortage }
 import ./trend { trend_of }
@@ -130,9 +130,10 @@ fn restock_lines(game: Restock, cafe: Cafe) -> List<Text> {
   output
 }
 
-fn evidence(visit: Visit) -> Text {
-  verb = if visit.step < 0 { "lost" } else { "gained" }
-  "which {verb} {shown(visit.step.abs())} at table {visit.table} on {visit.night}"
+fn evidence(meeting: Meeting) -> Text {
+  verb = if meeting.other_change < 0 { "lost" } else { "gained" }
+  amount = shown(meeting.other_change.abs())
+  "which {verb} {amount} at table {meeting.other_table} on {meeting.night}"
 }
 
 fn describe(fate: Fate) -> Text {
@@ -141,8 +142,8 @@ fn describe(fate: Fate) -> Text {
     :back => "back in the box"
     :on_floor([find]) => "dropped on the floor (find {find.number}, {find.what})"
     :on_floor(pile) => "dropped on the floor (finds {pile.map(find => "{find.number}").join(", ")})"
-    :went_to(visit) => "in {visit.box} ({evidence(visit)})"
-    :came_from(visit) => "from {visit.box} ({evidence(visit)})"
+    :went_to(meeting) => "in {meeting.other_box} ({evidence(meeting)})"
+    :came_from(meeting, _) => "from {meeting.other_box} ({evidence(meeting)})"
   }
 }
 

@@ -169,7 +169,8 @@ fn has_room(best: [Found]) -> Bool { best.count(found => not found.order.0) < ma
 pub spec fn is_from(stock: [Stock], set: [Part]) -> Bool {
   set.size > 0 and every part in set {
     any item in stock {
-      Part { ..item.part, count: part.count } == part and how_many(set, part) <= item.available
+      identical(Part { ..item.part, count: part.count }, part)
+        and how_many(set, part) <= item.available
     }
   }
 }

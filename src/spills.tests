@@ -301,8 +301,8 @@ fn words_for_parts(parts: [Part]) -> List<Text> {
         :missing => :missing
         :back => :back
         :on_floor(finds) => :floor(finds.map(find => find.number))
-        :went_to(visit) => :in_b(if visit.night == night(2) { 0 } else { 1 })
-        :came_from(visit) => :from_b(if visit.night == night(2) { 0 } else { 1 })
+        :went_to(meeting) => :in_b(if meeting.night == night(2) { 0 } else { 1 })
+        :came_from(meeting, _) => :from_b(if meeting.night == night(2) { 0 } else { 1 })
       }
 
       List.filled(part.count, "{part.piece} {place}")

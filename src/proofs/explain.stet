@@ -8,7 +8,6 @@ spec fn is_own(box: GameBox, stock: [Stock], change: Grams) -> Bool {
       recorded = box.contents.get(piece.name) else 0
       item.part.piece == piece.name
         and item.part.grams == piece.grams
-        and item.part.trip is none
         and if change < 0 {
           item.part.fate is :missing and item.available <= recorded
         } else {
@@ -20,16 +19,15 @@ spec fn is_own(box: GameBox, stock: [Stock], change: Grams) -> Bool {
 
 // The parts are the box's own, with one fate and no evidence.
 spec fn is_guess(box: GameBox, parts: [Part]) -> Bool {
-  are_pieces_of(box, parts) and every part in parts {
-    not part.has_evidence() and part.trip is none and part.fate == parts[0].fate
-  }
+  are_pieces_of(box, parts)
+    and every part in parts { not part.has_evidence() and part.fate == parts[0].fate }
 }
 
 // The parts are the lead, and perhaps some of the box's own pieces.
 spec fn is_completed(box: GameBox, lead: [Part], parts: [Part]) -> Bool {
   every part in parts {
     alike = with_fate(parts, part.fate)
-    if part.has_evidence() { lead == alike } else { are_pieces_of(box, alike) }
+    if part.has_evidence() { identical(lead, alike) } else { are_pieces_of(box, alike) }
   }
 }
 
@@ -41,12 +39,12 @@ proof fn guess_is_whole(box: GameBox, leads: [List<Part>], parts: [Part]) {
   require is_guess(box, parts)
   claim is_made_of(box, leads, parts)
 
-  prove if parts.size > 0 { parts == with_fate(parts, parts[0].fate) }
+  prove if parts.size > 0 { identical(parts, with_fate(parts, parts[0].fate)) }
 }
 
 proof fn both_stay_whole(box: GameBox, lead: [Part], others: [Part]) {
   require is_lead(lead), is_guess(box, others)
   claim is_completed(box, lead, lead + others)
 
-  prove if others.size > 0 { others == with_fate(lead + others, others[0].fate) }
+  prove if others.size > 0 { identical(others, with_fate(lead + others, others[0].fate)) }
 }

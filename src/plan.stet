@@ -99,7 +99,7 @@ pub fn plan_for(cafe: Cafe) -> Plan {
         suspects.push(Suspect {
           box,
           change,
-          since: trend.unsettled[0].weighing.night,
+          since: trend.off_weighings[0].weighing.night,
           explanations,
         })
       }

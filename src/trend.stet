@@ -1,22 +1,16 @@
 // Reads a box's history, to tell a lasting change from one odd weighing.
-import ./game_box { GameBox, Weighing }
-import ./history {
-  Balance, balance_at, expected_at, has_lasting_change, is_off, last_weight_at, weight_out_at,
-}
+import ./game_box { GameBox }
+import ./history { has_lasting_change, is_off, weight_out_at }
+import ./standing { OffWeighing, Standing, stands_at }
 import ./trips { Trip, TripLog, are_trips_of, has_logged }
 import ./weights { Grams, Tolerance, Weight }
-
-pub data Reading {
-  weighing: Weighing,
-  change: Grams,  // from what the box should have weighed then
-}
 
 pub type Status = settled | weigh_again | lasting(change: Grams)
 
 pub data Trend {
   status: Status,
   // The weighings since the box last weighed right, or since a count accounted for its weight.
-  unsettled: List<Reading>,
+  off_weighings: List<OffWeighing>,
   // The pieces that have been counted since the first of those, and couldn't have been lost since.
   counted: Set<Text>,
   // Every trip that changed the box's weight and left it off, oldest first.
@@ -33,70 +27,32 @@ pub fn trend_of(box: GameBox, tolerance: Tolerance) -> Trend {
   claim are_trips_of(box, result.trips, tolerance)
   claim result.is_weight_known == (weight_out_at(box, box.history.size, tolerance) is not none)
 
-  var unsettled = List<Reading>(), log = TripLog.new(box, tolerance)
-  var counted = Map<Text, Weight>()  // what the box last weighed before each piece's latest count
-  var expected = box.expected, last_weight: Weight? = none, going_out: Weight? = none
+  var standing = Standing.new(box), log = TripLog.new(box, tolerance)
   for at, event in box.history {
-    invariant expected == expected_at(box, at) and last_weight == last_weight_at(box, at)
-    invariant if unsettled.last() is some(latest) { last_weight == latest.weighing.grams }
-    invariant balance_after(unsettled, unsettled.size) == balance_at(box, at, tolerance)
-    invariant if at > 0 and box.history[at - 1] is :weighed(_) and not unsettled.is_empty() {
-      balance_after(unsettled, unsettled.size - 1) == balance_at(box, at - 1, tolerance)
-        and if unsettled.get(unsettled.size - 2) is some(earlier) {
-          last_weight_at(box, at - 1) == earlier.weighing.grams
-        }
-    }
-
-    invariant going_out == weight_out_at(box, at, tolerance)
-    invariant has_logged(log, box, at, tolerance)
+    // Both are up to date with the events before this one.
+    invariant stands_at(standing, box, at, tolerance) and has_logged(log, box, at, tolerance)
 
     match event {
       :counted(count) => {
-        expected = count.expected
-        if unsettled.last() is some(latest) {
-          for piece, _ in count.counts { counted[piece] = latest.weighing.grams }
-        }
-
         log.end_current()
-        is_accounted_for = not box.has_recount_after(at)
-          and unsettled.last() is some(latest)
-          and (latest.weighing.grams - expected).abs() <= tolerance
-        if count.is_fresh_weight or is_accounted_for { unsettled.clear() }
-        if count.is_fresh_weight { last_weight = expected }
-        going_out = if unsettled.is_empty() {
-          weight_after_count(last_weight, expected, tolerance)
-        } else {
-          none
-        }
+        standing.add_count(count, box.has_recount_after(at), tolerance)
       }
       :weighed(weighing) => {
-        reading = Reading { weighing, change: weighing.grams - expected }
-        was_off_by = (unsettled.last()?.weighing.grams else expected) - expected
-        log.add_weighing(at, weighing, going_out, was_off_by, reading.change)
-        going_out = weighing.grams
-        last_weight = weighing.grams
-        if reading.change.abs() <= tolerance { unsettled.clear() } else { unsettled.push(reading) }
+        log.add_weighing(at, weighing, standing)
+        standing.add_weighing(at, weighing, tolerance)
       }
     }
 
-    if unsettled.is_empty() {
-      counted.clear()
-      log.settle(at)
-    }
+    if standing.is_settled() { log.settle(at) }
   }
 
   Trend {
-    status: status_of(box, unsettled, tolerance),
-    counted: still_counted(box, counted, unsettled, tolerance),
-    unsettled,
+    status: status_of(box, standing.off_weighings, tolerance),
+    off_weighings: standing.off_weighings,
+    counted: still_counted(box, standing.off_weighings, tolerance),
     trips: log.finish(),
-    is_weight_known: going_out is not none,
+    is_weight_known: standing.going_out is not none,
   }
-}
-
-spec fn balance_after(unsettled: [Reading], end: Int) -> Balance {
-  latest = unsettled.get(end - 1) else return :right
-  if latest.change < 0 { :light } else { :heavy }
 }
 
 pub spec fn is_latest_change(box: GameBox, change: Grams) -> Bool {
@@ -104,13 +60,13 @@ pub spec fn is_latest_change(box: GameBox, change: Grams) -> Bool {
     and change.units == latest.grams.units - box.expected.units
 }
 
-fn status_of(box: GameBox, unsettled: [Reading], tolerance: Tolerance) -> Status {
-  if unsettled.is_empty() { return :settled }
+fn status_of(box: GameBox, off: [OffWeighing], tolerance: Tolerance) -> Status {
+  if off.is_empty() { return :settled }
 
   // A box that has been opened since its last weighing may have been put right.
   some(:weighed(latest)) = box.history.last() else return :weigh_again
-  earlier = unsettled.get(unsettled.size - 2) else return :weigh_again
-  is_same_way = (unsettled[unsettled.size - 1].change < 0) == (earlier.change < 0)
+  earlier = off.get(off.size - 2) else return :weigh_again
+  is_same_way = (off[off.size - 1].change < 0) == (earlier.change < 0)
   if not is_same_way { return :weigh_again }
 
   // So a weighing from before a count only backs this one up if the scale shows the same again.
@@ -119,17 +75,14 @@ fn status_of(box: GameBox, unsettled: [Reading], tolerance: Tolerance) -> Status
   if follows_count and has_moved { :weigh_again } else { :lasting(latest.grams - box.expected) }
 }
 
-// A count says nothing about a piece once a light box has dropped by enough to have lost one.
-fn still_counted(
-  box: GameBox,
-  counted: Map<Text, Weight>,
-  unsettled: [Reading],
-  tolerance: Tolerance,
-) -> Set<Text> {
-  latest = unsettled.last() else return Set()
+// Returns the pieces that have been counted since the box went off. A count says nothing about a
+// piece once a light box has dropped by enough to have lost one.
+fn still_counted(box: GameBox, off: [OffWeighing], tolerance: Tolerance) -> Set<Text> {
+  latest = off.last() else return Set()
+  weights = weights_when_counted(box, off[0])
   var names = Set<Text>()
   for piece in box.pieces {
-    drop = (counted.get(piece.name) else continue) - latest.weighing.grams
+    drop = (weights.get(piece.name) else continue) - latest.weighing.grams
     may_be_lost = latest.change < 0 and drop > tolerance and drop >= piece.grams - tolerance
     if not may_be_lost { names.add(piece.name) }
   }
@@ -137,10 +90,15 @@ fn still_counted(
   names
 }
 
-// Returns what a settled box weighs once it has been counted. Extra pieces were put in by hand. But
-// if the count finds fewer than the scale has shown, something else may be making up their weight.
-fn weight_after_count(last_weight: Weight?, expected: Weight, tolerance: Tolerance) -> Weight? {
-  weighed = try last_weight
-  if weighed - expected > tolerance { return none }
-  if expected - weighed > tolerance { expected } else { weighed }
+// Returns what the box last weighed before each piece's latest count, if that was after `since`.
+fn weights_when_counted(box: GameBox, since: OffWeighing) -> Map<Text, Weight> {
+  var weights = Map<Text, Weight>(), last_weight = since.weighing.grams
+  for event in box.history[since.at..] {
+    match event {
+      :weighed(weighing) => last_weight = weighing.grams
+      :counted(count) => for piece, _ in count.counts { weights[piece] = last_weight }
+    }
+  }
+
+  weights
 }

@@ -1,5 +1,5 @@
 import ./fixtures { catan, night }
-import ./game_box { Table }
+import ./game_box { Table, Weighing }
 import ./weights { Weight }
 
 fn weighed(weights: [Weight]) -> GameBox {

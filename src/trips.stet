@@ -2,7 +2,8 @@
 import time { Date }
 import ./game_box { GameBox, Table, Weighing }
 import ./history { came_back_with, is_return, last_weight_at, made_trip, weight_out_at }
-import ./weights { Grams, Tolerance, Weight }
+import ./standing { Standing }
+import ./weights { Grams, Tolerance }
 
 pub data Trip {
   box: read GameBox,
@@ -64,19 +65,13 @@ spec fn is_under_way(trip: Trip, end: Int, tolerance: Tolerance) -> Bool {
     }
 }
 
-// `off_by` and `was_off_by` are how far the box is from its record, and was before this weighing.
-pub fn TripLog.add_weighing(
-  edit self,
-  at: Size,
-  weighing: Weighing,
-  went_out: Weight?,
-  was_off_by: Grams,
-  off_by: Grams,
-) {
+// `before` is how the box stood just before this weighing.
+pub fn TripLog.add_weighing(edit self, at: Size, weighing: Weighing, before: Standing) {
+  off_by = weighing.grams - before.expected
+  moved = off_by - before.off_by()
   if edit @current is some(trip) and trip.is_corrected_by(weighing) {
-    correction = off_by - was_off_by
-    trip.change_from_record += correction
-    trip.measured_change = trip.measured_change.map(change => change + correction)
+    trip.change_from_record += moved
+    trip.measured_change = trip.measured_change.map(change => change + moved)
   } else {
     // A box may have been put right as it was counted, and gone off again at its next table.
     may_have_been_right = @current is none and weighing.table is not none
@@ -86,8 +81,8 @@ pub fn TripLog.add_weighing(
       start: at,
       night: weighing.night,
       table: weighing.table,
-      change_from_record: if may_have_been_right { off_by } else { off_by - was_off_by },
-      measured_change: went_out.map(grams => weighing.grams - grams),
+      change_from_record: if may_have_been_right { off_by } else { moved },
+      measured_change: before.going_out.map(grams => weighing.grams - grams),
     }
   }
 

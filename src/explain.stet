@@ -8,8 +8,10 @@ import ./parts {
   have_own_trips, is_on_floor, owners_had_enough, piece_totals, total_effect, with_fate,
 }
 import ./pieces { Piece }
-import ./ranking { Bar, max_suggestions, score }
-import ./search { Goal, SetSize, Stock, best_sets, handfuls, is_from, meets }
+import ./ranking { Bar, Score, max_suggestions, score }
+import ./search {
+  Goal, SetSize, Stock, best_sets, handfuls, is_from, max_beside_lead, max_small_set, meets,
+}
 import ./trend { Trend }
 import ./weights { Grams }
 
@@ -31,7 +33,7 @@ pub fn explanations(
   claim every parts in result { have_own_trips(parts) and have_own_finds(parts) }
 
   stock = own_stock(box, trend, goal.change, [])
-  var candidates = best_guesses(stock, goal, 3)
+  var candidates = best_guesses(stock, goal, max_small_set, Score {})
   prove every parts in candidates { is_guess(box, parts) } by {
     own_set_is_guess(box, stock, goal.change, parts)
   }
@@ -52,7 +54,7 @@ pub fn explanations(
     invariant every parts in candidates { is_made_of(box, leads, parts) }
     invariant every parts in candidates { have_own_trips(parts) and have_own_finds(parts) }
 
-    alone = completions(box, trend, lead, goal, bar.admits(scores[at].rank_with_guess()))
+    alone = completions(box, trend, lead, goal, bar.admits(scores[at].best_rank_with_guess()))
     paired = pairings(lead, leads[..at], goal, other => {
       // The scores rule out most pairs by weight, which is quicker than reading their parts.
       both = scores[other].plus(scores[at])
@@ -92,10 +94,11 @@ pub spec fn is_made_of(box: GameBox, leads: [List<Part>], parts: [Part]) -> Bool
 }
 
 // Returns the best few small sets of the box's own pieces, and the best few handfuls.
-fn best_guesses(stock: [Stock], goal: Goal, max_pieces: SetSize) -> List<List<Part>> {
+fn best_guesses(stock: [Stock], goal: Goal, max_pieces: SetSize, lead: Score) -> List<List<Part>> {
   claim every set in result { meets(set, goal) and is_from(stock, set) }
 
-  best_sets(stock, goal, max_pieces) + handfuls(stock, goal).first_items(max_suggestions)
+  best_sets(stock, goal, max_pieces, lead)
+    + handfuls(stock, goal, lead).first_items(max_suggestions)
 }
 
 // Returns the lead by itself if it accounts for the whole change, or else with a piece or two more,
@@ -117,8 +120,8 @@ fn completions(
   rest = Goal { ..goal, change: goal.change - total_effect(lead) }
   if rest.change.abs() <= goal.tolerance { return [copy lead] }
   if not may_guess { return [] }
-  beside = Goal { ..rest, is_beside_counted: score(lead, trend).was_counted }
-  guesses = best_guesses(own_stock(box, trend, rest.change, lead), beside, 2)
+  stock = own_stock(box, trend, rest.change, lead)
+  guesses = best_guesses(stock, rest, max_beside_lead, score(lead, trend))
   prove every others in guesses {
     if is_lead(lead) { is_completed(box, lead, lead + others) }
   } by {

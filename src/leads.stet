@@ -317,7 +317,7 @@ fn strays_between(
 
   stock = if is_loser { lost_stock(own, meeting, counted) } else { gained_stock(other, meeting) }
   goal = Goal { change: own_change, tolerance, other_change: -other_change }
-  best_sets(stock, goal, 3) + handfuls(stock, goal)
+  best_sets(stock, goal) + handfuls(stock, goal)
 }
 
 // A box can only have lost what it went out with. If it has been counted without a piece since,

@@ -5,29 +5,45 @@ import ./weights { Grams }
 
 pub const max_suggestions = 3
 
-// What a hint's place depends on. `guesses` and `size` are in half pieces.
-pub data Score { was_counted: Bool, guesses: Int, size: Int, effect: Grams }
+// Sizes are in half pieces, since a handful counts as two and a half.
+pub const piece_size = 2
+pub const handful_size = 5
 
-// Lower is likelier.
-pub type Rank = (Bool, Int, Int, Grams)
+// A hint's place in the order. Lower is likelier, and the first field that differs decides.
+pub data Rank {
+  was_counted: Bool,  // One or more of its pieces have been counted since the box went off.
+  guesses: Int,       // the size of its parts that have no evidence
+  size: Int,
+  error: Grams,  // how far it is from the change in weight
+}
+
+Rank is Ordered
+
+// What some parts add to the rank of any hint that they're in.
+pub data Score { was_counted: Bool = false, guesses: Int = 0, size: Int = 0, effect: Grams = 0 }
 
 pub fn score(parts: [Part], trend: Trend) -> Score {
   Score {
     was_counted: parts.any(part => not part.is_foreign() and trend.counted.has(part.piece)),
-    guesses: parts.sum(part => if part.has_evidence() { 0 } else { half_pieces(part, parts) }),
-    size: parts.sum(part => half_pieces(part, parts)),
+    guesses: parts.sum(part => if part.has_evidence() { 0 } else { size_of(part, parts) }),
+    size: parts.sum(part => size_of(part, parts)),
     effect: total_effect(parts),
   }
 }
 
-// The rest of a spill counts as one piece, and a handful as two and a half.
-fn half_pieces(part: Part, hint: [Part]) -> Int {
-  if part.fate is :missing and is_on_floor(part.piece, hint) { return 2 }
-  if part.is_handful() { 5 } else { 2 * part.count }
+// The rest of a spill counts as one piece.
+fn size_of(part: Part, hint: [Part]) -> Int {
+  if part.fate is :missing and is_on_floor(part.piece, hint) { return piece_size }
+  if part.is_handful() { handful_size } else { piece_size * part.count }
 }
 
 pub fn Score.rank(self, change: Grams) -> Rank {
-  (@was_counted, @guesses, @size, (change - @effect).abs())
+  Rank {
+    was_counted: @was_counted,
+    guesses: @guesses,
+    size: @size,
+    error: (change - @effect).abs(),
+  }
 }
 
 // Returns the score of two leads together.
@@ -40,25 +56,38 @@ pub fn Score.plus(self, other: Score) -> Score {
   }
 }
 
-// Returns the best that a lead could do with guesses beside it, which is one piece that fits
-// exactly.
-pub fn Score.rank_with_guess(self) -> Rank { (@was_counted, @guesses + 2, @size + 2, 0) }
+// Returns the rank of a hint that has these parts and a guess beside them.
+pub fn Score.rank_with_guess(self, size: Int, error: Grams, was_counted: Bool) -> Rank {
+  Rank {
+    was_counted: @was_counted or was_counted,
+    guesses: @guesses + size,
+    size: @size + size,
+    error,
+  }
+}
+
+// The best guess that there could be is one uncounted piece that fits exactly.
+pub fn Score.best_rank_with_guess(self) -> Rank {
+  @rank_with_guess(piece_size, error: 0, was_counted: false)
+}
+
+data Contender { rank: Rank, pieces: Map<Text, Int> }
 
 // The best few hints so far that differ in their pieces. Each will be shown, or give way to a
 // better one with its pieces, so a later hint has to beat the last of them.
-pub type Bar { best: List<(Rank, Map<Text, Int>)> = [] }
+pub type Bar { best: List<Contender> = [] }
 
 pub fn Bar.new() -> Bar { Bar {} }
 
 pub fn Bar.admits(self, rank: Rank) -> Bool {
-  (last, _) = @best.get(max_suggestions - 1) else return true
-  rank < last
+  last = @best.get(max_suggestions - 1) else return true
+  rank < last.rank
 }
 
 pub fn Bar.raise(edit self, rank: Rank, hint: [Part]) {
   pieces = piece_totals(hint)
-  if @best.any(((other, its_pieces)) => other <= rank and its_pieces == pieces) { return }
-  @best.retain(((_, its_pieces)) => its_pieces != pieces)
-  @best.insert(@best.count(((other, _)) => other <= rank), (rank, pieces))
+  if @best.any(other => other.rank <= rank and other.pieces == pieces) { return }
+  @best.retain(other => other.pieces != pieces)
+  @best.insert(@best.count(other => other.rank <= rank), Contender { rank, pieces })
   @best.truncate(max_suggestions)
 }

@@ -1,6 +1,7 @@
 // Finds the small sets of pieces, and the handfuls, that add up to a change in weight.
 import ./parts { Part, fits, how_many, min_handful }
 import ./pieces { Count }
+import ./ranking { Rank, Score, handful_size, max_suggestions, piece_size }
 import ./weights { Grams, Tolerance, Weight }
 
 // A part that a set may use, up to `available` times.
@@ -15,16 +16,6 @@ pub data Goal {
   change: Grams,
   tolerance: Tolerance,
   other_change: Grams? = none,  // for a stray, the same change as the other box's weighings show it
-  is_beside_counted: Bool = false,  // The rest of the hint has a piece that was counted.
-}
-
-// Lower is likelier.
-type Order = (Bool, Int, Grams, Bool)
-
-// A hint comes last whether one of its pieces was counted or several. So beside one that was,
-// another only breaks a tie.
-fn Goal.order(self, was_counted: Bool, size: Int, error: Grams) -> Order {
-  (was_counted and not @is_beside_counted, size, error, was_counted)
 }
 
 fn Goal.is_near(self, effect: Grams) -> Bool { (@change - effect).abs() <= @tolerance }
@@ -39,74 +30,96 @@ pub spec fn meets(set: [Part], goal: Goal) -> Bool {
     and if goal.other_change is some(other) { fits(set, other, goal.tolerance) }
 }
 
-pub type SetSize = Int where 2 <= it <= 3
+// The most pieces that a small set has by itself, and beside a lead.
+pub const max_small_set = 3
+pub const max_beside_lead = 2
+
+pub type SetSize = Int where max_beside_lead <= it <= max_small_set
 
 const max_sets = 3
 
-data Found { parts: List<Part>, order: Order }
+// Every hint that's shown may come from one search, so keeping fewer sets could lose one.
+claim max_sets >= max_suggestions
 
-// Returns the best few sets that meet the goal: those that leave the hint with no counted piece,
-// then those with the fewest pieces, and of those, the ones that come closest.
-pub fn best_sets(stock: [Stock], goal: Goal, max_pieces: SetSize) -> List<List<Part>> {
+// Sets are in the order of the hints that they'd make. A hint comes last whether one of its pieces
+// was counted or several, so beside a lead that was counted, a set's own pieces only break a tie.
+// Stray sets have no lead beside them, and are compared with each other in the same way.
+data Merit { rank: Rank, adds_counted: Bool }
+
+Merit is Ordered
+
+fn Merit.new(lead: Score, size: Int, error: Grams, adds_counted: Bool) -> Merit {
+  Merit { rank: lead.rank_with_guess(size, error, adds_counted), adds_counted }
+}
+
+data Candidate { parts: List<Part>, merit: Merit }
+
+// Returns the best few small sets that meet the goal. `lead` is the score of the rest of the hint.
+pub fn best_sets(
+  stock: [Stock],
+  goal: Goal,
+  max_pieces: SetSize = max_small_set,
+  lead: Score = Score {},
+) -> List<List<Part>> {
   claim every set in result { meets(set, goal) and is_from(stock, set) }
 
-  var best = List<Found>()
+  var best = List<Candidate>()
   for i, item in stock {
     if item.is_spilled {
-      consider_rest(edit best, item, goal)
+      consider_rest(edit best, item, goal, lead)
     } else {
-      consider(edit best, stock, [i], goal)
+      consider(edit best, stock, [i], goal, lead)
     }
   }
 
   // Few sets come near the goal, so these loops rule out the others by weight alone.
   effects = stock.map(item => item.part.effect())
-  if has_room(best) {
+  if has_room(best, lead, pieces: 2) {
     for i in 0..stock.size {
       for j in i..stock.size {
-        if goal.is_near(effects[i] + effects[j]) { consider(edit best, stock, [i, j], goal) }
+        if goal.is_near(effects[i] + effects[j]) { consider(edit best, stock, [i, j], goal, lead) }
       }
     }
   }
 
-  if has_room(best) and max_pieces == 3 {
+  if max_pieces == max_small_set and has_room(best, lead, pieces: 3) {
     for i in 0..stock.size {
       invariant all_fit(best, stock, goal)
 
       for j in i..stock.size {
         for k in j..stock.size {
           if goal.is_near(effects[i] + effects[j] + effects[k]) {
-            consider(edit best, stock, [i, j, k], goal)
+            consider(edit best, stock, [i, j, k], goal, lead)
           }
         }
       }
     }
   }
 
-  best.map(found => found.parts)
+  best.map(each => each.parts)
 }
 
 // Returns each kind's closest handful, unless three or fewer of that kind would do. They're in the
 // same order as small sets.
-pub fn handfuls(stock: [Stock], goal: Goal) -> List<List<Part>> {
+pub fn handfuls(stock: [Stock], goal: Goal, lead: Score = Score {}) -> List<List<Part>> {
   claim every set in result { meets(set, goal) and is_from(stock, set) }
   claim every set in result { is_needed_handful(set, goal) }
 
-  var all = List<Found>()
+  var all = List<Candidate>()
   for item in stock {
     invariant all_fit(all, stock, goal)
-    invariant every found in all { is_needed_handful(found.parts, goal) }
+    invariant every candidate in all { is_needed_handful(candidate.parts, goal) }
 
     each = item.part.effect_of_one()
-    if item.is_spilled or goal.error(each * (min_handful - 1)) <= goal.tolerance { continue }
+    if item.is_spilled or goal.error(each * max_small_set) <= goal.tolerance { continue }
     count = closest_count(each, item.available, goal) else continue
     if count < min_handful { continue }
-    parts = [Part { ..item.part, count }]
-    all.push(Found { parts, order: goal.order(item.was_counted, 1, goal.error(each * count)) })
+    merit = Merit(lead, handful_size, goal.error(each * count), item.was_counted)
+    all.push(Candidate { parts: [Part { ..item.part, count }], merit })
   }
 
-  all.sort_by(found => found.order)
-  all.map(found => found.parts)
+  all.sort_by(candidate => candidate.merit)
+  all.map(candidate => candidate.parts)
 }
 
 spec fn is_needed_handful(set: [Part], goal: Goal) -> Bool {
@@ -163,8 +176,10 @@ spec fn from_mean(milligrams: Int, goal: Goal) -> Int {
   (goal.change.units + (goal.other_change else goal.change).units - 2 * milligrams).abs()
 }
 
-// Says whether a set with more pieces could still be among the best.
-fn has_room(best: [Found]) -> Bool { best.count(found => not found.order.0) < max_sets }
+// Says whether a set with that many pieces could still be among the best.
+fn has_room(best: [Candidate], lead: Score, pieces: Int) -> Bool {
+  place_among(best, Merit(lead, pieces * piece_size, error: 0, adds_counted: false)) < max_sets
+}
 
 pub spec fn is_from(stock: [Stock], set: [Part]) -> Bool {
   set.size > 0 and every part in set {
@@ -175,19 +190,19 @@ pub spec fn is_from(stock: [Stock], set: [Part]) -> Bool {
   }
 }
 
-spec fn all_fit(best: [Found], stock: [Stock], goal: Goal) -> Bool {
-  every found in best { meets(found.parts, goal) and is_from(stock, found.parts) }
+spec fn all_fit(best: [Candidate], stock: [Stock], goal: Goal) -> Bool {
+  every each in best { meets(each.parts, goal) and is_from(stock, each.parts) }
 }
 
 // Puts the set of these positions in `stock` among the best, if it belongs there.
-fn consider(edit best: List<Found>, stock: [Stock], picks: [Int], goal: Goal) {
+fn consider(edit best: List<Candidate>, stock: [Stock], picks: [Int], goal: Goal, lead: Score) {
   claim if all_fit(old best, stock, goal) and picks.size > 0 { all_fit(best, stock, goal) }
 
   error = goal.error(picks.sum(at => stock[at].part.effect()))
   if error > goal.tolerance or picks.all(at => stock[at].is_spilled) { return }
 
-  order = goal.order(picks.any(at => stock[at].was_counted), picks.size, error)
-  place = place_among(best, order)
+  merit = Merit(lead, picks.size * piece_size, error, picks.any(at => stock[at].was_counted))
+  place = place_among(best, merit)
   if place == max_sets { return }
 
   parts = picks.map(at => stock[at].part)
@@ -197,18 +212,18 @@ fn consider(edit best: List<Found>, stock: [Stock], picks: [Int], goal: Goal) {
     if used > item.available { return }
   }
 
-  best.insert(place, Found { parts, order })
+  best.insert(place, Candidate { parts, merit })
   best.truncate(max_sets)
 }
 
-// The rest of a spill is the only set of just that kind, and ranks as one piece. If its kind has
-// been counted, that holds back every set beside the find alike.
-fn consider_rest(edit best: List<Found>, item: Stock, goal: Goal) {
+// The rest of a spill is the only set of just that kind, and ranks as one piece. It's more of the
+// lead's own kind, so it adds no counted piece to the hint.
+fn consider_rest(edit best: List<Candidate>, item: Stock, goal: Goal, lead: Score) {
   count = closest_count(item.part.effect_of_one(), item.available, goal) else return
   rest = Part { ..item.part, count }
-  order = goal.order(false, 1, goal.error(rest.effect()))
-  best.insert(place_among(best, order), Found { parts: [rest], order })
+  merit = Merit(lead, piece_size, goal.error(rest.effect()), adds_counted: false)
+  best.insert(place_among(best, merit), Candidate { parts: [rest], merit })
   best.truncate(max_sets)
 }
 
-fn place_among(best: [Found], order: Order) -> Size { best.count(found => found.order <= order) }
+fn place_among(best: [Candidate], merit: Merit) -> Size { best.count(each => each.merit <= merit) }

@@ -2,14 +2,14 @@ fn stock_of(piece: Str, grams: Weight, available: Int) -> Stock {
   Stock { part: Part { piece, grams, fate: :missing }, available }
 }
 
-fn names(change: Grams, tolerance: Tolerance, max_pieces: SetSize = 3) -> List<Text> {
+fn names(change: Grams, tolerance: Tolerance, max_pieces: SetSize = max_small_set) -> List<Text> {
   stock = [stock_of("die", 4, 2), stock_of("road", 1.5, 60), stock_of("robber", 9, 1)]
   best_sets(stock, Goal { change, tolerance }, max_pieces)
     .map(set => set.map(part => part.piece).join(" "))
 }
 
 expect names(-4, 1) == ["die", "road road", "road road road"]
-expect names(-4, 1, max_pieces: 2) == ["die", "road road"]
+expect names(-4, 1, max_pieces: max_beside_lead) == ["die", "road road"]
 expect names(-4.2, 0.2) == ["die"]
 expect names(-4.201, 0.2).is_empty()
 expect names(-18, 0).is_empty()  // There's only one robber.
@@ -40,7 +40,7 @@ test "the search finds the best of all the sets that fit" (
   ranks.truncate(3)
 
   stock = List.filled_by(4, at => stock_of("piece {at}", Weight(kinds[at].0), kinds[at].1))
-  sets = best_sets(stock, Goal { change: -Grams(loss), tolerance: Tolerance(slack) }, 3)
+  sets = best_sets(stock, Goal { change: -Grams(loss), tolerance: Tolerance(slack) })
   expect sets.map(set => (set.size, (set.sum(part => part.grams) - Grams(loss)).abs())) == ranks
 }
 

@@ -5,7 +5,7 @@ import ./game_box { GameBox }
 import ./leads { is_lead }
 import ./parts {
   Part, are_pieces_of, are_within_what_owners_had, could_have_left, fits, have_own_finds,
-  have_own_trips, is_on_floor, owners_had_enough, piece_totals, total_effect, with_fate,
+  have_own_trips, is_on_floor, owners_had_enough, total_effect, with_fate,
 }
 import ./pieces { Piece }
 import ./ranking { Bar, Score, max_suggestions, score }
@@ -23,62 +23,21 @@ pub fn explanations(
   goal: Goal,
 ) -> List<List<Part>> {
   proved require every lead in leads { is_lead(lead) }
-  claim every parts in result { fits(parts, goal.change, goal.tolerance) }
-  claim every parts in result {
-    is_made_of(box, leads, parts) and could_have_left(box, parts)
-  }
+  claim every parts in result { is_sound(box, leads, goal, parts) }
 
-  claim every parts in result { are_within_what_owners_had(parts) }
+  hints = hints_without_leads(box, trend, goal) + hints_with_leads(box, trend, leads, goal)
+  ranking.best_hints(hints, trend, goal.change)
+}
 
-  claim every parts in result { have_own_trips(parts) and have_own_finds(parts) }
-
-  stock = own_stock(box, trend, goal.change, [])
-  var candidates = best_guesses(stock, goal, max_small_set, Score {})
-  prove every parts in candidates { is_guess(box, parts) } by {
-    own_set_is_guess(box, stock, goal.change, parts)
-  }
-
-  prove every parts in candidates { is_made_of(box, leads, parts) } by {
-    guess_is_whole(box, leads, parts)
-  }
-
-  candidates.retain(parts => is_possible(box, parts))
-
-  // Every two leads may fit together, so hints that couldn't be shown aren't built.
-  var bar = Bar.new()
-  scores = leads.map(lead => score(lead, trend))
-  for at, lead in leads {
-    invariant every parts in candidates { could_have_left(box, parts) }
-    invariant every parts in candidates { are_within_what_owners_had(parts) }
-    invariant every parts in candidates { fits(parts, goal.change, goal.tolerance) }
-    invariant every parts in candidates { is_made_of(box, leads, parts) }
-    invariant every parts in candidates { have_own_trips(parts) and have_own_finds(parts) }
-
-    alone = completions(box, trend, lead, goal, bar.admits(scores[at].best_rank_with_guess()))
-    paired = pairings(lead, leads[..at], goal, other => {
-      // The scores rule out most pairs by weight, which is quicker than reading their parts.
-      both = scores[other].plus(scores[at])
-      (goal.change - both.effect).abs() <= goal.tolerance and bar.admits(both.rank(goal.change))
-    })
-
-    for parts in alone + paired {
-      rank = score(parts, trend).rank(goal.change)
-      if bar.admits(rank) and is_possible(box, parts) {
-        bar.raise(rank, parts)
-        candidates.push(parts)
-      }
-    }
-  }
-
-  candidates.sort_by(parts => score(parts, trend).rank(goal.change))
-
-  var chosen = List<List<Part>>()
-  for parts in candidates {
-    if chosen.size == max_suggestions { break }
-    if not chosen.any(better => makes_redundant(better, parts)) { chosen.push(parts) }
-  }
-
-  chosen
+// The hint fits the change, has no more of any piece than there could be, and uses no piece of
+// evidence twice.
+pub spec fn is_sound(box: GameBox, leads: [List<Part>], goal: Goal, parts: [Part]) -> Bool {
+  fits(parts, goal.change, goal.tolerance)
+    and is_made_of(box, leads, parts)
+    and could_have_left(box, parts)
+    and are_within_what_owners_had(parts)
+    and have_own_trips(parts)
+    and have_own_finds(parts)
 }
 
 // The parts that share a piece of evidence are one whole lead, and the rest are the box's own.
@@ -91,6 +50,53 @@ pub spec fn is_made_of(box: GameBox, leads: [List<Part>], parts: [Part]) -> Bool
       are_pieces_of(box, alike)
     }
   }
+}
+
+fn hints_without_leads(box: GameBox, trend: Trend, goal: Goal) -> List<List<Part>> {
+  claim every parts in result { is_sound(box, [], goal, parts) }
+
+  stock = own_stock(box, trend, goal.change, [])
+  guesses = best_guesses(stock, goal, max_small_set, Score {})
+  prove every parts in guesses { is_guess(box, parts) } by {
+    own_set_is_guess(box, stock, goal.change, parts)
+  }
+
+  prove every parts in guesses { is_made_of(box, [], parts) } by { guess_is_whole(box, [], parts) }
+  guesses.filter(parts => is_possible(box, parts))
+}
+
+// Any two leads may fit together, so hints that couldn't be shown aren't built.
+fn hints_with_leads(
+  box: GameBox,
+  trend: Trend,
+  leads: [List<Part>],
+  goal: Goal,
+) -> List<List<Part>> {
+  proved require every lead in leads { is_lead(lead) }
+  claim every parts in result { is_sound(box, leads, goal, parts) }
+
+  var hints = List<List<Part>>(), bar = Bar.new()
+  scores = leads.map(lead => score(lead, trend))
+  for at, lead in leads {
+    invariant every parts in hints { is_sound(box, leads, goal, parts) }
+
+    alone = completions(box, trend, lead, goal, bar.admits(scores[at].best_rank_with_guess()))
+    paired = pairings(lead, leads[..at], goal, other => {
+      // The scores rule out most pairs by weight, which is quicker than reading their parts.
+      both = scores[other].plus(scores[at])
+      (goal.change - both.effect).abs() <= goal.tolerance and bar.admits(both.rank(goal.change))
+    })
+
+    for parts in alone + paired {
+      rank = score(parts, trend).rank(goal.change)
+      if bar.admits(rank) and is_possible(box, parts) {
+        bar.raise(rank, parts)
+        hints.push(parts)
+      }
+    }
+  }
+
+  hints
 }
 
 // Returns the best few small sets of the box's own pieces, and the best few handfuls.
@@ -200,17 +206,4 @@ pub fn left_after(box: GameBox, piece: Piece, parts: [Part]) -> Int {
 
 fn is_possible(box: GameBox, parts: [Part]) -> Bool {
   owners_had_enough(parts) and box.pieces.all(piece => left_after(box, piece, parts) >= 0)
-}
-
-// "A die is missing" adds nothing to "a die may be in Azul".
-fn makes_redundant(better: [Part], parts: [Part]) -> Bool {
-  piece_totals(better) == piece_totals(parts)
-    and parts.all(
-      part => not part.has_evidence() or times_said(part, better) >= times_said(part, parts)
-    )
-}
-
-// A hint can say the same thing twice, of two trips that look alike.
-fn times_said(part: Part, hint: [Part]) -> Int {
-  Set.of(hint.filter(each => each.says_same_as(part)).map(each => each.meeting()?.own_start)).size
 }

@@ -71,6 +71,35 @@ pub fn Score.best_rank_with_guess(self) -> Rank {
   @rank_with_guess(piece_size, error: 0, was_counted: false)
 }
 
+// Returns the hints to show, best first. Those that tie stay in the order that they came in.
+pub fn best_hints(take hints: List<List<Part>>, trend: Trend, change: Grams) -> List<List<Part>> {
+  claim every parts in result {
+    any hint in old hints { identical(hint, parts) }
+  }
+
+  hints.sort_by(parts => score(parts, trend).rank(change))
+  var chosen = List<List<Part>>()
+  for parts in hints {
+    if chosen.size == max_suggestions { break }
+    if not chosen.any(better => makes_redundant(better, parts)) { chosen.push(parts) }
+  }
+
+  chosen
+}
+
+// "A die is missing" adds nothing to "a die may be in Azul".
+fn makes_redundant(better: [Part], parts: [Part]) -> Bool {
+  piece_totals(better) == piece_totals(parts)
+    and parts.all(
+      part => not part.has_evidence() or times_said(part, better) >= times_said(part, parts)
+    )
+}
+
+// A hint can say the same thing twice, of two trips that look alike.
+fn times_said(part: Part, hint: [Part]) -> Int {
+  Set.of(hint.filter(each => each.says_same_as(part)).map(each => each.meeting()?.own_start)).size
+}
+
 data Contender { rank: Rank, pieces: Map<Text, Int> }
 
 // The best few hints so far that differ in their pieces. Each will be shown, or give way to a

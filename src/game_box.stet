@@ -1,6 +1,7 @@
 // One physical box: what it's recorded as holding, what it should weigh, and its history.
 import json { Json }
 import time { Date }
+import ./history { are_contents_before }
 import ./pieces { Count, Piece }
 import ./refusal { Refusal }
 import ./weights { Grams, Weight }
@@ -12,6 +13,8 @@ pub type Counts = Map<Text, Count>
 pub data HandCount { night: Date, counts: Counts, expected: Weight, is_fresh_weight: Bool }
 
 pub type Table = Int where it >= 0
+
+pub fn are_neighbors(a: Table, b: Table) -> Bool { (a - b).abs() <= 1 }
 
 // `table` is the one that the box has just come back from, if any.
 pub data Weighing { night: Date, table: Table?, grams: Weight }
@@ -74,6 +77,20 @@ pub fn GameBox.new(
 
 // A piece that has never been counted isn't recorded as being there.
 pub fn GameBox.recorded(self, piece: Piece) -> Count { @contents.get(piece.name) else 0 }
+
+// Returns what the box was recorded as holding after the first `end` events of its history.
+pub fn GameBox.contents_before(self, end: Size) -> Counts {
+  claim are_contents_before(self, end, result)
+
+  var contents: Counts = Map()
+  for event in @history[..end] {
+    if event is :counted(count) {
+      for piece, number in count.counts { contents[piece] = number }
+    }
+  }
+
+  contents
+}
 
 fn GameBox.is_short_of(self, piece: Piece) -> Bool { @recorded(piece) < piece.minimum }
 

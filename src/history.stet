@@ -1,6 +1,6 @@
 // What a box's history means, for claims. Each function is about its first `end` events.
 import time { Date }
-import ./game_box { GameBox, Table, Weighing, follows_last_count }
+import ./game_box { Counts, GameBox, Table, Weighing, follows_last_count }
 import ./weights { Grams, Tolerance, Weight }
 
 // What the box should weigh, by the latest count.
@@ -21,6 +21,10 @@ pub spec fn recorded_at(box: GameBox, end: Int, piece: Str) -> Int {
   } else {
     recorded_at(box, end - 1, piece)
   }
+}
+
+pub spec fn are_contents_before(box: GameBox, end: Int, contents: Counts) -> Bool {
+  every piece: Text { (contents.get(piece) else 0) == recorded_at(box, end, piece) }
 }
 
 // What the scale last showed.

@@ -1,9 +1,9 @@
 // A lead is a set of parts with evidence of where they are.
-import time { Date }
-import ./cafe { Cafe, is_in }
+import ./cafe { Cafe }
 import ./finds { Find, weighs_as }
-import ./game_box { Counts, GameBox, Table }
-import ./history { made_trip, recorded_at }
+import ./game_box { GameBox, Table, are_neighbors }
+import ./history { are_contents_before, made_trip, recorded_at }
+import ./nights { TripsByNight, are_from }
 import ./parts {
   Fate, Meeting, Part, are_pieces_of, are_within_what_owners_had, fits, how_many, taken_from,
   with_fate,
@@ -16,15 +16,6 @@ import ./weights { Grams, Tolerance, Weight }
 
 const max_pieces_per_find = 3
 
-// Every box's trips.
-pub type TripsByNight = Map<Date, List<Trip>>
-
-pub spec fn are_from(cafe: Cafe, all: TripsByNight) -> Bool {
-  every _, that_night in all {
-    every trip in that_night { is_in(cafe, trip.box) and is_real(trip, cafe.tolerance) }
-  }
-}
-
 pub spec fn is_lead(parts: [Part]) -> Bool {
   parts.size > 0 and every part in parts {
     part.has_evidence() and part.fate is not :on_floor([]) and identical(part.fate, parts[0].fate)
@@ -34,10 +25,6 @@ pub spec fn is_lead(parts: [Part]) -> Bool {
 // The box was recorded as holding all of these when it left on that trip.
 spec fn went_out_with(box: GameBox, start: Int, parts: [Part]) -> Bool {
   every part in parts { how_many(parts, part) <= recorded_at(box, start, part.piece) }
-}
-
-spec fn are_contents_before(box: GameBox, end: Int, contents: Counts) -> Bool {
-  every piece: Text { (contents.get(piece) else 0) == recorded_at(box, end, piece) }
 }
 
 // Both of the meeting's trips were real, and were to the same table or the next on that night. The
@@ -151,8 +138,6 @@ pub proof fn owners_had_them(cafe: Cafe, box: GameBox, parts: [Part]) {
 
   claim could_have_come(cafe, parts)
 }
-
-pub fn are_neighbors(a: Table, b: Table) -> Bool { (a - b).abs() <= 1 }
 
 // A find that may have come from a box, and the pieces of that box that it could be.
 data Clue { find: read Find, pieces: List<Piece> }
@@ -323,7 +308,7 @@ fn strays_between(
 // A box can only have lost what it went out with. If it has been counted without a piece since,
 // that piece no longer explains its weight.
 fn lost_stock(own: Trip, meeting: Meeting, counted: Set<Text>) -> List<Stock> {
-  had = contents_before(own.box, own.start)
+  had = own.box.contents_before(own.start)
   own.box.pieces.map(piece => Stock {
     part: Part { piece: piece.name, grams: piece.grams, fate: :went_to(meeting) },
     available: min(had.get(piece.name) else 0, own.box.recorded(piece)),
@@ -333,22 +318,9 @@ fn lost_stock(own: Trip, meeting: Meeting, counted: Set<Text>) -> List<Stock> {
 
 // A box may hold anything that the other went out with, however that one has been counted since.
 fn gained_stock(other: Trip, meeting: Meeting) -> List<Stock> {
-  had = Frozen.of(contents_before(other.box, other.start))
+  had = Frozen.of(other.box.contents_before(other.start))
   other.box.pieces.map(piece => Stock {
     part: Part { piece: piece.name, grams: piece.grams, fate: :came_from(meeting, had) },
     available: had.get(piece.name) else 0,
   })
-}
-
-pub fn contents_before(box: GameBox, end: Size) -> Counts {
-  claim are_contents_before(box, end, result)
-
-  var contents: Counts = Map()
-  for event in box.history[..end] {
-    if event is :counted(count) {
-      for piece, number in count.counts { contents[piece] = number }
-    }
-  }
-
-  contents
 }

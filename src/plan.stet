@@ -5,7 +5,8 @@ import ./cafe { Cafe, is_in }
 import ./explain
 import ./game_box { GameBox }
 import ./history { has_lasting_change, is_off }
-import ./leads { TripsByNight, are_borne_out, are_from, could_have_come, is_borne_out }
+import ./leads { are_borne_out, could_have_come, is_borne_out }
+import ./nights { trips_by_night }
 import ./parts {
   Part, could_have_left, fits, have_own_finds, have_own_trips, share_no_finds, with_fate,
 }
@@ -117,19 +118,6 @@ proof fn finds_stay_apart(cafe: Cafe, box: GameBox, leads: [List<Part>], parts: 
     explain.is_made_of(box, leads, parts),
     have_own_finds(parts)
   claim share_no_finds(parts)
-}
-
-fn trips_by_night(cafe: Cafe) -> TripsByNight {
-  claim are_from(cafe, result)
-
-  var all_trips: TripsByNight = Map()
-  for _, box in cafe.boxes {
-    for trip in trend_of(box, cafe.tolerance).trips {
-      all_trips.get_or_insert(trip.night, []).push(trip)
-    }
-  }
-
-  all_trips
 }
 
 // Says whether a game that's still on the shelf list might let its next table down.

@@ -2,9 +2,9 @@
 import time { Date }
 import unicode
 import ./cafe { Cafe }
-import ./game_box { Counts, GameBox, Table }
+import ./game_box { Counts, GameBox, Table, are_neighbors }
 import ./history { made_trip, recorded_at }
-import ./leads { TripsByNight, are_from, are_neighbors, contents_before }
+import ./nights { TripsByNight, are_from }
 import ./pieces { Piece }
 import ./search { could_weigh, weigh_about }
 import ./trend { Trend, is_latest_change }
@@ -139,9 +139,9 @@ fn could_still_be_out(loss: Trip) -> Counts {
   }
 
   game = loss.box
-  var held = contents_before(game, loss.start)
+  var held = game.contents_before(loss.start)
   settled_at = loss.settled_at else return held
-  var latest = contents_before(game, settled_at)  // the numbers that haven't been compared yet
+  var latest = game.contents_before(settled_at)  // the numbers that haven't been compared yet
   for at in settled_at..game.history.size {
     if game.history[at] is :counted(count) {
       for piece, number in count.counts { latest[piece] = number }

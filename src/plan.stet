@@ -3,6 +3,7 @@ import time { Date }
 import unicode
 import ./cafe { Cafe, is_in }
 import ./explain
+import ./floor
 import ./game_box { GameBox }
 import ./history { has_lasting_change, is_off }
 import ./leads { are_borne_out, could_have_come, is_borne_out }
@@ -12,6 +13,7 @@ import ./parts {
 }
 import ./restock { Restock }
 import ./search { Goal }
+import ./strays
 import ./trend { is_latest_change, trend_of }
 import ./weights { Grams }
 
@@ -86,7 +88,8 @@ pub fn plan_for(cafe: Cafe) -> Plan {
       :settled => {}
       :weigh_again => to_weigh_again.push(box.name)
       :lasting(change) => {
-        all_leads = leads.strays(cafe, box, trend, all_trips) + leads.dropped(cafe, box, trend)
+        all_leads =
+          strays.leads_for(cafe, box, trend, all_trips) + floor.leads_for(cafe, box, trend)
         goal = Goal { change, tolerance: cafe.tolerance }
         explanations = explain.explanations(box, trend, all_leads, goal)
         prove every parts in explanations { share_no_finds(parts) } by {

@@ -534,7 +534,8 @@ test "a game that may have just become unplayable is first, and then the largest
 fn evidence(cafe: Cafe, name: Str) -> List<Text> {
   box = cafe.box(name)
   trend = trend_of(box, cafe.tolerance)
-  found = leads.strays(cafe, box, trend, trips_by_night(cafe)) + leads.dropped(cafe, box, trend)
+  found =
+    strays.leads_for(cafe, box, trend, trips_by_night(cafe)) + floor.leads_for(cafe, box, trend)
   found.map(parts => parts.map(brief).join(" "))
 }
 

@@ -110,15 +110,13 @@ pub fn find_line(find: Find) -> Text {
 
 pub fn finds(cafe: Cafe) -> Text { lines(cafe.finds.map(find => find_line(find))) }
 
-fn restock_lines(game: Restock, cafe: Cafe) -> List<Text> {
+fn restock_lines(game: Restock) -> List<Text> {
   box = game.box
   var output: List<Text> = ["  {box.name}: {shortage(box)}"]
-  for Shortage { piece, heavy_boxes } in game.shortages {
-    alike = cafe.finds
-      .filter(find => find.matches(box, cafe.tolerance).has(piece))
-      .map(find => "{find.number} ({find.what})")
-    if not alike.is_empty() {
-      output.push("    - for its {piece.name}, try find {alike.join(", ")}")
+  for Shortage { piece, finds: alike, heavy_boxes } in game.shortages {
+    found = alike.map(find => "{find.number} ({find.what})")
+    if not found.is_empty() {
+      output.push("    - for its {piece.name}, try find {found.join(", ")}")
     }
 
     to_try = heavy_boxes.map(heavy => "{heavy.name} ({light_or_heavy(heavy.excess)})")
@@ -181,7 +179,7 @@ pub fn tonight(cafe: Cafe, max_boxes: Size) -> Text {
     output.push("Weigh again: {plan.to_weigh_again.join(", ")}")
   }
 
-  to_restock = plan.to_restock.flat_map(game => restock_lines(game, cafe))
+  to_restock = plan.to_restock.flat_map(restock_lines)
   if not to_restock.is_empty() { output += ["Off the shelf until restocked:"] + to_restock }
   lines(output)
 }

@@ -1,7 +1,8 @@
-// Points a game that's off the shelf to the heavy boxes that may hold its pieces.
+// Points a game that's off the shelf to the finds and the heavy boxes that may have its pieces.
 import time { Date }
 import unicode
 import ./cafe { Cafe }
+import ./finds { Find }
 import ./game_box { Counts, GameBox, Table, are_neighbors }
 import ./history { made_trip, recorded_at }
 import ./nights { TripsByNight, are_from }
@@ -14,7 +15,7 @@ import ./weights { Grams, Tolerance }
 // `excess` is how far its latest weighing is above what it should weigh.
 pub data HeavyBox { name: Text, excess: Grams }
 
-pub data Shortage { piece: Piece, heavy_boxes: List<HeavyBox> }
+pub data Shortage { piece: Piece, finds: List<read Find> = [], heavy_boxes: List<HeavyBox> = [] }
 
 pub data Restock { box: read GameBox, shortages: List<Shortage> }
 
@@ -85,11 +86,11 @@ pub spec fn are_sound(cafe: Cafe, game: GameBox, shortages: [Shortage]) -> Bool 
 }
 
 pub fn tips_for(cafe: Cafe, game: GameBox, trend: Trend, all: TripsByNight) -> Restock {
-  from game
+  from cafe, game
   proved require are_trips_of(game, trend.trips, cafe.tolerance), are_from(cafe, all)
   claim identical(result.box, game) and are_sound(cafe, game, result.shortages)
 
-  var shortages = game.short_pieces().map(piece => Shortage { piece, heavy_boxes: [] })
+  var shortages = shortages_with_finds(cafe, game)
   for trip in trend.trips {
     invariant are_sound(cafe, game, shortages)
 
@@ -129,6 +130,23 @@ pub fn tips_for(cafe: Cafe, game: GameBox, trend: Trend, all: TripsByNight) -> R
   }
 
   Restock { box: game, shortages }
+}
+
+// A find is offered for any short piece that it matches, wherever and whenever it turned up.
+fn shortages_with_finds(cafe: Cafe, game: GameBox) -> List<Shortage> {
+  claim every shortage in result {
+    game.pieces.has(shortage.piece) and shortage.heavy_boxes.is_empty()
+  }
+
+  var shortages = game.short_pieces().map(piece => Shortage { piece })
+  for find in cafe.finds {
+    alike = find.matches(game, cafe.tolerance)
+    for edit shortage in shortages {
+      if alike.has(shortage.piece) { shortage.finds.push(find) }
+    }
+  }
+
+  shortages
 }
 
 // Returns what the game went out with on that trip, except for any piece of which it has had as

@@ -90,7 +90,7 @@ fn World.play(edit self, step: Step) {
 }
 
 fn advice(cafe: Cafe) -> List<Text> {
-  names.map(name => report.counted(cafe.box(name), cafe.tolerance))
+  names.map(name => report.box_line(cafe.box(name), cafe.tolerance))
     + [report.tonight(cafe, 5), report.shelf(cafe)]
 }
 

@@ -170,7 +170,7 @@ fn run(options: Options) -> Text {
       list = pieces.parse_list(io.read_text(add.list.path()))
       records.change(path, :start, (edit cafe) => {
         cafe.add(add.box, list, add.exceptions, add.grams, night)
-        report.counted(cafe.box(add.box), cafe.tolerance)
+        report.box_line(cafe.box(add.box), cafe.tolerance)
       })
     }
     :weigh(weigh) => records.change(path, :refuse, (edit cafe) => {
@@ -181,7 +181,7 @@ fn run(options: Options) -> Text {
     :tonight(tonight) => report.tonight(records.load(path), tonight.top)
     :count(count) => records.change(path, :refuse, (edit cafe) => {
       cafe.count(count.box, count.tallies, count.grams, night)
-      report.counted(cafe.box(count.box), cafe.tolerance)
+      report.box_line(cafe.box(count.box), cafe.tolerance)
     })
     :found(found) => records.change(path, :refuse, (edit cafe) => {
       find = cafe.add_find(found.what, found.grams, found.table, night, found.pieces)
@@ -200,7 +200,7 @@ fn run(options: Options) -> Text {
       list = pieces.parse_list(io.read_text(file.path()))
       records.change(path, :refuse, (edit cafe) => {
         cafe.revise(box, list)
-        report.counted(cafe.box(box), cafe.tolerance)
+        report.box_line(cafe.box(box), cafe.tolerance)
       })
     }
     :remove(box) => records.change(path, :refuse, (edit cafe) => {

@@ -756,7 +756,7 @@ test "whatever came before, a count asks for a weighing just if a stray would go
     }
 
     box = cafe.box("Catan")
-    asks = report.counted(box, cafe.tolerance).ends_with(" Weigh it again to be sure.\n")
+    asks = report.box_line(box, cafe.tolerance).ends_with(" Weigh it again to be sure.\n")
     var next_night = copy cafe
     next_night.returned("Catan", 3, 3, Weight(box.expected - 9))
     expect asks == not evidence(next_night, "Catan").has("robber>Azul")

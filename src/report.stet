@@ -90,12 +90,13 @@ pub fn history(box: GameBox, tolerance: Tolerance) -> Text {
     }
   }
 
-  "{counted(box, tolerance)}\n{piece_table(box)}\n{lines(events)}"
+  "{box_line(box, tolerance)}\n{piece_table(box)}\n{lines(events)}"
 }
 
 pub fn scale(cafe: Cafe) -> Text { "The scale's tolerance is {shown(cafe.tolerance)}.\n" }
 
-pub fn counted(box: GameBox, tolerance: Tolerance) -> Text {
+// Says what a box should weigh, and whether it's on the shelf.
+pub fn box_line(box: GameBox, tolerance: Tolerance) -> Text {
   place = if box.is_playable() { "on the shelf" } else { "off the shelf ({shortage(box)})" }
   "{box.name} should weigh {shown(box.expected)}, and is {place}.{next_step(box, tolerance)}\n"
 }

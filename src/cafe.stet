@@ -209,7 +209,6 @@ pub spec fn is_count(
   before.boxes.get(unicode.name_key(name)) is some(was)
     and after.boxes.get(unicode.name_key(name)) is some(now)
     and records_count(was, now, tallies, grams)
-    and keeps_other_boxes(before, after, name)
 }
 
 pub fn Cafe.count(edit self, name: Str, tallies: [Tally], grams: Weight?, night: Date) {

@@ -101,10 +101,12 @@ spec fn is_change(command: Command) -> Bool {
   command is not :tonight(_) | :finds | :shelf | :show(_) | :scale(none)
 }
 
-spec fn allows(command: Command, was: Cafe, now: Cafe) -> Bool {
+// Only `count` changes what a box is recorded as holding or should weigh, and then just as it was
+// typed. `touches_nothing_else` says that `count` and `remove` leave the other boxes alone.
+spec fn only_counts_change_records(command: Command, was: Cafe, now: Cafe) -> Bool {
   match command {
     :count(count) => is_count(was, now, count.box, count.tallies, count.grams)
-    :remove(box) => keeps_other_boxes(was, now, box)
+    :remove(_) => true
     else => keeps_records(was, now)
   }
 }
@@ -152,7 +154,7 @@ fn run(options: Options) -> Text {
   // Whatever is saved differs from what was read only as the command allows.
   claim before records.encode(now) {
     last records.open returned was
-      and allows(options.command, was, now)
+      and only_counts_change_records(options.command, was, now)
       and loses_nothing(options.command, was, now)
       and touches_nothing_else(options.command, was, now)
       and is_entered(options.command, now)

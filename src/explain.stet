@@ -147,10 +147,7 @@ fn pairings(
   claim every parts in result { fits(parts, goal.change, goal.tolerance) }
   claim if is_lead(lead) and every other in others { is_lead(other) } {
     every parts in result {
-      have_own_trips(parts) and have_own_finds(parts) and every part in parts {
-        identical(lead, with_fate(parts, part.fate))
-          or any other in others { identical(other[..], with_fate(parts, part.fate)) }
-      }
+      any other in others { is_pair(other, lead, parts) }
     }
   }
 
@@ -160,6 +157,7 @@ fn pairings(
     if is_worth_trying(at)
         and (rest - total_effect(other)).abs() <= goal.tolerance
         and are_apart(other[0], lead[0]) {
+      proof leads_stay_apart(other, lead)
       pairs.push(other + lead)
     }
   }

@@ -31,6 +31,14 @@ spec fn is_completed(box: GameBox, lead: [Part], parts: [Part]) -> Bool {
   }
 }
 
+// The parts are two whole leads, which share no trip and no find.
+spec fn is_pair(first: [Part], second: [Part], parts: [Part]) -> Bool {
+  have_own_trips(parts) and have_own_finds(parts) and every part in parts {
+    alike = with_fate(parts, part.fate)
+    identical(first, alike) or identical(second, alike)
+  }
+}
+
 proof fn own_set_is_guess(box: GameBox, stock: [Stock], change: Grams, parts: [Part]) {
   claim if is_own(box, stock, change) and is_from(stock, parts) { is_guess(box, parts) }
 }
@@ -47,4 +55,18 @@ proof fn both_stay_whole(box: GameBox, lead: [Part], others: [Part]) {
   claim is_completed(box, lead, lead + others)
 
   prove if others.size > 0 { identical(others, with_fate(lead + others, others[0].fate)) }
+}
+
+proof fn leads_stay_apart(first: [Part], second: [Part]) {
+  claim if is_lead(first) and is_lead(second) and are_apart(first[0], second[0]) {
+    is_pair(first, second, first + second)
+  }
+
+  if is_lead(first) and is_lead(second) and are_apart(first[0], second[0]) {
+    prove not identical(first[0].fate, second[0].fate)
+    prove have_own_trips(first + second)
+    prove have_own_finds(first + second)
+    prove identical(first, with_fate(first + second, first[0].fate))
+    prove identical(second, with_fate(first + second, second[0].fate))
+  }
 }

@@ -1,8 +1,7 @@
 // Plays random evenings on real piles of pieces, and checks the program's advice against them.
-import ./cafe { Cafe, Tally }
-import ./fixtures { night }
-import ./game_box { Weighing }
-import ./parts { Part, Meeting }
+import ./cafe { Cafe }
+import ./fixtures { count_piece, night, weigh_once }
+import ./parts { Meeting, Part }
 import ./pieces { Piece }
 import ./plan { plan_for }
 import ./report
@@ -104,7 +103,7 @@ fn World.weigh(edit self, game: Game, table: Seat?) {
   grams = grams_of(pile.held) + pile.strays
   pile.sightings.push(Sighting { day: @day, table, grams, follows_count: pile.changes.is_empty() })
   pile.changes.push(grams - grams_of(pile.counted))
-  @cafe.weigh(game.title, Weighing { night: night(@day), table, grams: Weight(grams) })
+  weigh_once(edit @cafe, game.title, @day, table, Weight(grams))
 }
 
 fn World.play(edit self, step: Step) {
@@ -130,7 +129,7 @@ fn World.play(edit self, step: Step) {
       edit pile = @piles[Int(game)]
       pile.count(kind)
       count = pile.counted[Int(kind)]
-      @cafe.count(game.title, [Tally { piece: kind.name, count }], none, night(@day))
+      count_piece(edit @cafe, game.title, @day, kind.name, count)
     }
     :next_night => @day = min(@day + 1, 31)
   }

@@ -1,29 +1,11 @@
 import random
 import ./cafe { Tally }
 import ./finds { FindSize }
-import ./fixtures { catan, night }
-import ./game_box { Table, Weighing }
+import ./fixtures { catan, count_piece, new_cafe, night, weigh_once, weigh_twice }
+import ./game_box { Table }
 import ./pieces { Count, Piece }
 import ./report
 import ./weights { Tolerance, Weight }
-
-// Catan weighs 1200 g, and the others 900 g.
-fn new_cafe() -> Cafe {
-  var cafe = Cafe.new()
-  cafe.set_tolerance(0.2)
-  cafe.add("Catan", catan().pieces, [], 1200, night(1))
-  for name in ["Azul", "Sagrada"] {
-    cafe.add(name, [Piece { name: "tile", grams: 3.3, full: 100, minimum: 90 }], [], 900, night(1))
-  }
-
-  cafe
-}
-
-// Weighs a box twice, so that any change is a lasting one.
-fn Cafe.returned(edit self, name: Str, day: Int, table: Table?, grams: Weight) {
-  @weigh(name, Weighing { night: night(day), table, grams })
-  @weigh(name, Weighing { night: night(day), table: none, grams })
-}
 
 fn brief(part: Part) -> Text {
   what: Text = if part.count == 1 { part.piece } else { "{part.count}×{part.piece}" }
@@ -46,8 +28,8 @@ test "a gain only matches on the same night, at the same table or the next" {
   table: Table? = each(none, 1, 2, 3, 4, 5)
   day = each(1, 2, 3)
   var cafe = new_cafe()
-  cafe.returned("Catan", 2, 3, 1196)
-  cafe.returned("Azul", day, table, 904)
+  weigh_twice(edit cafe, "Catan", 2, 3, 1196)
+  weigh_twice(edit cafe, "Azul", day, table, 904)
   if day == 2 and table is some(2..=4) {
     expect hints(cafe, "Catan") == ["die>Azul"] and hints(cafe, "Azul") == ["die<Catan"]
   } else {
@@ -59,52 +41,52 @@ test "a stray has to fit both boxes' changes" {
   (grams, hint) =
     each((Weight(904.2), "die>Azul"), (Weight(904.202), "-die"), (Weight(896), "-die"))
   var cafe = new_cafe()
-  cafe.returned("Catan", 2, 3, 1196.2)
-  cafe.returned("Azul", 2, 3, grams)
+  weigh_twice(edit cafe, "Catan", 2, 3, 1196.2)
+  weigh_twice(edit cafe, "Azul", 2, 3, grams)
   expect hints(cafe, "Catan") == [hint]
 }
 
 test "a stray is traced at the very edge of the tolerance, though the mean is half a milligram" {
   (loss, gain) = each((Grams(3.8), Grams(4.199)), (Grams(3.801), Grams(4.2)))
   var cafe = new_cafe()
-  cafe.returned("Catan", 2, 3, Weight(-loss + 1200))
-  cafe.returned("Azul", 2, 3, Weight(gain + 900))
+  weigh_twice(edit cafe, "Catan", 2, 3, Weight(-loss + 1200))
+  weigh_twice(edit cafe, "Azul", 2, 3, Weight(gain + 900))
   expect hints(cafe, "Catan") == ["die>Azul"] and hints(cafe, "Azul") == ["die<Catan"]
 }
 
 test "nobody is sent to a box that has weighed right since" {
   var cafe = new_cafe()
-  cafe.returned("Catan", 2, 3, 1196)
-  cafe.returned("Azul", 2, 3, 904)
-  cafe.returned("Azul", 3, 7, 900)
+  weigh_twice(edit cafe, "Catan", 2, 3, 1196)
+  weigh_twice(edit cafe, "Azul", 2, 3, 904)
+  weigh_twice(edit cafe, "Azul", 3, 7, 900)
   expect hints(cafe, "Catan") == ["-die"]
 }
 
 test "a stray is found on top of earlier losses in both boxes" {
   var cafe = new_cafe()
-  cafe.returned("Catan", 2, 1, 1198.5)
-  cafe.returned("Azul", 2, 8, 896.7)
-  cafe.returned("Catan", 3, 3, 1189.5)
-  cafe.returned("Azul", 3, 4, 905.7)
+  weigh_twice(edit cafe, "Catan", 2, 1, 1198.5)
+  weigh_twice(edit cafe, "Azul", 2, 8, 896.7)
+  weigh_twice(edit cafe, "Catan", 3, 3, 1189.5)
+  weigh_twice(edit cafe, "Azul", 3, 4, 905.7)
   expect hints(cafe, "Catan") == ["robber>Azul -road", "6×road>Azul -road"]
   expect hints(cafe, "Azul") == ["robber<Catan -tile", "6×road<Catan -tile"]
 }
 
 test "a stray is found in a box that's still light" {
   var cafe = new_cafe()
-  cafe.returned("Azul", 2, 8, 893.4)
-  cafe.returned("Catan", 3, 3, 1196)
-  cafe.returned("Azul", 3, 4, 897.4)
+  weigh_twice(edit cafe, "Azul", 2, 8, 893.4)
+  weigh_twice(edit cafe, "Catan", 3, 3, 1196)
+  weigh_twice(edit cafe, "Azul", 3, 4, 897.4)
   expect hints(cafe, "Catan") == ["die>Azul"]
   expect hints(cafe, "Azul") == ["die<Catan -tile -tile"]
 }
 
 test "a stray or a find is traced to a box that's still heavy" {
   var cafe = new_cafe()
-  cafe.returned("Catan", 2, 8, 1191)
-  cafe.returned("Azul", 2, 8, 909)
-  cafe.returned("Azul", 3, 3, 905.7)
-  cafe.returned("Sagrada", 3, 4, 903.3)
+  weigh_twice(edit cafe, "Catan", 2, 8, 1191)
+  weigh_twice(edit cafe, "Azul", 2, 8, 909)
+  weigh_twice(edit cafe, "Azul", 3, 3, 905.7)
+  weigh_twice(edit cafe, "Sagrada", 3, 4, 903.3)
   expect hints(cafe, "Sagrada") == ["tile<Azul"]
   _ = cafe.add_find("tile", 3.3, 3, night(3))
   expect hints(cafe, "Azul")
@@ -113,10 +95,10 @@ test "a stray or a find is traced to a box that's still heavy" {
 
 test "a box can hold strays from two games" {
   var cafe = new_cafe()
-  cafe.returned("Catan", 2, 3, 1196)
-  cafe.returned("Azul", 2, 3, 904)
-  cafe.returned("Sagrada", 3, 5, 896.7)
-  cafe.returned("Azul", 3, 6, 907.3)
+  weigh_twice(edit cafe, "Catan", 2, 3, 1196)
+  weigh_twice(edit cafe, "Azul", 2, 3, 904)
+  weigh_twice(edit cafe, "Sagrada", 3, 5, 896.7)
+  weigh_twice(edit cafe, "Azul", 3, 6, 907.3)
   expect hints(cafe, "Azul") == ["die<Catan tile<Sagrada"]
 }
 
@@ -124,8 +106,8 @@ test "two games' pieces of one name aren't added together" {
   var cafe = new_cafe()
   cafe.add("Copy", catan().pieces, [], 1200, night(1))
   for day, name in ["Catan", "Copy"] {
-    cafe.returned(name, day + 2, 3, 1191)
-    cafe.returned("Azul", day + 2, 4, Weight(909 + 9 * day))
+    weigh_twice(edit cafe, name, day + 2, 3, 1191)
+    weigh_twice(edit cafe, "Azul", day + 2, 4, Weight(909 + 9 * day))
   }
 
   expect hints(cafe, "Azul")[0] == "robber<Catan robber<Copy"
@@ -136,11 +118,11 @@ test "two handfuls from one game are no more than it went out with on one of the
   second = each(Count(13), Count(14))
   var cafe = new_cafe()
   for day, roads in [first, second] {
-    cafe.count_one("Catan", "road", roads)
+    count_piece(edit cafe, "Catan", 2, "road", roads)
     going_out = cafe.box("Catan").expected
-    cafe.returned("Catan", day + 2, 9, going_out)
-    cafe.returned("Catan", day + 2, 3, Weight(going_out - 10.5))
-    cafe.returned("Azul", day + 2, 4, if day == 0 { 910.5 } else { 921 })
+    weigh_twice(edit cafe, "Catan", day + 2, 9, going_out)
+    weigh_twice(edit cafe, "Catan", day + 2, 3, Weight(going_out - 10.5))
+    weigh_twice(edit cafe, "Azul", day + 2, 4, if day == 0 { 910.5 } else { 921 })
   }
 
   expect hints(cafe, "Azul").has("7×road<Catan 7×road<Catan") == (max(first, second) == 14)
@@ -148,40 +130,40 @@ test "two handfuls from one game are no more than it went out with on one of the
 
 test "one gain isn't put down to both of the boxes beside it" {
   var cafe = new_cafe()
-  cafe.returned("Catan", 2, 3, 1203.3)
-  cafe.returned("Azul", 2, 2, 896.7)
-  cafe.returned("Sagrada", 2, 4, 896.7)
-  cafe.returned("Catan", 2, 9, 1206.6)
+  weigh_twice(edit cafe, "Catan", 2, 3, 1203.3)
+  weigh_twice(edit cafe, "Azul", 2, 2, 896.7)
+  weigh_twice(edit cafe, "Sagrada", 2, 4, 896.7)
+  weigh_twice(edit cafe, "Catan", 2, 9, 1206.6)
   expect hints(cafe, "Catan").is_empty()
 }
 
 test "a gain beside two of a box's trips is used once, in one hint" {
   var cafe = new_cafe()
-  cafe.returned("Catan", 2, 3, 1196)
-  cafe.returned("Catan", 2, 5, 1192)
-  cafe.returned("Azul", 2, 4, 904)
+  weigh_twice(edit cafe, "Catan", 2, 3, 1196)
+  weigh_twice(edit cafe, "Catan", 2, 5, 1192)
+  weigh_twice(edit cafe, "Azul", 2, 4, 904)
   expect hints(cafe, "Catan") == ["die>Azul -die"]
 }
 
 test "a stray and a find can rest on the same trip" {
   var cafe = new_cafe()
-  cafe.returned("Catan", 2, 3, 1196)
-  cafe.returned("Azul", 2, 4, 904)
+  weigh_twice(edit cafe, "Catan", 2, 3, 1196)
+  weigh_twice(edit cafe, "Azul", 2, 4, 904)
   _ = cafe.add_find("cube", 4, 3, night(2))
-  cafe.returned("Catan", 2, 9, 1192)
+  weigh_twice(edit cafe, "Catan", 2, 9, 1192)
   expect hints(cafe, "Catan") == ["die>Azul die#1"]
 }
 
 test "a handful can be missing beside a stray or a find, and be a stray beside other pieces" {
   var cafe = new_cafe()
-  cafe.returned("Catan", 2, 3, 1196)
-  cafe.returned("Azul", 2, 4, 904)
+  weigh_twice(edit cafe, "Catan", 2, 3, 1196)
+  weigh_twice(edit cafe, "Azul", 2, 4, 904)
   _ = cafe.add_find("cube", 4, 3, night(2))
-  cafe.returned("Catan", 3, 9, 1185.5)
+  weigh_twice(edit cafe, "Catan", 3, 9, 1185.5)
   expect hints(cafe, "Catan")
     == ["die>Azul -road -robber", "die#1 -road -robber", "die>Azul -7×road"]
 
-  cafe.returned("Sagrada", 3, 10, 910.5)
+  weigh_twice(edit cafe, "Sagrada", 3, 10, 910.5)
   expect evidence(cafe, "Catan").has("7×road>Sagrada")
   expect hints(cafe, "Sagrada") == ["road<Catan robber<Catan", "7×road<Catan"]
 }
@@ -189,19 +171,19 @@ test "a handful can be missing beside a stray or a find, and be a stray beside o
 test "a stray handful is no more than the box went out with" {
   (roads, is_traced) = each((Count(7), true), (Count(6), false))
   var cafe = new_cafe()
-  cafe.count_one("Catan", "road", roads)
-  cafe.returned("Catan", 2, 9, cafe.box("Catan").expected)
-  cafe.returned("Catan", 3, 3, Weight(cafe.box("Catan").expected - 10.5))
-  cafe.returned("Azul", 3, 4, 910.5)
+  count_piece(edit cafe, "Catan", 2, "road", roads)
+  weigh_twice(edit cafe, "Catan", 2, 9, cafe.box("Catan").expected)
+  weigh_twice(edit cafe, "Catan", 3, 3, Weight(cafe.box("Catan").expected - 10.5))
+  weigh_twice(edit cafe, "Azul", 3, 4, 910.5)
   expect hints(cafe, "Catan").has("7×road>Azul") == is_traced
   expect hints(cafe, "Azul").has("7×road<Catan") == is_traced
 }
 
 test "a piece that's recorded as gone can't go missing again" {
   var cafe = new_cafe()
-  cafe.count("Catan", [Tally { piece: "robber", count: 0 }], none, night(1))
-  cafe.returned("Catan", 2, 3, 1182)
-  cafe.returned("Azul", 2, 3, 909)
+  count_piece(edit cafe, "Catan", 1, "robber", 0)
+  weigh_twice(edit cafe, "Catan", 2, 3, 1182)
+  weigh_twice(edit cafe, "Azul", 2, 3, 909)
   expect hints(cafe, "Catan") == ["-6×road"]  // They weigh the same as the robber.
 }
 
@@ -209,7 +191,7 @@ test "a find only counts if it was near the table, and turned up after the loss"
   table: Table? = each(none, 1, 2, 3, 4, 5)
   day = each(1, 2, 20)
   var cafe = new_cafe()
-  cafe.returned("Catan", 2, 3, 1196)
+  weigh_twice(edit cafe, "Catan", 2, 3, 1196)
   _ = cafe.add_find("cube", 4.1, table, night(day))
   is_lead = day >= 2 and table is none | some(2..=4)
   expect hints(cafe, "Catan") == [if is_lead { "die#1" } else { "-die" }]
@@ -217,7 +199,7 @@ test "a find only counts if it was near the table, and turned up after the loss"
 
 test "a find may be just part of the loss, until another joins it" {
   var cafe = new_cafe()
-  cafe.returned("Catan", 2, 3, 1192)
+  weigh_twice(edit cafe, "Catan", 2, 3, 1192)
   _ = cafe.add_find("die", 4, 3, night(2))
   expect hints(cafe, "Catan") == ["die#1 -die"]
   _ = cafe.add_find("die", 4, 3, night(2))
@@ -227,7 +209,7 @@ test "a find may be just part of the loss, until another joins it" {
 // Catan has come back weighing that, and each find is that many of a piece.
 fn after_finding(grams: Weight, piece: Str, sizes: [Int]) -> Cafe {
   var cafe = new_cafe()
-  cafe.returned("Catan", 2, 3, grams)
+  weigh_twice(edit cafe, "Catan", 2, 3, grams)
   listed = catan().pieces.first_where(each => each.name == piece) else panic("Catan has it")
   for size in sizes {
     _ = cafe.add_find(piece, Weight(listed.grams * size), 3, night(2), FindSize(size))
@@ -271,7 +253,7 @@ test "the rest of a spill counts as one piece, however many it is" {
 
 test "a heavy box has no piles" {
   var cafe = after_finding(1197, "road", [1, 1])
-  cafe.returned("Catan", 3, 9, 1206)
+  weigh_twice(edit cafe, "Catan", 3, 9, 1206)
   expect evidence(cafe, "Catan") == ["road#1", "road#2"]
 }
 
@@ -285,7 +267,7 @@ test "a find in a pile can still be another piece, but not in the same hint" {
   })
 
   cafe.add("Dice", list, [], 90, night(1))
-  cafe.returned("Dice", 2, 3, 78)
+  weigh_twice(edit cafe, "Dice", 2, 3, 78)
   for _ in 0..2 { _ = cafe.add_find("cube", 4, 3, night(2)) }
   expect evidence(cafe, "Dice") == ["2×a#1#2", "b#1", "b#2"]
   expect hints(cafe, "Dice") == ["2×a#1#2 -b", "b#1 -a -a", "b#2 -a -a"]
@@ -297,7 +279,7 @@ test "a pile takes in a find however many other pieces that could be" {
   var cafe = new_cafe()
   dice = ["a", "b", "c", "d"].map(name => Piece { name, grams: 4, full: 2, minimum: 0 })
   cafe.add("Dice", dice, [], 90, night(1))
-  cafe.returned("Dice", 2, 3, 82)
+  weigh_twice(edit cafe, "Dice", 2, 3, 82)
   for what in ["cube", "d"] { _ = cafe.add_find(what, 4, 3, night(2)) }
   expect evidence(cafe, "Dice") == ["2×d#1#2", "a#1", "b#1", "c#1"]
 }
@@ -305,37 +287,33 @@ test "a pile takes in a find however many other pieces that could be" {
 test "a find of several pieces is used whole or not at all" {
   (grams, hint) = each((Weight(1197), "2×road#1"), (Weight(1198.5), "-road"))
   var cafe = new_cafe()
-  cafe.returned("Catan", 2, 3, grams)
+  weigh_twice(edit cafe, "Catan", 2, 3, grams)
   _ = cafe.add_find("roads", 3, 3, night(2), size: 2)
   expect hints(cafe, "Catan") == [hint]
 }
 
 test "a find can't be more of a piece than the box is recorded as holding" {
   var cafe = new_cafe()
-  cafe.returned("Catan", 2, 3, 1188)
+  weigh_twice(edit cafe, "Catan", 2, 3, 1188)
   _ = cafe.add_find("dice", 12, 3, night(2), size: 3)
   expect evidence(cafe, "Catan").is_empty()
 }
 
-fn Cafe.count_one(edit self, name: Str, piece: Str, count: Count) {
-  @count(name, [Tally { piece, count }], none, night(2))
-}
-
 test "a gain from before a count isn't blamed on the next trip" {
   var cafe = new_cafe()
-  cafe.returned("Azul", 2, 9, 904)
-  cafe.count_one("Azul", "tile", 100)
-  cafe.returned("Azul", 3, 4, 904)
-  cafe.returned("Catan", 3, 3, 1196)
+  weigh_twice(edit cafe, "Azul", 2, 9, 904)
+  count_piece(edit cafe, "Azul", 2, "tile", 100)
+  weigh_twice(edit cafe, "Azul", 3, 4, 904)
+  weigh_twice(edit cafe, "Catan", 3, 3, 1196)
   expect hints(cafe, "Catan") == ["-die"] and hints(cafe, "Azul").is_empty()
 }
 
 test "a loss from before a count isn't blamed on the next trip" {
   var cafe = new_cafe()
-  cafe.returned("Catan", 2, 9, 1196)
-  cafe.count_one("Catan", "robber", 1)
-  cafe.returned("Catan", 3, 3, 1196)
-  cafe.returned("Azul", 3, 4, 904)
+  weigh_twice(edit cafe, "Catan", 2, 9, 1196)
+  count_piece(edit cafe, "Catan", 2, "robber", 1)
+  weigh_twice(edit cafe, "Catan", 3, 3, 1196)
+  weigh_twice(edit cafe, "Azul", 3, 4, 904)
   expect hints(cafe, "Catan") == ["-die"] and hints(cafe, "Azul").is_empty()
 
   // It's still light, so a find still counts.
@@ -345,71 +323,73 @@ test "a loss from before a count isn't blamed on the next trip" {
 
 test "weighing a box again after a count doesn't make a distant find evidence" {
   var cafe = new_cafe()
-  cafe.returned("Catan", 2, 3, 1196)
+  weigh_twice(edit cafe, "Catan", 2, 3, 1196)
   _ = cafe.add_find("cube", 4, 20, night(2))
-  cafe.count_one("Catan", "robber", 1)
-  cafe.returned("Catan", 2, none, 1196)
+  count_piece(edit cafe, "Catan", 2, "robber", 1)
+  weigh_twice(edit cafe, "Catan", 2, none, 1196)
   expect hints(cafe, "Catan") == ["-die"]
 }
 
 test "a count that lowers a box's record isn't a gain" {
   var cafe = new_cafe()
-  cafe.count_one("Catan", "die", 1)
-  cafe.count_one("Catan", "road", 58)
-  cafe.count_one("Catan", "die", 2)
-  cafe.returned("Catan", 3, 3, 1200.1)
-  cafe.returned("Azul", 3, 4, 896.8)
+  count_piece(edit cafe, "Catan", 2, "die", 1)
+  count_piece(edit cafe, "Catan", 2, "road", 58)
+  count_piece(edit cafe, "Catan", 2, "die", 2)
+  weigh_twice(edit cafe, "Catan", 3, 3, 1200.1)
+  weigh_twice(edit cafe, "Azul", 3, 4, 896.8)
   expect hints(cafe, "Azul") == ["-tile"]
 }
 
 test "a gain that was already there, within the tolerance, isn't part of a stray" {
   var cafe = new_cafe()
   cafe.set_tolerance(1)
-  cafe.returned("Azul", 2, 9, 901)
-  cafe.returned("Azul", 3, 4, 901.1)
-  cafe.returned("Catan", 3, 3, 1198.5)
+  weigh_twice(edit cafe, "Azul", 2, 9, 901)
+  weigh_twice(edit cafe, "Azul", 3, 4, 901.1)
+  weigh_twice(edit cafe, "Catan", 3, 3, 1198.5)
   expect hints(cafe, "Catan") == ["-road"]
 }
 
 test "strays are traced again once a counted box has been weighed" {
   var cafe = new_cafe()
-  cafe.returned("Azul", 2, 9, 909)
-  cafe.count_one("Azul", "tile", 100)
-  cafe.returned("Azul", 2, none, 909)
-  cafe.returned("Azul", 3, 4, 913)
-  cafe.returned("Catan", 3, 3, 1196)
+  weigh_twice(edit cafe, "Azul", 2, 9, 909)
+  count_piece(edit cafe, "Azul", 2, "tile", 100)
+  weigh_twice(edit cafe, "Azul", 2, none, 909)
+  weigh_twice(edit cafe, "Azul", 3, 4, 913)
+  weigh_twice(edit cafe, "Catan", 3, 3, 1196)
   expect hints(cafe, "Catan") == ["die>Azul"]
 }
 
 test "strays are traced straight after a count that settles a box, or a restock" {
   var cafe = new_cafe()
-  cafe.returned("Azul", 2, 9, 896.7)
-  cafe.count_one("Azul", "tile", 99)
+  weigh_twice(edit cafe, "Azul", 2, 9, 896.7)
+  count_piece(edit cafe, "Azul", 2, "tile", 99)
   was_light = each(false, true)
-  if was_light { cafe.returned("Catan", 2, 1, 1196) }
-  cafe.count_one("Catan", "die", 1)
-  if was_light { cafe.returned("Catan", 2, none, 1196) }  // Or the next count is a correction.
-  cafe.count_one("Catan", "die", 2)
-  cafe.returned("Azul", 3, 4, 900.7)
-  cafe.returned("Catan", 3, 3, 1196)
+  if was_light { weigh_twice(edit cafe, "Catan", 2, 1, 1196) }
+  count_piece(edit cafe, "Catan", 2, "die", 1)
+
+  // Or the next count is a correction.
+  if was_light { weigh_twice(edit cafe, "Catan", 2, none, 1196) }
+  count_piece(edit cafe, "Catan", 2, "die", 2)
+  weigh_twice(edit cafe, "Azul", 3, 4, 900.7)
+  weigh_twice(edit cafe, "Catan", 3, 3, 1196)
   expect hints(cafe, "Catan") == ["die>Azul"]
 }
 
 test "a loss that was put right is no evidence for a later one" {
   var cafe = new_cafe()
-  cafe.returned("Catan", 2, 3, 1196)
-  cafe.returned("Azul", 2, 3, 904)
+  weigh_twice(edit cafe, "Catan", 2, 3, 1196)
+  weigh_twice(edit cafe, "Azul", 2, 3, 904)
   _ = cafe.add_find("cube", 4, 3, night(2))
-  cafe.returned("Catan", 3, 9, 1200)
-  cafe.returned("Catan", 4, 9, 1196)
+  weigh_twice(edit cafe, "Catan", 3, 9, 1200)
+  weigh_twice(edit cafe, "Catan", 4, 9, 1196)
   expect hints(cafe, "Catan") == ["-die"]
   expect plan_for(cafe).suspects[0].since == night(4)
 }
 
 test "nothing was dropped on a trip that made the box heavier" {
   var cafe = new_cafe()
-  cafe.returned("Catan", 2, 3, 1209)
-  cafe.returned("Catan", 3, 9, 1196)
+  weigh_twice(edit cafe, "Catan", 2, 3, 1209)
+  weigh_twice(edit cafe, "Catan", 3, 9, 1196)
   _ = cafe.add_find("cube", 4, 3, night(3))
   expect hints(cafe, "Catan") == ["-die"]
   expect plan_for(cafe).suspects[0].since == night(2)
@@ -417,23 +397,23 @@ test "nothing was dropped on a trip that made the box heavier" {
 
 test "a stray is still named once its own box has been counted without it" {
   var cafe = new_cafe()
-  cafe.returned("Catan", 2, 3, 1191)
-  cafe.returned("Azul", 2, 3, 909)
-  cafe.count_one("Catan", "robber", 0)
+  weigh_twice(edit cafe, "Catan", 2, 3, 1191)
+  weigh_twice(edit cafe, "Azul", 2, 3, 909)
+  count_piece(edit cafe, "Catan", 2, "robber", 0)
   expect hints(cafe, "Azul") == ["robber<Catan", "6×road<Catan"]
 }
 
 test "a box can't have lost a piece that it went out without" {
   var cafe = new_cafe()
-  cafe.count_one("Catan", "robber", 0)
-  cafe.returned("Catan", 2, 9, 1191)
-  cafe.returned("Catan", 3, 3, 1182)
-  cafe.returned("Azul", 3, 4, 909)
+  count_piece(edit cafe, "Catan", 2, "robber", 0)
+  weigh_twice(edit cafe, "Catan", 2, 9, 1191)
+  weigh_twice(edit cafe, "Catan", 3, 3, 1182)
+  weigh_twice(edit cafe, "Azul", 3, 4, 909)
   expect hints(cafe, "Azul") == ["6×road<Catan"]
 
   // Nor can it have lost the one that it's given afterward.
-  cafe.count("Catan", [Tally { piece: "robber", count: 1 }], none, night(3))
-  cafe.returned("Catan", 3, none, 1191)
+  count_piece(edit cafe, "Catan", 3, "robber", 1)
+  weigh_twice(edit cafe, "Catan", 3, none, 1191)
   expect hints(cafe, "Catan") == ["6×road>Azul", "-robber"]
 }
 
@@ -441,9 +421,9 @@ test "pieces that were just counted don't crowd out the others" {
   var cafe = new_cafe()
   dice = ["a", "b", "c"].map(name => Piece { name, grams: 4, full: 1, minimum: 1 })
   cafe.add("Dice", dice + [Piece { name: "chip", grams: 2, full: 9, minimum: 1 }], [], 90, night(1))
-  cafe.returned("Dice", 2, 3, 86)
-  for die in dice { cafe.count_one("Dice", die.name, 1) }
-  cafe.returned("Dice", 2, none, 86)
+  weigh_twice(edit cafe, "Dice", 2, 3, 86)
+  for die in dice { count_piece(edit cafe, "Dice", 2, die.name, 1) }
+  weigh_twice(edit cafe, "Dice", 2, none, 86)
   expect hints(cafe, "Dice") == ["-chip -chip", "-a", "-b"]
 }
 
@@ -451,11 +431,11 @@ test "nor do they crowd out the evidence for the others" {
   var cafe = new_cafe()
   dice = ["a", "b", "c", "d"].map(name => Piece { name, grams: 4, full: 1, minimum: 1 })
   cafe.add("Dice", dice, [], 90, night(1))
-  cafe.returned("Dice", 2, 3, 86)
-  cafe.returned("Azul", 2, 4, 904)
+  weigh_twice(edit cafe, "Dice", 2, 3, 86)
+  weigh_twice(edit cafe, "Azul", 2, 4, 904)
   _ = cafe.add_find("cube", 4, 3, night(2))
-  for name in ["a", "b", "c"] { cafe.count_one("Dice", name, 1) }
-  cafe.returned("Dice", 2, none, 86)
+  for name in ["a", "b", "c"] { count_piece(edit cafe, "Dice", 2, name, 1) }
+  weigh_twice(edit cafe, "Dice", 2, none, 86)
   expect hints(cafe, "Dice") == ["d>Azul", "d#1", "a>Azul"]
 }
 
@@ -469,10 +449,10 @@ test "a handful of a piece that was just counted comes last" {
   })
 
   cafe.add("Dice", list, [], 900, night(1))
-  cafe.returned("Dice", 2, 3, 876)
+  weigh_twice(edit cafe, "Dice", 2, 3, 876)
   expect hints(cafe, "Dice") == ["-24×a", "-12×b", "-8×c"]
-  cafe.count_one("Dice", "a", 30)
-  cafe.returned("Dice", 2, none, 876)
+  count_piece(edit cafe, "Dice", 2, "a", 30)
+  weigh_twice(edit cafe, "Dice", 2, none, 876)
   expect hints(cafe, "Dice") == ["-12×b", "-8×c", "-6×d"]
 }
 
@@ -480,10 +460,10 @@ test "the rest of a spill isn't crowded out once its kind has been counted" {
   var cafe = new_cafe()
   others = ["b", "c", "d"].map(name => Piece { name, grams: 3, full: 2, minimum: 0 })
   cafe.add("Dice", [Piece { name: "a", grams: 1, full: 9, minimum: 0 }] + others, [], 90, night(1))
-  cafe.returned("Dice", 2, 3, 83)
+  weigh_twice(edit cafe, "Dice", 2, 3, 83)
   _ = cafe.add_find("a", 1, 3, night(2))
-  cafe.count_one("Dice", "a", 9)
-  cafe.returned("Dice", 2, none, 83)
+  count_piece(edit cafe, "Dice", 2, "a", 9)
+  weigh_twice(edit cafe, "Dice", 2, none, 83)
   expect hints(cafe, "Dice") == ["a#1 -6×a", "a#1 -b -b", "a#1 -b -c"]
 }
 
@@ -496,16 +476,16 @@ fn beside_counted_stray(weights: [Int]) -> List<Text> {
   }
 
   cafe.add("Keep", list, [], 900, night(1))
-  cafe.returned("Keep", 2, 3, 499.5)
-  cafe.returned("Azul", 2, 4, 1300.5)
-  cafe.returned("Keep", 2, 9, 487.5)
+  weigh_twice(edit cafe, "Keep", 2, 3, 499.5)
+  weigh_twice(edit cafe, "Azul", 2, 4, 1300.5)
+  weigh_twice(edit cafe, "Keep", 2, 9, 487.5)
   cafe.count(
     "Keep",
     [Tally { piece: "tower", count: 1 }, Tally { piece: "a", count: 9 }],
     none,
     night(2),
   )
-  cafe.returned("Keep", 2, none, 487.5)
+  weigh_twice(edit cafe, "Keep", 2, none, 487.5)
   hints(cafe, "Keep").map(hint => "{hint.trim_prefix("tower>Azul ")}")
 }
 
@@ -522,10 +502,10 @@ test "a game that may have just become unplayable is first, and then the largest
   // A road has gone. Catan needs 56, so with 55 it was already off the shelf.
   (roads, is_first) = each((Count(57), false), (Count(56), true), (Count(55), false))
   var cafe = new_cafe()
-  cafe.count_one("Catan", "road", roads)
-  cafe.returned("Catan", 2, 1, Weight(cafe.box("Catan").expected - 1.5))
-  cafe.returned("Azul", 2, 5, 896.7)
-  cafe.returned("Sagrada", 2, 9, 893.4)
+  count_piece(edit cafe, "Catan", 2, "road", roads)
+  weigh_twice(edit cafe, "Catan", 2, 1, Weight(cafe.box("Catan").expected - 1.5))
+  weigh_twice(edit cafe, "Azul", 2, 5, 896.7)
+  weigh_twice(edit cafe, "Sagrada", 2, 9, 893.4)
   order = plan_for(cafe).suspects.map(suspect => suspect.box.name).join(" ")
   expect order == if is_first { "Catan Sagrada Azul" } else { "Sagrada Azul Catan" }
 }
@@ -547,15 +527,15 @@ test "however far off two boxes have been, a piece that leaves one is traced" (
   piece = each(catan().pieces)
   var cafe = new_cafe()
   for (catan_offset, azul_offset) in past {
-    cafe.returned("Catan", 2, 10, Weight(1200 + catan_offset))
-    cafe.returned("Azul", 2, 20, Weight(900 + azul_offset))
+    weigh_twice(edit cafe, "Catan", 2, 10, Weight(1200 + catan_offset))
+    weigh_twice(edit cafe, "Azul", 2, 20, Weight(900 + azul_offset))
   }
 
   (catan_offset, azul_offset) = past.last() else (0, 0)
   catan_grams = Weight(Weight(1200 + catan_offset) - piece.grams)
   azul_grams = Weight(Weight(900 + azul_offset) + piece.grams)
-  cafe.returned("Catan", 3, 3, catan_grams)
-  cafe.returned("Azul", 3, 4, azul_grams)
+  weigh_twice(edit cafe, "Catan", 3, 3, catan_grams)
+  weigh_twice(edit cafe, "Azul", 3, 4, azul_grams)
   _ = cafe.add_find("cube", piece.grams, 3, night(3))
 
   // A box that now weighs right is taken to have been put right.
@@ -574,7 +554,7 @@ test "whatever a box holds, a find is only ever the piece that it's named as" (h
   list = names.map(name => Piece { name, grams: 4, full: 2, minimum: 2 })
   tallies = List.filled_by(5, at => Tally { piece: names[at], count: held[at] })
   cafe.add("Dice", list, tallies, 90, night(1))
-  cafe.returned("Dice", 2, 3, 86)
+  weigh_twice(edit cafe, "Dice", 2, 3, 86)
   _ = cafe.add_find("red {names[named]}", 4, 3, night(2))
 
   printed = report.tonight(cafe, 5)
@@ -591,12 +571,12 @@ fn hints_after_counting(list: [Piece], counted: [Piece], first: Few, second: Lig
   var cafe = new_cafe()
   grams = Weight(90 - first - second)
   cafe.add("Dice", list, [], 90, night(1))
-  cafe.returned("Dice", 1, 9, Weight(90 - first))
-  cafe.returned("Dice", 2, 3, grams)
-  cafe.returned("Azul", 2, 4, Weight(900 + second))
+  weigh_twice(edit cafe, "Dice", 1, 9, Weight(90 - first))
+  weigh_twice(edit cafe, "Dice", 2, 3, grams)
+  weigh_twice(edit cafe, "Azul", 2, 4, Weight(900 + second))
   _ = cafe.add_find("cube", 2, 3, night(2))
-  for piece in counted { cafe.count_one("Dice", piece.name, 2) }
-  cafe.returned("Dice", 2, none, grams)
+  for piece in counted { count_piece(edit cafe, "Dice", 2, piece.name, 2) }
+  weigh_twice(edit cafe, "Dice", 2, none, grams)
   hints(cafe, "Dice")
 }
 
@@ -647,16 +627,16 @@ fn hints_after(
   held = list.map(piece => Tally { piece: piece.name, count: 2 })
   cafe.add("Dice", list + [board], held, 900, night(1))
   for day, each in returns {
-    cafe.returned("Dice", day + 1, 3, Weight(900 + each.offset))
-    cafe.returned("Azul", day + 1, 4, Weight(900 - each.offset))
-    cafe.count_one("Dice", "board", 1)
-    if each.counted is some(at) { cafe.count_one("Dice", list[at].name, 2) }
-    cafe.returned("Dice", day + 1, none, Weight(900 + each.offset))
+    weigh_twice(edit cafe, "Dice", day + 1, 3, Weight(900 + each.offset))
+    weigh_twice(edit cafe, "Azul", day + 1, 4, Weight(900 - each.offset))
+    count_piece(edit cafe, "Dice", 2, "board", 1)
+    if each.counted is some(at) { count_piece(edit cafe, "Dice", 2, list[at].name, 2) }
+    weigh_twice(edit cafe, "Dice", day + 1, none, Weight(900 + each.offset))
     offset = each.offset
   }
 
-  for piece in at_the_end { cafe.count_one("Dice", piece.name, 2) }
-  cafe.returned("Dice", 9, none, Weight(900 + offset))
+  for piece in at_the_end { count_piece(edit cafe, "Dice", 2, piece.name, 2) }
+  weigh_twice(edit cafe, "Dice", 9, none, Weight(900 + offset))
   _ = cafe.add_find("cube", 3, 3, night(9))
   hints(cafe, "Dice")
 }
@@ -695,14 +675,14 @@ test "counts and weighings that show nothing new don't change the evidence" (
   checks: List<Check>,
 ) {
   var cafe = new_cafe(), day = 2
-  cafe.returned("Catan", day, 3, 1196)
+  weigh_twice(edit cafe, "Catan", day, 3, 1196)
   for (found_on, table) in finds { _ = cafe.add_find("cube", 4, table, night(found_on)) }
   at_first = evidence(cafe, "Catan")
   for check in checks {
     match check {
-      :count_robber => cafe.count_one("Catan", "robber", 1)
-      :count_roads => cafe.count_one("Catan", "road", 60)
-      :weigh_again => cafe.returned("Catan", day, none, 1196)
+      :count_robber => count_piece(edit cafe, "Catan", 2, "robber", 1)
+      :count_roads => count_piece(edit cafe, "Catan", 2, "road", 60)
+      :weigh_again => weigh_twice(edit cafe, "Catan", day, none, 1196)
       :next_night => day = min(day + 1, 31)
     }
 
@@ -718,7 +698,7 @@ fn Cafe.returned_from(edit self, name: Str, day: Int, outing: Outing, repeats_ta
   var table: Table? = outing.table
   for offset in outing.slips.filter(slip => slip != 0) + [outing.offset] {
     grams = if name == "Catan" { 1200 - offset } else { 900 + offset }
-    @weigh(name, Weighing { night: night(day), table, grams: Weight(grams) })
+    weigh_once(edit self, name, day, table, Weight(grams))
     if not repeats_table { table = none }
   }
 }
@@ -744,21 +724,21 @@ test "whatever came before, a count asks for a weighing just if a stray would go
   entries: List<Entry>,
 ) {
   var cafe = new_cafe()
-  cafe.returned("Azul", 3, 4, 909)
+  weigh_twice(edit cafe, "Azul", 3, 4, 909)
   for entry in entries {
     match entry {
       :weighs(offset) => {
-        cafe.returned("Catan", 2, 9, Weight(1200 + offset))
+        weigh_twice(edit cafe, "Catan", 2, 9, Weight(1200 + offset))
         continue
       }
-      :has_dice(dice) => cafe.count_one("Catan", "die", dice)
-      :lacks_roads(roads) => cafe.count_one("Catan", "road", 60 - roads)
+      :has_dice(dice) => count_piece(edit cafe, "Catan", 2, "die", dice)
+      :lacks_roads(roads) => count_piece(edit cafe, "Catan", 2, "road", 60 - roads)
     }
 
     box = cafe.box("Catan")
     asks = report.box_line(box, cafe.tolerance).ends_with(" Weigh it again to be sure.\n")
     var next_night = copy cafe
-    next_night.returned("Catan", 3, 3, Weight(box.expected - 9))
+    weigh_twice(edit next_night, "Catan", 3, 3, Weight(box.expected - 9))
     expect asks == not evidence(next_night, "Catan").has("robber>Azul")
   }
 }
@@ -772,10 +752,10 @@ test "two strays share a hint just if the box passed each of them on a different
 ) {
   step: Grams = if is_heavy { 3.3 } else { -4 }
   var cafe = new_cafe()
-  cafe.returned("Catan", 2, first, Weight(step + 1200))
-  cafe.returned("Catan", 2, second, Weight(step + step + 1200))
-  cafe.returned("Azul", 2, azul_table, Weight(-step + 900))
-  cafe.returned("Sagrada", 2, sagrada_table, Weight(-step + 900))
+  weigh_twice(edit cafe, "Catan", 2, first, Weight(step + 1200))
+  weigh_twice(edit cafe, "Catan", 2, second, Weight(step + step + 1200))
+  weigh_twice(edit cafe, "Azul", 2, azul_table, Weight(-step + 900))
+  weigh_twice(edit cafe, "Sagrada", 2, sagrada_table, Weight(-step + 900))
 
   passed_both = first != second
     and [(first, second), (second, first)].any(
@@ -791,11 +771,11 @@ test "two strays share a hint just if the box passed each of them on a different
 fn met_twice(first: Int, second: Int, table: Table) -> Cafe {
   var cafe = new_cafe()
   cafe.set_tolerance(0.5)
-  cafe.returned("Catan", 2, 3, Weight(1200 - first))
-  cafe.returned("Azul", 2, 3, Weight(900 + first))
-  cafe.returned("Catan", 2, 9, Weight(1200 - first))
-  cafe.returned("Catan", 2, table, Weight(1200 - first - second))
-  cafe.returned("Azul", 2, 4, Weight(900 + first + second))
+  weigh_twice(edit cafe, "Catan", 2, 3, Weight(1200 - first))
+  weigh_twice(edit cafe, "Azul", 2, 3, Weight(900 + first))
+  weigh_twice(edit cafe, "Catan", 2, 9, Weight(1200 - first))
+  weigh_twice(edit cafe, "Catan", 2, table, Weight(1200 - first - second))
+  weigh_twice(edit cafe, "Azul", 2, 4, Weight(900 + first + second))
   cafe
 }
 
@@ -811,11 +791,11 @@ test "a box's best hint is the same if the other went back to its table, and non
 
 test "two trips that look alike are more evidence than one of them" {
   var cafe = new_cafe()
-  cafe.returned("Azul", 2, 3, 896.7)
-  cafe.returned("Catan", 2, 3, 1203.3)
-  cafe.returned("Sagrada", 2, 2, 903.3)
-  cafe.returned("Catan", 2, 9, 1203.3)
-  cafe.returned("Azul", 2, 4, 893.4)
-  cafe.returned("Catan", 2, 3, 1206.6)
+  weigh_twice(edit cafe, "Azul", 2, 3, 896.7)
+  weigh_twice(edit cafe, "Catan", 2, 3, 1203.3)
+  weigh_twice(edit cafe, "Sagrada", 2, 2, 903.3)
+  weigh_twice(edit cafe, "Catan", 2, 9, 1203.3)
+  weigh_twice(edit cafe, "Azul", 2, 4, 893.4)
+  weigh_twice(edit cafe, "Catan", 2, 3, 1206.6)
   expect hints(cafe, "Azul").sorted() == ["tile>Catan tile>Catan", "tile>Sagrada tile>Catan"]
 }

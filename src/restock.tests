@@ -1,29 +1,7 @@
-import ./cafe { Tally }
-import ./fixtures { catan, night }
-import ./game_box { Table, Weighing }
+import ./fixtures { count_piece, new_cafe, weigh_once }
 import ./pieces { Count }
 import ./plan { plan_for }
 import ./weights { Weight }
-
-// Catan weighs 1200 g, and the others 900 g.
-fn new_cafe() -> Cafe {
-  var cafe = Cafe.new()
-  cafe.set_tolerance(0.2)
-  cafe.add("Catan", catan().pieces, [], 1200, night(1))
-  for name in ["Azul", "Sagrada"] {
-    cafe.add(name, [Piece { name: "tile", grams: 3.3, full: 100, minimum: 90 }], [], 900, night(1))
-  }
-
-  cafe
-}
-
-fn Cafe.came_back(edit self, name: Str, day: Int, table: Table?, grams: Weight) {
-  @weigh(name, Weighing { night: night(day), table, grams })
-}
-
-fn Cafe.count_catan(edit self, day: Int, piece: Str, count: Count) {
-  @count("Catan", [Tally { piece, count }], none, night(day))
-}
 
 // Returns the boxes that are named for each piece that Catan is short of.
 fn named(cafe: Cafe) -> List<Text> {
@@ -39,9 +17,9 @@ test "a heavy box is only named if it gained on the same night, at the same tabl
   there: Table? = each(none, 1, 2, 3, 4, 5)
   day = each(1, 2, 3)
   var cafe = new_cafe()
-  cafe.came_back("Catan", 2, here, 1196)
-  cafe.came_back("Azul", day, there, 904)
-  cafe.count_catan(3, "die", 1)
+  weigh_once(edit cafe, "Catan", 2, here, 1196)
+  weigh_once(edit cafe, "Azul", day, there, 904)
+  count_piece(edit cafe, "Catan", 3, "die", 1)
   if day == 2 and here == 3 and there is some(2..=4) {
     expect named(cafe) == ["die: Azul 4 g"]
   } else {
@@ -52,68 +30,68 @@ test "a heavy box is only named if it gained on the same night, at the same tabl
 test "no box is named if the game wasn't seen to lose the piece's weight beside it" {
   grams = each(Weight(1200), Weight(1196.201), Weight(1204))
   var cafe = new_cafe()
-  cafe.came_back("Catan", 2, 3, grams)
-  cafe.came_back("Azul", 2, 4, 904)
-  cafe.count_catan(2, "die", 1)
+  weigh_once(edit cafe, "Catan", 2, 3, grams)
+  weigh_once(edit cafe, "Azul", 2, 4, 904)
+  count_piece(edit cafe, "Catan", 2, "die", 1)
   expect named(cafe).is_empty()
 }
 
 test "a box that got heavy elsewhere isn't named for having sat beside the game" {
   earlier = each(Weight(904), Weight(903), Weight(908))
   var cafe = new_cafe()
-  cafe.came_back("Azul", 1, 9, earlier)
-  cafe.came_back("Catan", 2, 3, 1196)
-  cafe.came_back("Azul", 2, 4, 904)
-  cafe.count_catan(2, "die", 1)
+  weigh_once(edit cafe, "Azul", 1, 9, earlier)
+  weigh_once(edit cafe, "Catan", 2, 3, 1196)
+  weigh_once(edit cafe, "Azul", 2, 4, 904)
+  count_piece(edit cafe, "Catan", 2, "die", 1)
   expect named(cafe).is_empty()
 }
 
 test "a box stays named on later trips, unless it has weighed right in between" {
   between = each(Weight(904), Weight(900))
   var cafe = new_cafe()
-  cafe.came_back("Catan", 2, 3, 1196)
-  cafe.count_catan(2, "die", 1)
-  cafe.came_back("Azul", 2, 4, 904)
-  cafe.came_back("Azul", 3, 9, between)
-  cafe.came_back("Azul", 4, 9, 904.1)
+  weigh_once(edit cafe, "Catan", 2, 3, 1196)
+  count_piece(edit cafe, "Catan", 2, "die", 1)
+  weigh_once(edit cafe, "Azul", 2, 4, 904)
+  weigh_once(edit cafe, "Azul", 3, 9, between)
+  weigh_once(edit cafe, "Azul", 4, 9, 904.1)
   expect named(cafe) == if between == 904 { ["die: Azul 4.1 g"] } else { [] }
 }
 
 test "pieces that were lost on one trip can be in different boxes" {
   var cafe = new_cafe()
-  cafe.came_back("Catan", 2, 3, 1188.5)
-  cafe.came_back("Azul", 2, 4, 907.5)
-  cafe.came_back("Sagrada", 2, 2, 904)
-  cafe.count_catan(2, "die", 1)
-  cafe.count_catan(2, "road", 55)
+  weigh_once(edit cafe, "Catan", 2, 3, 1188.5)
+  weigh_once(edit cafe, "Azul", 2, 4, 907.5)
+  weigh_once(edit cafe, "Sagrada", 2, 2, 904)
+  count_piece(edit cafe, "Catan", 2, "die", 1)
+  count_piece(edit cafe, "Catan", 2, "road", 55)
   expect named(cafe) == ["die: Sagrada 4 g", "road: Azul 7.5 g"]
 }
 
 test "a box that took a piece on two nights is named once, if the game lacks both" {
   dice = each(0, 1)
   var cafe = new_cafe()
-  cafe.came_back("Catan", 2, 3, 1196)
-  cafe.came_back("Azul", 2, 4, 904)
-  cafe.came_back("Catan", 3, 7, 1192)
-  cafe.came_back("Azul", 3, 7, 908)
-  cafe.count_catan(3, "die", Count(dice))
+  weigh_once(edit cafe, "Catan", 2, 3, 1196)
+  weigh_once(edit cafe, "Azul", 2, 4, 904)
+  weigh_once(edit cafe, "Catan", 3, 7, 1192)
+  weigh_once(edit cafe, "Azul", 3, 7, 908)
+  count_piece(edit cafe, "Catan", 3, "die", Count(dice))
   expect named(cafe) == if dice == 0 { ["die: Azul 8 g"] } else { [] }
 }
 
 test "no box is named for a piece that the game went out without" {
   var cafe = new_cafe()
-  cafe.came_back("Catan", 1, 9, 1192)
-  cafe.count_catan(1, "die", 0)
-  cafe.came_back("Catan", 2, 3, 1188)
-  cafe.came_back("Azul", 2, 4, 904)
+  weigh_once(edit cafe, "Catan", 1, 9, 1192)
+  count_piece(edit cafe, "Catan", 1, "die", 0)
+  weigh_once(edit cafe, "Catan", 2, 3, 1188)
+  weigh_once(edit cafe, "Azul", 2, 4, 904)
   expect named(cafe).is_empty()
 }
 
 test "a game is never sent to its own box" {
   var cafe = new_cafe()
-  cafe.came_back("Catan", 2, 3, 1196)
-  cafe.count_catan(2, "die", 1)
-  cafe.came_back("Catan", 2, 4, 1200)
+  weigh_once(edit cafe, "Catan", 2, 3, 1196)
+  count_piece(edit cafe, "Catan", 2, "die", 1)
+  weigh_once(edit cafe, "Catan", 2, 4, 1200)
   expect named(cafe).is_empty()
 }
 
@@ -121,36 +99,36 @@ type Remedy = turned_up | restocked | replaced_at_once
 
 test "a loss that was put right is no evidence for a later one" {
   var cafe = new_cafe()
-  cafe.came_back("Catan", 2, 3, 1196)
-  cafe.came_back("Azul", 2, 4, 904)
+  weigh_once(edit cafe, "Catan", 2, 3, 1196)
+  weigh_once(edit cafe, "Azul", 2, 4, 904)
   match each(Remedy.all) {
-    :turned_up => cafe.came_back("Catan", 3, none, 1200)
+    :turned_up => weigh_once(edit cafe, "Catan", 3, none, 1200)
     :restocked => {
-      cafe.count_catan(3, "die", 1)
-      cafe.came_back("Catan", 3, none, 1196)
-      cafe.count_catan(3, "die", 2)
+      count_piece(edit cafe, "Catan", 3, "die", 1)
+      weigh_once(edit cafe, "Catan", 3, none, 1196)
+      count_piece(edit cafe, "Catan", 3, "die", 2)
     }
     :replaced_at_once => {
-      cafe.count_catan(2, "die", 2)
-      cafe.came_back("Catan", 2, none, 1200)
+      count_piece(edit cafe, "Catan", 2, "die", 2)
+      weigh_once(edit cafe, "Catan", 2, none, 1200)
     }
   }
 
-  cafe.came_back("Catan", 4, 9, 1196)
-  cafe.came_back("Sagrada", 4, 9, 904)
-  cafe.count_catan(4, "die", 1)
+  weigh_once(edit cafe, "Catan", 4, 9, 1196)
+  weigh_once(edit cafe, "Sagrada", 4, 9, 904)
+  count_piece(edit cafe, "Catan", 4, "die", 1)
   expect named(cafe) == ["die: Sagrada 4 g"]
 }
 
 test "a miscount, a short weight that's right or another piece's restock puts nothing right" {
   var cafe = new_cafe()
-  cafe.came_back("Catan", 2, 3, 1187)
-  cafe.came_back("Azul", 2, 4, 904)
-  cafe.count_catan(2, "robber", 0)
-  cafe.count_catan(2, "die", 2)
-  cafe.count_catan(2, "die", 1)
-  cafe.came_back("Catan", 3, none, 1187)
-  cafe.count_catan(3, "robber", 1)
-  cafe.came_back("Catan", 3, none, 1196)
+  weigh_once(edit cafe, "Catan", 2, 3, 1187)
+  weigh_once(edit cafe, "Azul", 2, 4, 904)
+  count_piece(edit cafe, "Catan", 2, "robber", 0)
+  count_piece(edit cafe, "Catan", 2, "die", 2)
+  count_piece(edit cafe, "Catan", 2, "die", 1)
+  weigh_once(edit cafe, "Catan", 3, none, 1187)
+  count_piece(edit cafe, "Catan", 3, "robber", 1)
+  weigh_once(edit cafe, "Catan", 3, none, 1196)
   expect named(cafe) == ["die: Azul 4 g"]
 }

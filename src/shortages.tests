@@ -1,8 +1,8 @@
 // Compares the heavy boxes that are printed under "Off the shelf" with a slow model of the rules.
 import random
 import ./cafe { Cafe, Tally }
-import ./fixtures { night }
-import ./game_box { Table, Weighing }
+import ./fixtures { count_piece, night, weigh_once }
+import ./game_box { Table }
 import ./pieces { Count, Piece }
 import ./report
 import ./weights { Tolerance, Weight }
@@ -63,27 +63,24 @@ fn Story.cafe(self) -> Cafe {
   }
 
   for day, evening in @evenings {
-    date = night(day + 1)
     back = Weight(@weight(kind => @left(kind, day)))
-    cafe.weigh("Game", Weighing { night: date, table: evening.table, grams: back })
+    weigh_once(edit cafe, "Game", day + 1, evening.table, back)
     tallies = [0, 1].map(kind => Tally { piece: "p{kind}", count: Count(@left(kind, day)) })
-    cafe.count("Game", tallies, none, date)
+    cafe.count("Game", tallies, none, night(day + 1))
     if evening.is_restocked {
-      cafe.count("Game", [Tally { piece: "p0", count: full }], none, date)
+      count_piece(edit cafe, "Game", day + 1, "p0", full)
       restocked = Weight(@weight(kind => @held(kind, day + 1)))
-      cafe.weigh("Game", Weighing { night: date, table: none, grams: restocked })
+      weigh_once(edit cafe, "Game", day + 1, none, restocked)
     }
 
     for other, trip in evening.others {
       grams = Weight(500 + @excess(other, day + 1))
-      cafe.weigh(names[other], Weighing { night: date, table: trip.table, grams })
+      weigh_once(edit cafe, names[other], day + 1, trip.table, grams)
     }
   }
 
   for other, name in names {
-    if @is_counted[other] {
-      cafe.count(name, [Tally { piece: "board", count: 1 }], none, night(9))
-    }
+    if @is_counted[other] { count_piece(edit cafe, name, 9, "board", 1) }
   }
 
   cafe

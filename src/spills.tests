@@ -1,8 +1,7 @@
 // Compares the hints with a slow model of the rules, which tries every number of every piece.
 import random
 import ./cafe { Cafe, Tally }
-import ./fixtures { night }
-import ./game_box { Table, Weighing }
+import ./fixtures { count_piece, night, weigh_once }
 import ./parts { Part }
 import ./pieces { Piece }
 import ./plan { plan_for }
@@ -65,6 +64,9 @@ fn Story.grams_of(self, find: Sweeping) -> Int {
   max(@kinds[find.kind].grams * find.pieces + find.noise, 1)
 }
 
+// Both boxes should weigh 500 g.
+fn off_by(change: Int) -> Weight { Weight(500 + change) }
+
 fn Story.cafe(self) -> Cafe {
   var cafe = Cafe.new()
   cafe.set_tolerance(Tolerance(@tolerance))
@@ -80,18 +82,17 @@ fn Story.cafe(self) -> Cafe {
     cafe.add(box, list, tallies, 500, night(1))
   }
 
-  cafe.came_back("A", 2, 3, @step())
-  if @b_noise is not none { cafe.came_back("B", 2, 4, @b_step(0)) }
+  weigh_once(edit cafe, "A", 2, 3, off_by(@step()))
+  if @b_noise is not none { weigh_once(edit cafe, "B", 2, 4, off_by(@b_step(0))) }
   if @reunion?.lacking is not none {
     tallies = List.filled_by(3, at => Tally { piece: "B{at}", count: @b_held(1, at) })
     cafe.count("B", tallies, 500, night(2))
   }
 
-  cafe.came_back("A", 3, 9, @change())
-  if @reunion is not none { cafe.came_back("B", 3, 10, @b_change()) }
+  weigh_once(edit cafe, "A", 3, 9, off_by(@change()))
+  if @reunion is not none { weigh_once(edit cafe, "B", 3, 10, off_by(@b_change())) }
   for kind in 0..3 {
-    tally = Tally { piece: "A{kind}", count: @held(kind) }
-    if @is_counted[kind] { cafe.count("A", [tally], none, night(3)) }
+    if @is_counted[kind] { count_piece(edit cafe, "A", 3, "A{kind}", @held(kind)) }
   }
 
   for find in @finds {
@@ -100,10 +101,6 @@ fn Story.cafe(self) -> Cafe {
   }
 
   cafe
-}
-
-fn Cafe.came_back(edit self, box: Str, day: Int, table: Table, change: Int) {
-  @weigh(box, Weighing { night: night(day), table, grams: Weight(500 + change) })
 }
 
 type Place = missing | back | floor(List<Int>) | in_b(trip: Int) | from_b(trip: Int)
@@ -314,7 +311,7 @@ fn words_for_parts(parts: [Part]) -> List<Text> {
 fn check(story: Story) {
   if story.change().abs() <= story.tolerance { return }
   var cafe = story.cafe()
-  cafe.came_back("A", 3, 9, story.change())
+  weigh_once(edit cafe, "A", 3, 9, off_by(story.change()))
   plan = plan_for(cafe)
   expect plan.suspects.count(each => each.box.name == "A") == 1
   expect plan.suspects.size == 1 or story.reunion is not none

@@ -1,8 +1,8 @@
-import ./fixtures { catan, night }
+import ./fixtures { night, simple_catan }
 
 fn cafe_with(names: [Str]) -> Cafe {
   var cafe = Cafe.new()
-  for name in names { cafe.add(name, catan().pieces, [], 1200, night(1)) }
+  for name in names { cafe.add(name, simple_catan().pieces, [], 1200, night(1)) }
   cafe
 }
 

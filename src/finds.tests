@@ -1,8 +1,8 @@
-import ./fixtures { catan, night }
+import ./fixtures { night, simple_catan }
 
 fn matches_of(what: Str, grams: Weight, tolerance: Tolerance, pieces: FindSize = 1) -> List<Text> {
   find = Find { number: 1, what, grams, table: none, night: night(1), pieces }
-  find.matches(catan(), tolerance).map(piece => piece.name)
+  find.matches(simple_catan(), tolerance).map(piece => piece.name)
 }
 
 expect matches_of("blue thing", 2.6, 1.4) == ["road", "die"]

@@ -8,21 +8,22 @@ import ./weights { Weight }
 // Returns a night in January 2027.
 pub fn night(day: Int) -> Date { Date.of(2027, 1, day) else panic("January has that day") }
 
-pub fn catan() -> GameBox {
-  list = [
-    Piece { name: "die", grams: 4, full: 2, minimum: 2 },
-    Piece { name: "road", grams: 1.5, full: 60, minimum: 56 },
-    Piece { name: "robber", grams: 9, full: 1, minimum: 0 },
-  ]
+// Most tests use this Catan, whose three round weights let a reader work out every hint by hand.
+// The one in examples/ has six kinds of piece and a 4.1 g die. It's for the cases that README.md or
+// a ticket gave, and for those that need many sets of pieces to weigh about the same.
+pub const simple_catan_csv = "piece,grams,full,minimum\ndie,4,2,2\nroad,1.5,60,56\nrobber,9,1,0\n"
 
-  GameBox.new("Catan", list, Map(), 1200, night(1))
+const simple_catan_pieces: List<Piece> = pieces.parse_list(simple_catan_csv)
+
+pub fn simple_catan() -> GameBox {
+  GameBox.new("Catan", simple_catan_pieces, Map(), 1200, night(1))
 }
 
 // Catan weighs 1200 g, and the others 900 g.
 pub fn new_cafe() -> Cafe {
   var cafe = Cafe.new()
   cafe.set_tolerance(0.2)
-  cafe.add("Catan", catan().pieces, [], 1200, night(1))
+  cafe.add("Catan", simple_catan_pieces, [], 1200, night(1))
   for name in ["Azul", "Sagrada"] {
     cafe.add(name, [Piece { name: "tile", grams: 3.3, full: 100, minimum: 90 }], [], 900, night(1))
   }

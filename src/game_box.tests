@@ -1,13 +1,13 @@
-import ./fixtures { catan, night }
+import ./fixtures { night, simple_catan }
 
 test "a new box is complete, apart from the exceptions" {
-  box = GameBox.new("Spare", catan().pieces, Map.of_pairs([("road", 57)]), 1195, night(1))
+  box = GameBox.new("Spare", simple_catan().pieces, Map.of_pairs([("road", 57)]), 1195, night(1))
   expect box.pieces.map(piece => box.recorded(piece)) == [2, 57, 1]
   expect box.expected == 1195
 }
 
 test "a count moves the expected weight by the pieces that it changed" {
-  var box = catan()
+  var box = simple_catan()
   box.count(Map.of_pairs([("road", 57)]), none, night(2))
   expect box.expected == 1195.5
   box.count(Map.of_pairs([("die", 3), ("road", 57)]), none, night(3))
@@ -16,7 +16,7 @@ test "a count moves the expected weight by the pieces that it changed" {
 }
 
 test "a game is playable at its minimum, and not below it" {
-  var box = catan()
+  var box = simple_catan()
   box.count(Map.of_pairs([("road", 56), ("robber", 0)]), none, night(2))
   expect box.is_playable()
   box.count(Map.of_pairs([("road", 55)]), none, night(2))
@@ -26,7 +26,7 @@ test "a game is playable at its minimum, and not below it" {
 }
 
 test "only a count of every piece can set a fresh weight" {
-  var box = catan()
+  var box = simple_catan()
   expect box.count(Map.of_pairs([("die", 2), ("road", 60)]), 1190, night(2)) fails Refusal {
     message: "a fresh weight needs a count of every piece, and robber is left out",
   }
@@ -36,7 +36,7 @@ test "only a count of every piece can set a fresh weight" {
 }
 
 test "impossible weights are refused" {
-  var box = catan()
+  var box = simple_catan()
   expect GameBox.new("Light", box.pieces, Map(), 106.999, night(1)) fails Refusal {
     message: "those pieces would weigh more than the whole box",
   }

@@ -3,16 +3,17 @@ import server/scenarios {
   CommandResult, check_all_or_nothing, check_concurrent, move_clock, read_file, run_command,
   write_file,
 }
+import ./fixtures { simple_catan_csv }
 
-const catan_csv = "piece,grams,full,minimum\ndie,4,2,2\nroad,1.5,60,56\nrobber,9,1,0\n"
-const azul_csv = "piece,grams,full,minimum\ntile,3.2,100,98\nmarker,0.7,4,2\n"
+const simple_azul_csv = "piece,grams,full,minimum\ntile,3.2,100,98\nmarker,0.7,4,2\n"
 
 fn with_no_records(scene: fn()) {
-  files: [(Str, [u8])] = [("catan.csv", catan_csv), ("azul.csv", azul_csv)]
+  files: [(Str, [u8])] = [("catan.csv", simple_catan_csv), ("azul.csv", simple_azul_csv)]
   scenarios.run(main, autostart: false, files: files, scene)
 }
 
-fn with_cafe(scene: fn()) {
+// Sets up the simple Catan and Azul, with the tolerance left at 1 g.
+fn with_simple_cafe(scene: fn()) {
   with_no_records(() => {
     run_all(["add Catan catan.csv --grams 1200", "add Azul azul.csv --grams 900"])
     scene()
@@ -22,7 +23,7 @@ fn with_cafe(scene: fn()) {
 const example_catan_csv: [u8] = embed "../examples/catan.csv"
 const example_azul_csv: [u8] = embed "../examples/azul.csv"
 
-// Sets up the café in README.md.
+// Sets up the café in README.md, with the lists in examples/ and a tolerance of 0.3 g.
 fn with_example_cafe(scene: fn()) {
   with_no_records(() => {
     write_file("catan.csv", example_catan_csv)
@@ -48,7 +49,7 @@ fn refused(message: Str) -> CommandResult {
 }
 
 test "a short count takes a game off the shelf until it's restocked" with scenarios {
-  with_cafe(() => {
+  with_simple_cafe(() => {
     expect output_of("shelf") == "Azul\nCatan\n"
     expect output_of("count catan die=1 road=55")
       == "Catan should weigh 1188.5 g, and is off the shelf (1 × die, needs 2; 55 × road, needs 56). Weigh it again to be sure.\n"
@@ -78,7 +79,7 @@ test "the shelf is in alphabetical order whatever the case, with accented names 
 }
 
 test "each weighing says how the box compares with its record" with scenarios {
-  with_cafe(() => {
+  with_simple_cafe(() => {
     expect output_of("weigh catan 1199 -t 3") == "Catan weighs right.\n"
     expect output_of("weigh catan 1195.9 -t 3")
       == "Catan is 4.1 g light. Weigh it again to be sure.\n"
@@ -94,7 +95,7 @@ test "each weighing says how the box compares with its record" with scenarios {
 }
 
 test "the tolerance can be set" with scenarios {
-  with_cafe(() => {
+  with_simple_cafe(() => {
     expect output_of("scale") == "The scale's tolerance is 1 g.\n"
     expect output_of("scale 0.2") == "The scale's tolerance is 0.2 g.\n"
     expect output_of("weigh azul 899.3") == "Azul is 0.7 g light. Weigh it again to be sure.\n"
@@ -105,7 +106,7 @@ test "the tolerance can be set" with scenarios {
 fn expect_tonight(expected: Str) { expect output_of("tonight") == "{expected}\n" }
 
 test "a box is opened only once its change lasts, and until it's counted" with scenarios {
-  with_cafe(() => {
+  with_simple_cafe(() => {
     expect_tonight("No boxes to open.")
     run_all(["weigh Catan 1196 -t 3"])
     expect_tonight("No boxes to open.\nWeigh again: Catan")
@@ -220,7 +221,7 @@ test "a fresh weight is a weighing just after its count" with scenarios {
 }
 
 test "pieces that were just counted are suggested last" with scenarios {
-  with_cafe(() => {
+  with_simple_cafe(() => {
     run_all(["weigh Catan 1196", "weigh Catan 1196", "count Catan die=2"])
     expect_tonight("No boxes to open.\nWeigh again: Catan")
     run_all(["weigh Catan 1196"])
@@ -344,7 +345,7 @@ test "a handful that went home in the wrong box is traced from both ends" with s
 }
 
 test "a change that nothing fits is still reported, and the urgent box is first" with scenarios {
-  with_cafe(() => {
+  with_simple_cafe(() => {
     run_all(["weigh Catan 1300", "weigh Catan 1300", "weigh Azul 870", "weigh Azul 870"])
     expect_tonight("""
       Open tonight:
@@ -359,7 +360,7 @@ test "a change that nothing fits is still reported, and the urgent box is first"
 }
 
 test "five boxes are opened, and every other box that's off is named" with scenarios {
-  with_cafe(() => {
+  with_simple_cafe(() => {
     for number in 1..=6 {
       weigh = "weigh {number} {910 - number}"
       run_all(["add {number} azul.csv --grams 900", weigh, weigh])
@@ -373,7 +374,7 @@ test "five boxes are opened, and every other box that's off is named" with scena
 }
 
 test "a piece that went home in the wrong box is traced from both ends" with scenarios {
-  with_cafe(() => {
+  with_simple_cafe(() => {
     run_all([
       "weigh Catan 1196 -t 3",
       "weigh Azul 904.2 -t 4",
@@ -438,7 +439,7 @@ test "a count that leaves a box's weight unknown asks for it, so strays are trac
 
 test "a restock, a fresh weight or a count that agrees with the scale needs no weighing"
     with scenarios {
-  with_cafe(() => {
+  with_simple_cafe(() => {
     known = "Catan should weigh 1200 g, and is on the shelf.\n"
     run_all(["weigh Catan 1197 -t 3"])
     expect output_of("count Catan road=58") == "Catan should weigh 1197 g, and is on the shelf.\n"
@@ -545,7 +546,7 @@ test "the strays from one game are no more than it had, whichever box is opened"
 }
 
 test "pieces that went the same way are listed together" with scenarios {
-  with_cafe(() => {
+  with_simple_cafe(() => {
     run_all(["scale 0.1", "weigh Catan 1194.5 -t 3", "weigh Azul 905.5 -t 3"])
     run_all(["weigh Catan 1185.5 -t 9"])
     expect output_of("tonight").contains(
@@ -556,7 +557,7 @@ test "pieces that went the same way are listed together" with scenarios {
 
 test "a night ends at 5 in the morning, local time" with scenarios {
   (clock, is_same_night) = each((4h + 58m, true), (5h + 2m, false))
-  with_cafe(() => {
+  with_simple_cafe(() => {
     move_clock(24h - time_of_day())  // It's now midnight in UTC, and 22:00 at the café.
     run_all(["TZ=CAF2 weigh Catan 1196 -t 3", "TZ=CAF2 weigh Catan 1196"])
     move_clock(2h + clock)
@@ -568,7 +569,7 @@ test "a night ends at 5 in the morning, local time" with scenarios {
 fn time_of_day() -> Duration { Clock.now() - time.date(Clock.now()).start_of_day() }
 
 test "a find is suggested until it's cleared, and restocks nothing by itself" with scenarios {
-  with_cafe(() => {
+  with_simple_cafe(() => {
     run_all(["weigh Catan 1196 -t 3", "weigh Catan 1196"])
     expect output_of("found 'red die' 4.1 -t 2")
       == "Find 1: red die, 4.1 g, found by table 2 on 2027-03-01.\n"
@@ -586,7 +587,7 @@ test "a find is suggested until it's cleared, and restocks nothing by itself" wi
 }
 
 test "a find that's named as one piece isn't offered as another" with scenarios {
-  with_cafe(() => {
+  with_simple_cafe(() => {
     run_all(["scale 2", "count Catan die=1", "found road 2.5"])
     expect_tonight("No boxes to open.\nOff the shelf until restocked:\n  Catan: 1 × die, needs 2")
   })
@@ -807,7 +808,7 @@ test "the rest of a spill may be missing beside a pile or a skipped find" with s
 }
 
 test "a pile is in order of number, even if the records were edited by hand" with scenarios {
-  with_cafe(() => {
+  with_simple_cafe(() => {
     run_all(["scale 0.1", "weigh Azul 893.6 -t 3", "weigh Azul 893.6"])
     list = [3, 1, 1, 2]
       .map(number => `{"what":"tile","grams":3.2,"night":"2027-03-01","number":` + "{number}}")
@@ -819,7 +820,7 @@ test "a pile is in order of number, even if the records were edited by hand" wit
 }
 
 test "a find is from one piece to a million" with scenarios {
-  with_cafe(() => {
+  with_simple_cafe(() => {
     for bad in ["0", "-1", "1000001", "1.5", "six", "''", ""] {
       result = run_command("found tiles 19.2 --pieces {bad}")
       expect (result.exit_code, result.stdout) == (2, "") and result.stderr.contains("pieces")
@@ -860,7 +861,7 @@ test "records that an earlier version saved still open" with scenarios {
 }
 
 test "a box's history is remembered" with scenarios {
-  with_cafe(() => {
+  with_simple_cafe(() => {
     run_all(["weigh Catan 1199.5 -t 2"])
     move_clock(24h)
     run_all(["weigh Catan 1197 -t 3", "count Catan road=58", "weigh Catan 1197"])
@@ -906,8 +907,8 @@ test "a count that was corrected stays in the history" with scenarios {
 }
 
 test "a revised piece list doesn't change the record" with scenarios {
-  with_cafe(() => {
-    write_file("new.csv", catan_csv.replace("die,4,", "die,6,") + "ship,2,15,10\n")
+  with_simple_cafe(() => {
+    write_file("new.csv", simple_catan_csv.replace("die,4,", "die,6,") + "ship,2,15,10\n")
     expect output_of("revise Catan new.csv")
       == "Catan should weigh 1200 g, and is off the shelf (0 × ship, needs 10).\n"
     expect output_of("count Catan ship=15 die=3")
@@ -918,8 +919,8 @@ test "a revised piece list doesn't change the record" with scenarios {
 }
 
 test "a piece's weight can be corrected between two counts of it" with scenarios {
-  with_cafe(() => {
-    write_file("wrong.csv", catan_csv.replace("die,4,", "die,5.5,"))
+  with_simple_cafe(() => {
+    write_file("wrong.csv", simple_catan_csv.replace("die,4,", "die,5.5,"))
     run_all(["revise Catan wrong.csv", "count Catan die=1", "revise Catan catan.csv"])
     expect output_of("count Catan die=2") == "Catan should weigh 1200 g, and is on the shelf.\n"
     expect output_of("weigh Catan 1198.5") == "Catan is 1.5 g light. Weigh it again to be sure.\n"
@@ -927,9 +928,9 @@ test "a piece's weight can be corrected between two counts of it" with scenarios
 }
 
 test "lowering a minimum is no way back onto the shelf" with scenarios {
-  with_cafe(() => {
+  with_simple_cafe(() => {
     run_all(["count Catan die=1"])
-    write_file("new.csv", catan_csv.replace("die,4,2,2", "die,4,2,1"))
+    write_file("new.csv", simple_catan_csv.replace("die,4,2,2", "die,4,2,1"))
     expect run_command("revise Catan new.csv")
       == refused("that would let Catan back on the shelf without restocking its die")
     expect output_of("shelf") == "Azul\n"
@@ -948,9 +949,9 @@ test "a minimum can't be lowered for a piece that was short from the start" with
 
 test "another shortage is no cover for lowering a minimum or dropping a piece" with scenarios {
   (dice, die_row) = each((1, "die,4,2,1\n"), (0, "die,4,2,0\n"), (0, ""), (0, "Die,4,2,2\n"))
-  with_cafe(() => {
+  with_simple_cafe(() => {
     run_all(["count Catan die={dice} road=50"])
-    write_file("new.csv", catan_csv.replace("die,4,2,2\n", die_row))
+    write_file("new.csv", simple_catan_csv.replace("die,4,2,2\n", die_row))
     expect run_command("revise Catan new.csv")
       == refused("that would let Catan back on the shelf without restocking its die")
     run_all(["count Catan road=60"])
@@ -960,8 +961,8 @@ test "another shortage is no cover for lowering a minimum or dropping a piece" w
 
 test "a list whose pieces outweigh the box is refused, so a short count still works"
     with scenarios {
-  with_cafe(() => {
-    write_file("wrong.csv", catan_csv.replace("die,4,", "die,4000,"))
+  with_simple_cafe(() => {
+    write_file("wrong.csv", simple_catan_csv.replace("die,4,", "die,4000,"))
     too_heavy = refused("those pieces would weigh more than the whole box")
     expect run_command("add Spare wrong.csv --grams 1200") == too_heavy
     expect run_command("revise Catan wrong.csv") == too_heavy
@@ -971,8 +972,8 @@ test "a list whose pieces outweigh the box is refused, so a short count still wo
 }
 
 test "a mistake in a revised list can be taken back" with scenarios {
-  mistake = each(catan_csv.replace("60,56", "60,60"), catan_csv + "ship,2,15,10\n")
-  with_cafe(() => {
+  mistake = each(simple_catan_csv.replace("60,56", "60,60"), simple_catan_csv + "ship,2,15,10\n")
+  with_simple_cafe(() => {
     write_file("wrong.csv", mistake)
     run_all(["count Catan road=58", "revise Catan wrong.csv"])
     expect output_of("shelf") == "Azul\n"
@@ -982,9 +983,9 @@ test "a mistake in a revised list can be taken back" with scenarios {
 }
 
 test "a short game's list can still be corrected" with scenarios {
-  with_cafe(() => {
-    write_file("typo.csv", catan_csv.replace("60,56", "60,52") + "shp,2,15,10\n")
-    write_file("new.csv", catan_csv.replace("60,56", "60,52") + "ship,2,15,10\n")
+  with_simple_cafe(() => {
+    write_file("typo.csv", simple_catan_csv.replace("60,56", "60,52") + "shp,2,15,10\n")
+    write_file("new.csv", simple_catan_csv.replace("60,56", "60,52") + "ship,2,15,10\n")
     run_all(["count Catan road=50", "revise Catan typo.csv", "revise Catan new.csv"])
     run_all(["count Catan road=52 ship=15"])
     expect output_of("shelf") == "Azul\nCatan\n"
@@ -992,7 +993,7 @@ test "a short game's list can still be corrected" with scenarios {
 }
 
 test "a box can be removed" with scenarios {
-  with_cafe(() => {
+  with_simple_cafe(() => {
     expect output_of("remove catan") == "Catan is removed.\n"
     expect output_of("shelf") == "Azul\n"
     expect run_command("remove catan") == refused("there's no box called catan")
@@ -1000,7 +1001,7 @@ test "a box can be removed" with scenarios {
 }
 
 test "a mistake changes nothing" with scenarios {
-  with_cafe(() => {
+  with_simple_cafe(() => {
     before = read_file("boxes.json")
     for command in ["count Uno die=1", "weigh Uno 900", "revise Uno azul.csv", "show Uno"] {
       expect run_command(command) == refused("there's no box called Uno")
@@ -1031,7 +1032,7 @@ test "records that are missing or damaged are never replaced" with scenarios {
 }
 
 test "the records can be kept elsewhere" with scenarios {
-  with_cafe(() => {
+  with_simple_cafe(() => {
     run_all(["BOXES_DATA=other.json add Spare catan.csv --grams 1200"])
     expect output_of("--data other.json shelf") == "Spare\n"
     expect output_of("BOXES_DATA=other.json --data boxes.json shelf") == "Azul\nCatan\n"
@@ -1053,8 +1054,8 @@ table Concurrent | arguments: Str {
 
 // Sets up a café in which each of those commands has something to do.
 fn with_busy_cafe(scene: fn()) {
-  with_cafe(() => {
-    write_file("easy.csv", catan_csv.replace("die,4,2,2", "die,4,2,1"))
+  with_simple_cafe(() => {
+    write_file("easy.csv", simple_catan_csv.replace("die,4,2,2", "die,4,2,1"))
     run_all(["found card 2"])
     scene()
   })
@@ -1069,7 +1070,7 @@ test "two commands at once act as if one ran after the other" (
 }
 
 test "whatever fails, a count is saved whole or not at all" with scenarios {
-  with_cafe(() => check_all_or_nothing("count Catan die=1", reads: ["show Catan"]))
+  with_simple_cafe(() => check_all_or_nothing("count Catan die=1", reads: ["show Catan"]))
 }
 
 test "whatever fails, any other change is saved whole or not at all" with scenarios {

@@ -1,7 +1,7 @@
 import random
 import ./cafe { Tally }
 import ./finds { FindSize }
-import ./fixtures { catan, count_piece, new_cafe, night, weigh_once, weigh_twice }
+import ./fixtures { count_piece, new_cafe, night, weigh_once, weigh_twice, simple_catan }
 import ./game_box { Table }
 import ./pieces { Count, Piece }
 import ./report
@@ -104,7 +104,7 @@ test "a box can hold strays from two games" {
 
 test "two games' pieces of one name aren't added together" {
   var cafe = new_cafe()
-  cafe.add("Copy", catan().pieces, [], 1200, night(1))
+  cafe.add("Copy", simple_catan().pieces, [], 1200, night(1))
   for day, name in ["Catan", "Copy"] {
     weigh_twice(edit cafe, name, day + 2, 3, 1191)
     weigh_twice(edit cafe, "Azul", day + 2, 4, Weight(909 + 9 * day))
@@ -210,7 +210,7 @@ test "a find may be just part of the loss, until another joins it" {
 fn after_finding(grams: Weight, piece: Str, sizes: [Int]) -> Cafe {
   var cafe = new_cafe()
   weigh_twice(edit cafe, "Catan", 2, 3, grams)
-  listed = catan().pieces.first_where(each => each.name == piece) else panic("Catan has it")
+  listed = simple_catan().pieces.first_where(each => each.name == piece) else panic("Catan has it")
   for size in sizes {
     _ = cafe.add_find(piece, Weight(listed.grams * size), 3, night(2), FindSize(size))
   }
@@ -524,7 +524,7 @@ type Offset = Int where -12 <= it <= 12
 test "however far off two boxes have been, a piece that leaves one is traced" (
   past: List<(Offset, Offset)>,
 ) {
-  piece = each(catan().pieces)
+  piece = each(simple_catan().pieces)
   var cafe = new_cafe()
   for (catan_offset, azul_offset) in past {
     weigh_twice(edit cafe, "Catan", 2, 10, Weight(1200 + catan_offset))

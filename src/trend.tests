@@ -1,9 +1,9 @@
-import ./fixtures { catan, night }
+import ./fixtures { night, simple_catan }
 import ./game_box { Table, Weighing }
 import ./weights { Weight }
 
 fn weighed(weights: [Weight]) -> GameBox {
-  var box = catan()
+  var box = simple_catan()
   for grams in weights { box.weigh(Weighing { night: night(2), table: none, grams }) }
   box
 }
@@ -44,7 +44,7 @@ test "a full count with a fresh weight starts again" {
 }
 
 test "each trip's change is measured from the trip before" {
-  var box = catan()
+  var box = simple_catan()
   box.weigh(Weighing { night: night(2), table: 1, grams: 1191 })
   box.weigh(Weighing { night: night(2), table: 2, grams: 1200 })
   box.weigh(Weighing { night: night(3), table: 3, grams: 1198.5 })
@@ -73,7 +73,7 @@ test "each trip's change is measured from the trip before" {
 }
 
 test "weighing again that night corrects a mistyped weight" {
-  var box = catan()
+  var box = simple_catan()
   box.weigh(Weighing { night: night(2), table: 3, grams: 196 })
   box.weigh(Weighing { night: night(2), table: none, grams: 1200 })
   expect trend_of(box, 1).trips.is_empty()
@@ -93,7 +93,7 @@ test "another table, another night, a count or a right weight ends a trip" {
     (Weight(1200), false, 2, 3, "2"),
   )
 
-  var box = catan()
+  var box = simple_catan()
   box.weigh(Weighing { night: night(2), table: 3, grams: first })
   if is_counted { box.count(Map.of_pairs([("robber", 1)]), none, night(2)) }
   box.weigh(Weighing { night: night(day), table: Table(table), grams: 1192 })

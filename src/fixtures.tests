@@ -5,6 +5,11 @@ import ./game_box { GameBox, Table, Weighing }
 import ./pieces { Count, Piece }
 import ./weights { Weight }
 
+// Generated values come from small ranges, so that weights and tables often match.
+pub type Offset = Int where -12 <= it <= 12  // grams from what a box should weigh
+pub type Few = Int where 0 <= it <= 2
+pub type Seat = Int where 1 <= it <= 6  // a table's number
+
 // Returns a night in January 2027.
 pub fn night(day: Int) -> Date { Date.of(2027, 1, day) else panic("January has that day") }
 

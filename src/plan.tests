@@ -1,28 +1,14 @@
 import random
 import ./cafe { Tally }
 import ./finds { FindSize }
-import ./fixtures { count_piece, new_cafe, night, weigh_once, weigh_twice, simple_catan }
+import ./fixtures {
+  Few, Offset, Seat, count_piece, new_cafe, night, simple_catan, weigh_once, weigh_twice,
+}
 import ./game_box { Table }
 import ./pieces { Count, Piece }
 import ./report
+import ./shorthand { evidence, hints }
 import ./weights { Tolerance, Weight }
-
-fn brief(part: Part) -> Text {
-  what: Text = if part.count == 1 { part.piece } else { "{part.count}×{part.piece}" }
-  match part.fate {
-    :missing => "-{what}"
-    :back => "+{what}"
-    :on_floor(finds) => "{what}{finds.map(find => "#{find.number}").join("")}"
-    :went_to(meeting) => "{what}>{meeting.other_box}"
-    :came_from(meeting, _) => "{what}<{meeting.other_box}"
-  }
-}
-
-fn hints(cafe: Cafe, name: Str) -> List<Text> {
-  plan = plan_for(cafe)
-  suspect = plan.suspects.first_where(each => each.box.name == name) else panic("it's a suspect")
-  suspect.explanations.map(parts => parts.map(brief).join(" "))
-}
 
 test "a gain only matches on the same night, at the same table or the next" {
   table: Table? = each(none, 1, 2, 3, 4, 5)
@@ -510,17 +496,6 @@ test "a game that may have just become unplayable is first, and then the largest
   expect order == if is_first { "Catan Sagrada Azul" } else { "Sagrada Azul Catan" }
 }
 
-// Returns everything that there's evidence for, whether or not it completes an explanation.
-fn evidence(cafe: Cafe, name: Str) -> List<Text> {
-  box = cafe.box(name)
-  trend = trend_of(box, cafe.tolerance)
-  found =
-    strays.leads_for(cafe, box, trend, trips_by_night(cafe)) + floor.leads_for(cafe, box, trend)
-  found.map(parts => parts.map(brief).join(" "))
-}
-
-type Offset = Int where -12 <= it <= 12
-
 test "however far off two boxes have been, a piece that leaves one is traced" (
   past: List<(Offset, Offset)>,
 ) {
@@ -544,8 +519,6 @@ test "however far off two boxes have been, a piece that leaves one is traced" (
   expect evidence(cafe, "Catan").has("{piece.name}>Azul") == are_off
   expect evidence(cafe, "Azul").has("{piece.name}<Catan") == are_off
 }
-
-type Few = Int where 0 <= it <= 2
 
 test "whatever a box holds, a find is only ever the piece that it's named as" (held: [Few; 5]) {
   names = ["a", "b", "c", "d", "e"]
@@ -668,7 +641,6 @@ test "an old count is as good as a new one, or as none if the piece could have b
 
 type Check = count_robber | count_roads | weigh_again | next_night
 type Day = Int where 1 <= it <= 9
-type Seat = Int where 1 <= it <= 6
 
 test "counts and weighings that show nothing new don't change the evidence" (
   finds: List<(Day, Seat?)>,

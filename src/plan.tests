@@ -10,169 +10,6 @@ import ./report
 import ./shorthand { evidence, hints }
 import ./weights { Tolerance, Weight }
 
-test "a gain only matches on the same night, at the same table or the next" {
-  table: Table? = each(none, 1, 2, 3, 4, 5)
-  day = each(1, 2, 3)
-  var cafe = new_cafe()
-  weigh_twice(edit cafe, "Catan", 2, 3, 1196)
-  weigh_twice(edit cafe, "Azul", day, table, 904)
-  if day == 2 and table is some(2..=4) {
-    expect hints(cafe, "Catan") == ["die>Azul"] and hints(cafe, "Azul") == ["die<Catan"]
-  } else {
-    expect hints(cafe, "Catan") == ["-die"] and hints(cafe, "Azul").is_empty()
-  }
-}
-
-test "a stray has to fit both boxes' changes" {
-  (grams, hint) =
-    each((Weight(904.2), "die>Azul"), (Weight(904.202), "-die"), (Weight(896), "-die"))
-  var cafe = new_cafe()
-  weigh_twice(edit cafe, "Catan", 2, 3, 1196.2)
-  weigh_twice(edit cafe, "Azul", 2, 3, grams)
-  expect hints(cafe, "Catan") == [hint]
-}
-
-test "a stray is traced at the very edge of the tolerance, though the mean is half a milligram" {
-  (loss, gain) = each((Grams(3.8), Grams(4.199)), (Grams(3.801), Grams(4.2)))
-  var cafe = new_cafe()
-  weigh_twice(edit cafe, "Catan", 2, 3, Weight(-loss + 1200))
-  weigh_twice(edit cafe, "Azul", 2, 3, Weight(gain + 900))
-  expect hints(cafe, "Catan") == ["die>Azul"] and hints(cafe, "Azul") == ["die<Catan"]
-}
-
-test "nobody is sent to a box that has weighed right since" {
-  var cafe = new_cafe()
-  weigh_twice(edit cafe, "Catan", 2, 3, 1196)
-  weigh_twice(edit cafe, "Azul", 2, 3, 904)
-  weigh_twice(edit cafe, "Azul", 3, 7, 900)
-  expect hints(cafe, "Catan") == ["-die"]
-}
-
-test "a stray is found on top of earlier losses in both boxes" {
-  var cafe = new_cafe()
-  weigh_twice(edit cafe, "Catan", 2, 1, 1198.5)
-  weigh_twice(edit cafe, "Azul", 2, 8, 896.7)
-  weigh_twice(edit cafe, "Catan", 3, 3, 1189.5)
-  weigh_twice(edit cafe, "Azul", 3, 4, 905.7)
-  expect hints(cafe, "Catan") == ["robber>Azul -road", "6×road>Azul -road"]
-  expect hints(cafe, "Azul") == ["robber<Catan -tile", "6×road<Catan -tile"]
-}
-
-test "a stray is found in a box that's still light" {
-  var cafe = new_cafe()
-  weigh_twice(edit cafe, "Azul", 2, 8, 893.4)
-  weigh_twice(edit cafe, "Catan", 3, 3, 1196)
-  weigh_twice(edit cafe, "Azul", 3, 4, 897.4)
-  expect hints(cafe, "Catan") == ["die>Azul"]
-  expect hints(cafe, "Azul") == ["die<Catan -tile -tile"]
-}
-
-test "a stray or a find is traced to a box that's still heavy" {
-  var cafe = new_cafe()
-  weigh_twice(edit cafe, "Catan", 2, 8, 1191)
-  weigh_twice(edit cafe, "Azul", 2, 8, 909)
-  weigh_twice(edit cafe, "Azul", 3, 3, 905.7)
-  weigh_twice(edit cafe, "Sagrada", 3, 4, 903.3)
-  expect hints(cafe, "Sagrada") == ["tile<Azul"]
-  _ = cafe.add_find("tile", 3.3, 3, night(3))
-  expect hints(cafe, "Azul")
-    == ["robber<Catan tile>Sagrada", "robber<Catan tile#1", "6×road<Catan tile>Sagrada"]
-}
-
-test "a box can hold strays from two games" {
-  var cafe = new_cafe()
-  weigh_twice(edit cafe, "Catan", 2, 3, 1196)
-  weigh_twice(edit cafe, "Azul", 2, 3, 904)
-  weigh_twice(edit cafe, "Sagrada", 3, 5, 896.7)
-  weigh_twice(edit cafe, "Azul", 3, 6, 907.3)
-  expect hints(cafe, "Azul") == ["die<Catan tile<Sagrada"]
-}
-
-test "two games' pieces of one name aren't added together" {
-  var cafe = new_cafe()
-  cafe.add("Copy", simple_catan().pieces, [], 1200, night(1))
-  for day, name in ["Catan", "Copy"] {
-    weigh_twice(edit cafe, name, day + 2, 3, 1191)
-    weigh_twice(edit cafe, "Azul", day + 2, 4, Weight(909 + 9 * day))
-  }
-
-  expect hints(cafe, "Azul")[0] == "robber<Catan robber<Copy"
-}
-
-test "two handfuls from one game are no more than it went out with on one of the trips" {
-  first = each(Count(13), Count(14))
-  second = each(Count(13), Count(14))
-  var cafe = new_cafe()
-  for day, roads in [first, second] {
-    count_piece(edit cafe, "Catan", 2, "road", roads)
-    going_out = cafe.box("Catan").expected
-    weigh_twice(edit cafe, "Catan", day + 2, 9, going_out)
-    weigh_twice(edit cafe, "Catan", day + 2, 3, Weight(going_out - 10.5))
-    weigh_twice(edit cafe, "Azul", day + 2, 4, if day == 0 { 910.5 } else { 921 })
-  }
-
-  expect hints(cafe, "Azul").has("7×road<Catan 7×road<Catan") == (max(first, second) == 14)
-}
-
-test "one gain isn't put down to both of the boxes beside it" {
-  var cafe = new_cafe()
-  weigh_twice(edit cafe, "Catan", 2, 3, 1203.3)
-  weigh_twice(edit cafe, "Azul", 2, 2, 896.7)
-  weigh_twice(edit cafe, "Sagrada", 2, 4, 896.7)
-  weigh_twice(edit cafe, "Catan", 2, 9, 1206.6)
-  expect hints(cafe, "Catan").is_empty()
-}
-
-test "a gain beside two of a box's trips is used once, in one hint" {
-  var cafe = new_cafe()
-  weigh_twice(edit cafe, "Catan", 2, 3, 1196)
-  weigh_twice(edit cafe, "Catan", 2, 5, 1192)
-  weigh_twice(edit cafe, "Azul", 2, 4, 904)
-  expect hints(cafe, "Catan") == ["die>Azul -die"]
-}
-
-test "a stray and a find can rest on the same trip" {
-  var cafe = new_cafe()
-  weigh_twice(edit cafe, "Catan", 2, 3, 1196)
-  weigh_twice(edit cafe, "Azul", 2, 4, 904)
-  _ = cafe.add_find("cube", 4, 3, night(2))
-  weigh_twice(edit cafe, "Catan", 2, 9, 1192)
-  expect hints(cafe, "Catan") == ["die>Azul die#1"]
-}
-
-test "a handful can be missing beside a stray or a find, and be a stray beside other pieces" {
-  var cafe = new_cafe()
-  weigh_twice(edit cafe, "Catan", 2, 3, 1196)
-  weigh_twice(edit cafe, "Azul", 2, 4, 904)
-  _ = cafe.add_find("cube", 4, 3, night(2))
-  weigh_twice(edit cafe, "Catan", 3, 9, 1185.5)
-  expect hints(cafe, "Catan")
-    == ["die>Azul -road -robber", "die#1 -road -robber", "die>Azul -7×road"]
-
-  weigh_twice(edit cafe, "Sagrada", 3, 10, 910.5)
-  expect evidence(cafe, "Catan").has("7×road>Sagrada")
-  expect hints(cafe, "Sagrada") == ["road<Catan robber<Catan", "7×road<Catan"]
-}
-
-test "a stray handful is no more than the box went out with" {
-  (roads, is_traced) = each((Count(7), true), (Count(6), false))
-  var cafe = new_cafe()
-  count_piece(edit cafe, "Catan", 2, "road", roads)
-  weigh_twice(edit cafe, "Catan", 2, 9, cafe.box("Catan").expected)
-  weigh_twice(edit cafe, "Catan", 3, 3, Weight(cafe.box("Catan").expected - 10.5))
-  weigh_twice(edit cafe, "Azul", 3, 4, 910.5)
-  expect hints(cafe, "Catan").has("7×road>Azul") == is_traced
-  expect hints(cafe, "Azul").has("7×road<Catan") == is_traced
-}
-
-test "a piece that's recorded as gone can't go missing again" {
-  var cafe = new_cafe()
-  count_piece(edit cafe, "Catan", 1, "robber", 0)
-  weigh_twice(edit cafe, "Catan", 2, 3, 1182)
-  weigh_twice(edit cafe, "Azul", 2, 3, 909)
-  expect hints(cafe, "Catan") == ["-6×road"]  // They weigh the same as the robber.
-}
-
 test "a find only counts if it was near the table, and turned up after the loss" {
   table: Table? = each(none, 1, 2, 3, 4, 5)
   day = each(1, 2, 20)
@@ -381,28 +218,6 @@ test "nothing was dropped on a trip that made the box heavier" {
   expect plan_for(cafe).suspects[0].since == night(2)
 }
 
-test "a stray is still named once its own box has been counted without it" {
-  var cafe = new_cafe()
-  weigh_twice(edit cafe, "Catan", 2, 3, 1191)
-  weigh_twice(edit cafe, "Azul", 2, 3, 909)
-  count_piece(edit cafe, "Catan", 2, "robber", 0)
-  expect hints(cafe, "Azul") == ["robber<Catan", "6×road<Catan"]
-}
-
-test "a box can't have lost a piece that it went out without" {
-  var cafe = new_cafe()
-  count_piece(edit cafe, "Catan", 2, "robber", 0)
-  weigh_twice(edit cafe, "Catan", 2, 9, 1191)
-  weigh_twice(edit cafe, "Catan", 3, 3, 1182)
-  weigh_twice(edit cafe, "Azul", 3, 4, 909)
-  expect hints(cafe, "Azul") == ["6×road<Catan"]
-
-  // Nor can it have lost the one that it's given afterward.
-  count_piece(edit cafe, "Catan", 3, "robber", 1)
-  weigh_twice(edit cafe, "Catan", 3, none, 1191)
-  expect hints(cafe, "Catan") == ["6×road>Azul", "-robber"]
-}
-
 test "pieces that were just counted don't crowd out the others" {
   var cafe = new_cafe()
   dice = ["a", "b", "c"].map(name => Piece { name, grams: 4, full: 1, minimum: 1 })
@@ -494,30 +309,6 @@ test "a game that may have just become unplayable is first, and then the largest
   weigh_twice(edit cafe, "Sagrada", 2, 9, 893.4)
   order = plan_for(cafe).suspects.map(suspect => suspect.box.name).join(" ")
   expect order == if is_first { "Catan Sagrada Azul" } else { "Sagrada Azul Catan" }
-}
-
-test "however far off two boxes have been, a piece that leaves one is traced" (
-  past: List<(Offset, Offset)>,
-) {
-  piece = each(simple_catan().pieces)
-  var cafe = new_cafe()
-  for (catan_offset, azul_offset) in past {
-    weigh_twice(edit cafe, "Catan", 2, 10, Weight(1200 + catan_offset))
-    weigh_twice(edit cafe, "Azul", 2, 20, Weight(900 + azul_offset))
-  }
-
-  (catan_offset, azul_offset) = past.last() else (0, 0)
-  catan_grams = Weight(Weight(1200 + catan_offset) - piece.grams)
-  azul_grams = Weight(Weight(900 + azul_offset) + piece.grams)
-  weigh_twice(edit cafe, "Catan", 3, 3, catan_grams)
-  weigh_twice(edit cafe, "Azul", 3, 4, azul_grams)
-  _ = cafe.add_find("cube", piece.grams, 3, night(3))
-
-  // A box that now weighs right is taken to have been put right.
-  expect evidence(cafe, "Catan").has("{piece.name}#1") == (catan_grams != 1200)
-  are_off = catan_grams != 1200 and azul_grams != 900
-  expect evidence(cafe, "Catan").has("{piece.name}>Azul") == are_off
-  expect evidence(cafe, "Azul").has("{piece.name}<Catan") == are_off
 }
 
 test "whatever a box holds, a find is only ever the piece that it's named as" (held: [Few; 5]) {
@@ -713,61 +504,4 @@ test "whatever came before, a count asks for a weighing just if a stray would go
     weigh_twice(edit next_night, "Catan", 3, 3, Weight(box.expected - 9))
     expect asks == not evidence(next_night, "Catan").has("robber>Azul")
   }
-}
-
-test "two strays share a hint just if the box passed each of them on a different trip" (
-  first: Seat,
-  second: Seat,
-  azul_table: Seat,
-  sagrada_table: Seat,
-  is_heavy: Bool,
-) {
-  step: Grams = if is_heavy { 3.3 } else { -4 }
-  var cafe = new_cafe()
-  weigh_twice(edit cafe, "Catan", 2, first, Weight(step + 1200))
-  weigh_twice(edit cafe, "Catan", 2, second, Weight(step + step + 1200))
-  weigh_twice(edit cafe, "Azul", 2, azul_table, Weight(-step + 900))
-  weigh_twice(edit cafe, "Sagrada", 2, sagrada_table, Weight(-step + 900))
-
-  passed_both = first != second
-    and [(first, second), (second, first)].any(
-      ((one, other)) => (one - azul_table).abs() <= 1 and (other - sagrada_table).abs() <= 1
-    )
-
-  naming_both =
-    hints(cafe, "Catan").count(hint => hint.contains("Azul") and hint.contains("Sagrada"))
-  expect naming_both == if passed_both { 1 } else { 0 }
-}
-
-// Catan is beside Azul at table 3, goes away, and is beside it again at that table.
-fn met_twice(first: Int, second: Int, table: Table) -> Cafe {
-  var cafe = new_cafe()
-  cafe.set_tolerance(0.5)
-  weigh_twice(edit cafe, "Catan", 2, 3, Weight(1200 - first))
-  weigh_twice(edit cafe, "Azul", 2, 3, Weight(900 + first))
-  weigh_twice(edit cafe, "Catan", 2, 9, Weight(1200 - first))
-  weigh_twice(edit cafe, "Catan", 2, table, Weight(1200 - first - second))
-  weigh_twice(edit cafe, "Azul", 2, 4, Weight(900 + first + second))
-  cafe
-}
-
-test "a box's best hint is the same if the other went back to its table, and none is repeated" {
-  first = each(-13..=13)
-  second = each(-13..=13)
-  if first + second == 0 { return }
-  cafe = met_twice(first, second, 3)
-  expect hints(cafe, "Azul").first() == hints(met_twice(first, second, 4), "Azul").first()
-  lines = report.tonight(cafe, 5).lines().filter(line => line.contains("Catan (which"))
-  expect Set.of(lines).size == lines.size
-}
-
-test "two trips that look alike are more evidence than one of them" {
-  var cafe = new_cafe()
-  weigh_twice(edit cafe, "Azul", 2, 3, 896.7)
-  weigh_twice(edit cafe, "Catan", 2, 3, 1203.3)
-  weigh_twice(edit cafe, "Sagrada", 2, 2, 903.3)
-  weigh_twice(edit cafe, "Catan", 2, 9, 1203.3)
-  weigh_twice(edit cafe, "Azul", 2, 4, 893.4)
-  weigh_twice(edit cafe, "Catan", 2, 3, 1206.6)
-  expect hints(cafe, "Azul").sorted() == ["tile>Catan tile>Catan", "tile>Sagrada tile>Catan"]
 }

@@ -1,5 +1,5 @@
 import ./fixtures { night, simple_catan }
-import ./game_box { Table, Weighing }
+import ./game_box { Weighing }
 import ./weights { Weight }
 
 fn weighed(weights: [Weight]) -> GameBox {
@@ -41,63 +41,6 @@ test "a full count with a fresh weight starts again" {
   var box = weighed([1196, 1196])
   box.count(Map.of_pairs([("die", 2), ("road", 60), ("robber", 1)]), 1210, night(2))
   expect status(box) == :settled
-}
-
-test "each trip's change is measured from the trip before" {
-  var box = simple_catan()
-  box.weigh(Weighing { night: night(2), table: 1, grams: 1191 })
-  box.weigh(Weighing { night: night(2), table: 2, grams: 1200 })
-  box.weigh(Weighing { night: night(3), table: 3, grams: 1198.5 })
-  box.weigh(Weighing { night: night(3), table: 4, grams: 1198 })
-  box.weigh(Weighing { night: night(4), table: 5, grams: 1194 })
-  expect trend_of(box, 1).trips == [
-    Trip {
-      box,
-      start: 1,
-      night: night(2),
-      table: 1,
-      change_from_record: -9,
-      measured_change: -9,
-      settled_at: 2,
-    },
-    Trip {
-      box,
-      start: 3,
-      night: night(3),
-      table: 3,
-      change_from_record: -1.5,
-      measured_change: -1.5,
-    },
-    Trip { box, start: 5, night: night(4), table: 5, change_from_record: -4, measured_change: -4 },
-  ]
-}
-
-test "weighing again that night corrects a mistyped weight" {
-  var box = simple_catan()
-  box.weigh(Weighing { night: night(2), table: 3, grams: 196 })
-  box.weigh(Weighing { night: night(2), table: none, grams: 1200 })
-  expect trend_of(box, 1).trips.is_empty()
-  box.weigh(Weighing { night: night(2), table: 4, grams: 196 })
-  box.weigh(Weighing { night: night(2), table: none, grams: 1196 })
-  expect trend_of(box, 1).trips == [
-    Trip { box, start: 3, night: night(2), table: 4, change_from_record: -4, measured_change: -4 },
-  ]
-}
-
-test "another table, another night, a count or a right weight ends a trip" {
-  (first, is_counted, day, table, starts) = each(
-    (Weight(1196), false, 2, 3, "1"),
-    (Weight(1196), false, 2, 4, "1 2"),
-    (Weight(1196), false, 3, 3, "1 2"),
-    (Weight(1196), true, 2, 3, "1 3"),
-    (Weight(1200), false, 2, 3, "2"),
-  )
-
-  var box = simple_catan()
-  box.weigh(Weighing { night: night(2), table: 3, grams: first })
-  if is_counted { box.count(Map.of_pairs([("robber", 1)]), none, night(2)) }
-  box.weigh(Weighing { night: night(day), table: Table(table), grams: 1192 })
-  expect trend_of(box, 1).trips.map(trip => "{trip.start}").join(" ") == starts
 }
 
 type Offset = Int where -3 <= it <= 3

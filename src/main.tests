@@ -1,30 +1,27 @@
-// These tests run the real main on a simulated machine.
-import server/scenarios {
-  CommandResult, check_all_or_nothing, check_concurrent, move_clock, read_file, run_command,
-  write_file,
-}
+// Runs the real main on a simulated machine. The tests in commands/ share these helpers.
+import server/scenarios { CommandResult, move_clock, read_file, run_command, write_file }
 import ./fixtures { simple_catan_csv }
 
 const simple_azul_csv = "piece,grams,full,minimum\ntile,3.2,100,98\nmarker,0.7,4,2\n"
 
-fn with_no_records(scene: fn()) {
+pub fn with_no_records(scene: fn()) {
   files: [(Str, [u8])] = [("catan.csv", simple_catan_csv), ("azul.csv", simple_azul_csv)]
   scenarios.run(main, autostart: false, files: files, scene)
 }
 
 // Sets up the simple Catan and Azul, with the tolerance left at 1 g.
-fn with_simple_cafe(scene: fn()) {
+pub fn with_simple_cafe(scene: fn()) {
   with_no_records(() => {
     run_all(["add Catan catan.csv --grams 1200", "add Azul azul.csv --grams 900"])
     scene()
   })
 }
 
-const example_catan_csv: [u8] = embed "../examples/catan.csv"
+pub const example_catan_csv: [u8] = embed "../examples/catan.csv"
 const example_azul_csv: [u8] = embed "../examples/azul.csv"
 
 // Sets up the café in README.md, with the lists in examples/ and a tolerance of 0.3 g.
-fn with_example_cafe(scene: fn()) {
+pub fn with_example_cafe(scene: fn()) {
   with_no_records(() => {
     write_file("catan.csv", example_catan_csv)
     write_file("azul.csv", example_azul_csv)
@@ -34,17 +31,19 @@ fn with_example_cafe(scene: fn()) {
 }
 
 // Runs a command that has to succeed.
-fn output_of(command: Str) -> Text {
+pub fn output_of(command: Str) -> Text {
   result = run_command(command)
   expect (result.exit_code, result.stderr) == (0, "")
   result.stdout
 }
 
-fn run_all(commands: [Str]) {
+pub fn run_all(commands: [Str]) {
   for command in commands { _ = output_of(command) }
 }
 
-fn refused(message: Str) -> CommandResult {
+pub fn expect_tonight(expected: Str) { expect output_of("tonight") == "{expected}\n" }
+
+pub fn refused(message: Str) -> CommandResult {
   CommandResult { exit_code: 1, stderr: "boxes: {message}\n" }
 }
 
@@ -102,8 +101,6 @@ test "the tolerance can be set" with scenarios {
     expect run_command("scale -1").exit_code == 2
   })
 }
-
-fn expect_tonight(expected: Str) { expect output_of("tonight") == "{expected}\n" }
 
 test "a box is opened only once its change lasts, and until it's counted" with scenarios {
   with_simple_cafe(() => {
@@ -831,35 +828,6 @@ test "a find is from one piece to a million" with scenarios {
   })
 }
 
-test "a find's number of pieces is saved, and is one in older records" with scenarios {
-  with_no_records(() => {
-    find = `{"number":1,"what":"key","grams":19.2,"night":"2026-03-14"}`
-    write_file("boxes.json", `{"tolerance":1,"boxes":{},"finds_ever":1,"finds":[` + find + "]}")
-    run_all(["found tiles 19.2 --pieces 6"])
-    expect read_file("boxes.json") is some(saved) and saved.contains(`"pieces":6`)
-    expect output_of("finds").starts_with("Find 1: key, 19.2 g, found on 2026-03-14\n")
-  })
-}
-
-const saved_records: [u8] = embed "golden/records.json"
-
-test "records that an earlier version saved still open" with scenarios {
-  with_no_records(() => {
-    write_file("boxes.json", saved_records)
-    expect output_of("tonight --top 1") == """
-      Open tonight:
-        Catan is 4.1 g light, and has been off since 2026-03-14. It may be unplayable.
-          - 1 × die missing
-          - 1 × city + 1 × resource card missing
-          - 7 × road missing
-      For another night: Azul
-
-      """
-
-    expect output_of("clear 1") == "Find 1 (red die) is off the list.\n"
-  })
-}
-
 test "a box's history is remembered" with scenarios {
   with_simple_cafe(() => {
     run_all(["weigh Catan 1199.5 -t 2"])
@@ -1015,76 +983,4 @@ test "a mistake changes nothing" with scenarios {
 
     expect read_file("boxes.json") == before
   })
-}
-
-test "records that are missing or damaged are never replaced" with scenarios {
-  with_no_records(() => {
-    missing =
-      refused("there are no records in boxes.json. Add a box first, or name the file with --data")
-    expect run_command("shelf") == missing
-    expect run_command("count Catan die=1") == missing
-    write_file("boxes.json", `{"boxes":`)
-    result = run_command("add Catan catan.csv --grams 1200")
-    expect result.exit_code == 1
-    expect result.stderr.starts_with("boxes: the records in boxes.json can't be read: ")
-    expect read_file("boxes.json") == `{"boxes":`
-  })
-}
-
-test "the records can be kept elsewhere" with scenarios {
-  with_simple_cafe(() => {
-    run_all(["BOXES_DATA=other.json add Spare catan.csv --grams 1200"])
-    expect output_of("--data other.json shelf") == "Spare\n"
-    expect output_of("BOXES_DATA=other.json --data boxes.json shelf") == "Azul\nCatan\n"
-  })
-}
-
-table Concurrent | arguments: Str {
-  add_box        | "add Spare catan.csv --grams 1200"
-  count_dice     | "count Catan die=1"
-  count_tiles    | "count Azul tile=90"
-  weigh_box      | "weigh Catan 1196 -t 3"
-  add_find       | "found die 4"
-  clear_find     | "clear 1"
-  revise_list    | "revise Catan easy.csv"
-  remove_box     | "remove Catan"
-  set_scale      | "scale 0.2"
-  list_shelf     | "shelf"
-}
-
-// Sets up a café in which each of those commands has something to do.
-fn with_busy_cafe(scene: fn()) {
-  with_simple_cafe(() => {
-    write_file("easy.csv", simple_catan_csv.replace("die,4,2,2", "die,4,2,1"))
-    run_all(["found card 2"])
-    scene()
-  })
-}
-
-test "two commands at once act as if one ran after the other" (
-  first: Concurrent,
-  second: Concurrent,
-) with scenarios {
-  set_time_limit(120s)
-  with_busy_cafe(() => check_concurrent(first.arguments, second.arguments))
-}
-
-test "whatever fails, a count is saved whole or not at all" with scenarios {
-  with_simple_cafe(() => check_all_or_nothing("count Catan die=1", reads: ["show Catan"]))
-}
-
-test "whatever fails, any other change is saved whole or not at all" with scenarios {
-  command =
-    each(Concurrent.all.filter(each => each is not :count_dice | :count_tiles | :list_shelf))
-  with_busy_cafe(() => check_all_or_nothing(command.arguments))
-}
-
-test "whatever fails, the first box is saved whole or not at all" with scenarios {
-  with_no_records(() => check_all_or_nothing("add Catan catan.csv --grams 1200", reads: ["shelf"]))
-}
-
-test "two people can each add the first box at once" with scenarios {
-  with_no_records(
-    () => check_concurrent("add Catan catan.csv --grams 1200", "add Azul azul.csv --grams 900")
-  )
 }

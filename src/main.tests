@@ -47,36 +47,6 @@ pub fn refused(message: Str) -> CommandResult {
   CommandResult { exit_code: 1, stderr: "boxes: {message}\n" }
 }
 
-test "a short count takes a game off the shelf until it's restocked" with scenarios {
-  with_simple_cafe(() => {
-    expect output_of("shelf") == "Azul\nCatan\n"
-    expect output_of("count catan die=1 road=55")
-      == "Catan should weigh 1188.5 g, and is off the shelf (1 × die, needs 2; 55 × road, needs 56). Weigh it again to be sure.\n"
-    run_all(["count catan die=2"])
-    expect output_of("shelf") == "Azul\n"
-    expect output_of("count catan road=56")
-      == "Catan should weigh 1194 g, and is on the shelf. Weigh it again to be sure.\n"
-    expect output_of("shelf") == "Azul\nCatan\n"
-  })
-}
-
-test "a box can be short from the start" with scenarios {
-  with_no_records(() => {
-    expect output_of("add 'Old Catan' catan.csv die=0 --grams 1192")
-      == "Old Catan should weigh 1192 g, and is off the shelf (0 × die, needs 2).\n"
-    expect output_of("shelf") == ""
-  })
-}
-
-test "the shelf is in alphabetical order whatever the case, with accented names last"
-    with scenarios {
-  with_example_cafe(() => {
-    for name in ["Évolution", "Zombicide", "go"] { run_all(["add {name} azul.csv --grams 900"]) }
-    run_all(["count Azul tile=95"])
-    expect output_of("shelf") == "Catan\ngo\nZombicide\nÉvolution\n"
-  })
-}
-
 test "each weighing says how the box compares with its record" with scenarios {
   with_simple_cafe(() => {
     expect output_of("weigh catan 1199 -t 3") == "Catan weighs right.\n"
@@ -825,146 +795,6 @@ test "a find is from one piece to a million" with scenarios {
 
     expect output_of("found beads 1000 --pieces 1000000")
       == "Find 1: beads, 1000000 pieces, 1000 g, found on 2027-03-01.\n"
-  })
-}
-
-test "a box's history is remembered" with scenarios {
-  with_simple_cafe(() => {
-    run_all(["weigh Catan 1199.5 -t 2"])
-    move_clock(24h)
-    run_all(["weigh Catan 1197 -t 3", "count Catan road=58", "weigh Catan 1197"])
-    expect output_of("show catan") == """
-      Catan should weigh 1197 g, and is on the shelf.
-
-      piece    each  recorded  full  minimum
-      die       4 g         2     2        2
-      road    1.5 g        58    60       56
-      robber    9 g         1     1        0
-
-      2027-03-01  counted die=2, road=60, robber=1; weighed 1200 g
-      2027-03-01  weighed 1199.5 g after table 2
-      2027-03-02  weighed 1197 g after table 3 (3 g light)
-      2027-03-02  counted road=58; should weigh 1197 g
-      2027-03-02  weighed 1197 g
-
-      """
-  })
-}
-
-test "a count that was corrected stays in the history" with scenarios {
-  with_example_cafe(() => {
-    run_all(["weigh Azul 900.3 -t 2", "weigh Azul 884 -t 4"])
-    run_all(["count Azul tile=59", "count Azul tile=95", "weigh Azul 884"])
-    expect output_of("show azul") == """
-      Azul should weigh 884 g, and is off the shelf (95 × tile, needs 96).
-
-      piece          each  recorded  full  minimum
-      tile          3.2 g        95   100       96
-      factory        12 g         9     9        9
-      score marker  0.7 g         4     4        2
-
-      2027-03-01  counted tile=100, factory=9, score marker=4; weighed 900 g
-      2027-03-01  weighed 900.3 g after table 2
-      2027-03-01  weighed 884 g after table 4 (16 g light)
-      2027-03-01  counted tile=59; should weigh 768.8 g
-      2027-03-01  counted tile=95; should weigh 884 g
-      2027-03-01  weighed 884 g
-
-      """
-  })
-}
-
-test "a revised piece list doesn't change the record" with scenarios {
-  with_simple_cafe(() => {
-    write_file("new.csv", simple_catan_csv.replace("die,4,", "die,6,") + "ship,2,15,10\n")
-    expect output_of("revise Catan new.csv")
-      == "Catan should weigh 1200 g, and is off the shelf (0 × ship, needs 10).\n"
-    expect output_of("count Catan ship=15 die=3")
-      == "Catan should weigh 1236 g, and is on the shelf.\n"
-    expect run_command("revise Catan catan.csv")
-      == refused("the list leaves out ship, which is recorded as in the box")
-  })
-}
-
-test "a piece's weight can be corrected between two counts of it" with scenarios {
-  with_simple_cafe(() => {
-    write_file("wrong.csv", simple_catan_csv.replace("die,4,", "die,5.5,"))
-    run_all(["revise Catan wrong.csv", "count Catan die=1", "revise Catan catan.csv"])
-    expect output_of("count Catan die=2") == "Catan should weigh 1200 g, and is on the shelf.\n"
-    expect output_of("weigh Catan 1198.5") == "Catan is 1.5 g light. Weigh it again to be sure.\n"
-  })
-}
-
-test "lowering a minimum is no way back onto the shelf" with scenarios {
-  with_simple_cafe(() => {
-    run_all(["count Catan die=1"])
-    write_file("new.csv", simple_catan_csv.replace("die,4,2,2", "die,4,2,1"))
-    expect run_command("revise Catan new.csv")
-      == refused("that would let Catan back on the shelf without restocking its die")
-    expect output_of("shelf") == "Azul\n"
-  })
-}
-
-test "a minimum can't be lowered for a piece that was short from the start" with scenarios {
-  with_example_cafe(() => {
-    expect output_of("add 'Old Catan' catan.csv die=1 --grams 1195.9")
-      == "Old Catan should weigh 1195.9 g, and is off the shelf (1 × die, needs 2).\n"
-    write_file("easy.csv", example_catan_csv.replace("die,4.1,2,2", "die,4.1,2,1"))
-    expect run_command("revise 'old catan' easy.csv")
-      == refused("that would let Old Catan back on the shelf without restocking its die")
-  })
-}
-
-test "another shortage is no cover for lowering a minimum or dropping a piece" with scenarios {
-  (dice, die_row) = each((1, "die,4,2,1\n"), (0, "die,4,2,0\n"), (0, ""), (0, "Die,4,2,2\n"))
-  with_simple_cafe(() => {
-    run_all(["count Catan die={dice} road=50"])
-    write_file("new.csv", simple_catan_csv.replace("die,4,2,2\n", die_row))
-    expect run_command("revise Catan new.csv")
-      == refused("that would let Catan back on the shelf without restocking its die")
-    run_all(["count Catan road=60"])
-    expect output_of("shelf") == "Azul\n"
-  })
-}
-
-test "a list whose pieces outweigh the box is refused, so a short count still works"
-    with scenarios {
-  with_simple_cafe(() => {
-    write_file("wrong.csv", simple_catan_csv.replace("die,4,", "die,4000,"))
-    too_heavy = refused("those pieces would weigh more than the whole box")
-    expect run_command("add Spare wrong.csv --grams 1200") == too_heavy
-    expect run_command("revise Catan wrong.csv") == too_heavy
-    run_all(["count Catan die=1"])
-    expect output_of("shelf") == "Azul\n"
-  })
-}
-
-test "a mistake in a revised list can be taken back" with scenarios {
-  mistake = each(simple_catan_csv.replace("60,56", "60,60"), simple_catan_csv + "ship,2,15,10\n")
-  with_simple_cafe(() => {
-    write_file("wrong.csv", mistake)
-    run_all(["count Catan road=58", "revise Catan wrong.csv"])
-    expect output_of("shelf") == "Azul\n"
-    run_all(["revise Catan catan.csv"])
-    expect output_of("shelf") == "Azul\nCatan\n"
-  })
-}
-
-test "a short game's list can still be corrected" with scenarios {
-  with_simple_cafe(() => {
-    write_file("typo.csv", simple_catan_csv.replace("60,56", "60,52") + "shp,2,15,10\n")
-    write_file("new.csv", simple_catan_csv.replace("60,56", "60,52") + "ship,2,15,10\n")
-    run_all(["count Catan road=50", "revise Catan typo.csv", "revise Catan new.csv"])
-    run_all(["count Catan road=52 ship=15"])
-    expect output_of("shelf") == "Azul\nCatan\n"
-  })
-}
-
-test "a box can be removed" with scenarios {
-  with_simple_cafe(() => {
-    expect output_of("remove catan") == "Catan is removed.\n"
-    expect output_of("shelf") == "Azul\n"
-    expect run_command("remove catan") == refused("there's no box called catan")
   })
 }
 

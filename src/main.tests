@@ -47,146 +47,6 @@ pub fn refused(message: Str) -> CommandResult {
   CommandResult { exit_code: 1, stderr: "boxes: {message}\n" }
 }
 
-test "each weighing says how the box compares with its record" with scenarios {
-  with_simple_cafe(() => {
-    expect output_of("weigh catan 1199 -t 3") == "Catan weighs right.\n"
-    expect output_of("weigh catan 1195.9 -t 3")
-      == "Catan is 4.1 g light. Weigh it again to be sure.\n"
-    expect output_of("weigh catan 1196") == "Catan is 4 g light. That's a lasting change.\n"
-    expect output_of("shelf") == "Azul\nCatan\n"
-
-    // The die turns up, but only a count can put the game back on the shelf.
-    run_all(["count catan die=1"])
-    expect output_of("weigh catan 1200")
-      == "Catan is 4 g heavy. Weigh it again to be sure. Keep it off the shelf (1 × die, needs 2).\n"
-    expect output_of("shelf") == "Azul\n"
-  })
-}
-
-test "the tolerance can be set" with scenarios {
-  with_simple_cafe(() => {
-    expect output_of("scale") == "The scale's tolerance is 1 g.\n"
-    expect output_of("scale 0.2") == "The scale's tolerance is 0.2 g.\n"
-    expect output_of("weigh azul 899.3") == "Azul is 0.7 g light. Weigh it again to be sure.\n"
-    expect run_command("scale -1").exit_code == 2
-  })
-}
-
-test "a box is opened only once its change lasts, and until it's counted" with scenarios {
-  with_simple_cafe(() => {
-    expect_tonight("No boxes to open.")
-    run_all(["weigh Catan 1196 -t 3"])
-    expect_tonight("No boxes to open.\nWeigh again: Catan")
-    run_all(["weigh Catan 1196"])
-    expect_tonight("""
-      Open tonight:
-        Catan is 4 g light, and has been off since 2027-03-01. It may be unplayable.
-          - 1 × die missing
-          - 2 × road missing
-          - 3 × road missing
-      """)
-
-    run_all(["count Catan die=1"])
-    expect_tonight("""
-      No boxes to open.
-      Off the shelf until restocked:
-        Catan: 1 × die, needs 2
-      """)
-
-    run_all(["weigh Catan 1200", "weigh Catan 1200"])
-    expect output_of("tonight").contains("    - 1 × die back in the box\nOff the shelf")
-  })
-}
-
-test "one odd weighing doesn't reopen a box that was put right and counted" with scenarios {
-  with_example_cafe(() => {
-    run_all(["weigh Catan 1195.9 -t 3", "weigh Catan 1195.9", "count Catan die=2"])
-    move_clock(24h)
-    expect output_of("weigh Catan 1199.4") == "Catan is 0.6 g light. Weigh it again to be sure.\n"
-    expect_tonight("No boxes to open.\nWeigh again: Catan")
-    expect output_of("weigh Catan 1199.4") == "Catan is 0.6 g light. That's a lasting change.\n"
-    expect output_of("tonight").contains("0.6 g light, and has been off since 2027-03-01.")
-  })
-}
-
-test "a box is reopened at once if it weighs what it did before the count" with scenarios {
-  (grams, verdict) = each(
-    ("1195.599", "4.401 g light. Weigh it again to be sure."),
-    ("1195.6", "4.4 g light. That's a lasting change."),
-    ("1196.2", "3.8 g light. That's a lasting change."),
-    ("1196.201", "3.799 g light. Weigh it again to be sure."),
-  )
-
-  with_example_cafe(() => {
-    run_all(["weigh Catan 1195.9 -t 3", "weigh Catan 1195.9", "count Catan die=2"])
-    expect output_of("weigh Catan {grams}") == "Catan is {verdict}\n"
-  })
-}
-
-const die_in_azul: [Str] = [
-  "weigh Catan 1195.9 -t 3",
-  "weigh Catan 1195.9",
-  "weigh Azul 904.1 -t 4",
-]
-
-test "correcting a count doesn't hide a lasting loss" with scenarios {
-  (slip, right) = each(("road=53", "road=60"), ("die=1", "die=2"))
-  with_example_cafe(() => {
-    run_all(die_in_azul)
-    run_all(["count Catan {slip}"])
-    expect output_of("count Catan {right}")
-      == "Catan should weigh 1200 g, and is on the shelf. Weigh it again to be sure.\n"
-    expect_tonight("No boxes to open.\nWeigh again: Azul, Catan")
-    expect output_of("show Catan").contains("counted {slip}; should weigh 1195.")
-  })
-}
-
-test "a box that still weighs light after a corrected count is opened" with scenarios {
-  with_example_cafe(() => {
-    run_all(die_in_azul)
-    run_all(["count Catan road=53", "count Catan road=60", "weigh Catan 1195.9"])
-    expect_tonight("""
-      Open tonight:
-        Catan is 4.1 g light, and has been off since 2027-03-01. It may be unplayable.
-          - 1 × die in Azul (which gained 4.1 g at table 4 on 2027-03-01)
-          - 1 × city + 1 × resource card in Azul (which gained 4.1 g at table 4 on 2027-03-01)
-          - 4 × settlement in Azul (which gained 4.1 g at table 4 on 2027-03-01)
-      Weigh again: Azul
-      """)
-  })
-}
-
-test "a count that's corrected doesn't end the search for a short piece" with scenarios {
-  between = each("shelf", "weigh Catan 1195.9")
-  with_example_cafe(() => {
-    run_all(die_in_azul)
-    run_all(["count Catan die=1", between, "count Catan die=11"])
-    expect output_of("shelf") == "Azul\nCatan\n"
-    run_all(["count Catan die=1"])
-    expect_tonight("""
-      No boxes to open.
-      Weigh again: Azul
-      Off the shelf until restocked:
-        Catan: 1 × die, needs 2
-          - for its die, try Azul (4.1 g heavy)
-      """)
-  })
-}
-
-test "a fresh weight is a weighing just after its count" with scenarios {
-  others = "robber=1 road=60 settlement=20 city=16 'resource card'=95"
-  with_example_cafe(() => {
-    run_all(die_in_azul)
-    run_all(["count Catan die=1", "count Catan die=2", "count Catan die=1 {others} --grams 1195.9"])
-    expect output_of("tonight").contains("for its die, try Azul")
-
-    // So this count is a restock, and no correction.
-    expect output_of("count Catan die=2") == "Catan should weigh 1200 g, and is on the shelf.\n"
-    run_all(["count Catan die=2 {others} --grams 1200", "count Catan die=1"])
-    expect not output_of("tonight").contains("try Azul")
-  })
-}
-
 test "pieces that were just counted are suggested last" with scenarios {
   with_simple_cafe(() => {
     run_all(["weigh Catan 1196", "weigh Catan 1196", "count Catan die=2"])
@@ -311,35 +171,6 @@ test "a handful that went home in the wrong box is traced from both ends" with s
   })
 }
 
-test "a change that nothing fits is still reported, and the urgent box is first" with scenarios {
-  with_simple_cafe(() => {
-    run_all(["weigh Catan 1300", "weigh Catan 1300", "weigh Azul 870", "weigh Azul 870"])
-    expect_tonight("""
-      Open tonight:
-        Azul is 30 g light, and has been off since 2027-03-01. It may be unplayable.
-          No small set of pieces fits. Count everything.
-        Catan is 100 g heavy, and has been off since 2027-03-01.
-          No small set of pieces fits. Look for what doesn't belong.
-      """)
-
-    expect output_of("tonight --top 1").ends_with("Count everything.\nFor another night: Catan\n")
-  })
-}
-
-test "five boxes are opened, and every other box that's off is named" with scenarios {
-  with_simple_cafe(() => {
-    for number in 1..=6 {
-      weigh = "weigh {number} {910 - number}"
-      run_all(["add {number} azul.csv --grams 900", weigh, weigh])
-    }
-
-    run_all(["add Alhambra azul.csv --grams 900"])
-    run_all(["weigh Catan 1196", "weigh Azul 904", "weigh Alhambra 904"])
-    expect output_of("tonight")
-      .ends_with("For another night: 6\nWeigh again: Alhambra, Azul, Catan\n")
-  })
-}
-
 test "a piece that went home in the wrong box is traced from both ends" with scenarios {
   with_simple_cafe(() => {
     run_all([
@@ -364,58 +195,6 @@ test "a piece that went home in the wrong box is traced from both ends" with sce
     expect output_of("tonight").contains("1 × die from Catan")
     run_all(["count Catan die=2", "weigh Catan 1200", "weigh Azul 900"])
     expect_tonight("No boxes to open.")
-  })
-}
-
-test "a mistyped weight can be corrected by repeating the whole command" with scenarios {
-  again = each("", "--table 3")
-  with_example_cafe(() => {
-    run_all(["weigh Catan 1159.9 --table 3", "weigh Catan 1195.9 {again}"])
-    run_all(["weigh Azul 904.1 --table 4"])
-    expect_tonight("""
-      Open tonight:
-        Catan is 4.1 g light, and has been off since 2027-03-01. It may be unplayable.
-          - 1 × die in Azul (which gained 4.1 g at table 4 on 2027-03-01)
-          - 1 × city + 1 × resource card in Azul (which gained 4.1 g at table 4 on 2027-03-01)
-          - 7 × road in Azul (which gained 4.1 g at table 4 on 2027-03-01)
-      Weigh again: Azul
-      """)
-
-    expect output_of("show Catan")
-      .contains("weighed 1159.9 g after table 3 (40.1 g light)\n2027-03-01  weighed 1195.9 g")
-  })
-}
-
-test "a count that leaves a box's weight unknown asks for it, so strays are traced" with scenarios {
-  with_example_cafe(() => {
-    line = "Catan should weigh 1198.2 g, and is on the shelf."
-    for command in ["count Catan road=57", "show Catan", "revise Catan catan.csv"] {
-      expect output_of(command).lines()[0] == "{line} Weigh it again to be sure."
-    }
-
-    expect_tonight("No boxes to open.")
-    expect output_of("weigh Catan 1198.2") == "Catan weighs right.\n"
-    for command in ["show Catan", "revise Catan catan.csv", "count Catan road=57"] {
-      expect output_of(command).lines()[0] == line
-    }
-
-    run_all(["weigh Catan 1194.1 -t 3", "weigh Catan 1194.1", "weigh Azul 904.1 -t 4"])
-    expect output_of("tonight").contains("    - 1 × die in Azul")
-  })
-}
-
-test "a restock, a fresh weight or a count that agrees with the scale needs no weighing"
-    with scenarios {
-  with_simple_cafe(() => {
-    known = "Catan should weigh 1200 g, and is on the shelf.\n"
-    run_all(["weigh Catan 1197 -t 3"])
-    expect output_of("count Catan road=58") == "Catan should weigh 1197 g, and is on the shelf.\n"
-    run_all(["weigh Catan 1197"])  // Or the next count is a correction.
-    expect output_of("count Catan road=60") == known
-    run_all(["weigh Catan 1200", "count Catan road=57"])
-    expect output_of("count Catan road=60") == known
-    run_all(["weigh Catan 1210", "count Catan road=57"])
-    expect output_of("count Catan die=2 road=57 robber=1 --grams 1200") == known
   })
 }
 

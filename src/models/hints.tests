@@ -1,11 +1,12 @@
-// Compares the hints with a slow model of the rules, which tries every number of every piece.
+// Compares all of a box's hints with a slow model of the rules, which tries every number of every
+// piece. It covers small sets, handfuls, strays, finds, piles, spills and counted pieces.
 import random
-import ./cafe { Cafe, Tally }
-import ./fixtures { count_piece, night, weigh_once }
-import ./parts { Part }
-import ./pieces { Piece }
-import ./plan { plan_for }
-import ./weights { Tolerance, Weight }
+import ../cafe { Cafe, Tally }
+import ../fixtures { count_piece, night, weigh_once }
+import ../parts { Part }
+import ../pieces { Piece }
+import ../plan { plan_for }
+import ../weights { Tolerance, Weight }
 
 const full = 9
 
@@ -332,8 +333,6 @@ fn check(story: Story) {
   }
 }
 
-test "the hints are the best three that the rules allow" (story: Story) { check(story) }
-
 fn draw_lacking(edit rng: random.Rng) -> Lacking { Lacking(rng.below(full + 1)) }
 
 fn draw_kind(edit rng: random.Rng) -> Kind {
@@ -360,13 +359,6 @@ fn draw_story(edit rng: random.Rng) -> Story {
   }
 }
 
-// Generated stories lean toward small numbers and few finds, so these are drawn evenly.
-test "so they are in a few thousand busy stories" {
-  set_time_limit(120s)
-  var rng = random.new(1)
-  for _ in 0..3000 { check(draw_story(edit rng)) }
-}
-
 fn draw_two_meetings(edit rng: random.Rng) -> Story {
   story = draw_story(edit rng)
   lacking = [draw_lacking(edit rng), draw_lacking(edit rng), draw_lacking(edit rng)]
@@ -382,13 +374,22 @@ fn draw_two_meetings(edit rng: random.Rng) -> Story {
   }
 }
 
-test "so they are when the boxes meet twice" {
+test "the hints are the best three that the rules allow" (story: Story) { check(story) }
+
+// Generated stories lean toward small numbers and few finds, so these are drawn evenly.
+test "the hints are the best three in a few thousand busy stories" {
+  set_time_limit(120s)
+  var rng = random.new(1)
+  for _ in 0..3000 { check(draw_story(edit rng)) }
+}
+
+test "the hints are the best three when the boxes meet twice" {
   set_time_limit(120s)
   var rng = random.new(2)
   for _ in 0..3000 { check(draw_two_meetings(edit rng)) }
 }
 
-test "so they are when some of the pieces have been counted" {
+test "the hints are the best three when some of the pieces have been counted" {
   set_time_limit(120s)
   var rng = random.new(3)
   for _ in 0..6000 {

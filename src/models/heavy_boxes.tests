@@ -1,11 +1,11 @@
 // Compares the heavy boxes that are printed under "Off the shelf" with a slow model of the rules.
 import random
-import ./cafe { Cafe, Tally }
-import ./fixtures { count_piece, night, weigh_once }
-import ./game_box { Table }
-import ./pieces { Count, Piece }
-import ./report
-import ./weights { Tolerance, Weight }
+import ../cafe { Cafe, Tally }
+import ../fixtures { count_piece, night, weigh_once }
+import ../game_box { Table }
+import ../pieces { Count, Piece }
+import ../report
+import ../weights { Tolerance, Weight }
 
 const full = 5
 const minimum = 4
@@ -13,11 +13,11 @@ const minimum = 4
 // The other boxes, which are added in the reverse of this order.
 const names: List<Text> = ["Azul", "go", "Hive"]
 
-// One box's trip on one night. Weights are in whole grams.
-data Trip { table: Table?, step: Int }
+// One of the other boxes' trips on one night. Weights are in whole grams.
+data OtherTrip { table: Table?, step: Int }
 
 // The game is counted after each trip, and then its first kind of piece may be restocked.
-data Evening { table: Table?, lost: List<Int>, is_restocked: Bool, others: List<Trip> }
+data Evening { table: Table?, lost: List<Int>, is_restocked: Bool, others: List<OtherTrip> }
 
 data Story {
   grams: List<Int>,  // of each of the game's two kinds of piece
@@ -93,7 +93,7 @@ fn Story.numbers(self, kind: Int, grams: Int) -> List<Int> {
     .filter(count => (count * @grams[kind] - grams).abs() <= @tolerance)
 }
 
-// Rule 5, for one evening.
+// Says whether the other box gained such a piece beside the game that evening, and still has it.
 fn Story.took(self, other: Int, kind: Int, day: Int) -> Bool {
   trip = @evenings[day].others[other]
   (some(here), some(there)) = (@evenings[day].table, trip.table) else return false
@@ -140,7 +140,7 @@ fn draw_evening(edit rng: random.Rng) -> Evening {
     table: draw_table(edit rng),
     lost: List.filled_by(2, _ => rng.below(4)),
     is_restocked: rng.below(4) == 0,
-    others: List.filled_by(names.size, _ => Trip {
+    others: List.filled_by(names.size, _ => OtherTrip {
       table: draw_table(edit rng),
       step: if rng.below(3) == 0 { 0 } else { rng.below(17) - 5 },
     }),

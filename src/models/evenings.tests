@@ -1,11 +1,12 @@
-// Plays random evenings on real piles of pieces, and checks the program's advice against them.
-import ./cafe { Cafe }
-import ./fixtures { count_piece, night, weigh_once }
-import ./parts { Meeting, Part }
-import ./pieces { Piece }
-import ./plan { plan_for }
-import ./report
-import ./weights { Grams, Weight }
+// Plays random evenings on boxes whose real contents are known, and checks the program's advice
+// against them.
+import ../cafe { Cafe }
+import ../fixtures { count_piece, night, weigh_once }
+import ../parts { Meeting, Part }
+import ../pieces { Piece }
+import ../plan { plan_for }
+import ../report
+import ../weights { Grams, Weight }
 
 table Game | title: Str {
   first    | "A"
@@ -42,7 +43,7 @@ data Sighting { day: Int, table: Seat?, grams: Int, follows_count: Bool = false 
 data OffWeighing { grams: Int, change: Int }
 
 // What's really in a box, and what its staff know. Each starts with three of each kind.
-data Pile {
+data RealBox {
   held: [Int; 3] = [3, 3, 3],
   strays: Int = 0,  // in grams
   counted: [Int; 3] = [3, 3, 3],
@@ -53,9 +54,9 @@ data Pile {
 
 fn grams_of(counts: [Int; 3]) -> Int { 500 + Kind.all.sum(kind => kind.grams * counts[Int(kind)]) }
 
-fn Pile.last_grams(self) -> Int { @sightings[@sightings.size - 1].grams }
+fn RealBox.last_grams(self) -> Int { @sightings[@sightings.size - 1].grams }
 
-fn Pile.count(edit self, kind: Kind) {
+fn RealBox.count(edit self, kind: Kind) {
   if @changes.last() is some(change) {
     @before_count = if change.abs() > 1 {
       OffWeighing { grams: @last_grams(), change }
@@ -69,14 +70,14 @@ fn Pile.count(edit self, kind: Kind) {
 }
 
 // Returns the change that the latest weighing would confirm, if both are off the same way.
-fn Pile.change_to_confirm(self) -> Int? {
+fn RealBox.change_to_confirm(self) -> Int? {
   if @changes.size > 1 { return @changes[@changes.size - 2] }
   earlier = try @before_count
   if (earlier.grams - grams_of(@counted)).abs() <= 1 { return none }  // Its counts settled it.
   if (@last_grams() - earlier.grams).abs() <= 1 { earlier.change } else { none }
 }
 
-data World { cafe: Cafe, piles: [Pile; 3], day: Int = 1 }
+data World { cafe: Cafe, real_boxes: [RealBox; 3], day: Int = 1 }
 
 fn World.new() -> World {
   list = Kind.all.map(kind => Piece {
@@ -88,21 +89,21 @@ fn World.new() -> World {
 
   var cafe = Cafe.new()
   for game in Game.all { cafe.add(game.title, list, [], 536, night(1)) }
-  World { cafe, piles: [Pile {}, Pile {}, Pile {}] }
+  World { cafe, real_boxes: [RealBox {}, RealBox {}, RealBox {}] }
 }
 
 fn World.take_out(edit self, game: Game, kind: Kind) -> Bool {
-  edit held = @piles[Int(game)].held[Int(kind)]
+  edit held = @real_boxes[Int(game)].held[Int(kind)]
   if held == 0 { return false }
   held -= 1
   true
 }
 
 fn World.weigh(edit self, game: Game, table: Seat?) {
-  edit pile = @piles[Int(game)]
-  grams = grams_of(pile.held) + pile.strays
-  pile.sightings.push(Sighting { day: @day, table, grams, follows_count: pile.changes.is_empty() })
-  pile.changes.push(grams - grams_of(pile.counted))
+  edit real = @real_boxes[Int(game)]
+  grams = grams_of(real.held) + real.strays
+  real.sightings.push(Sighting { day: @day, table, grams, follows_count: real.changes.is_empty() })
+  real.changes.push(grams - grams_of(real.counted))
   weigh_once(edit @cafe, game.title, @day, table, Weight(grams))
 }
 
@@ -114,21 +115,21 @@ fn World.play(edit self, step: Step) {
       _ = @cafe.add_find("something", Weight(kind.grams), table, night(@day))
     }
     :misplace(game, kind, table, into) => if @take_out(game, kind) {
-      @piles[Int(into)].strays += kind.grams
+      @real_boxes[Int(into)].strays += kind.grams
       @weigh(game, table)
       @weigh(into, table)
     }
     :gain(game, kind, table) => {
-      @piles[Int(game)].strays += kind.grams
+      @real_boxes[Int(game)].strays += kind.grams
       @weigh(game, table)
     }
-    :tidy(game) => @piles[Int(game)].strays = 0
-    :restock(game, kind) => @piles[Int(game)].held[Int(kind)] = 3
+    :tidy(game) => @real_boxes[Int(game)].strays = 0
+    :restock(game, kind) => @real_boxes[Int(game)].held[Int(kind)] = 3
     :weigh(game, table) => @weigh(game, table)
     :count(game, kind) => {
-      edit pile = @piles[Int(game)]
-      pile.count(kind)
-      count = pile.counted[Int(kind)]
+      edit real = @real_boxes[Int(game)]
+      real.count(kind)
+      count = real.counted[Int(kind)]
       count_piece(edit @cafe, game.title, @day, kind.name, count)
     }
     :next_night => @day = min(@day + 1, 31)
@@ -136,7 +137,7 @@ fn World.play(edit self, step: Step) {
 }
 
 // Says whether the box came back from that table on that night, by that much lighter or heavier.
-fn Pile.made(self, meeting: Meeting) -> Bool {
+fn RealBox.made(self, meeting: Meeting) -> Bool {
   for first in 1..@sightings.size {
     back = @sightings[first]
     if night(back.day) != meeting.night or back.table != meeting.other_table { continue }
@@ -157,9 +158,9 @@ fn Pile.made(self, meeting: Meeting) -> Bool {
 
 fn World.check_meeting(self, game: Game, meeting: Meeting, effect: Int) {
   other = game_called(meeting.other_box)
-  expect other != game and @piles[Int(other)].made(meeting)
+  expect other != game and @real_boxes[Int(other)].made(meeting)
   expect meeting.other_change.abs() > 1 and (meeting.other_change + Grams(effect)).abs() <= 1
-  expect @piles[Int(game)].sightings.any(
+  expect @real_boxes[Int(game)].sightings.any(
     seen => night(seen.day) == meeting.night
       and seen.table is some(table)
       and (table - meeting.other_table).abs() <= 1
@@ -176,7 +177,7 @@ fn effect_of(parts: [Part]) -> Int {
 fn World.check_explanation(self, game: Game, parts: [Part], change: Int) {
   expect (effect_of(parts) - change).abs() <= 1
   for kind in Kind.all {
-    counted = @piles[Int(game)].counted[Int(kind)]
+    counted = @real_boxes[Int(game)].counted[Int(kind)]
     alike = parts.filter(part => part.piece == kind.name)
     gone = alike.filter(part => part.fate is :missing | :on_floor(_) | :went_to(_))
     expect gone.sum(part => part.count) <= counted
@@ -194,11 +195,11 @@ fn World.check(self) {
   plan = plan_for(@cafe)
   shelf = @cafe.shelf()
   for game in Game.all {
-    pile = @piles[Int(game)]
-    expect shelf.has(game.title) == Kind.all.all(kind => pile.counted[Int(kind)] >= kind.minimum)
+    real = @real_boxes[Int(game)]
+    expect shelf.has(game.title) == Kind.all.all(kind => real.counted[Int(kind)] >= kind.minimum)
 
     suspect = plan.suspects.first_where(each => each.box.name == game.title)
-    latest = pile.changes.last() else {
+    latest = real.changes.last() else {
       expect suspect is none
       continue
     }
@@ -206,7 +207,7 @@ fn World.check(self) {
     // Every box that's off is mentioned, and it's opened if that was so twice running.
     expect (suspect is not none or plan.to_weigh_again.has(game.title)) == (latest.abs() > 1)
     expect (suspect is not none)
-      == (pile.change_to_confirm() is some(earlier)
+      == (real.change_to_confirm() is some(earlier)
         and (max(earlier, latest) < -1 or min(earlier, latest) > 1))
 
     for parts in (suspect else continue).explanations { @check_explanation(game, parts, latest) }
@@ -238,7 +239,7 @@ fn World.check_printed(self, top: Size) {
       for name in names.split_text(", ") { to_weigh.push(name) }
     } else if line.words().list() is [name, "is", grams, "g", way, ..] {
       opened.push(name)
-      change = @piles[Int(game_called(name))].changes.last() else panic("it has been weighed")
+      change = @real_boxes[Int(game_called(name))].changes.last() else panic("it has been weighed")
       expect grams.to_int() == change.abs() and way == if change < 0 { "light," } else { "heavy," }
     } else if line.strip_prefix("    - ") is some(hint) and not hint.starts_with("for its ") {
       expect (effect_of_hint(hint) - change).abs() <= 1

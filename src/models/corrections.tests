@@ -1,11 +1,11 @@
 // Compares a café that gets every count as it's typed with one that only gets the latest numbers.
 import random
-import ./cafe { Cafe, Tally }
-import ./fixtures { night }
-import ./game_box { Weighing }
-import ./pieces { Piece }
-import ./report
-import ./weights { Weight }
+import ../cafe { Cafe, Tally }
+import ../fixtures { night }
+import ../game_box { Weighing }
+import ../pieces { Piece }
+import ../report
+import ../weights { Weight }
 
 const names: List<Text> = ["A", "B"]
 
@@ -27,63 +27,69 @@ type Step =
   | count_and_weigh(box: Which)
   | next_night
 
-data Pile {
+// What's really in a box, and what its staff have typed.
+data RealBox {
   held: [Number; 2] = [3, 3],
   strays: Int = 0,                    // in grams
   latest: Map<Text, Number> = Map(),  // what has been typed since it was last weighed
 }
 
-fn Pile.grams(self) -> Weight { Weight(500 + 4 * @held[0] + 2 * @held[1] + @strays) }
+fn RealBox.grams(self) -> Weight { Weight(500 + 4 * @held[0] + 2 * @held[1] + @strays) }
 
 // `tidy` only hears of a box's counts when the box is next weighed.
-data World { typed: Cafe, tidy: Cafe, piles: [Pile; 2] = [Pile {}, Pile {}], day: Int = 1 }
+data World {
+  typed: Cafe,
+  tidy: Cafe,
+  real_boxes: [RealBox; 2] = [RealBox {}, RealBox {}],
+  day: Int = 1,
+}
 
 fn World.new() -> World {
   var cafe = Cafe.new()
-  for name in names { cafe.add(name, kinds, [], Pile {}.grams(), night(1)) }
+  for name in names { cafe.add(name, kinds, [], RealBox {}.grams(), night(1)) }
   World { typed: cafe, tidy: cafe }
 }
 
 fn World.count(edit self, box: Which, tallies: [(Which, Number)], grams: Weight?) {
   typed = tallies.map(((kind, count)) => Tally { piece: kinds[kind].name, count })
   @typed.count(names[box], typed, grams, night(@day))
-  for (kind, count) in tallies { @piles[box].latest[kinds[kind].name] = count }
+  for (kind, count) in tallies { @real_boxes[box].latest[kinds[kind].name] = count }
   if grams is not none { @catch_up(box, grams) }
 }
 
 fn World.catch_up(edit self, box: Which, grams: Weight?) {
-  tallies = @piles[box].latest.map((piece, count) => Tally { piece, count })
+  tallies = @real_boxes[box].latest.map((piece, count) => Tally { piece, count })
   if not tallies.is_empty() { @tidy.count(names[box], tallies, grams, night(@day)) }
-  @piles[box].latest.clear()
+  @real_boxes[box].latest.clear()
 }
 
 fn World.weigh(edit self, box: Which, table: Int?) {
   @catch_up(box, none)
-  weighing = Weighing { night: night(@day), table, grams: @piles[box].grams() }
+  weighing = Weighing { night: night(@day), table, grams: @real_boxes[box].grams() }
   @typed.weigh(names[box], weighing)
   @tidy.weigh(names[box], weighing)
 }
 
 fn World.play(edit self, step: Step) {
   match step {
-    :misplace(box, kind) => if @piles[box].held[kind] > 0 {
-      @piles[box].held[kind] -= 1
-      @piles[1 - box].strays += 4 - 2 * kind
+    :misplace(box, kind) => if @real_boxes[box].held[kind] > 0 {
+      @real_boxes[box].held[kind] -= 1
+      @real_boxes[1 - box].strays += 4 - 2 * kind
       @weigh(0, @day)
       @weigh(1, @day)
     }
-    :drop(box, kind) => if @piles[box].held[kind] > 0 {
-      @piles[box].held[kind] -= 1
+    :drop(box, kind) => if @real_boxes[box].held[kind] > 0 {
+      @real_boxes[box].held[kind] -= 1
       @weigh(box, 40)
       _ = @typed.add_find("bit", kinds[kind].grams, 40, night(@day))
       _ = @tidy.add_find("bit", kinds[kind].grams, 40, night(@day))
     }
-    :restock(box, kind) => @piles[box].held[kind] = 3
+    :restock(box, kind) => @real_boxes[box].held[kind] = 3
     :weigh(box) => @weigh(box, none)
-    :count(box, kind, slip) => @count(box, [(kind, slip else @piles[box].held[kind])], none)
+    :count(box, kind, slip) => @count(box, [(kind, slip else @real_boxes[box].held[kind])], none)
     :count_and_weigh(box) => {
-      pile = @piles[box]
-      @count(box, [(0, pile.held[0]), (1, pile.held[1])], pile.grams())
+      real = @real_boxes[box]
+      @count(box, [(0, real.held[0]), (1, real.held[1])], real.grams())
     }
     :next_night => @day = min(@day + 1, 31)
   }
@@ -104,12 +110,6 @@ fn check(steps: [Step]) {
   }
 }
 
-test "counts with no weighing between give the same advice as one of their latest numbers" (
-  steps: List<Step>,
-) {
-  check(steps)
-}
-
 fn draw_step(edit rng: random.Rng) -> Step {
   box = Which(rng.below(4) / 3)
   kind = Which(rng.below(2))
@@ -125,8 +125,14 @@ fn draw_step(edit rng: random.Rng) -> Step {
   }
 }
 
+test "counts with no weighing between give the same advice as one of their latest numbers" (
+  steps: List<Step>,
+) {
+  check(steps)
+}
+
 // Generated steps seldom correct a count just after a loss, so half of these are counts.
-test "so they do on a thousand evenings that are full of slips" {
+test "corrected counts give the same advice on a thousand evenings that are full of slips" {
   set_time_limit(120s)
   var rng = random.new(1)
   for _ in 0..1000 { check(List.filled_by(16, _ => draw_step(edit rng))) }

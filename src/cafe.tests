@@ -15,7 +15,7 @@ test "a game is off the shelf from a short count until it's restocked" {
   expect cafe.shelf() == ["catan", "Cities", "Seafarers"]
 }
 
-test "a name can't be used twice" {
+test "a box's name can't be used twice" {
   expect cafe_with(["Catan", " catan"]) fails Refusal {
     message: "there's already a box called catan",
   }

@@ -57,7 +57,7 @@ test "a description names a piece just if one of its words is the name or its pl
   }
 }
 
-test "a name may have spaces or punctuation of its own" {
+test "a piece's name may have spaces or punctuation of its own" {
   (name, what, is_named) = each(
     ("resource card", "Resource Cards, torn", true),
     ("resource card", "resource cardboard", false),

@@ -47,7 +47,7 @@ pub fn refused(message: Str) -> CommandResult {
   CommandResult { exit_code: 1, stderr: "boxes: {message}\n" }
 }
 
-test "a mistake changes nothing" with scenarios {
+test "a command that has a mistake changes nothing" with scenarios {
   with_simple_cafe(() => {
     before = read_file("boxes.json")
     for command in ["count Uno die=1", "weigh Uno 900", "revise Uno azul.csv", "show Uno"] {

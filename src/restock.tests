@@ -1,3 +1,4 @@
+// Which heavy boxes are named for a short game's pieces.
 import ./fixtures { count_piece, new_cafe, weigh_once }
 import ./pieces { Count }
 import ./plan { plan_for }
@@ -97,7 +98,7 @@ test "a game is never sent to its own box" {
 
 type Remedy = turned_up | restocked | replaced_at_once
 
-test "a loss that was put right is no evidence for a later one" {
+test "no heavy box is named for a loss that was put right" {
   var cafe = new_cafe()
   weigh_once(edit cafe, "Catan", 2, 3, 1196)
   weigh_once(edit cafe, "Azul", 2, 4, 904)
@@ -120,7 +121,7 @@ test "a loss that was put right is no evidence for a later one" {
   expect named(cafe) == ["die: Sagrada 4 g"]
 }
 
-test "a miscount, a short weight that's right or another piece's restock puts nothing right" {
+test "a miscount, a short weight that's right or another piece's restock doesn't end the search" {
   var cafe = new_cafe()
   weigh_once(edit cafe, "Catan", 2, 3, 1187)
   weigh_once(edit cafe, "Azul", 2, 4, 904)

@@ -98,7 +98,7 @@ test "whatever fails, a count is saved whole or not at all" {
   with_simple_cafe(() => check_all_or_nothing("count Catan die=1", reads: ["show Catan"]))
 }
 
-test "whatever fails, each change but a count is saved whole or not at all" {
+test "whatever fails, a change by any command but count is saved whole or not at all" {
   command =
     each(Concurrent.all.filter(each => each is not :count_dice | :count_tiles | :list_shelf))
   with_busy_cafe(() => check_all_or_nothing(command.arguments))

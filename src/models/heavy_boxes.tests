@@ -93,7 +93,7 @@ fn Story.numbers(self, kind: Int, grams: Int) -> List<Int> {
     .filter(count => (count * @grams[kind] - grams).abs() <= @tolerance)
 }
 
-// Says whether the other box gained such a piece beside the game that evening, and still has it.
+// Says whether the other box could have taken such a piece that evening, and may still have it.
 fn Story.took(self, other: Int, kind: Int, day: Int) -> Bool {
   trip = @evenings[day].others[other]
   (some(here), some(there)) = (@evenings[day].table, trip.table) else return false

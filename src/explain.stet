@@ -57,9 +57,6 @@ fn hints_without_leads(box: GameBox, trend: Trend, goal: Goal) -> List<List<Part
 
   stock = own_stock(box, trend, goal.change, [])
   guesses = best_guesses(stock, goal, max_small_set, Score {})
-  prove every parts in guesses { is_guess(box, parts) } by {
-    own_set_is_guess(box, stock, goal.change, parts)
-  }
 
   prove every parts in guesses { is_made_of(box, [], parts) } by { guess_is_whole(box, [], parts) }
   guesses.filter(parts => is_possible(box, parts))

@@ -39,10 +39,6 @@ spec fn is_pair(first: [Part], second: [Part], parts: [Part]) -> Bool {
   }
 }
 
-proof fn own_set_is_guess(box: GameBox, stock: [Stock], change: Grams, parts: [Part]) {
-  claim if is_own(box, stock, change) and is_from(stock, parts) { is_guess(box, parts) }
-}
-
 proof fn guess_is_whole(box: GameBox, leads: [List<Part>], parts: [Part]) {
   require is_guess(box, parts)
   claim is_made_of(box, leads, parts)
@@ -64,8 +60,6 @@ proof fn leads_stay_apart(first: [Part], second: [Part]) {
 
   if is_lead(first) and is_lead(second) and are_apart(first[0], second[0]) {
     prove not identical(first[0].fate, second[0].fate)
-    prove have_own_trips(first + second)
-    prove have_own_finds(first + second)
     prove identical(first, with_fate(first + second, first[0].fate))
     prove identical(second, with_fate(first + second, second[0].fate))
   }

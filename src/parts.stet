@@ -30,13 +30,14 @@ pub fn Meeting.shares_a_trip_with(self, that: Meeting) -> Bool {
   @own_start == that.own_start or (@other_start == that.other_start and @reads_like(that))
 }
 
+// The search copies a stray's fate for each kind of piece, so what that holds is shared.
 pub type Fate =
   | missing
   | back                  // It's in the box again, after a count had found it gone.
   | on_floor(List<Find>)  // one find, or a pile of them in order of number
-  | went_to(Meeting)
+  | went_to(Frozen<Meeting>)
   // It's one of the other box's pieces. `owner_had` is all that the other box went out with.
-  | came_from(Meeting, owner_had: Frozen<Counts>)
+  | came_from(Frozen<Meeting>, owner_had: Frozen<Counts>)
 
 pub data Part {
   piece: Text,
@@ -60,7 +61,7 @@ pub fn Part.finds(self) -> [Find] {
 }
 
 pub fn Part.meeting(self) -> read Meeting? {
-  if @fate is :went_to(meeting) | :came_from(meeting, _) { meeting } else { none }
+  if @fate is :went_to(meeting) | :came_from(meeting, _) { meeting.value } else { none }
 }
 
 pub fn Part.says_same_as(self, other: Part) -> Bool {
@@ -141,7 +142,8 @@ pub spec fn have_own_trips(parts: [Part]) -> Bool {
 spec fn share_a_trip(a: Fate, b: Fate) -> Bool {
   a is :went_to(this) | :came_from(this, _)
     and b is :went_to(that) | :came_from(that, _)
-    and (this.own_start == that.own_start or Meeting { ..this, own_start: that.own_start } == that)
+    and (this.own_start == that.own_start
+      or Meeting { ..this.value, own_start: that.own_start } == that.value)
 }
 
 // Parts that share a find are from the same lead.

@@ -62,14 +62,14 @@ fn strays_between(
   is_loser = own_change < 0
   if is_loser and not other.is_unsettled() { return [] }
 
-  meeting = Meeting {
+  meeting = Frozen.of(Meeting {
     night: other.night,
     own_start: own.start,
     other_box: other.box.name,
     other_start: other.start,
     other_table: there,
     other_change,
-  }
+  })
 
   stock = if is_loser { lost_stock(own, meeting, counted) } else { gained_stock(other, meeting) }
   goal = Goal { change: own_change, tolerance, other_change: -other_change }
@@ -78,7 +78,7 @@ fn strays_between(
 
 // A box can only have lost what it went out with. If it has been counted without a piece since,
 // that piece no longer explains its weight.
-fn lost_stock(own: Trip, meeting: Meeting, counted: Set<Text>) -> List<Stock> {
+fn lost_stock(own: Trip, meeting: Frozen<Meeting>, counted: Set<Text>) -> List<Stock> {
   had = own.box.contents_before(own.start)
   own.box.pieces.map(piece => Stock {
     part: Part { piece: piece.name, grams: piece.grams, fate: :went_to(meeting) },
@@ -88,7 +88,7 @@ fn lost_stock(own: Trip, meeting: Meeting, counted: Set<Text>) -> List<Stock> {
 }
 
 // A box may hold anything that the other went out with, however that one has been counted since.
-fn gained_stock(other: Trip, meeting: Meeting) -> List<Stock> {
+fn gained_stock(other: Trip, meeting: Frozen<Meeting>) -> List<Stock> {
   had = Frozen.of(other.box.contents_before(other.start))
   other.box.pieces.map(piece => Stock {
     part: Part { piece: piece.name, grams: piece.grams, fate: :came_from(meeting, had) },

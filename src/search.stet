@@ -31,7 +31,7 @@ pub spec fn meets(set: [Part], goal: Goal) -> Bool {
 }
 
 // The most pieces that a small set has by itself, and beside a lead.
-pub const max_small_set = 3
+pub const max_small_set = min_handful - 1
 pub const max_beside_lead = 2
 
 pub type SetSize = Int where max_beside_lead <= it <= max_small_set
